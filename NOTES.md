@@ -1,0 +1,13 @@
+# Notes
+
+## Open questions
+- **Should an existing case that's impossible stop a coverage report?** The spec doesn't say. Today it does, and the failure names the case. Either the case or the user's function is wrong, and a wrong function would spoil every verdict.
+- **May the user's function ask about a condition that isn't in the rule?** Today it may not. It's given a value for each of the rule's conditions, and for no others.
+
+## Rules that must always hold
+1. A pair that I'm given really shows its condition at work: the outcomes differ, the condition is evaluated in both cases and flips, and every other condition that's evaluated in both stays the same.
+2. I'm never given a case that my function calls impossible.
+3. If I'm told that a condition has no pair, trying all pairs of possible cases wouldn't find one.
+4. The search never goes over my budget, and what it didn't settle is called undecided, never "no pair".
+5. A coverage report credits a condition exactly when two of my cases are a pair for it.
+6. The cases that I'm given pass the package's own coverage check, for every condition that's said to have a pair.
