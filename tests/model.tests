@@ -1,0 +1,62 @@
+// A slow, plain version of SPEC.md, which calls none of the package's code, and rules to try on it.
+import mcdc { Case, Rule }
+import random
+
+// With so few, a generated rule often repeats one.
+pub type Letter = a | b | c | d
+
+pub data Run<C: Key> { outcome: Bool, seen: List<C> }
+
+pub fn run<C: Key + Copy>(rule: Rule<C>, case: Case<C>) -> Run<C> {
+  match rule {
+    :condition(condition) => Run { outcome: case[condition], seen: [condition] }
+    :negated(inner) => {
+      inside = run(inner, case)
+      Run { outcome: not inside.outcome, seen: inside.seen }
+    }
+    :all_of(parts) => run_until(parts, case, false)
+    :any_of(parts) => run_until(parts, case, true)
+  }
+}
+
+fn run_until<C: Key + Copy>(parts: [Rule<C>], case: Case<C>, stop: Bool) -> Run<C> {
+  if parts.is_empty() { return Run { outcome: not stop, seen: [] } }
+  left = run(parts[0], case)
+  if left.outcome == stop { return left }
+  right = run_until(parts[1..], case, stop)
+  Run { outcome: right.outcome, seen: left.seen + right.seen }
+}
+
+pub fn conditions_of<C: Key + Copy>(rule: Rule<C>) -> List<C> {
+  match rule {
+    :condition(condition) => [condition]
+    :negated(inner) => conditions_of(inner)
+    :all_of(parts) | :any_of(parts) => Set.of(parts.flat_map(part => conditions_of(part))).keys()
+  }
+}
+
+pub fn all_cases<C: Key + Copy>(rule: Rule<C>) -> List<Case<C>> {
+  conditions = conditions_of(rule)
+  List.filled_by(1 << conditions.size, bits => {
+    var case = Map<C, Bool>()
+    for at, condition in conditions { case[condition] = ((bits >> at) & 1) == 1 }
+    case
+  })
+}
+
+// A rule with the given number of leaves, each of which is one of the first `variety` numbers.
+pub fn random_rule(edit rng: random.Rng, leaves: Int, variety: Int) -> Rule<Int> {
+  var rule: Rule<Int> = :condition(rng.below(variety))
+  if leaves > 1 {
+    var parts = List<Rule<Int>>(), left = leaves
+    while left > 0 {
+      size = 1 + rng.below(min(left, leaves - 1))
+      parts.push(random_rule(edit rng, size, variety))
+      left -= size
+    }
+
+    rule = if rng.chance(0.5) { :all_of(parts) } else { :any_of(parts) }
+  }
+
+  if rng.chance(0.3) { :negated(rule) } else { rule }
+}
