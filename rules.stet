@@ -12,10 +12,12 @@ pub type Rule<C: Key> =
 pub type Case<C: Key> = Map<C, Bool>
 
 // Returns each condition once, in order of first appearance.
-pub fn Rule.conditions<C: Key + Copy + Owned>(self) -> List<C> {
+pub fn Rule.conditions<C: Key + Copy + Owned>(self) -> List<C> { @condition_set().into_list() }
+
+internal fn Rule.condition_set<C: Key + Copy + Owned>(self) -> Set<C> {
   var found = Set<C>()
   @add_conditions(edit found)
-  found.into_list()
+  found
 }
 
 fn Rule.add_conditions<C: Key + Copy + Owned>(self, edit found: Set<C>) {
