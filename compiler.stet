@@ -55,3 +55,10 @@ pub fn Compiled.values_of(self, case: Case<C>) -> List<Bool>? {
   for condition in @conditions { values.push(try case.get(condition)) }
   values
 }
+
+pub fn Compiled.case_of(self, values: [Bool]) -> Case<C> {
+  var case = Map<C, Bool>()
+  case.reserve(@conditions.size)
+  for number, condition in @conditions { case[condition] = values[number] }
+  case
+}

@@ -1,10 +1,70 @@
 // Test pairs for Boolean rules, for modified condition and decision coverage (MC/DC).
+//
+// Two cases are a *pair* for a condition if the rule's outcomes differ, the condition is evaluated
+// in both and flips, and every other condition that's evaluated in both stays the same.
+//
+// Each function here takes `is_possible`, which says whether a combination of truth values can
+// occur. It's given a value for each of the rule's conditions and no others, and must always give
+// the same answer for the same case.
 
 pub module
 
+import ./compiler { Compiled, compile }
+import ./ledger { Ledger }
 import ./rules
-
-pub type Evaluation<C> = rules.Evaluation<C>
 
 pub type Rule<C: Key> = rules.Rule<C>
 pub type Case<C: Key> = rules.Case<C>
+pub type Evaluation<C: Key> = rules.Evaluation<C>
+pub type Pair = ledger.Pair
+
+// Each of the rule's conditions is in one of the two, in order of first appearance.
+pub data Coverage<C: Key> { pairs: Map<C, Pair>, uncovered: List<C> }
+
+// The position of an existing case that lacks one of the rule's conditions, or that can't occur.
+pub type BadCase = incomplete(Size) | impossible(Size)
+
+BadCase is Shown {
+  fn text(self) -> Text {
+    match self {
+      :incomplete(position) => "case {position} has no value for one of the rule's conditions"
+      :impossible(position) => "case {position} is an impossible combination"
+    }
+  }
+}
+
+// Reports which conditions have a pair among the cases. Conditions that the rule doesn't mention
+// are ignored.
+pub fn coverage<C: Key + Copy + Owned>(
+  rule: Rule<C>,
+  cases: [Case<C>],
+  is_possible: fn(Case<C>) -> Bool,
+) -> Coverage<C> fails BadCase {
+  compiled = compile(rule)
+  record = ledger_of(compiled, cases, is_possible)
+
+  var pairs = Map<C, Pair>(), uncovered = List<C>()
+  for number, condition in compiled.conditions {
+    match record.pairs[number] {
+      some(pair) => pairs[condition] = pair
+      none => uncovered.push(condition)
+    }
+  }
+
+  Coverage { pairs, uncovered }
+}
+
+fn ledger_of<C: Key + Copy + Owned>(
+  compiled: Compiled<C>,
+  cases: [Case<C>],
+  is_possible: fn(Case<C>) -> Bool,
+) -> Ledger {
+  var record = Ledger.new(compiled.diagram)
+  for position, case in cases {
+    values = compiled.values_of(case) else fail BadCase.incomplete(position)
+    if not is_possible(compiled.case_of(values)) { fail BadCase.impossible(position) }
+    record.add(values)
+  }
+
+  record
+}

@@ -44,6 +44,28 @@ pub fn all_cases<C: Key + Copy>(rule: Rule<C>) -> List<Case<C>> {
   })
 }
 
+pub fn is_pair<C: Key + Copy>(rule: Rule<C>, condition: C, yes: Case<C>, no: Case<C>) -> Bool {
+  one = run(rule, yes)
+  other = run(rule, no)
+  in_both = one.seen.filter(seen => other.seen.has(seen))
+  one.outcome != other.outcome
+    and in_both.has(condition)
+    and yes[condition]
+    and not no[condition]
+    and in_both.all(seen => seen == condition or yes[seen] == no[seen])
+}
+
+pub fn has_pair<C: Key + Copy>(rule: Rule<C>, condition: C, cases: [Case<C>]) -> Bool {
+  cases.any(yes => yes[condition] and cases.any(no => is_pair(rule, condition, yes, no)))
+}
+
+// Reads a case such as "TFT", which gives the values of a, b and c.
+pub fn letters(values: Str) -> Case<Letter> {
+  var case = Map<Letter, Bool>()
+  for at, value in values.bytes { case[Letter.all[at]] = value == 'T' }
+  case
+}
+
 // A rule with the given number of leaves, each of which is one of the first `variety` numbers.
 pub fn random_rule(edit rng: random.Rng, leaves: Int, variety: Int) -> Rule<Int> {
   var rule: Rule<Int> = :condition(rng.below(variety))

@@ -1,0 +1,57 @@
+import mcdc { Case, Pair, Rule }
+import ./model { Letter, letters }
+
+const a_and_b: Rule<Letter> = :all_of([:condition(:a), :condition(:b)])
+
+test "a report names each pair by position, and lists the conditions that have none" {
+  report = mcdc.coverage(a_and_b, [letters("TF"), letters("TF"), letters("TT")], _ => true)
+  expect report.pairs == Map.of_pairs([(Letter.b, Pair { when_true: 2, when_false: 0 })])
+  expect report.uncovered == [:a]
+}
+
+test "no cases cover nothing" {
+  expect mcdc.coverage(a_and_b, [], _ => true).uncovered == [:a, :b]
+}
+
+test "a condition that's skipped in one case is free to differ, and gets no credit" {
+  report = mcdc.coverage(a_and_b, [letters("TT"), letters("FF")], _ => true)
+  expect report.pairs.keys() == [:a] and report.uncovered == [:b]
+}
+
+test "two evaluated conditions that flip together get no credit" {
+  // (a and b) or c
+  rule: Rule<Letter> = :any_of([a_and_b, :condition(:c)])
+  expect mcdc.coverage(rule, [letters("TFT"), letters("FFF")], _ => true).pairs.is_empty()
+}
+
+test "a case that's incomplete or impossible is refused" {
+  expect mcdc.coverage(a_and_b, [letters("TT"), letters("F")], _ => true) fails :incomplete(1)
+  expect mcdc.coverage(a_and_b, [letters("TT"), letters("FT")], case => case[:a]) fails :impossible(
+    1
+  )
+}
+
+test "a case may list conditions in any order, along with some that aren't in the rule" {
+  shuffled: Case<Letter> = Map.of_pairs([(:d, true), (:b, true), (:a, false)])
+  report = mcdc.coverage(a_and_b, [shuffled, letters("TTF")], case => case.keys() == [:a, :b])
+  expect report.pairs == Map.of_pairs([(Letter.a, Pair { when_true: 1, when_false: 0 })])
+}
+
+// A rule over four letters has at most 16 different cases.
+type Picks = List<u8> where it.size <= 32
+
+test "a condition is covered exactly when the model finds a pair" (
+  rule: Rule<Letter>,
+  picks: Picks,
+) {
+  all = model.all_cases(rule)
+  cases = picks.map(pick => all[Int(pick) % all.size])
+  report = mcdc.coverage(rule, cases, _ => true)
+
+  conditions = model.conditions_of(rule)
+  expect report.pairs.keys() == conditions.filter(c => model.has_pair(rule, c, cases))
+  expect report.uncovered == conditions.filter(c => not model.has_pair(rule, c, cases))
+  for condition, pair in report.pairs {
+    expect model.is_pair(rule, condition, cases[pair.when_true], cases[pair.when_false])
+  }
+}
