@@ -1,0 +1,28 @@
+test "the guide fills the gaps, and what was seen is kept" {
+  var budget = Budget.new(1)
+  found = complete([true, none, none], [false, true, false], edit budget, _ => true)
+  expect found == [true, true, false]
+}
+
+test "every completion is tried once, nearest first, before the answer is none" {
+  var budget = Budget.new(16), tried = List<List<Bool>>()
+  found = complete([none, true, none, none, none], [false; 5], edit budget, values => {
+    tried.push(copy values)
+    false
+  })
+
+  expect found is none and budget.left == 0
+  expect Set.of(tried).size == 16 and tried.all(values => values[1])
+  expect tried.map(values => values.count(value => value)).is_sorted()
+}
+
+test "a budget that's one step short gives no answer" {
+  var budget = Budget.new(3)
+  expect complete([none, none], [false, false], edit budget, _ => false) fails OutOfSteps {}
+}
+
+test "one wrong value among many is mended in few steps" (wrong: u8) {
+  var budget = Budget.new(257)
+  seen = List<Bool?>.filled(256, none)
+  expect complete(seen, [false; 256], edit budget, values => values[wrong]) is not none
+}
