@@ -1,0 +1,114 @@
+// Searches for a pair for one condition, the target.
+//
+// Two walks go through the diagram, one with the target true and one with it false. Any other
+// condition gets a value when either walk first needs it, and both walks then use that value. So if
+// they reach different ends, they're a pair, provided that each can be completed to a possible
+// case. Conditions that neither walk needs are never branched on.
+
+import ./budget { Budget, OutOfSteps }
+import ./completion { complete }
+import ./diagram { Diagram, Node }
+
+pub data Found { when_true: List<Bool>, when_false: List<Bool> }
+
+// Returns a pair, or none if the target has none. The guide only sets the order in which values are
+// tried. Each point that the search visits is one step, as is each call of `is_possible`.
+pub fn find_pair(
+  diagram: Diagram,
+  target: Size,
+  guide: [Bool],
+  edit budget: Budget,
+  is_possible: fn([Bool]) -> Bool,
+) -> Found? fails OutOfSteps {
+  var search = Search {
+    diagram,
+    target,
+    guide,
+    last_nodes: last_nodes(diagram),
+    chosen: List<Bool?>.filled(diagram.condition_count, none),
+  }
+
+  search.explore(diagram.entry, diagram.entry, edit budget, is_possible)
+}
+
+type Search {
+  diagram: read Diagram,
+  target: Size,
+  guide: [Bool],
+  last_nodes: List<Size>,
+  // The values that both walks use. The target never has one here.
+  chosen: List<Bool?>,
+}
+
+// For each condition, the node below which no branch tests it.
+fn last_nodes(diagram: Diagram) -> List<Size> {
+  var nodes = List<Size>.filled(diagram.condition_count, diagram.branches.size)
+  for node, branch in reverse diagram.branches { nodes[branch.condition] = node }
+  nodes
+}
+
+// Tries each way to go on from where the two walks are.
+fn Search.explore(
+  edit self,
+  from_true: Node,
+  from_false: Node,
+  edit budget: Budget,
+  is_possible: fn([Bool]) -> Bool,
+) -> Found? fails OutOfSteps {
+  budget.spend()
+  true_walk = @follow(from_true, true)
+  false_walk = @follow(from_false, false)
+
+  // Walks that have met can only be parted by the target.
+  if true_walk == false_walk and true_walk < @last_nodes[@target] { return none }
+
+  // The walk that's behind goes first, so that a meeting isn't missed.
+  node = max(true_walk, false_walk)
+  if node < 0 { return @complete_both(edit budget, is_possible) }
+
+  condition = @diagram.branches[node].condition
+  for value in [@guide[condition], not @guide[condition]] {
+    @chosen[condition] = value
+    if @explore(true_walk, false_walk, edit budget, is_possible) is some(found) { return found }
+  }
+
+  @chosen[condition] = none
+  none
+}
+
+fn Search.value_of(self, condition: Size, target_value: Bool) -> Bool? {
+  if condition == @target { target_value } else { @chosen[condition] }
+}
+
+// Moves a walk on, until it ends or needs a condition that has no value yet.
+fn Search.follow(self, start: Node, target_value: Bool) -> Node {
+  var node = start
+  while node >= 0 {
+    branch = @diagram.branches[node]
+    value = @value_of(branch.condition, target_value) else break
+    node = branch.next(value)
+  }
+
+  node
+}
+
+// Returns the values that a finished walk used.
+fn Search.seen_by(self, target_value: Bool) -> List<Bool?> {
+  var seen = List<Bool?>.filled(@diagram.condition_count, none), node = @diagram.entry
+  while node >= 0 {
+    branch = @diagram.branches[node]
+    value = @value_of(branch.condition, target_value) else panic("the walk has ended")
+    seen[branch.condition] = value
+    node = branch.next(value)
+  }
+
+  seen
+}
+
+// Each walk is completed by itself, since a condition that it skipped needn't match the other case.
+fn Search.complete_both(self, edit budget: Budget, is_possible: fn([Bool]) -> Bool) -> Found?
+    fails OutOfSteps {
+  when_true = try complete(@seen_by(true), @guide, edit budget, is_possible)
+  when_false = try complete(@seen_by(false), @guide, edit budget, is_possible)
+  Found { when_true, when_false }
+}
