@@ -39,6 +39,21 @@ pub fn Ledger.add(edit self, take values: List<Bool>) {
   @first_cases[trace] = position
 }
 
+// Whether some case in the ledger would make a pair for the condition with this one.
+pub fn Ledger.has_partner(self, values: [Bool], condition: Size) -> Bool {
+  trace = @diagram.trace(values)
+  @first_cases.any((other, _) => shown_by(trace, other) == condition)
+}
+
+// Returns the position of the newest case that evaluates the condition, not counting repeats.
+pub fn Ledger.last_case_reaching(self, condition: Size) -> Size? {
+  for at in reverse 0..@first_cases.size {
+    if @first_cases.key_at(at).seen[condition] is not none { return @first_cases.value_at(at) }
+  }
+
+  none
+}
+
 // Returns the condition that two cases are a pair for, if any. There can't be more than one.
 fn shown_by(one: Trace, other: Trace) -> Size? {
   if one.outcome == other.outcome { return none }

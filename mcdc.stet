@@ -11,12 +11,26 @@ pub module
 
 import ./compiler { Compiled, compile }
 import ./ledger { Ledger }
+import ./planner { plan }
 import ./rules
 
 pub type Rule<C: Key> = rules.Rule<C>
 pub type Case<C: Key> = rules.Case<C>
 pub type Evaluation<C: Key> = rules.Evaluation<C>
 pub type Pair = ledger.Pair
+
+// `no_pair` is certain. `undecided` means that the budget ran out first.
+pub type Verdict = pair(Pair) | no_pair | undecided
+
+pub data Suite<C: Key> {
+  cases: List<Case<C>>,
+  // One for each of the rule's conditions, in order of first appearance.
+  verdicts: Map<C, Verdict>,
+  // How much of the budget was spent.
+  steps: Size,
+}
+
+pub const default_budget: Size = 10_000_000
 
 // Each of the rule's conditions is in one of the two, in order of first appearance.
 pub data Coverage<C: Key> { pairs: Map<C, Pair>, uncovered: List<C> }
@@ -31,6 +45,30 @@ BadCase is Shown {
       :impossible(position) => "case {position} is an impossible combination"
     }
   }
+}
+
+// Finds a pair of possible cases for each condition, or establishes that it has none. The budget is
+// in steps, for all the conditions together. A step is a call of `is_possible`, or a point in the
+// search.
+pub fn generate<C: Key + Copy + Owned>(
+  rule: Rule<C>,
+  is_possible: fn(Case<C>) -> Bool,
+  budget: Size = default_budget,
+) -> Suite<C> {
+  compiled = compile(rule)
+  planned =
+    plan(Ledger.new(compiled.diagram), budget, values => is_possible(compiled.case_of(values)))
+
+  var verdicts = Map<C, Verdict>()
+  for number, condition in compiled.conditions {
+    verdicts[condition] = match planned.record.pairs[number] {
+      some(pair) => :pair(pair)
+      none => if planned.has_no_pair[number] { :no_pair } else { :undecided }
+    }
+  }
+
+  cases = planned.record.cases.map(values => compiled.case_of(values))
+  Suite { cases, verdicts, steps: budget - planned.steps_left }
 }
 
 // Reports which conditions have a pair among the cases. Conditions that the rule doesn't mention

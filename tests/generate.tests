@@ -1,0 +1,130 @@
+import mcdc { Case, Rule, Suite }
+import random
+import ./model { Letter }
+
+const a: Rule<Letter> = :condition(:a)
+const b: Rule<Letter> = :condition(:b)
+const c: Rule<Letter> = :condition(:c)
+
+// Checks all that a suite says against the model, which tries every pair of possible cases.
+fn expect_sound<C: Key + Copy + Owned>(rule: Rule<C>, suite: Suite<C>, possible: [Case<C>]) {
+  expect suite.verdicts.keys() == model.conditions_of(rule)
+  expect suite.cases.all(case => possible.has(case))
+
+  report = mcdc.coverage(rule, suite.cases, case => possible.has(case))
+  for condition, verdict in suite.verdicts {
+    expect (verdict is :pair(_)) == report.pairs.has(condition)
+    match verdict {
+      :pair(pair) => {
+        expect model.is_pair(
+          rule,
+          condition,
+          suite.cases[pair.when_true],
+          suite.cases[pair.when_false],
+        )
+      }
+      :no_pair => expect not model.has_pair(rule, condition, possible)
+      :undecided => {}
+    }
+  }
+}
+
+fn is_decided<C: Key>(suite: Suite<C>) -> Bool {
+  suite.verdicts.all((_, verdict) => verdict is not :undecided)
+}
+
+// The cases whose bits in `impossible` are clear.
+fn possible_cases(rule: Rule<Letter>, impossible: u16) -> List<Case<Letter>> {
+  var possible = List<Case<Letter>>()
+  for at, case in model.all_cases(rule) {
+    if ((impossible >> at) & 1) == 0 { possible.push(case) }
+  }
+
+  possible
+}
+
+test "three conditions are shown by four cases" {
+  rule: Rule<Letter> = :all_of([a, :any_of([b, :negated(c)])])
+  suite = mcdc.generate(rule, _ => true)
+  expect suite.cases.size == 4 and suite.verdicts.all((_, verdict) => verdict is :pair(_))
+  expect_sound(rule, suite, model.all_cases(rule))
+}
+
+test "a redundant clause has no pair" {
+  suite = mcdc.generate<Letter>(:any_of([:all_of([a, b]), a]), _ => true)
+  expect suite.verdicts[:a] is :pair(_) and suite.verdicts[:b] == :no_pair
+}
+
+test "a condition that an earlier one implies has no pair" {
+  suite = mcdc.generate<Letter>(:all_of([a, b]), case => case[:b] or not case[:a])
+  expect suite.verdicts[:a] is :pair(_) and suite.verdicts[:b] == :no_pair
+}
+
+test "conditions that always agree have a pair only where one of them is skipped" {
+  suite = mcdc.generate<Letter>(:any_of([a, b]), case => case[:a] == case[:b])
+  expect suite.verdicts[:a] is :pair(_) and suite.verdicts[:b] == :no_pair
+  expect suite.cases == [model.letters("TT"), model.letters("FF")]
+}
+
+test "if nothing is possible, there are no cases and no pairs" {
+  suite = mcdc.generate<Letter>(:any_of([a, b]), _ => false)
+  expect suite.cases.is_empty() and suite.verdicts.values() == [:no_pair, :no_pair]
+}
+
+test "a rule with no conditions needs no cases" {
+  suite = mcdc.generate<Letter>(:all_of([]), _ => true)
+  expect suite.cases.is_empty() and suite.verdicts.is_empty() and suite.steps == 0
+}
+
+test "with no budget, everything is undecided" {
+  suite = mcdc.generate<Letter>(:any_of([a, b]), _ => true, budget: 0)
+  expect suite.cases.is_empty() and suite.verdicts.values() == [:undecided, :undecided]
+}
+
+test "every verdict agrees with trying all pairs" (rule: Rule<Letter>, impossible: u16) {
+  possible = possible_cases(rule, impossible)
+  suite = mcdc.generate(rule, case => possible.has(case))
+  expect is_decided(suite)
+  expect_sound(rule, suite, possible)
+}
+
+test "verdicts on larger rules agree with trying all pairs" (seed: u32) {
+  var rng = random.new(seed)
+  rule = model.random_rule(edit rng, rng.between(4, 14), 6)
+  share = rng.float()
+  possible = model.all_cases(rule).filter(_ => rng.chance(share))
+  suite = mcdc.generate(rule, case => possible.has(case))
+  expect is_decided(suite)
+  expect_sound(rule, suite, possible)
+}
+
+test "a short budget is kept to, and only leaves things undecided" (
+  rule: Rule<Letter>,
+  impossible: u16,
+  budget: u8,
+) {
+  possible = possible_cases(rule, impossible)
+  var calls = 0
+  suite = mcdc.generate(rule, case => {
+    calls += 1
+    possible.has(case)
+  }, budget)
+
+  expect calls <= suite.steps <= budget
+  expect is_decided(suite) or suite.steps == budget
+  expect_sound(rule, suite, possible)
+
+  full = mcdc.generate(rule, case => possible.has(case))
+  expect full.cases.first_items(suite.cases.size) == suite.cases
+  expect suite.verdicts.all(
+    (condition, verdict) => verdict == :undecided or verdict == full.verdicts[condition]
+  )
+}
+
+test "a condition that's too hard doesn't starve the others" {
+  // 0 can't be true, but that takes 2^39 calls to establish.
+  rule: Rule<Int> = :any_of(List.filled_by(40, at => Rule<Int>.condition(at)))
+  suite = mcdc.generate(rule, case => not case[0], budget: 5_000)
+  expect suite.verdicts[0] == :undecided and suite.steps == 5_000
+  expect suite.verdicts.count((_, verdict) => verdict is :pair(_)) == 39
+}
