@@ -1,4 +1,4 @@
-// Counts the steps of a search, and stops it when they run out.
+// Limits the steps that a search takes, and the memory that it uses.
 
 pub type Budget { pub readonly left: Size }
 
@@ -9,4 +9,12 @@ pub fn Budget.new(steps: Size) -> Budget { Budget { left: steps } }
 pub fn Budget.spend(edit self) fails OutOfSteps {
   if @left == 0 { fail OutOfSteps {} }
   @left -= 1
+}
+
+const cache_bytes = 64 << 20
+
+// Whether a cache should be emptied, by a rough estimate of its size. That only costs steps, and it
+// keeps memory from growing with the budget.
+pub fn is_cache_full(entries: Size, condition_count: Size) -> Bool {
+  entries >= cache_bytes / (128 + 4 * condition_count)
 }

@@ -5,7 +5,7 @@
 // they reach different ends, they're a pair, provided that each can be completed to a possible
 // case. Conditions that neither walk needs are never branched on.
 
-import ./budget { Budget, OutOfSteps }
+import ./budget { Budget, OutOfSteps, is_cache_full }
 import ./completion { complete }
 import ./diagram { Diagram, Node }
 
@@ -28,8 +28,19 @@ pub fn find_pair(
     chosen: List<Bool?>.filled(diagram.condition_count, none),
   }
 
-  search.explore(diagram.entry, diagram.entry, edit budget, is_possible)
+  match search.explore(diagram.entry, diagram.entry, edit budget, is_possible) {
+    :found(found) => found
+    :same_outcome | :impossible => none
+  }
 }
+
+// What lies beyond a point in the search. `same_outcome` says that the walks can't reach different
+// ends, and `impossible` that they can, but never as two possible cases.
+type Ending = found(Found) | same_outcome | impossible
+
+// All that decides where the walks can end: where they are, and the values of the conditions that
+// they may still test.
+type Point { true_walk: Node, false_walk: Node, chosen: List<Bool?> }
 
 type Search {
   diagram: read Diagram,
@@ -38,6 +49,9 @@ type Search {
   last_nodes: List<Size>,
   // The values that both walks use. The target never has one here.
   chosen: List<Bool?>,
+  // Points that ended in `same_outcome`. Many routes can lead to one, and it's explored only once.
+  // An `impossible` can't be kept here, since it depends on the route too.
+  dead_ends: Set<Point> = Set(),
 }
 
 // For each condition, the node below which no branch tests it.
@@ -54,26 +68,50 @@ fn Search.explore(
   from_false: Node,
   edit budget: Budget,
   is_possible: fn([Bool]) -> Bool,
-) -> Found? fails OutOfSteps {
+) -> Ending fails OutOfSteps {
   budget.spend()
   true_walk = @follow(from_true, true)
   false_walk = @follow(from_false, false)
 
   // Walks that have met can only be parted by the target.
-  if true_walk == false_walk and true_walk < @last_nodes[@target] { return none }
+  if true_walk == false_walk and true_walk < @last_nodes[@target] { return :same_outcome }
 
   // The walk that's behind goes first, so that a meeting isn't missed.
   node = max(true_walk, false_walk)
-  if node < 0 { return @complete_both(edit budget, is_possible) }
-
-  condition = @diagram.branches[node].condition
-  for value in [@guide[condition], not @guide[condition]] {
-    @chosen[condition] = value
-    if @explore(true_walk, false_walk, edit budget, is_possible) is some(found) { return found }
+  if node < 0 {
+    return :found(@complete_both(edit budget, is_possible) else return :impossible)
   }
 
+  if not @dead_ends.is_empty() and @dead_ends.has(@point(true_walk, false_walk)) {
+    return :same_outcome
+  }
+
+  condition = @diagram.branches[node].condition
+  @chosen[condition] = @guide[condition]
+  first = @explore(true_walk, false_walk, edit budget, is_possible)
+  if first is :found(_) { return first }
+
+  @chosen[condition] = not @guide[condition]
+  second = @explore(true_walk, false_walk, edit budget, is_possible)
+  if second is :found(_) { return second }
+
   @chosen[condition] = none
-  none
+  if first is :impossible or second is :impossible { return :impossible }
+
+  if is_cache_full(@dead_ends.size, @chosen.size) { @dead_ends.clear() }
+  @dead_ends.put(@point(true_walk, false_walk))
+  :same_outcome
+}
+
+fn Search.point(self, true_walk: Node, false_walk: Node) -> Point {
+  node = max(true_walk, false_walk)
+  chosen = List<Bool?>.filled_by(@chosen.size, at => if @last_nodes[at] <= node {
+    @chosen[at]
+  } else {
+    none
+  })
+
+  Point { true_walk, false_walk, chosen }
 }
 
 fn Search.value_of(self, condition: Size, target_value: Bool) -> Bool? {

@@ -44,3 +44,24 @@ test "with no repeats and nothing impossible, a wrong turn costs one step" {
     expect find_pair(diagram, target, guide, edit budget, _ => true) is not none
   }
 }
+
+// Thirty clauses that give 2^30 routes from `first` to `last`.
+fn far_apart(first: Rule<Int>, last: Rule<Int>) -> Diagram {
+  clauses = List.filled_by(30, at => Rule<Int>.any_of([:condition(100 + at), :condition(200 + at)]))
+  compile<Int>(:all_of([first, :all_of(clauses), last])).diagram
+}
+
+test "a dead end is explored once, however many routes lead to it" {
+  // 0 and … and (0 or 1), which never evaluates 1.
+  diagram = far_apart(:condition(0), :any_of([:condition(0), :condition(1)]))
+  var budget = Budget.new(200)
+  expect find_pair(diagram, 61, [true; 62], edit budget, _ => true) is none
+}
+
+test "a dead end isn't blamed on a route that has other values for what lies ahead" {
+  // (0 or 2) and … and (0 or 1), which evaluates 1 only if 0 is false.
+  diagram =
+    far_apart(:any_of([:condition(0), :condition(2)]), :any_of([:condition(0), :condition(1)]))
+  var budget = Budget.new(200)
+  expect find_pair(diagram, 62, [true; 63], edit budget, _ => true) is not none
+}
