@@ -26,3 +26,18 @@ test "one wrong value among many is mended in few steps" (wrong: u8) {
   seen = List<Bool?>.filled(256, none)
   expect complete(seen, [false; 256], edit budget, values => values[wrong]) is not none
 }
+
+test "an evaluation that has been ruled out costs nothing the next time, on either side" {
+  var budget = Budget.new(4), completer = Completer.new()
+  ruled_out: List<Bool?> = [true, none, none]
+  other: List<Bool?> = [false, none, none]
+  expect completer.complete_both(ruled_out, other, [false; 3], edit budget, v => not v[0]) is none
+  expect budget.left == 0
+  expect completer.complete_both(other, ruled_out, [false; 3], edit budget, v => not v[0]) is none
+}
+
+test "the side that skips less is tried first" {
+  var budget = Budget.new(1), completer = Completer.new()
+  found = completer.complete_both([true, none], [false, true], [false; 2], edit budget, _ => false)
+  expect found is none
+}

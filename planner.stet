@@ -4,13 +4,15 @@
 // hard can't starve the others, and a larger budget only carries on from where a smaller one stops.
 
 import ./budget { Budget }
+import ./completion { Completer, Found }
 import ./ledger { Ledger }
-import ./search { Found, find_pair }
+import ./search { find_pair }
 
 pub type Planner {
   pub readonly record: Ledger,
   pub readonly has_no_pair: List<Bool>,
   pub readonly steps_left: Size,
+  completer: Completer = Completer.new(),
 }
 
 type Turn { target: Size, steps: Size }
@@ -50,7 +52,17 @@ fn Planner.attempt(
   allowance = min(steps, @steps_left)
   @steps_left -= allowance
   var budget = Budget.new(allowance)
-  answer = find_pair(@record.diagram, target, guide, edit budget, is_possible) catch _ { return }
+  answer = find_pair(
+    @record.diagram,
+    target,
+    guide,
+    edit @completer,
+    edit budget,
+    is_possible,
+  ) catch _ {
+    return
+  }
+
   @steps_left += budget.left
   match answer {
     some(found) => @keep(target, found)

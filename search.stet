@@ -6,10 +6,8 @@
 // case. Conditions that neither walk needs are never branched on.
 
 import ./budget { Budget, OutOfSteps, is_cache_full }
-import ./completion { complete }
+import ./completion { Completer, Found }
 import ./diagram { Diagram, Node }
-
-pub data Found { when_true: List<Bool>, when_false: List<Bool> }
 
 // Returns a pair, or none if the target has none. The guide only sets the order in which values are
 // tried. Each point that the search visits is one step, as is each call of `is_possible`.
@@ -17,6 +15,7 @@ pub fn find_pair(
   diagram: Diagram,
   target: Size,
   guide: [Bool],
+  edit completer: Completer,
   edit budget: Budget,
   is_possible: fn([Bool]) -> Bool,
 ) -> Found? fails OutOfSteps {
@@ -28,7 +27,7 @@ pub fn find_pair(
     chosen: List<Bool?>.filled(diagram.condition_count, none),
   }
 
-  match search.explore(diagram.entry, diagram.entry, edit budget, is_possible) {
+  match search.explore(diagram.entry, diagram.entry, edit completer, edit budget, is_possible) {
     :found(found) => found
     :same_outcome | :impossible => none
   }
@@ -66,6 +65,7 @@ fn Search.explore(
   edit self,
   from_true: Node,
   from_false: Node,
+  edit completer: Completer,
   edit budget: Budget,
   is_possible: fn([Bool]) -> Bool,
 ) -> Ending fails OutOfSteps {
@@ -79,7 +79,9 @@ fn Search.explore(
   // The walk that's behind goes first, so that a meeting isn't missed.
   node = max(true_walk, false_walk)
   if node < 0 {
-    return :found(@complete_both(edit budget, is_possible) else return :impossible)
+    found =
+      completer.complete_both(@seen_by(true), @seen_by(false), @guide, edit budget, is_possible)
+    return :found(found else return :impossible)
   }
 
   if not @dead_ends.is_empty() and @dead_ends.has(@point(true_walk, false_walk)) {
@@ -88,11 +90,11 @@ fn Search.explore(
 
   condition = @diagram.branches[node].condition
   @chosen[condition] = @guide[condition]
-  first = @explore(true_walk, false_walk, edit budget, is_possible)
+  first = @explore(true_walk, false_walk, edit completer, edit budget, is_possible)
   if first is :found(_) { return first }
 
   @chosen[condition] = not @guide[condition]
-  second = @explore(true_walk, false_walk, edit budget, is_possible)
+  second = @explore(true_walk, false_walk, edit completer, edit budget, is_possible)
   if second is :found(_) { return second }
 
   @chosen[condition] = none
@@ -141,12 +143,4 @@ fn Search.seen_by(self, target_value: Bool) -> List<Bool?> {
   }
 
   seen
-}
-
-// Each walk is completed by itself, since a condition that it skipped needn't match the other case.
-fn Search.complete_both(self, edit budget: Budget, is_possible: fn([Bool]) -> Bool) -> Found?
-    fails OutOfSteps {
-  when_true = try complete(@seen_by(true), @guide, edit budget, is_possible)
-  when_false = try complete(@seen_by(false), @guide, edit budget, is_possible)
-  Found { when_true, when_false }
 }

@@ -14,11 +14,12 @@ test "a pair is found exactly when the model has one, whatever the guide" (
   }
 
   for target, condition in compiled.conditions {
-    var budget = Budget.new(1_000)
+    var budget = Budget.new(1_000), completer = Completer.new()
     found = find_pair(
       compiled.diagram,
       target,
       guide[..compiled.conditions.size],
+      edit completer,
       edit budget,
       values => possible.has(compiled.case_of(values)),
     )
@@ -40,8 +41,8 @@ test "with no repeats and nothing impossible, a wrong turn costs one step" {
   diagram = compile(rule).diagram
   guide = List.filled(60, each(false, true))
   for target in 0..60 {
-    var budget = Budget.new(2 * 60 + 3)
-    expect find_pair(diagram, target, guide, edit budget, _ => true) is not none
+    var budget = Budget.new(2 * 60 + 3), completer = Completer.new()
+    expect find_pair(diagram, target, guide, edit completer, edit budget, _ => true) is not none
   }
 }
 
@@ -54,14 +55,14 @@ fn far_apart(first: Rule<Int>, last: Rule<Int>) -> Diagram {
 test "a dead end is explored once, however many routes lead to it" {
   // 0 and … and (0 or 1), which never evaluates 1.
   diagram = far_apart(:condition(0), :any_of([:condition(0), :condition(1)]))
-  var budget = Budget.new(200)
-  expect find_pair(diagram, 61, [true; 62], edit budget, _ => true) is none
+  var budget = Budget.new(200), completer = Completer.new()
+  expect find_pair(diagram, 61, [true; 62], edit completer, edit budget, _ => true) is none
 }
 
 test "a dead end isn't blamed on a route that has other values for what lies ahead" {
   // (0 or 2) and … and (0 or 1), which evaluates 1 only if 0 is false.
   diagram =
     far_apart(:any_of([:condition(0), :condition(2)]), :any_of([:condition(0), :condition(1)]))
-  var budget = Budget.new(200)
-  expect find_pair(diagram, 62, [true; 63], edit budget, _ => true) is not none
+  var budget = Budget.new(200), completer = Completer.new()
+  expect find_pair(diagram, 62, [true; 63], edit completer, edit budget, _ => true) is not none
 }
