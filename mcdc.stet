@@ -56,19 +56,19 @@ pub fn generate<C: Key + Copy + Owned>(
   budget: Size = default_budget,
 ) -> Suite<C> {
   compiled = compile(rule)
-  planned =
-    plan(Ledger.new(compiled.diagram), budget, values => is_possible(compiled.case_of(values)))
+  finish(compiled, Ledger.new(compiled.diagram), is_possible, budget)
+}
 
-  var verdicts = Map<C, Verdict>()
-  for number, condition in compiled.conditions {
-    verdicts[condition] = match planned.record.pairs[number] {
-      some(pair) => :pair(pair)
-      none => if planned.has_no_pair[number] { :no_pair } else { :undecided }
-    }
-  }
-
-  cases = planned.record.cases.map(values => compiled.case_of(values))
-  Suite { cases, verdicts, steps: budget - planned.steps_left }
+// Like `generate`, but starts from existing cases, and searches only for what they don't cover.
+// They keep their positions in the suite, and lose any conditions that the rule doesn't mention.
+pub fn extend<C: Key + Copy + Owned>(
+  rule: Rule<C>,
+  cases: [Case<C>],
+  is_possible: fn(Case<C>) -> Bool,
+  budget: Size = default_budget,
+) -> Suite<C> fails BadCase {
+  compiled = compile(rule)
+  finish(compiled, ledger_of(compiled, cases, is_possible), is_possible, budget)
 }
 
 // Reports which conditions have a pair among the cases. Conditions that the rule doesn't mention
@@ -105,4 +105,24 @@ fn ledger_of<C: Key + Copy + Owned>(
   }
 
   record
+}
+
+fn finish<C: Key + Copy + Owned>(
+  compiled: Compiled<C>,
+  take record: Ledger,
+  is_possible: fn(Case<C>) -> Bool,
+  budget: Size,
+) -> Suite<C> {
+  planned = plan(record, budget, values => is_possible(compiled.case_of(values)))
+
+  var verdicts = Map<C, Verdict>()
+  for number, condition in compiled.conditions {
+    verdicts[condition] = match planned.record.pairs[number] {
+      some(pair) => :pair(pair)
+      none => if planned.has_no_pair[number] { :no_pair } else { :undecided }
+    }
+  }
+
+  cases = planned.record.cases.map(values => compiled.case_of(values))
+  Suite { cases, verdicts, steps: budget - planned.steps_left }
 }

@@ -3,6 +3,7 @@
 // Conditions take turns, and each gets twice as many steps as on its last turn. So one that's too
 // hard can't starve the others, and a larger budget only carries on from where a smaller one stops.
 
+import random
 import ./budget { Budget }
 import ./completion { Completer, Found }
 import ./ledger { Ledger }
@@ -13,28 +14,45 @@ pub type Planner {
   pub readonly has_no_pair: List<Bool>,
   pub readonly steps_left: Size,
   completer: Completer = Completer.new(),
+  // The seed is fixed, so the same call always gives the same suite.
+  rng: random.Rng = random.new(0),
 }
 
-type Turn { target: Size, steps: Size }
+// `scale` is the turn's length, as a multiple of a first turn's.
+type Turn { target: Size, scale: Int }
 
 // Adds cases until every condition is settled or the steps run out.
 pub fn plan(take record: Ledger, steps: Size, is_possible: fn([Bool]) -> Bool) -> Planner {
   count = record.diagram.condition_count
   var planner = Planner { record, has_no_pair: List.filled(count, false), steps_left: steps }
 
-  // A first turn is long enough for any rule with no repeats and nothing impossible.
   var turns = Deque<Turn>()
-  for target in 0..count { turns.push_back(Turn { target, steps: 2 * count + 3 }) }
+  for target in 0..count { turns.push_back(Turn { target, scale: 1 }) }
 
   while planner.steps_left > 0 and turns.pop_front() is some(turn) {
-    if planner.is_settled(turn.target) { continue }
-    planner.attempt(turn.target, planner.guide_for(turn.target), turn.steps, is_possible)
+    planner.take_turn(turn, is_possible)
     if not planner.is_settled(turn.target) {
-      turns.push_back(Turn { target: turn.target, steps: min(2 * turn.steps, steps) })
+      turns.push_back(Turn { ..turn, scale: 2 * turn.scale })
     }
   }
 
   planner
+}
+
+// One long search can establish that there's no pair. But an early choice that's impossible can
+// hold it up for good, so it's followed by short ones that start from other guides.
+fn Planner.take_turn(edit self, turn: Turn, is_possible: fn([Bool]) -> Bool) {
+  if @is_settled(turn.target) { return }
+
+  // This is enough for any rule with no repeats and nothing impossible.
+  first_turn = 2 * @record.diagram.condition_count + 3
+  @attempt(turn.target, @guide_for(turn.target), first_turn * turn.scale, is_possible)
+
+  probes = (turn.scale - 1).isqrt()
+  for _ in 0..probes {
+    if @is_settled(turn.target) or @steps_left == 0 { return }
+    @attempt(turn.target, @random_guide(), first_turn * probes, is_possible)
+  }
 }
 
 fn Planner.is_settled(self, target: Size) -> Bool {
@@ -46,7 +64,7 @@ fn Planner.attempt(
   edit self,
   target: Size,
   guide: [Bool],
-  steps: Size,
+  steps: Int,
   is_possible: fn([Bool]) -> Bool,
 ) {
   allowance = min(steps, @steps_left)
@@ -81,4 +99,21 @@ fn Planner.keep(edit self, target: Size, found: Found) {
 fn Planner.guide_for(self, target: Size) -> List<Bool> {
   reaching = @record.last_case_reaching(target) else @record.cases.size - 1
   @record.cases.get(reaching) else List.filled(@record.diagram.condition_count, false)
+}
+
+// Returns a case that's near one in the ledger, or any case if the ledger is empty.
+fn Planner.random_guide(edit self) -> List<Bool> {
+  count = @record.diagram.condition_count
+  if @record.cases.is_empty() {
+    share = @rng.float()
+    return List.filled_by(count, _ => @rng.chance(share))
+  }
+
+  var guide = @record.cases[@rng.below(@record.cases.size)]
+  while @rng.chance(0.6) {
+    at = @rng.below(count)
+    guide[at] = not guide[at]
+  }
+
+  guide
 }

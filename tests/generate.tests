@@ -128,3 +128,58 @@ test "a condition that's too hard doesn't starve the others" {
   expect suite.verdicts[0] == :undecided and suite.steps == 5_000
   expect suite.verdicts.count((_, verdict) => verdict is :pair(_)) == 39
 }
+
+test "pairs are found even if the first route to them is impossible" {
+  // (not 0 or 1) and 20 clauses and 2. The search starts with 0 false, which rules out 2.
+  clauses = List.filled_by(20, at => Rule<Int>.any_of([:condition(100 + at), :condition(200 + at)]))
+  rule: Rule<Int> =
+    :all_of([:any_of([:negated(:condition(0)), :condition(1)]), :all_of(clauses), :condition(2)])
+  suite = mcdc.generate(rule, case => case[0] or not case[2], budget: 200_000)
+
+  // 0 has no pair, since the rule is never true when it's false, but that's too hard to establish.
+  expect suite.verdicts[0] == :undecided
+  expect suite.verdicts.all((condition, verdict) => condition == 0 or verdict is :pair(_))
+}
+
+test "extending a suite adds only what's missing" {
+  existing = [model.letters("TTT"), model.letters("TFT")]
+  suite = mcdc.extend<Letter>(:all_of([a, b, c]), existing, _ => true)
+  expect suite.cases.size == 4 and suite.cases[..2] == existing
+  expect suite.verdicts[:b] == :pair(mcdc.Pair { when_true: 0, when_false: 1 })
+}
+
+test "a complete suite needs no budget and no more cases" (rule: Rule<Letter>) {
+  first = mcdc.generate(rule, _ => true)
+  again = mcdc.extend(rule, first.cases, _ => true, budget: 0)
+  expect again.cases == first.cases
+  for condition, verdict in first.verdicts {
+    expect again.verdicts[condition] == if verdict == :no_pair { :undecided } else { verdict }
+  }
+}
+
+test "a suite isn't built on a case that's incomplete or impossible" {
+  rule: Rule<Letter> = :all_of([a, b])
+  expect mcdc.extend(rule, [model.letters("T")], _ => true) fails :incomplete(0)
+  expect mcdc.extend(rule, [model.letters("TF")], case => case[:b]) fails :impossible(0)
+}
+
+test "an extended suite agrees with trying all pairs" (
+  rule: Rule<Letter>,
+  impossible: u16,
+  left_out: u16,
+) {
+  possible = possible_cases(rule, impossible)
+  existing = possible_cases(rule, impossible | left_out)
+  suite = mcdc.extend(rule, existing, case => possible.has(case))
+  expect is_decided(suite) and suite.cases.first_items(existing.size) == existing
+  expect_sound(rule, suite, possible)
+}
+
+test "one known case is enough to start from, where possible cases are rare" {
+  // Only the cases within one flip of the known one are possible, which is 61 out of 2^60.
+  rule: Rule<Int> = :all_of(List.filled_by(60, at => Rule<Int>.condition(at)))
+  known = Map.of(rule.conditions(), at => (at, true))
+  suite =
+    mcdc.extend(rule, [known], case => case.count((_, value) => not value) <= 1, budget: 5_000)
+  expect suite.verdicts.all((_, verdict) => verdict is :pair(_))
+}
