@@ -183,3 +183,12 @@ test "one known case is enough to start from, where possible cases are rare" {
     mcdc.extend(rule, [known], case => case.count((_, value) => not value) <= 1, budget: 5_000)
   expect suite.verdicts.all((_, verdict) => verdict is :pair(_))
 }
+
+test "pairs are found even if every possible case is far from the first guide" {
+  // The first guide is all false, and most of the clauses' first conditions have to be true.
+  rule: Rule<Int> =
+    :all_of(List.filled_by(20, at => Rule<Int>.any_of([:condition(at), :condition(100 + at)])))
+  suite =
+    mcdc.generate(rule, case => case.count((at, value) => at < 100 and value) >= 18, budget: 50_000)
+  expect suite.verdicts.all((_, verdict) => verdict is :pair(_))
+}
