@@ -12,19 +12,32 @@ pub type Rule<C: Key> =
 pub type Case<C: Key> = Map<C, Bool>
 
 // Returns each condition once, in order of first appearance.
-pub fn Rule.conditions<C: Key + Copy + Owned>(self) -> List<C> { @condition_set().into_list() }
+pub fn Rule.conditions<C: Key + Copy + Owned>(self) -> List<C> { @condition_set().keys() }
 
 internal fn Rule.condition_set<C: Key + Copy + Owned>(self) -> Set<C> {
+  claim every condition: C { result.has(condition) == @mentions(condition) }
+
   var found = Set<C>()
   @add_conditions(edit found)
   found
 }
 
 fn Rule.add_conditions<C: Key + Copy + Owned>(self, edit found: Set<C>) {
+  claim every other: C {
+    found.has(other) == ((old found).has(other) or @mentions(other))
+  }
+
   match self {
     :condition(condition) => found.add(condition)
     :negated(inner) => inner.add_conditions(edit found)
-    :all_of(parts) | :any_of(parts) => for part in parts { part.add_conditions(edit found) }
+    :all_of(parts) | :any_of(parts) => for at, part in parts {
+      invariant every other: C {
+        found.has(other)
+          == ((old found).has(other) or any done in 0..at { parts[done].mentions(other) })
+      }
+
+      part.add_conditions(edit found)
+    }
   }
 }
 
@@ -34,31 +47,89 @@ pub data Evaluation<C: Key> { outcome: Bool, evaluated: List<C> }
 
 // Runs the rule. The case must have a value for each condition that's reached.
 pub fn Rule.evaluate<C: Key + Copy + Owned>(self, case: Case<C>) -> Evaluation<C> {
+  claim result.outcome == @holds(case)
+  claim every condition: C {
+    result.evaluated.has(condition) == @evaluates(case, condition)
+  }
+
   var evaluated = Set<C>()
   outcome = @run(case, edit evaluated)
-  Evaluation { outcome, evaluated: evaluated.into_list() }
+  Evaluation { outcome, evaluated: evaluated.keys() }
 }
 
 fn Rule.run<C: Key + Copy + Owned>(self, case: Case<C>, edit evaluated: Set<C>) -> Bool {
+  claim result == @holds(case)
+  claim every other: C {
+    evaluated.has(other) == ((old evaluated).has(other) or @evaluates(case, other))
+  }
+
   match self {
     :condition(condition) => {
       evaluated.add(condition)
       case[condition]
     }
     :negated(inner) => not inner.run(case, edit evaluated)
-    :all_of(parts) => {
-      for part in parts {
-        if not part.run(case, edit evaluated) { return false }
+    :all_of(parts) | :any_of(parts) => {
+      deciding = self is :any_of(_)
+      for at, part in parts {
+        invariant every left in 0..at { parts[left].holds(case) != deciding }
+        invariant every other: C {
+          evaluated.has(other)
+            == ((old evaluated).has(other)
+              or any left in 0..at { parts[left].evaluates(case, other) })
+        }
+
+        if part.run(case, edit evaluated) == deciding { return deciding }
       }
 
-      true
+      not deciding
     }
-    :any_of(parts) => {
-      for part in parts {
-        if part.run(case, edit evaluated) { return true }
-      }
+  }
+}
 
-      false
+// The package's claims are written in terms of these definitions, which follow SPEC.md.
+
+// Whether the cases show that the condition independently changes the outcome.
+pub spec fn Rule.is_pair(self, condition: C, when_true: Case<C>, when_false: Case<C>) -> Bool {
+  @holds(when_true) != @holds(when_false)
+    and @evaluates(when_true, condition)
+    and @evaluates(when_false, condition)
+    and when_true.get(condition) == true
+    and when_false.get(condition) == false
+    and every other: C {
+      if other != condition and @evaluates(when_true, other) and @evaluates(when_false, other) {
+        when_true.get(other) == when_false.get(other)
+      }
+    }
+}
+
+pub spec fn Rule.mentions(self, wanted: C) -> Bool {
+  match self {
+    :condition(condition) => condition == wanted
+    :negated(inner) => inner.mentions(wanted)
+    :all_of(parts) | :any_of(parts) => any part in parts { part.mentions(wanted) }
+  }
+}
+
+pub spec fn Rule.holds(self, case: Case<C>) -> Bool {
+  match self {
+    :condition(condition) => case.get(condition) == true
+    :negated(inner) => not inner.holds(case)
+    :all_of(parts) => every part in parts { part.holds(case) }
+    :any_of(parts) => any part in parts { part.holds(case) }
+  }
+}
+
+// A part is evaluated only if none to its left has decided the outcome.
+pub spec fn Rule.evaluates(self, case: Case<C>, wanted: C) -> Bool {
+  match self {
+    :condition(condition) => condition == wanted
+    :negated(inner) => inner.evaluates(case, wanted)
+    :all_of(parts) => any at, part in parts {
+      part.evaluates(case, wanted) and every left in 0..at { parts[left].holds(case) }
+    }
+    :any_of(parts) => any at, part in parts {
+      part.evaluates(case, wanted) and every left in 0..at { not parts[left].holds(case) }
     }
   }
 }
