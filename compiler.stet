@@ -1,12 +1,16 @@
 // Turns a user's rule into a diagram, and converts cases between the two.
 
-import ./diagram { Branch, Diagram, Node, false_end, true_end }
+import ./diagram {
+  Branch, Diagram, Node, ends_true, false_end, growing_keeps_routes, reads, true_end,
+}
 import ./rules { Case, Rule }
 
 // A condition's number in the diagram is its position in `conditions`.
 pub data Compiled<C: Key + Copy + Owned> { conditions: List<C>, diagram: Diagram }
 
 pub fn compile<C: Key + Copy + Owned>(rule: Rule<C>) -> Compiled<C> {
+  claim result.stands_for(rule)
+
   conditions = rule.condition_set()
   var branches = List<Branch>()
   entry = add_branches(rule, conditions, true_end, false_end, edit branches)
@@ -23,6 +27,19 @@ fn add_branches<C: Key + Copy + Owned>(
   if_false: Node,
   edit branches: List<Branch>,
 ) -> Node {
+  proved require if_true < branches.size and if_false < branches.size
+  claim result < branches.size and (old branches).is_prefix_of(branches)
+  claim every case: Case<C> {
+    leads_to(
+      rule,
+      case,
+      conditions.keys(),
+      branches,
+      result,
+      if rule.holds(case) { if_true } else { if_false },
+    )
+  }
+
   match rule {
     :condition(condition) => {
       number = conditions.position(condition) else panic("every condition has been numbered")
@@ -30,18 +47,68 @@ fn add_branches<C: Key + Copy + Owned>(
       branches.size - 1
     }
     :negated(inner) => add_branches(inner, conditions, if_false, if_true, edit branches)
-    :all_of(parts) => {
-      var rest = if_true
-      for _, part in reverse parts {
-        rest = add_branches(part, conditions, rest, if_false, edit branches)
-      }
+    :all_of(parts) | :any_of(parts) => {
+      // A part with this outcome decides the whole, and any other passes on to the next part.
+      deciding = rule is :any_of(_)
+      decided = if deciding { if_true } else { if_false }
+      undecided = if deciding { if_false } else { if_true }
+      var rest = undecided
+      for at, part in reverse parts {
+        invariant rest < branches.size and (old branches).is_prefix_of(branches)
+        invariant every case: Case<C> {
+          parts_lead_to(
+            parts,
+            at,
+            deciding,
+            case,
+            conditions.keys(),
+            branches,
+            rest,
+            decided,
+            undecided,
+          )
+        }
 
-      rest
-    }
-    :any_of(parts) => {
-      var rest = if_false
-      for _, part in reverse parts {
-        rest = add_branches(part, conditions, if_true, rest, edit branches)
+        spec before = branches
+        spec following = rest
+        (on_true, on_false) = if deciding { (decided, rest) } else { (rest, decided) }
+        rest = add_branches(part, conditions, on_true, on_false, edit branches)
+        prove every case: Case<C> {
+          parts_lead_to(
+            parts,
+            at,
+            deciding,
+            case,
+            conditions.keys(),
+            branches,
+            rest,
+            decided,
+            undecided,
+          )
+        } by {
+          growing_keeps_routes(before, branches, following, numbered(conditions.keys(), case))
+          growing_keeps_routes(before, branches, decided, numbered(conditions.keys(), case))
+          growing_keeps_routes(before, branches, undecided, numbered(conditions.keys(), case))
+          prove parts_lead_to(
+            parts,
+            at + 1,
+            deciding,
+            case,
+            conditions.keys(),
+            before,
+            following,
+            decided,
+            undecided,
+          )
+          prove leads_to(
+            part,
+            case,
+            conditions.keys(),
+            branches,
+            rest,
+            if part.holds(case) == deciding { decided } else { following },
+          )
+        }
       }
 
       rest
@@ -61,4 +128,76 @@ pub fn Compiled.case_of(self, values: [Bool]) -> Case<C> {
   case.reserve(@conditions.size)
   for number, condition in @conditions { case[condition] = values[number] }
   case
+}
+
+// A case's values, in the order of `conditions`.
+pub spec fn numbered<C: Key + Copy + Owned>(conditions: [C], case: Case<C>) -> [Bool] {
+  conditions.map(condition => case.get(condition) == true)
+}
+
+// Whether the diagram has the rule's outcome, and evaluates the same conditions, for every case.
+pub spec fn Compiled.stands_for(self, rule: Rule<C>) -> Bool {
+  @diagram.condition_count == @conditions.size
+    and (every later in 0..@conditions.size {
+      every earlier in 0..later { @conditions[earlier] != @conditions[later] }
+    })
+    and (every condition: C { @conditions.has(condition) == rule.mentions(condition) })
+    and every case: Case<C> {
+      leads_to(
+        rule,
+        case,
+        @conditions,
+        @diagram.branches,
+        @diagram.entry,
+        if rule.holds(case) { true_end } else { false_end },
+      )
+    }
+}
+
+// Whether starting at `from` is the same as evaluating the rule, and then starting at `to`.
+spec fn leads_to<C: Key + Copy + Owned>(
+  rule: Rule<C>,
+  case: Case<C>,
+  conditions: [C],
+  branches: [Branch],
+  from: Int,
+  to: Int,
+) -> Bool {
+  values = numbered(conditions, case)
+  ends_true(branches, from, values) == ends_true(branches, to, values)
+    and every number, condition in conditions {
+      reads(branches, from, values, number)
+        == (rule.evaluates(case, condition) or reads(branches, to, values, number))
+    }
+}
+
+// Like `leads_to`, for the parts from `first` on.
+spec fn parts_lead_to<C: Key + Copy + Owned>(
+  parts: [Rule<C>],
+  first: Int,
+  deciding: Bool,
+  case: Case<C>,
+  conditions: [C],
+  branches: [Branch],
+  from: Int,
+  decided: Int,
+  undecided: Int,
+) -> Bool {
+  require 0 <= first
+
+  values = numbered(conditions, case)
+  to = if any at in first..parts.size { parts[at].holds(case) == deciding } {
+    decided
+  } else {
+    undecided
+  }
+
+  ends_true(branches, from, values) == ends_true(branches, to, values)
+    and every number, condition in conditions {
+      reads(branches, from, values, number)
+        == (reads(branches, to, values, number) or any at in first..parts.size {
+          parts[at].evaluates(case, condition)
+            and every left in first..at { parts[left].holds(case) != deciding }
+        })
+    }
 }

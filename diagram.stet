@@ -16,17 +16,103 @@ pub fn Branch.next(self, value: Bool) -> Node {
 
 // The rule's leftmost branch comes last, so evaluation only ever moves to a lower node.
 pub data Diagram { condition_count: Size, branches: List<Branch>, entry: Node }
+  where entry < branches.size,
+    every node, branch in branches {
+      branch.condition < condition_count and branch.if_true < node and branch.if_false < node
+    }
 
 // What evaluating a case reveals. `seen` has each condition's value, or none if it was skipped.
 pub data Trace { outcome: Bool, seen: List<Bool?> }
 
 pub fn Diagram.trace(self, values: [Bool]) -> Trace {
+  claim @has_trace(values, result)
+
   var seen = List<Bool?>.filled(@condition_count, none), node = @entry
   while node >= 0 {
+    invariant ends_true(@branches, node, values) == @outcome(values)
+    invariant every condition in 0..@condition_count {
+      (seen[condition] is not none or reads(@branches, node, values, condition))
+        == @reads(values, condition)
+    }
+
+    invariant every condition, value in seen { value is none or value == values.get(condition) }
+
     branch = @branches[node]
     seen[branch.condition] = values[branch.condition]
     node = branch.next(values[branch.condition])
   }
 
   Trace { outcome: node == true_end, seen }
+}
+
+// These definitions are only for claims. They give an answer for any branches, even unsound ones.
+
+pub spec fn next_node(branches: [Branch], node: Int, values: [Bool]) -> Int {
+  require 0 <= node < branches.size
+  claim result < node
+
+  branch = branches[node]
+  min(if values.get(branch.condition) == true { branch.if_true } else { branch.if_false }, node - 1)
+}
+
+pub spec fn ends_true(branches: [Branch], node: Int, values: [Bool]) -> Bool {
+  decreases max(node + 1, 0)
+
+  if not (0 <= node < branches.size) { return node == true_end }
+  ends_true(branches, next_node(branches, node, values), values)
+}
+
+pub spec fn reads(branches: [Branch], node: Int, values: [Bool], condition: Int) -> Bool {
+  decreases max(node + 1, 0)
+
+  if not (0 <= node < branches.size) { return false }
+  branches[node].condition == condition
+    or reads(branches, next_node(branches, node, values), values, condition)
+}
+
+pub spec fn Diagram.outcome(self, values: [Bool]) -> Bool { ends_true(@branches, @entry, values) }
+
+pub spec fn Diagram.reads(self, values: [Bool], condition: Int) -> Bool {
+  reads(@branches, @entry, values, condition)
+}
+
+pub spec fn Diagram.sees(self, values: [Bool], seen: [Bool?]) -> Bool {
+  seen.size == @condition_count and every condition, value in seen {
+    value == if @reads(values, condition) { values.get(condition) } else { none }
+  }
+}
+
+pub spec fn Diagram.has_trace(self, values: [Bool], trace: Trace) -> Bool {
+  trace.outcome == @outcome(values) and @sees(values, trace.seen)
+}
+
+// `Rule.is_pair`, for numbered conditions.
+pub spec fn Diagram.is_pair(self, condition: Int, when_true: [Bool], when_false: [Bool]) -> Bool {
+  when_true.size == @condition_count
+    and when_false.size == @condition_count
+    and 0 <= condition < @condition_count
+    and @outcome(when_true) != @outcome(when_false)
+    and @reads(when_true, condition)
+    and @reads(when_false, condition)
+    and when_true[condition]
+    and not when_false[condition]
+    and every other in 0..@condition_count {
+      if other != condition and @reads(when_true, other) and @reads(when_false, other) {
+        when_true[other] == when_false[other]
+      }
+    }
+}
+
+// Adding branches doesn't change what follows from a node that was already there.
+pub proof fn growing_keeps_routes(before: [Branch], after: [Branch], node: Int, values: [Bool]) {
+  require before.is_prefix_of(after), node < before.size
+  decreases max(node + 1, 0)
+  claim ends_true(after, node, values) == ends_true(before, node, values)
+  claim every condition: Int {
+    reads(after, node, values, condition) == reads(before, node, values, condition)
+  }
+
+  if node >= 0 {
+    growing_keeps_routes(before, after, next_node(before, node, values), values)
+  }
 }
