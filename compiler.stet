@@ -7,9 +7,10 @@ import ./rules { Case, Rule }
 
 // A condition's number in the diagram is its position in `conditions`.
 pub data Compiled<C: Key + Copy + Owned> { conditions: List<C>, diagram: Diagram }
+  where conditions.size < 1 << 32  // They came from a Set, so a Map has room for them too.
 
 pub fn compile<C: Key + Copy + Owned>(rule: Rule<C>) -> Compiled<C> {
-  claim result.stands_for(rule)
+  claim result.stands_for(rule) and result.conditions == rule.conditions()
 
   conditions = rule.condition_set()
   var branches = List<Branch>()
@@ -118,15 +119,30 @@ fn add_branches<C: Key + Copy + Owned>(
 
 // Returns none unless the case has a value for each of the rule's conditions.
 pub fn Compiled.values_of(self, case: Case<C>) -> List<Bool>? {
+  claim (result is not none) == @is_complete(case)
+  claim if result is some(found) { found == numbered(@conditions, case) }
+
   var values = List<Bool>()
   for condition in @conditions { values.push(try case.get(condition)) }
   values
 }
 
 pub fn Compiled.case_of(self, values: [Bool]) -> Case<C> {
+  require values.size == @conditions.size
+  claim never panics
+  claim if @is_numbering() { result.keys() == @conditions and result.values() == values }
+
   var case = Map<C, Bool>()
   case.reserve(@conditions.size)
-  for number, condition in @conditions { case[condition] = values[number] }
+  for number, condition in @conditions {
+    invariant case.size <= number
+    invariant if @is_numbering() {
+      case.keys() == @conditions[..number] and case.values() == values[..number]
+    }
+
+    case[condition] = values[number]
+  }
+
   case
 }
 
@@ -135,12 +151,20 @@ pub spec fn numbered<C: Key + Copy + Owned>(conditions: [C], case: Case<C>) -> [
   conditions.map(condition => case.get(condition) == true)
 }
 
+pub spec fn Compiled.is_numbering(self) -> Bool {
+  every later in 0..@conditions.size {
+    every earlier in 0..later { @conditions[earlier] != @conditions[later] }
+  }
+}
+
+pub spec fn Compiled.is_complete(self, case: Case<C>) -> Bool {
+  every condition in @conditions { case.has(condition) }
+}
+
 // Whether the diagram has the rule's outcome, and evaluates the same conditions, for every case.
 pub spec fn Compiled.stands_for(self, rule: Rule<C>) -> Bool {
   @diagram.condition_count == @conditions.size
-    and (every later in 0..@conditions.size {
-      every earlier in 0..later { @conditions[earlier] != @conditions[later] }
-    })
+    and @is_numbering()
     and (every condition: C { @conditions.has(condition) == rule.mentions(condition) })
     and every case: Case<C> {
       leads_to(
@@ -200,4 +224,64 @@ spec fn parts_lead_to<C: Key + Copy + Owned>(
             and every left in first..at { parts[left].holds(case) != deciding }
         })
     }
+}
+
+// Only the rule's own conditions are ever evaluated.
+proof fn evaluated_is_mentioned<C: Key + Copy + Owned>(rule: Rule<C>, case: Case<C>, condition: C) {
+  claim if rule.evaluates(case, condition) { rule.mentions(condition) }
+
+  match rule {
+    :condition(_) => {}
+    :negated(inner) => evaluated_is_mentioned(inner, case, condition)
+    :all_of(parts) | :any_of(parts) => {
+      prove every part in parts {
+        if part.evaluates(case, condition) { part.mentions(condition) }
+      } by {
+        evaluated_is_mentioned(part, case, condition)
+      }
+    }
+  }
+}
+
+// Two cases are a pair in the rule exactly when their values are a pair in the diagram.
+pub proof fn pairs_agree<C: Key + Copy + Owned>(
+  compiled: Compiled<C>,
+  rule: Rule<C>,
+  number: Int,
+  yes: Case<C>,
+  no: Case<C>,
+) {
+  require compiled.stands_for(rule), 0 <= number < compiled.conditions.size
+  require compiled.is_complete(yes), compiled.is_complete(no)
+  claim rule.is_pair(compiled.conditions[number], yes, no) == compiled.diagram.is_pair(
+    number,
+    numbered(compiled.conditions, yes),
+    numbered(compiled.conditions, no),
+  )
+
+  spec yes_values = numbered(compiled.conditions, yes)
+  spec no_values = numbered(compiled.conditions, no)
+  prove compiled.diagram.outcome(yes_values) == rule.holds(yes)
+    and compiled.diagram.outcome(no_values) == rule.holds(no)
+  prove every at, condition in compiled.conditions {
+    compiled.diagram.reads(yes_values, at) == rule.evaluates(yes, condition)
+      and compiled.diagram.reads(no_values, at) == rule.evaluates(no, condition)
+      and yes.get(condition) == yes_values[at]
+      and no.get(condition) == no_values[at]
+  }
+
+  prove every other: C {
+    if rule.evaluates(yes, other) { compiled.conditions.has(other) }
+  } by {
+    evaluated_is_mentioned(rule, yes, other)
+  }
+}
+
+// A case that has just the rule's conditions, in order, is the one that `case_of` builds.
+pub proof fn case_is_rebuilt<C: Key + Copy + Owned>(compiled: Compiled<C>, case: Case<C>) {
+  require case.keys() == compiled.conditions
+  claim compiled.is_complete(case) and numbered(compiled.conditions, case) == case.values()
+  claim identical(compiled.case_of(case.values()), case)
+
+  maps_go_by_entries()
 }

@@ -13,20 +13,65 @@ pub type Ledger {
   // Cases with the same trace cover the same things, so only the first of them is compared.
   first_cases: Map<Trace, Size>,
 }
+  claim @pairs.size == @diagram.condition_count
+  claim every case in @cases { case.size == @diagram.condition_count }
+  // A condition is credited exactly when two of the cases are a pair for it.
+  claim every condition, pair in @pairs {
+    if pair is some(found) { shows(@diagram, @cases, condition, found) }
+  }
+  claim every condition, pair in @pairs {
+    if pair is none {
+      every yes in @cases {
+        every no in @cases { not @diagram.is_pair(condition, yes, no) }
+      }
+    }
+  }
+  claim every trace, at in @first_cases {
+    at < @cases.size and @diagram.has_trace(@cases[at], trace)
+  }
+  claim every case in @cases {
+    any trace, _ in @first_cases { @diagram.has_trace(case, trace) }
+  }
+
+pub spec fn shows(diagram: Diagram, cases: [List<Bool>], condition: Int, pair: Pair) -> Bool {
+  pair.when_true < cases.size
+    and pair.when_false < cases.size
+    and diagram.is_pair(condition, cases[pair.when_true], cases[pair.when_false])
+}
 
 pub fn Ledger.new(take diagram: Diagram) -> Ledger {
+  claim result.diagram == old diagram and result.cases.is_empty()
+
   pairs = List<Pair?>.filled(diagram.condition_count, none)
   Ledger { diagram, cases: [], pairs, first_cases: Map() }
 }
 
 // Adds a case, and credits each condition for which it completes a pair.
 pub fn Ledger.add(edit self, take values: List<Bool>) {
+  require values.size == @diagram.condition_count
+  claim @diagram == old @diagram and @cases == old @cases + [old values]
+  claim every condition, pair in old @pairs { pair is none or @pairs[condition] == pair }
+
   trace = @diagram.trace(values)
   position = @cases.size
   @cases.push(values)
   if @first_cases.has(trace) { return }
 
   for earlier, earlier_position in @first_cases {
+    invariant @pairs.size == @diagram.condition_count
+    invariant every condition, pair in old @pairs { pair is none or @pairs[condition] == pair }
+    invariant every condition, pair in @pairs {
+      if pair is some(found) { shows(@diagram, @cases, condition, found) }
+    }
+
+    invariant every condition, pair in @pairs {
+      if pair is none {
+        every done, _ in @first_cases {
+          _rest.has(done) or not differ_only_in(trace, done, condition)
+        }
+      }
+    }
+
     condition = shown_by(trace, earlier) else continue
     if @pairs[condition] is not none { continue }
     @pairs[condition] = if trace.seen[condition] == true {
@@ -56,15 +101,41 @@ pub fn Ledger.last_case_reaching(self, condition: Size) -> Size? {
 
 // Returns the condition that two cases are a pair for, if any. There can't be more than one.
 fn shown_by(one: Trace, other: Trace) -> Size? {
+  require one.seen.size == other.seen.size
+  claim every condition in 0..one.seen.size {
+    (result == condition) == differ_only_in(one, other, condition)
+  }
+
+  claim if result is some(condition) { condition < one.seen.size }
+
   if one.outcome == other.outcome { return none }
 
   var flipped: Size? = none
   for condition, seen in one.seen {
+    invariant if flipped is some(first) { first < condition }
+    invariant every done in 0..condition { flips(one, other, done) == (flipped == done) }
+
     if seen is some(value) and other.seen[condition] == (not value) {
-      if flipped is not none { return none }
+      if flipped is some(first) {
+        prove flips(one, other, first) and flips(one, other, condition)
+        return none
+      }
+
       flipped = condition
     }
   }
 
   flipped
+}
+
+spec fn flips(one: Trace, other: Trace, condition: Int) -> Bool {
+  0 <= condition < min(one.seen.size, other.seen.size)
+    and one.seen[condition] is some(value)
+    and other.seen[condition] == (not value)
+}
+
+spec fn differ_only_in(one: Trace, other: Trace, condition: Int) -> Bool {
+  one.outcome != other.outcome
+    and flips(one, other, condition)
+    and every at in 0..one.seen.size { at == condition or not flips(one, other, at) }
 }

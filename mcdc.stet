@@ -9,7 +9,7 @@
 
 pub module
 
-import ./compiler { Compiled, compile }
+import ./compiler { Compiled, case_is_rebuilt, compile, numbered, pairs_agree }
 import ./ledger { Ledger }
 import ./planner { plan }
 import ./rules
@@ -78,11 +78,37 @@ pub fn coverage<C: Key + Copy + Owned>(
   cases: [Case<C>],
   is_possible: fn(Case<C>) -> Bool,
 ) -> Coverage<C> fails BadCase {
+  claim if every case in cases { case.keys() == rule.conditions() and is_possible(case) } {
+    succeeds
+  }
+
+  claim if succeeds {
+    every condition: C {
+      rule.mentions(condition) == (result.pairs.has(condition) or result.uncovered.has(condition))
+    }
+  }
+
+  claim if succeeds {
+    every condition, pair in result.pairs { is_shown(rule, cases, condition, pair) }
+  }
+
+  claim if succeeds {
+    every condition in result.uncovered { is_uncovered(rule, cases, condition) }
+  }
+
   compiled = compile(rule)
   record = ledger_of(compiled, cases, is_possible)
 
   var pairs = Map<C, Pair>(), uncovered = List<C>()
   for number, condition in compiled.conditions {
+    invariant every other: C {
+      compiled.conditions[..number].has(other) == (pairs.has(other) or uncovered.has(other))
+    }
+
+    invariant every done, pair in pairs { is_shown(rule, cases, done, pair) }
+    invariant every done in uncovered { is_uncovered(rule, cases, done) }
+
+    proof credit_is_right(compiled, rule, cases, record, number)
     match record.pairs[number] {
       some(pair) => pairs[condition] = pair
       none => uncovered.push(condition)
@@ -97,8 +123,28 @@ fn ledger_of<C: Key + Copy + Owned>(
   cases: [Case<C>],
   is_possible: fn(Case<C>) -> Bool,
 ) -> Ledger {
+  claim if succeeds { holds_cases(result, compiled, cases) }
+  claim if succeeds {
+    every values in result.cases { is_possible(compiled.case_of(values)) }
+  }
+
+  claim if every case in cases { case.keys() == compiled.conditions and is_possible(case) } {
+    succeeds
+  }
+
   var record = Ledger.new(compiled.diagram)
   for position, case in cases {
+    invariant holds_cases(record, compiled, cases[..position])
+    invariant every values in record.cases { is_possible(compiled.case_of(values)) }
+
+    prove if case.keys() == compiled.conditions {
+      compiled.is_complete(case)
+        and numbered(compiled.conditions, case) == case.values()
+        and identical(compiled.case_of(case.values()), case)
+    } by {
+      case_is_rebuilt(compiled, case)
+    }
+
     values = compiled.values_of(case) else fail BadCase.incomplete(position)
     if not is_possible(compiled.case_of(values)) { fail BadCase.impossible(position) }
     record.add(values)
@@ -125,4 +171,62 @@ fn finish<C: Key + Copy + Owned>(
 
   cases = planned.record.cases.map(values => compiled.case_of(values))
   Suite { cases, verdicts, steps: budget - planned.steps_left }
+}
+
+pub spec fn is_shown<C: Key + Copy + Owned>(
+  rule: Rule<C>,
+  cases: [Case<C>],
+  condition: C,
+  pair: Pair,
+) -> Bool {
+  pair.when_true < cases.size
+    and pair.when_false < cases.size
+    and rule.is_pair(condition, cases[pair.when_true], cases[pair.when_false])
+}
+
+pub spec fn is_uncovered<C: Key + Copy + Owned>(
+  rule: Rule<C>,
+  cases: [Case<C>],
+  condition: C,
+) -> Bool {
+  every yes in cases {
+    every no in cases { not rule.is_pair(condition, yes, no) }
+  }
+}
+
+spec fn holds_cases<C: Key + Copy + Owned>(
+  record: Ledger,
+  compiled: Compiled<C>,
+  cases: [Case<C>],
+) -> Bool {
+  record.diagram == compiled.diagram
+    and record.cases.size == cases.size
+    and every at, case in cases {
+      compiled.is_complete(case) and record.cases[at] == numbered(compiled.conditions, case)
+    }
+}
+
+proof fn credit_is_right<C: Key + Copy + Owned>(
+  compiled: Compiled<C>,
+  rule: Rule<C>,
+  cases: [Case<C>],
+  record: Ledger,
+  number: Int,
+) {
+  require compiled.stands_for(rule),
+    holds_cases(record, compiled, cases),
+    0 <= number < compiled.conditions.size
+  claim match record.pairs[number] {
+    some(pair) => is_shown(rule, cases, compiled.conditions[number], pair)
+    none => is_uncovered(rule, cases, compiled.conditions[number])
+  }
+
+  prove every yes in 0..cases.size {
+    every no in 0..cases.size {
+      rule.is_pair(compiled.conditions[number], cases[yes], cases[no])
+        == record.diagram.is_pair(number, record.cases[yes], record.cases[no])
+    }
+  } by {
+    pairs_agree(compiled, rule, number, cases[yes], cases[no])
+  }
 }
