@@ -8,7 +8,11 @@ pub data Found { when_true: List<Bool>, when_false: List<Bool> }
 // and it takes 2^n calls to rule out one that skips n conditions.
 pub type Completer { answers: Map<List<Bool?>, List<Bool>?> }
 
-pub fn Completer.new() -> Completer { Completer { answers: Map() } }
+pub fn Completer.new() -> Completer {
+  claim result.is_empty()
+
+  Completer { answers: Map() }
+}
 
 // Returns none unless both can be completed. Each is completed by itself, since a condition that
 // one of them skipped needn't match the other.
@@ -20,6 +24,16 @@ pub fn Completer.complete_both(
   edit budget: Budget,
   is_possible: fn([Bool]) -> Bool,
 ) -> Found? fails OutOfSteps {
+  claim budget.left <= old budget.left
+  claim if (old self).agrees_with(is_possible) { @agrees_with(is_possible) }
+  claim if succeeds and (old self).agrees_with(is_possible) {
+    match result {
+      some(found) => is_answer(true_seen, found.when_true, is_possible)
+        and is_answer(false_seen, found.when_false, is_possible)
+      none => is_ruled_out(true_seen, is_possible) or is_ruled_out(false_seen, is_possible)
+    }
+  }
+
   // Whichever is cheaper to rule out goes first.
   if @gaps_to_search(false_seen) < @gaps_to_search(true_seen) {
     when_false = try @answer(false_seen, guide, edit budget, is_possible)
@@ -41,6 +55,10 @@ fn Completer.answer(
   edit budget: Budget,
   is_possible: fn([Bool]) -> Bool,
 ) -> List<Bool>? fails OutOfSteps {
+  claim budget.left <= old budget.left
+  claim if (old self).agrees_with(is_possible) { @agrees_with(is_possible) }
+  claim if succeeds and (old self).agrees_with(is_possible) { is_answer(seen, result, is_possible) }
+
   if @answers.get(seen) is some(known) { return known }
 
   answer = complete(seen, guide, edit budget, is_possible)
@@ -58,13 +76,26 @@ fn complete(
   edit budget: Budget,
   is_possible: fn([Bool]) -> Bool,
 ) -> List<Bool>? fails OutOfSteps {
+  claim budget.left <= old budget.left
+  claim if succeeds { is_answer(seen, result, is_possible) }
+
   var values = List<Bool>(), skipped = List<Size>()
   for condition, value in seen {
+    invariant fits(seen[..condition], values) and are_positions(skipped, condition)
+    invariant every done in 0..condition { skipped.has(done) == (seen[done] is none) }
+
     values.push(value else guide[condition])
     if value is none { skipped.push(condition) }
   }
 
+  spec start = values
+  prove every other: List<Bool> { fits(seen, other) == differs_within(skipped, start, other) }
   for count in 0..skipped.size + 1 {
+    invariant values == start and budget.left <= old budget.left
+    invariant every other: List<Bool> {
+      if fits(seen, other) and distance(skipped, start, other) < count { not is_possible(other) }
+    }
+
     if try_flips(edit values, skipped, count, edit budget, is_possible) { return values }
   }
 
@@ -80,17 +111,100 @@ fn try_flips(
   edit budget: Budget,
   is_possible: fn([Bool]) -> Bool,
 ) -> Bool fails OutOfSteps {
+  proved require are_positions(free, values.size) and count <= free.size
+  decreases count
+  claim budget.left <= old budget.left
+  claim if succeeds and result { differs_within(free, old values, values) }
+  claim if succeeds and result { is_possible(values) }
+  claim if succeeds and not result { values == old values }
+  claim if succeeds and not result {
+    every other: List<Bool> {
+      if differs_within(free, values, other) and distance(free, values, other) == count {
+        not is_possible(other)
+      }
+    }
+  }
+
   if count == 0 {
+    prove every other: List<Bool> {
+      if differs_within(free, values, other) and distance(free, values, other) == 0 {
+        other == values
+      }
+    }
+
     budget.spend()
     return is_possible(values)
   }
 
   for last in count - 1..free.size {
+    invariant values == old values and budget.left <= old budget.left
+    invariant every other: List<Bool> {
+      if differs_within(free[..last], values, other)
+          and distance(free[..last], values, other) == count {
+        not is_possible(other)
+      }
+    }
+
     condition = free[last]
     values[condition] = not values[condition]
+
+    // allow(deep-input): a count comes after every smaller one, which takes about 2^count steps.
     if try_flips(edit values, free[..last], count - 1, edit budget, is_possible) { return true }
+    prove every other: List<Bool> {
+      if differs_within(free[..last + 1], old values, other)
+          and distance(free[..last + 1], old values, other) == count {
+        not is_possible(other)
+      }
+    } by {
+      if other[condition] == values[condition] {
+        prove differs_within(free[..last], values, other)
+        prove distance(free[..last], values, other) == distance(free[..last], old values, other)
+      } else {
+        prove differs_within(free[..last], old values, other)
+      }
+    }
+
     values[condition] = not values[condition]
   }
 
   false
+}
+
+// Whether a case has all the values in `seen`.
+pub spec fn fits(seen: [Bool?], values: [Bool]) -> Bool {
+  values.size == seen.size and every at, value in seen { value is none or value == values[at] }
+}
+
+pub spec fn is_ruled_out(seen: [Bool?], is_possible: fn([Bool]) -> Bool) -> Bool {
+  every values: List<Bool> {
+    if fits(seen, values) { not is_possible(values) }
+  }
+}
+
+pub spec fn is_answer(seen: [Bool?], answer: List<Bool>?, is_possible: fn([Bool]) -> Bool) -> Bool {
+  match answer {
+    some(values) => fits(seen, values) and is_possible(values)
+    none => is_ruled_out(seen, is_possible)
+  }
+}
+
+pub spec fn Completer.is_empty(self) -> Bool { @answers.size == 0 }
+
+pub spec fn Completer.agrees_with(self, is_possible: fn([Bool]) -> Bool) -> Bool {
+  every seen, answer in @answers { is_answer(seen, answer, is_possible) }
+}
+
+// Whether these are different positions below `size`, in rising order.
+spec fn are_positions(free: [Size], size: Int) -> Bool {
+  every at, position in free {
+    position < size and every earlier in 0..at { free[earlier] < position }
+  }
+}
+
+spec fn differs_within(free: [Size], one: [Bool], other: [Bool]) -> Bool {
+  other.size == one.size and every at, value in one { value == other[at] or free.has(at) }
+}
+
+spec fn distance(free: [Size], one: [Bool], other: [Bool]) -> Int {
+  free.count(at => one.get(at) != other.get(at))
 }
