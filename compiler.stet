@@ -264,8 +264,8 @@ pub proof fn pairs_agree<C: Key + Copy + Owned>(
   prove compiled.diagram.outcome(yes_values) == rule.holds(yes)
     and compiled.diagram.outcome(no_values) == rule.holds(no)
   prove every at, condition in compiled.conditions {
-    compiled.diagram.reads(yes_values, at) == rule.evaluates(yes, condition)
-      and compiled.diagram.reads(no_values, at) == rule.evaluates(no, condition)
+    compiled.diagram.evaluates(yes_values, at) == rule.evaluates(yes, condition)
+      and compiled.diagram.evaluates(no_values, at) == rule.evaluates(no, condition)
       and yes.get(condition) == yes_values[at]
       and no.get(condition) == no_values[at]
   }

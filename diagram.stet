@@ -30,12 +30,7 @@ pub fn Diagram.trace(self, values: [Bool]) -> Trace {
   var seen = List<Bool?>.filled(@condition_count, none), node = @entry
   while node >= 0 {
     invariant ends_true(@branches, node, values) == @outcome(values)
-    invariant every condition in 0..@condition_count {
-      (seen[condition] is not none or reads(@branches, node, values, condition))
-        == @reads(values, condition)
-    }
-
-    invariant every condition, value in seen { value is none or value == values.get(condition) }
+    invariant @has_seen(values, seen, node)
 
     branch = @branches[node]
     seen[branch.condition] = values[branch.condition]
@@ -72,13 +67,22 @@ pub spec fn reads(branches: [Branch], node: Int, values: [Bool], condition: Int)
 
 pub spec fn Diagram.outcome(self, values: [Bool]) -> Bool { ends_true(@branches, @entry, values) }
 
-pub spec fn Diagram.reads(self, values: [Bool], condition: Int) -> Bool {
+pub spec fn Diagram.evaluates(self, values: [Bool], condition: Int) -> Bool {
   reads(@branches, @entry, values, condition)
 }
 
 pub spec fn Diagram.sees(self, values: [Bool], seen: [Bool?]) -> Bool {
   seen.size == @condition_count and every condition, value in seen {
-    value == if @reads(values, condition) { values.get(condition) } else { none }
+    value == if @evaluates(values, condition) { values.get(condition) } else { none }
+  }
+}
+
+// Whether `seen` has the right values, and lacks only some that are read from `node` on.
+pub spec fn Diagram.has_seen(self, values: [Bool], seen: [Bool?], node: Int) -> Bool {
+  seen.size == @condition_count and every condition, value in seen {
+    (value is none or value == values.get(condition))
+      and @evaluates(values, condition)
+        == (value is not none or reads(@branches, node, values, condition))
   }
 }
 
@@ -92,12 +96,12 @@ pub spec fn Diagram.is_pair(self, condition: Int, when_true: [Bool], when_false:
     and when_false.size == @condition_count
     and 0 <= condition < @condition_count
     and @outcome(when_true) != @outcome(when_false)
-    and @reads(when_true, condition)
-    and @reads(when_false, condition)
+    and @evaluates(when_true, condition)
+    and @evaluates(when_false, condition)
     and when_true[condition]
     and not when_false[condition]
     and every other in 0..@condition_count {
-      if other != condition and @reads(when_true, other) and @reads(when_false, other) {
+      if other != condition and @evaluates(when_true, other) and @evaluates(when_false, other) {
         when_true[other] == when_false[other]
       }
     }
@@ -114,5 +118,37 @@ pub proof fn growing_keeps_routes(before: [Branch], after: [Branch], node: Int, 
 
   if node >= 0 {
     growing_keeps_routes(before, after, next_node(before, node, values), values)
+  }
+}
+
+// A case that agrees with another on all that the other reads takes the same route.
+pub proof fn same_reads_same_route(branches: [Branch], node: Int, one: [Bool], other: [Bool]) {
+  require every condition: Int {
+    if reads(branches, node, one, condition) { one.get(condition) == other.get(condition) }
+  }
+
+  decreases max(node + 1, 0)
+  claim ends_true(branches, node, one) == ends_true(branches, node, other)
+  claim every condition: Int {
+    reads(branches, node, one, condition) == reads(branches, node, other, condition)
+  }
+
+  if 0 <= node < branches.size {
+    prove reads(branches, node, one, branches[node].condition)
+    same_reads_same_route(branches, next_node(branches, node, one), one, other)
+  }
+}
+
+// Only the conditions that are tested at a node or below it can affect where it leads.
+pub proof fn only_lower_nodes_matter(branches: [Branch], node: Int, one: [Bool], other: [Bool]) {
+  require every at, branch in branches {
+    if at <= node { one.get(branch.condition) == other.get(branch.condition) }
+  }
+
+  decreases max(node + 1, 0)
+  claim ends_true(branches, node, one) == ends_true(branches, node, other)
+
+  if 0 <= node < branches.size {
+    only_lower_nodes_matter(branches, next_node(branches, node, one), one, other)
   }
 }

@@ -6,8 +6,10 @@
 // case. Conditions that neither walk needs are never branched on.
 
 import ./budget { Budget, OutOfSteps, is_cache_full }
-import ./completion { Completer, Found }
-import ./diagram { Diagram, Node }
+import ./completion { Completer, Found, fits, is_ruled_out }
+import ./diagram { Diagram, Node, ends_true, only_lower_nodes_matter, same_reads_same_route }
+
+part proofs/search
 
 // Returns a pair, or none if the target has none. The guide only sets the order in which values are
 // tried. Each point that the search visits is one step, as is each call of `is_possible`.
@@ -19,6 +21,16 @@ pub fn find_pair(
   edit budget: Budget,
   is_possible: fn([Bool]) -> Bool,
 ) -> Found? fails OutOfSteps {
+  require target < diagram.condition_count
+  claim budget.left <= old budget.left
+  claim if (old completer).agrees_with(is_possible) { completer.agrees_with(is_possible) }
+  claim if succeeds and (old completer).agrees_with(is_possible) {
+    match result {
+      some(found) => is_possible(found.when_true) and is_possible(found.when_false)
+      none => has_no_pair(diagram, target, is_possible)
+    }
+  }
+
   var search = Search {
     diagram,
     target,
@@ -27,9 +39,25 @@ pub fn find_pair(
     chosen: List<Bool?>.filled(diagram.condition_count, none),
   }
 
-  match search.explore(diagram.entry, diagram.entry, edit completer, edit budget, is_possible) {
-    :found(found) => found
-    :same_outcome | :impossible => none
+  spec nothing = search.chosen
+  ending = search.explore(diagram.entry, diagram.entry, edit completer, edit budget, is_possible)
+  if ending is :found(found) { return found }
+
+  prove if is_hopeless(diagram, target, diagram.entry, diagram.entry, nothing, is_possible) {
+    has_no_pair(diagram, target, is_possible)
+  } by {
+    walks_miss_no_pair(diagram, target, nothing, is_possible)
+  }
+
+  none
+}
+
+// What trying all pairs of assignments would establish.
+pub spec fn has_no_pair(diagram: Diagram, target: Int, is_possible: fn([Bool]) -> Bool) -> Bool {
+  every yes: List<Bool> {
+    every no: List<Bool> {
+      if diagram.is_pair(target, yes, no) { not (is_possible(yes) and is_possible(no)) }
+    }
   }
 }
 
@@ -52,11 +80,26 @@ type Search {
   // An `impossible` can't be kept here, since it depends on the route too.
   dead_ends: Set<Point> = Set(),
 }
+  claim @target < @diagram.condition_count == @chosen.size and @chosen[@target] is none
+  claim are_last_nodes(@diagram, @last_nodes)
+  claim every point in @dead_ends {
+    is_dead_end(@diagram, @target, point.true_walk, point.false_walk, point.chosen)
+  }
 
 // For each condition, the node below which no branch tests it.
 fn last_nodes(diagram: Diagram) -> List<Size> {
+  claim are_last_nodes(diagram, result)
+
   var nodes = List<Size>.filled(diagram.condition_count, diagram.branches.size)
-  for node, branch in reverse diagram.branches { nodes[branch.condition] = node }
+  for node, branch in reverse diagram.branches {
+    invariant nodes.size == diagram.condition_count
+    invariant every done in node..diagram.branches.size {
+      nodes[diagram.branches[done].condition] <= done
+    }
+
+    nodes[branch.condition] = node
+  }
+
   nodes
 }
 
@@ -69,12 +112,32 @@ fn Search.explore(
   edit budget: Budget,
   is_possible: fn([Bool]) -> Bool,
 ) -> Ending fails OutOfSteps {
+  decreases budget.left
+  claim @diagram == old @diagram and @target == old @target
+  claim budget.left <= old budget.left
+  claim if (old completer).agrees_with(is_possible) { completer.agrees_with(is_possible) }
+  claim if succeeds and result is not :found(_) { @chosen == old @chosen }
+  claim if succeeds and result is :same_outcome {
+    is_dead_end(@diagram, @target, from_true, from_false, @chosen)
+  }
+
+  claim if succeeds and (old completer).agrees_with(is_possible) {
+    match result {
+      :found(found) => is_possible(found.when_true) and is_possible(found.when_false)
+      :same_outcome | :impossible =>
+        is_hopeless(@diagram, @target, from_true, from_false, @chosen, is_possible)
+    }
+  }
+
   budget.spend()
   true_walk = @follow(from_true, true)
   false_walk = @follow(from_false, false)
 
   // Walks that have met can only be parted by the target.
-  if true_walk == false_walk and true_walk < @last_nodes[@target] { return :same_outcome }
+  if true_walk == false_walk and true_walk < @last_nodes[@target] {
+    proof met_walks_end_alike(self, true_walk)
+    return :same_outcome
+  }
 
   // The walk that's behind goes first, so that a meeting isn't missed.
   node = max(true_walk, false_walk)
@@ -101,11 +164,15 @@ fn Search.explore(
   if first is :impossible or second is :impossible { return :impossible }
 
   if is_cache_full(@dead_ends.size, @chosen.size) { @dead_ends.clear() }
-  @dead_ends.put(@point(true_walk, false_walk))
+  point = @point(true_walk, false_walk)
+  proof passed_conditions_are_irrelevant(self, point)
+  @dead_ends.put(point)
   :same_outcome
 }
 
 fn Search.point(self, true_walk: Node, false_walk: Node) -> Point {
+  claim result.true_walk == true_walk and result.false_walk == false_walk and @is_at(result)
+
   node = max(true_walk, false_walk)
   chosen = List<Bool?>.filled_by(@chosen.size, at => if @last_nodes[at] <= node {
     @chosen[at]
@@ -122,8 +189,25 @@ fn Search.value_of(self, condition: Size, target_value: Bool) -> Bool? {
 
 // Moves a walk on, until it ends or needs a condition that has no value yet.
 fn Search.follow(self, start: Node, target_value: Bool) -> Node {
+  claim result < 0
+    or (result < @diagram.branches.size
+      and @value_of(@diagram.branches[result].condition, target_value) is none)
+  claim every values: List<Bool> {
+    if fits(@chosen, values) {
+      end_of(@diagram, @target, result, values, target_value)
+        == end_of(@diagram, @target, start, values, target_value)
+    }
+  }
+
   var node = start
   while node >= 0 {
+    invariant every values: List<Bool> {
+      if fits(@chosen, values) {
+        end_of(@diagram, @target, node, values, target_value)
+          == end_of(@diagram, @target, start, values, target_value)
+      }
+    }
+
     branch = @diagram.branches[node]
     value = @value_of(branch.condition, target_value) else break
     node = branch.next(value)
@@ -134,8 +218,20 @@ fn Search.follow(self, start: Node, target_value: Bool) -> Node {
 
 // Returns the values that a finished walk used.
 fn Search.seen_by(self, target_value: Bool) -> List<Bool?> {
+  claim every values: List<Bool> {
+    if fits(@chosen, values) {
+      @diagram.sees(values.with_item_at(@target, target_value), result)
+    }
+  }
+
   var seen = List<Bool?>.filled(@diagram.condition_count, none), node = @diagram.entry
   while node >= 0 {
+    invariant every values: List<Bool> {
+      if fits(@chosen, values) {
+        @diagram.has_seen(values.with_item_at(@target, target_value), seen, node)
+      }
+    }
+
     branch = @diagram.branches[node]
     value = @value_of(branch.condition, target_value) else panic("the walk has ended")
     seen[branch.condition] = value
