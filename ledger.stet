@@ -39,6 +39,10 @@ pub spec fn shows(diagram: Diagram, cases: [List<Bool>], condition: Int, pair: P
     and diagram.is_pair(condition, cases[pair.when_true], cases[pair.when_false])
 }
 
+pub spec fn Ledger.extends(self, earlier: Ledger) -> Bool {
+  @diagram == earlier.diagram and earlier.cases.is_prefix_of(@cases)
+}
+
 pub fn Ledger.new(take diagram: Diagram) -> Ledger {
   claim result.diagram == old diagram and result.cases.is_empty()
 

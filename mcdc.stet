@@ -165,7 +165,7 @@ fn finish<C: Key + Copy + Owned>(
   for number, condition in compiled.conditions {
     verdicts[condition] = match planned.record.pairs[number] {
       some(pair) => :pair(pair)
-      none => if planned.has_no_pair[number] { :no_pair } else { :undecided }
+      none => if planned.is_pairless[number] { :no_pair } else { :undecided }
     }
   }
 

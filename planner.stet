@@ -7,29 +7,50 @@ import random
 import ./budget { Budget }
 import ./completion { Completer, Found }
 import ./ledger { Ledger }
-import ./search { find_pair }
+import ./search { find_pair, has_no_pair }
 
 pub type Planner {
   pub readonly record: Ledger,
-  pub readonly has_no_pair: List<Bool>,
+  pub readonly is_pairless: List<Bool>,
   pub readonly steps_left: Size,
   completer: Completer = Completer.new(),
   // The seed is fixed, so the same call always gives the same suite.
   rng: random.Rng = random.new(0),
 }
+  claim @is_pairless.size == @record.diagram.condition_count
 
 // `scale` is the turn's length, as a multiple of a first turn's.
-type Turn { target: Size, scale: Int }
+type Turn { target: Size, scale: Int } where scale >= 1
 
 // Adds cases until every condition is settled or the steps run out.
 pub fn plan(take record: Ledger, steps: Size, is_possible: fn([Bool]) -> Bool) -> Planner {
+  claim terminates
+  claim result.record.extends(old record) and result.steps_left <= steps
+  claim result.steps_left == 0
+    or every target in 0..result.is_pairless.size { result.is_settled(target) }
+  claim if every case in (old record).cases { is_possible(case) } { result.is_sound(is_possible) }
+
   count = record.diagram.condition_count
-  var planner = Planner { record, has_no_pair: List.filled(count, false), steps_left: steps }
+  var planner = Planner { record, is_pairless: List.filled(count, false), steps_left: steps }
 
   var turns = Deque<Turn>()
-  for target in 0..count { turns.push_back(Turn { target, scale: 1 }) }
+  for target in 0..count {
+    invariant every queued in 0..target { has_turn(turns.items(), queued) }
+
+    turns.push_back(Turn { target, scale: 1 })
+  }
 
   while planner.steps_left > 0 and turns.pop_front() is some(turn) {
+    decreases (planner.steps_left, turns.size)
+    invariant planner.record.extends(old record) and planner.steps_left <= steps
+    invariant every target in 0..count {
+      planner.is_settled(target) or has_turn(turns.items(), target)
+    }
+
+    invariant if every case in (old record).cases { is_possible(case) } {
+      planner.is_sound(is_possible)
+    }
+
     planner.take_turn(turn, is_possible)
     if not planner.is_settled(turn.target) {
       turns.push_back(Turn { ..turn, scale: 2 * turn.scale })
@@ -42,6 +63,10 @@ pub fn plan(take record: Ledger, steps: Size, is_possible: fn([Bool]) -> Bool) -
 // One long search can establish that there's no pair. But an early choice that's impossible can
 // hold it up for good, so it's followed by short ones that start from other guides.
 fn Planner.take_turn(edit self, turn: Turn, is_possible: fn([Bool]) -> Bool) {
+  claim @follows(old self)
+  claim if (old self).is_sound(is_possible) { @is_sound(is_possible) }
+  claim @is_settled(turn.target) or @steps_left == 0 or @steps_left < old @steps_left
+
   if @is_settled(turn.target) { return }
 
   // This is enough for any rule with no repeats and nothing impossible.
@@ -50,13 +75,17 @@ fn Planner.take_turn(edit self, turn: Turn, is_possible: fn([Bool]) -> Bool) {
 
   probes = (turn.scale - 1).isqrt()
   for _ in 0..probes {
+    invariant @follows(old self)
+    invariant if (old self).is_sound(is_possible) { @is_sound(is_possible) }
+    invariant @is_settled(turn.target) or @steps_left == 0 or @steps_left < old @steps_left
+
     if @is_settled(turn.target) or @steps_left == 0 { return }
     @attempt(turn.target, @random_guide(), first_turn * probes, is_possible)
   }
 }
 
-fn Planner.is_settled(self, target: Size) -> Bool {
-  @record.pairs[target] is not none or @has_no_pair[target]
+pub fn Planner.is_settled(self, target: Size) -> Bool {
+  @record.pairs[target] is not none or @is_pairless[target]
 }
 
 // Searches for at most `steps`, and records the answer if there is one.
@@ -67,6 +96,11 @@ fn Planner.attempt(
   steps: Int,
   is_possible: fn([Bool]) -> Bool,
 ) {
+  require steps > 0
+  claim @follows(old self)
+  claim if (old self).is_sound(is_possible) { @is_sound(is_possible) }
+  claim @is_settled(target) or @steps_left == 0 or @steps_left < old @steps_left
+
   allowance = min(steps, @steps_left)
   @steps_left -= allowance
   var budget = Budget.new(allowance)
@@ -84,7 +118,7 @@ fn Planner.attempt(
   @steps_left += budget.left
   match answer {
     some(found) => @keep(target, found)
-    none => @has_no_pair[target] = true
+    none => @is_pairless[target] = true
   }
 }
 
@@ -110,10 +144,32 @@ fn Planner.random_guide(edit self) -> List<Bool> {
   }
 
   var guide = @record.cases[@rng.below(@record.cases.size)]
-  while @rng.chance(0.6) {
+  for _ in 0..@rng.below(5) {
     at = @rng.below(count)
     guide[at] = not guide[at]
   }
 
   guide
+}
+
+spec fn has_turn(turns: [Turn], target: Int) -> Bool {
+  any turn in turns { turn.target == target }
+}
+
+// Every case is possible, and a condition is only called pairless if it is.
+pub spec fn Planner.is_sound(self, is_possible: fn([Bool]) -> Bool) -> Bool {
+  @completer.agrees_with(is_possible)
+    and (every case in @record.cases { is_possible(case) })
+    and every target, is_pairless in @is_pairless {
+      if is_pairless { has_no_pair(@record.diagram, target, is_possible) }
+    }
+}
+
+// No case or answer has been lost since `earlier`, and no steps have been gained.
+spec fn Planner.follows(self, earlier: Planner) -> Bool {
+  @record.extends(earlier.record)
+    and @steps_left <= earlier.steps_left
+    and every target in 0..@is_pairless.size {
+      @is_settled(target) or not earlier.is_settled(target)
+    }
 }

@@ -113,6 +113,7 @@ fn Search.explore(
   is_possible: fn([Bool]) -> Bool,
 ) -> Ending fails OutOfSteps {
   decreases budget.left
+  claim terminates
   claim @diagram == old @diagram and @target == old @target
   claim budget.left <= old budget.left
   claim if (old completer).agrees_with(is_possible) { completer.agrees_with(is_possible) }
