@@ -127,17 +127,19 @@ pub fn Compiled.values_of(self, case: Case<C>) -> List<Bool>? {
   values
 }
 
-pub fn Compiled.case_of(self, values: [Bool]) -> Case<C> {
-  require values.size == @conditions.size
+pub fn Compiled.case_of(self, values: [Bool]) -> Case<C> { case_of(@conditions, values) }
+
+pub fn case_of<C: Key + Copy + Owned>(conditions: [C], values: [Bool]) -> Case<C> {
+  require values.size == conditions.size < 1 << 32
   claim never panics
-  claim if @is_numbering() { result.keys() == @conditions and result.values() == values }
+  claim if are_distinct(conditions) { result.keys() == conditions and result.values() == values }
 
   var case = Map<C, Bool>()
-  case.reserve(@conditions.size)
-  for number, condition in @conditions {
+  case.reserve(conditions.size)
+  for number, condition in conditions {
     invariant case.size <= number
-    invariant if @is_numbering() {
-      case.keys() == @conditions[..number] and case.values() == values[..number]
+    invariant if are_distinct(conditions) {
+      case.keys() == conditions[..number] and case.values() == values[..number]
     }
 
     case[condition] = values[number]
@@ -151,9 +153,9 @@ pub spec fn numbered<C: Key + Copy + Owned>(conditions: [C], case: Case<C>) -> [
   conditions.map(condition => case.get(condition) == true)
 }
 
-pub spec fn Compiled.is_numbering(self) -> Bool {
-  every later in 0..@conditions.size {
-    every earlier in 0..later { @conditions[earlier] != @conditions[later] }
+pub spec fn are_distinct<C: Key + Copy + Owned>(conditions: [C]) -> Bool {
+  every later in 0..conditions.size {
+    every earlier in 0..later { conditions[earlier] != conditions[later] }
   }
 }
 
@@ -164,7 +166,7 @@ pub spec fn Compiled.is_complete(self, case: Case<C>) -> Bool {
 // Whether the diagram has the rule's outcome, and evaluates the same conditions, for every case.
 pub spec fn Compiled.stands_for(self, rule: Rule<C>) -> Bool {
   @diagram.condition_count == @conditions.size
-    and @is_numbering()
+    and are_distinct(@conditions)
     and (every condition: C { @conditions.has(condition) == rule.mentions(condition) })
     and every case: Case<C> {
       leads_to(
@@ -277,11 +279,7 @@ pub proof fn pairs_agree<C: Key + Copy + Owned>(
   }
 }
 
-// A case that has just the rule's conditions, in order, is the one that `case_of` builds.
-pub proof fn case_is_rebuilt<C: Key + Copy + Owned>(compiled: Compiled<C>, case: Case<C>) {
+pub proof fn values_read_back<C: Key + Copy + Owned>(compiled: Compiled<C>, case: Case<C>) {
   require case.keys() == compiled.conditions
   claim compiled.is_complete(case) and numbered(compiled.conditions, case) == case.values()
-  claim identical(compiled.case_of(case.values()), case)
-
-  maps_go_by_entries()
 }

@@ -9,10 +9,13 @@
 
 pub module
 
-import ./compiler { Compiled, case_is_rebuilt, compile, numbered, pairs_agree }
+import ./compiler { Compiled, case_of, compile, numbered, pairs_agree, values_read_back }
 import ./ledger { Ledger }
-import ./planner { plan }
+import ./planner { Planner, plan }
 import ./rules
+import ./search { has_no_pair }
+
+part terms, proofs/mcdc
 
 pub type Rule<C: Key> = rules.Rule<C>
 pub type Case<C: Key> = rules.Case<C>
@@ -55,8 +58,13 @@ pub fn generate<C: Key + Copy + Owned>(
   is_possible: fn(Case<C>) -> Bool,
   budget: Size = default_budget,
 ) -> Suite<C> {
+  claim result.judges_each_condition(rule)
+    and result.has_true_pairs(rule)
+    and result.keeps_to(budget)
+  claim result.is_feasible(rule, is_possible) and result.misses_no_pair(rule, is_possible)
+
   compiled = compile(rule)
-  finish(compiled, Ledger.new(compiled.diagram), is_possible, budget)
+  finish(rule, compiled, Ledger.new(compiled.diagram), is_possible, budget)
 }
 
 // Like `generate`, but starts from existing cases, and searches only for what they don't cover.
@@ -67,8 +75,17 @@ pub fn extend<C: Key + Copy + Owned>(
   is_possible: fn(Case<C>) -> Bool,
   budget: Size = default_budget,
 ) -> Suite<C> fails BadCase {
+  claim succeeds == are_possible(rule, cases, is_possible)
+  claim if succeeds {
+    result.judges_each_condition(rule) and result.has_true_pairs(rule) and result.keeps_to(budget)
+  }
+
+  claim if succeeds {
+    result.is_feasible(rule, is_possible) and result.misses_no_pair(rule, is_possible)
+  }
+
   compiled = compile(rule)
-  finish(compiled, ledger_of(compiled, cases, is_possible), is_possible, budget)
+  finish(rule, compiled, ledger_of(compiled, cases, is_possible), is_possible, budget)
 }
 
 // Reports which conditions have a pair among the cases. Conditions that the rule doesn't mention
@@ -78,10 +95,7 @@ pub fn coverage<C: Key + Copy + Owned>(
   cases: [Case<C>],
   is_possible: fn(Case<C>) -> Bool,
 ) -> Coverage<C> fails BadCase {
-  claim if every case in cases { case.keys() == rule.conditions() and is_possible(case) } {
-    succeeds
-  }
-
+  claim succeeds == are_possible(rule, cases, is_possible)
   claim if succeeds {
     every condition: C {
       rule.mentions(condition) == (result.pairs.has(condition) or result.uncovered.has(condition))
@@ -128,21 +142,14 @@ fn ledger_of<C: Key + Copy + Owned>(
     every values in result.cases { is_possible(compiled.case_of(values)) }
   }
 
-  claim if every case in cases { case.keys() == compiled.conditions and is_possible(case) } {
-    succeeds
-  }
+  claim succeeds == every case in cases { is_possible_case(compiled.conditions, case, is_possible) }
 
   var record = Ledger.new(compiled.diagram)
   for position, case in cases {
     invariant holds_cases(record, compiled, cases[..position])
     invariant every values in record.cases { is_possible(compiled.case_of(values)) }
-
-    prove if case.keys() == compiled.conditions {
-      compiled.is_complete(case)
-        and numbered(compiled.conditions, case) == case.values()
-        and identical(compiled.case_of(case.values()), case)
-    } by {
-      case_is_rebuilt(compiled, case)
+    invariant every done in cases[..position] {
+      is_possible_case(compiled.conditions, done, is_possible)
     }
 
     values = compiled.values_of(case) else fail BadCase.incomplete(position)
@@ -154,79 +161,65 @@ fn ledger_of<C: Key + Copy + Owned>(
 }
 
 fn finish<C: Key + Copy + Owned>(
+  rule: Rule<C>,
   compiled: Compiled<C>,
   take record: Ledger,
   is_possible: fn(Case<C>) -> Bool,
   budget: Size,
 ) -> Suite<C> {
+  proved require compiled.stands_for(rule)
+    and compiled.conditions == rule.conditions()
+    and record.diagram == compiled.diagram
+  claim result.judges_each_condition(rule)
+    and result.has_true_pairs(rule)
+    and result.keeps_to(budget)
+  claim if every values in (old record).cases { is_possible(compiled.case_of(values)) } {
+    result.is_feasible(rule, is_possible) and result.misses_no_pair(rule, is_possible)
+  }
+
   planned = plan(record, budget, values => is_possible(compiled.case_of(values)))
 
   var verdicts = Map<C, Verdict>()
   for number, condition in compiled.conditions {
-    verdicts[condition] = match planned.record.pairs[number] {
-      some(pair) => :pair(pair)
-      none => if planned.is_pairless[number] { :no_pair } else { :undecided }
-    }
+    invariant verdicts.keys() == compiled.conditions[..number]
+    invariant every done in 0..number { verdicts.values()[done] == verdict_of(planned, done) }
+
+    verdicts[condition] = verdict_of(planned, number)
   }
 
   cases = planned.record.cases.map(values => compiled.case_of(values))
+  prove every case in cases {
+    case.keys() == compiled.conditions
+      and compiled.is_complete(case)
+      and numbered(compiled.conditions, case) == case.values()
+  } by {
+    values_read_back(compiled, case)
+  }
+
+  prove holds_cases(planned.record, compiled, cases)
+  prove every number, condition in compiled.conditions {
+    match planned.record.pairs[number] {
+      some(pair) => is_shown(rule, cases, condition, pair)
+      none => is_uncovered(rule, cases, condition)
+    }
+  } by {
+    credit_is_right(compiled, rule, cases, planned.record, number)
+  }
+
+  prove every number, condition in compiled.conditions {
+    if has_no_pair(compiled.diagram, number, values => is_possible(compiled.case_of(values))) {
+      has_no_possible_pair(rule, condition, is_possible)
+    }
+  } by {
+    no_pair_carries_over(compiled, rule, number, is_possible)
+  }
+
   Suite { cases, verdicts, steps: budget - planned.steps_left }
 }
 
-pub spec fn is_shown<C: Key + Copy + Owned>(
-  rule: Rule<C>,
-  cases: [Case<C>],
-  condition: C,
-  pair: Pair,
-) -> Bool {
-  pair.when_true < cases.size
-    and pair.when_false < cases.size
-    and rule.is_pair(condition, cases[pair.when_true], cases[pair.when_false])
-}
-
-pub spec fn is_uncovered<C: Key + Copy + Owned>(
-  rule: Rule<C>,
-  cases: [Case<C>],
-  condition: C,
-) -> Bool {
-  every yes in cases {
-    every no in cases { not rule.is_pair(condition, yes, no) }
-  }
-}
-
-spec fn holds_cases<C: Key + Copy + Owned>(
-  record: Ledger,
-  compiled: Compiled<C>,
-  cases: [Case<C>],
-) -> Bool {
-  record.diagram == compiled.diagram
-    and record.cases.size == cases.size
-    and every at, case in cases {
-      compiled.is_complete(case) and record.cases[at] == numbered(compiled.conditions, case)
-    }
-}
-
-proof fn credit_is_right<C: Key + Copy + Owned>(
-  compiled: Compiled<C>,
-  rule: Rule<C>,
-  cases: [Case<C>],
-  record: Ledger,
-  number: Int,
-) {
-  require compiled.stands_for(rule),
-    holds_cases(record, compiled, cases),
-    0 <= number < compiled.conditions.size
-  claim match record.pairs[number] {
-    some(pair) => is_shown(rule, cases, compiled.conditions[number], pair)
-    none => is_uncovered(rule, cases, compiled.conditions[number])
-  }
-
-  prove every yes in 0..cases.size {
-    every no in 0..cases.size {
-      rule.is_pair(compiled.conditions[number], cases[yes], cases[no])
-        == record.diagram.is_pair(number, record.cases[yes], record.cases[no])
-    }
-  } by {
-    pairs_agree(compiled, rule, number, cases[yes], cases[no])
+fn verdict_of(planned: Planner, number: Size) -> Verdict {
+  match planned.record.pairs[number] {
+    some(pair) => :pair(pair)
+    none => if planned.is_pairless[number] { :no_pair } else { :undecided }
   }
 }

@@ -1,9 +1,23 @@
 // This file is only here for its proofs. A function that takes a closure is proved for the closures
 // that it's given, so these pass one that can stand for any: a lookup in an arbitrary list.
-import ./mcdc { Case, Coverage, Rule }
+import ./mcdc { Case, Rule, Suite }
 
 pub type Entries = List<MapEntry<Int, Bool>>
 
-pub fn coverage_for_any(rule: Rule<Int>, cases: [Case<Int>], possible: [Entries]) -> Coverage<Int> {
-  mcdc.coverage(rule, cases, case => possible.has(case.entry_list()))
+// The coverage check accepts a generated suite, and credits just the conditions that have a pair.
+pub fn generated_suite_passes(rule: Rule<Int>, possible: [Entries], budget: Size) -> Bool {
+  claim succeeds and result
+
+  suite = mcdc.generate(rule, case => possible.has(case.entry_list()), budget)
+  report = mcdc.coverage(rule, suite.cases, case => possible.has(case.entry_list()))
+  suite.verdicts.all((condition, verdict) => (verdict is :pair(_)) == report.pairs.has(condition))
+}
+
+pub fn extend_for_any(
+  rule: Rule<Int>,
+  cases: [Case<Int>],
+  possible: [Entries],
+  budget: Size,
+) -> Suite<Int> {
+  mcdc.extend(rule, cases, case => possible.has(case.entry_list()), budget)
 }

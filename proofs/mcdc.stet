@@ -1,0 +1,68 @@
+// What's known of the diagram and the ledger carries over to the user's rule and cases.
+part of mcdc
+
+spec fn holds_cases<C: Key + Copy + Owned>(
+  record: Ledger,
+  compiled: Compiled<C>,
+  cases: [Case<C>],
+) -> Bool {
+  record.diagram == compiled.diagram
+    and record.cases.size == cases.size
+    and every at, case in cases {
+      compiled.is_complete(case) and record.cases[at] == numbered(compiled.conditions, case)
+    }
+}
+
+proof fn credit_is_right<C: Key + Copy + Owned>(
+  compiled: Compiled<C>,
+  rule: Rule<C>,
+  cases: [Case<C>],
+  record: Ledger,
+  number: Int,
+) {
+  require compiled.stands_for(rule),
+    holds_cases(record, compiled, cases),
+    0 <= number < compiled.conditions.size
+  claim match record.pairs[number] {
+    some(pair) => is_shown(rule, cases, compiled.conditions[number], pair)
+    none => is_uncovered(rule, cases, compiled.conditions[number])
+  }
+
+  prove every yes in 0..cases.size {
+    every no in 0..cases.size {
+      rule.is_pair(compiled.conditions[number], cases[yes], cases[no])
+        == record.diagram.is_pair(number, record.cases[yes], record.cases[no])
+    }
+  } by {
+    pairs_agree(compiled, rule, number, cases[yes], cases[no])
+  }
+}
+
+proof fn no_pair_carries_over<C: Key + Copy + Owned>(
+  compiled: Compiled<C>,
+  rule: Rule<C>,
+  number: Int,
+  is_possible: fn(Case<C>) -> Bool,
+) {
+  require compiled.stands_for(rule),
+    compiled.conditions == rule.conditions(),
+    0 <= number < compiled.conditions.size
+  require has_no_pair(compiled.diagram, number, values => is_possible(compiled.case_of(values)))
+  claim has_no_possible_pair(rule, compiled.conditions[number], is_possible)
+
+  prove every yes: Case<C> {
+    every no: Case<C> {
+      if is_possible_case(rule.conditions(), yes, is_possible)
+          and is_possible_case(rule.conditions(), no, is_possible) {
+        not rule.is_pair(compiled.conditions[number], yes, no)
+      }
+    }
+  } by {
+    pairs_agree(compiled, rule, number, yes, no)
+    prove not compiled.diagram.is_pair(
+      number,
+      numbered(compiled.conditions, yes),
+      numbered(compiled.conditions, no),
+    )
+  }
+}

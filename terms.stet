@@ -1,0 +1,99 @@
+// The package's claims are written in terms of these definitions, and of `Rule.is_pair`.
+part of mcdc
+
+// There's a verdict for each condition, and each case has a value for each.
+pub spec fn Suite.judges_each_condition<C: Key + Copy + Owned>(self, rule: Rule<C>) -> Bool {
+  (every condition: C { @verdicts.has(condition) == rule.mentions(condition) })
+    and every case in @cases { case.keys() == rule.conditions() }
+}
+
+// Each pair is real, and the cases hold none for a condition that wasn't given one.
+pub spec fn Suite.has_true_pairs<C: Key + Copy + Owned>(self, rule: Rule<C>) -> Bool {
+  every condition, verdict in @verdicts {
+    match verdict {
+      :pair(pair) => is_shown(rule, @cases, condition, pair)
+      :no_pair | :undecided => is_uncovered(rule, @cases, condition)
+    }
+  }
+}
+
+// Nothing is undecided unless the whole budget was spent.
+pub spec fn Suite.keeps_to(self, budget: Int) -> Bool {
+  @steps <= budget
+    and every _, verdict in @verdicts { verdict is not :undecided or @steps == budget }
+}
+
+// Every case is possible, and so the coverage check accepts them.
+pub spec fn Suite.is_feasible<C: Key + Copy + Owned>(
+  self,
+  rule: Rule<C>,
+  is_possible: fn(Case<C>) -> Bool,
+) -> Bool {
+  (every case in @cases { is_possible(case) }) and are_possible(rule, @cases, is_possible)
+}
+
+pub spec fn Suite.misses_no_pair<C: Key + Copy + Owned>(
+  self,
+  rule: Rule<C>,
+  is_possible: fn(Case<C>) -> Bool,
+) -> Bool {
+  every condition, verdict in @verdicts {
+    if verdict is :no_pair { has_no_possible_pair(rule, condition, is_possible) }
+  }
+}
+
+// What trying all pairs of assignments would establish.
+pub spec fn has_no_possible_pair<C: Key + Copy + Owned>(
+  rule: Rule<C>,
+  condition: C,
+  is_possible: fn(Case<C>) -> Bool,
+) -> Bool {
+  every yes: Case<C> {
+    every no: Case<C> {
+      if is_possible_case(rule.conditions(), yes, is_possible)
+          and is_possible_case(rule.conditions(), no, is_possible) {
+        not rule.is_pair(condition, yes, no)
+      }
+    }
+  }
+}
+
+// The case has a value for each condition, and those values are a possible combination.
+pub spec fn is_possible_case<C: Key + Copy + Owned>(
+  conditions: [C],
+  case: Case<C>,
+  is_possible: fn(Case<C>) -> Bool,
+) -> Bool {
+  conditions.size < 1 << 32  // This is the most that a Map can hold.
+    and (every condition in conditions { case.has(condition) })
+    and is_possible(case_of(conditions, numbered(conditions, case)))
+}
+
+pub spec fn are_possible<C: Key + Copy + Owned>(
+  rule: Rule<C>,
+  cases: [Case<C>],
+  is_possible: fn(Case<C>) -> Bool,
+) -> Bool {
+  every case in cases { is_possible_case(rule.conditions(), case, is_possible) }
+}
+
+pub spec fn is_shown<C: Key + Copy + Owned>(
+  rule: Rule<C>,
+  cases: [Case<C>],
+  condition: C,
+  pair: Pair,
+) -> Bool {
+  pair.when_true < cases.size
+    and pair.when_false < cases.size
+    and rule.is_pair(condition, cases[pair.when_true], cases[pair.when_false])
+}
+
+pub spec fn is_uncovered<C: Key + Copy + Owned>(
+  rule: Rule<C>,
+  cases: [Case<C>],
+  condition: C,
+) -> Bool {
+  every yes in cases {
+    every no in cases { not rule.is_pair(condition, yes, no) }
+  }
+}
