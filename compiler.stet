@@ -55,21 +55,6 @@ fn add_branches<C: Key + Copy + Owned>(
       undecided = if deciding { if_false } else { if_true }
       var rest = undecided
       for at, part in reverse parts {
-        invariant rest < branches.size and (old branches).is_prefix_of(branches)
-        invariant every case: Case<C> {
-          parts_lead_to(
-            parts,
-            at,
-            deciding,
-            case,
-            conditions.keys(),
-            branches,
-            rest,
-            decided,
-            undecided,
-          )
-        }
-
         spec before = branches
         spec following = rest
         (on_true, on_false) = if deciding { (decided, rest) } else { (rest, decided) }
@@ -137,7 +122,6 @@ pub fn case_of<C: Key + Copy + Owned>(conditions: [C], values: [Bool]) -> Case<C
   var case = Map<C, Bool>()
   case.reserve(conditions.size)
   for number, condition in conditions {
-    invariant case.size <= number
     invariant if are_distinct(conditions) {
       case.keys() == conditions[..number] and case.values() == values[..number]
     }
@@ -265,12 +249,6 @@ pub proof fn pairs_agree<C: Key + Copy + Owned>(
   spec no_values = numbered(compiled.conditions, no)
   prove compiled.diagram.outcome(yes_values) == rule.holds(yes)
     and compiled.diagram.outcome(no_values) == rule.holds(no)
-  prove every at, condition in compiled.conditions {
-    compiled.diagram.evaluates(yes_values, at) == rule.evaluates(yes, condition)
-      and compiled.diagram.evaluates(no_values, at) == rule.evaluates(no, condition)
-      and yes.get(condition) == yes_values[at]
-      and no.get(condition) == no_values[at]
-  }
 
   prove every other: C {
     if rule.evaluates(yes, other) { compiled.conditions.has(other) }

@@ -89,7 +89,6 @@ fn complete(
   }
 
   spec start = values
-  prove every other: List<Bool> { fits(seen, other) == differs_within(skipped, start, other) }
   for count in 0..skipped.size + 1 {
     invariant values == start and budget.left <= old budget.left
     invariant every other: List<Bool> {
@@ -126,18 +125,14 @@ fn try_flips(
   }
 
   if count == 0 {
-    prove every other: List<Bool> {
-      if differs_within(free, values, other) and distance(free, values, other) == 0 {
-        other == values
-      }
-    }
-
     budget.spend()
     return is_possible(values)
   }
 
   for last in count - 1..free.size {
     invariant values == old values and budget.left <= old budget.left
+
+    // Every choice of flips that all come before `last` has been tried.
     invariant every other: List<Bool> {
       if differs_within(free[..last], values, other)
           and distance(free[..last], values, other) == count {
@@ -150,20 +145,6 @@ fn try_flips(
 
     // allow(deep-input): a count comes after every smaller one, which takes about 2^count steps.
     if try_flips(edit values, free[..last], count - 1, edit budget, is_possible) { return true }
-    prove every other: List<Bool> {
-      if differs_within(free[..last + 1], old values, other)
-          and distance(free[..last + 1], old values, other) == count {
-        not is_possible(other)
-      }
-    } by {
-      if other[condition] == values[condition] {
-        prove differs_within(free[..last], values, other)
-        prove distance(free[..last], values, other) == distance(free[..last], old values, other)
-      } else {
-        prove differs_within(free[..last], old values, other)
-      }
-    }
-
     values[condition] = not values[condition]
   }
 

@@ -29,7 +29,6 @@ pub fn Diagram.trace(self, values: [Bool]) -> Trace {
 
   var seen = List<Bool?>.filled(@condition_count, none), node = @entry
   while node >= 0 {
-    invariant ends_true(@branches, node, values) == @outcome(values)
     invariant @has_seen(values, seen, node)
 
     branch = @branches[node]
@@ -134,7 +133,6 @@ pub proof fn same_reads_same_route(branches: [Branch], node: Int, one: [Bool], o
   }
 
   if 0 <= node < branches.size {
-    prove reads(branches, node, one, branches[node].condition)
     same_reads_same_route(branches, next_node(branches, node, one), one, other)
   }
 }

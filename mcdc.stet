@@ -119,9 +119,6 @@ pub fn coverage<C: Key + Copy + Owned>(
       compiled.conditions[..number].has(other) == (pairs.has(other) or uncovered.has(other))
     }
 
-    invariant every done, pair in pairs { is_shown(rule, cases, done, pair) }
-    invariant every done in uncovered { is_uncovered(rule, cases, done) }
-
     proof credit_is_right(compiled, rule, cases, record, number)
     match record.pairs[number] {
       some(pair) => pairs[condition] = pair
@@ -146,12 +143,6 @@ fn ledger_of<C: Key + Copy + Owned>(
 
   var record = Ledger.new(compiled.diagram)
   for position, case in cases {
-    invariant holds_cases(record, compiled, cases[..position])
-    invariant every values in record.cases { is_possible(compiled.case_of(values)) }
-    invariant every done in cases[..position] {
-      is_possible_case(compiled.conditions, done, is_possible)
-    }
-
     values = compiled.values_of(case) else fail BadCase.incomplete(position)
     if not is_possible(compiled.case_of(values)) { fail BadCase.impossible(position) }
     record.add(values)

@@ -30,14 +30,7 @@ fn Rule.add_conditions<C: Key + Copy + Owned>(self, edit found: Set<C>) {
   match self {
     :condition(condition) => found.add(condition)
     :negated(inner) => inner.add_conditions(edit found)
-    :all_of(parts) | :any_of(parts) => for at, part in parts {
-      invariant every other: C {
-        found.has(other)
-          == ((old found).has(other) or any done in 0..at { parts[done].mentions(other) })
-      }
-
-      part.add_conditions(edit found)
-    }
+    :all_of(parts) | :any_of(parts) => for part in parts { part.add_conditions(edit found) }
   }
 }
 

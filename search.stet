@@ -91,14 +91,7 @@ fn last_nodes(diagram: Diagram) -> List<Size> {
   claim are_last_nodes(diagram, result)
 
   var nodes = List<Size>.filled(diagram.condition_count, diagram.branches.size)
-  for node, branch in reverse diagram.branches {
-    invariant nodes.size == diagram.condition_count
-    invariant every done in node..diagram.branches.size {
-      nodes[diagram.branches[done].condition] <= done
-    }
-
-    nodes[branch.condition] = node
-  }
+  for node, branch in reverse diagram.branches { nodes[branch.condition] = node }
 
   nodes
 }
@@ -202,13 +195,6 @@ fn Search.follow(self, start: Node, target_value: Bool) -> Node {
 
   var node = start
   while node >= 0 {
-    invariant every values: List<Bool> {
-      if fits(@chosen, values) {
-        end_of(@diagram, @target, node, values, target_value)
-          == end_of(@diagram, @target, start, values, target_value)
-      }
-    }
-
     branch = @diagram.branches[node]
     value = @value_of(branch.condition, target_value) else break
     node = branch.next(value)

@@ -59,10 +59,5 @@ proof fn no_pair_carries_over<C: Key + Copy + Owned>(
     }
   } by {
     pairs_agree(compiled, rule, number, yes, no)
-    prove not compiled.diagram.is_pair(
-      number,
-      numbered(compiled.conditions, yes),
-      numbered(compiled.conditions, no),
-    )
   }
 }

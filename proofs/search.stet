@@ -74,20 +74,6 @@ spec fn Search.is_at(self, point: Point) -> Bool {
 proof fn met_walks_end_alike(search: Search, node: Int) {
   require node < search.last_nodes[search.target]
   claim is_dead_end(search.diagram, search.target, node, node, search.chosen)
-
-  prove every values: List<Bool> {
-    if fits(search.chosen, values) {
-      end_of(search.diagram, search.target, node, values, true)
-        == end_of(search.diagram, search.target, node, values, false)
-    }
-  } by {
-    only_lower_nodes_matter(
-      search.diagram.branches,
-      node,
-      values.with_item_at(search.target, true),
-      values.with_item_at(search.target, false),
-    )
-  }
 }
 
 // A dead end is still one, whatever values are given to the conditions that the walks have passed.
@@ -107,7 +93,6 @@ proof fn passed_conditions_are_irrelevant(search: Search, point: Point) {
     }
   } by {
     spec filled = range_list(0, values.size).map(at => search.chosen[at] else values[at])
-    prove fits(search.chosen, filled)
     only_lower_nodes_matter(
       branches,
       point.true_walk,
@@ -144,7 +129,5 @@ proof fn walks_miss_no_pair(
     prove fits(nothing, merged)
     same_reads_same_route(diagram.branches, diagram.entry, yes, merged.with_item_at(target, true))
     same_reads_same_route(diagram.branches, diagram.entry, no, merged.with_item_at(target, false))
-    prove never_occurs(diagram, merged.with_item_at(target, true), is_possible)
-      or never_occurs(diagram, merged.with_item_at(target, false), is_possible)
   }
 }
