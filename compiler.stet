@@ -5,6 +5,8 @@ import ./diagram {
 }
 import ./rules { Case, Rule }
 
+part proofs/compiler
+
 // A condition's number in the diagram is its position in `conditions`.
 pub data Compiled<C: Key + Copy + Owned> { conditions: List<C>, diagram: Diagram }
   where conditions.size < 1 << 32  // They came from a Set, so a Map has room for them too.
@@ -51,50 +53,18 @@ fn add_branches<C: Key + Copy + Owned>(
     :all_of(parts) | :any_of(parts) => {
       // A part with this outcome decides the whole, and any other passes on to the next part.
       deciding = rule is :any_of(_)
-      decided = if deciding { if_true } else { if_false }
-      undecided = if deciding { if_false } else { if_true }
+      (decided, undecided) = if deciding { (if_true, if_false) } else { (if_false, if_true) }
+      spec chain = Chain { parts, deciding, conditions: conditions.keys(), decided, undecided }
+
       var rest = undecided
       for at, part in reverse parts {
+        invariant chain.starts_at(at, branches, rest)
+
         spec before = branches
         spec following = rest
         (on_true, on_false) = if deciding { (decided, rest) } else { (rest, decided) }
         rest = add_branches(part, conditions, on_true, on_false, edit branches)
-        prove every case: Case<C> {
-          parts_lead_to(
-            parts,
-            at,
-            deciding,
-            case,
-            conditions.keys(),
-            branches,
-            rest,
-            decided,
-            undecided,
-          )
-        } by {
-          growing_keeps_routes(before, branches, following, numbered(conditions.keys(), case))
-          growing_keeps_routes(before, branches, decided, numbered(conditions.keys(), case))
-          growing_keeps_routes(before, branches, undecided, numbered(conditions.keys(), case))
-          prove parts_lead_to(
-            parts,
-            at + 1,
-            deciding,
-            case,
-            conditions.keys(),
-            before,
-            following,
-            decided,
-            undecided,
-          )
-          prove leads_to(
-            part,
-            case,
-            conditions.keys(),
-            branches,
-            rest,
-            if part.holds(case) == deciding { decided } else { following },
-          )
-        }
+        proof chain_grows(chain, at, before, following, branches, rest)
       }
 
       rest
@@ -179,85 +149,4 @@ spec fn leads_to<C: Key + Copy + Owned>(
       reads(branches, from, values, number)
         == (rule.evaluates(case, condition) or reads(branches, to, values, number))
     }
-}
-
-// Like `leads_to`, for the parts from `first` on.
-spec fn parts_lead_to<C: Key + Copy + Owned>(
-  parts: [Rule<C>],
-  first: Int,
-  deciding: Bool,
-  case: Case<C>,
-  conditions: [C],
-  branches: [Branch],
-  from: Int,
-  decided: Int,
-  undecided: Int,
-) -> Bool {
-  require 0 <= first
-
-  values = numbered(conditions, case)
-  to = if any at in first..parts.size { parts[at].holds(case) == deciding } {
-    decided
-  } else {
-    undecided
-  }
-
-  ends_true(branches, from, values) == ends_true(branches, to, values)
-    and every number, condition in conditions {
-      reads(branches, from, values, number)
-        == (reads(branches, to, values, number) or any at in first..parts.size {
-          parts[at].evaluates(case, condition)
-            and every left in first..at { parts[left].holds(case) != deciding }
-        })
-    }
-}
-
-// Only the rule's own conditions are ever evaluated.
-proof fn evaluated_is_mentioned<C: Key + Copy + Owned>(rule: Rule<C>, case: Case<C>, condition: C) {
-  claim if rule.evaluates(case, condition) { rule.mentions(condition) }
-
-  match rule {
-    :condition(_) => {}
-    :negated(inner) => evaluated_is_mentioned(inner, case, condition)
-    :all_of(parts) | :any_of(parts) => {
-      prove every part in parts {
-        if part.evaluates(case, condition) { part.mentions(condition) }
-      } by {
-        evaluated_is_mentioned(part, case, condition)
-      }
-    }
-  }
-}
-
-// Two cases are a pair in the rule exactly when their values are a pair in the diagram.
-pub proof fn pairs_agree<C: Key + Copy + Owned>(
-  compiled: Compiled<C>,
-  rule: Rule<C>,
-  number: Int,
-  yes: Case<C>,
-  no: Case<C>,
-) {
-  require compiled.stands_for(rule), 0 <= number < compiled.conditions.size
-  require compiled.is_complete(yes), compiled.is_complete(no)
-  claim rule.is_pair(compiled.conditions[number], yes, no) == compiled.diagram.is_pair(
-    number,
-    numbered(compiled.conditions, yes),
-    numbered(compiled.conditions, no),
-  )
-
-  spec yes_values = numbered(compiled.conditions, yes)
-  spec no_values = numbered(compiled.conditions, no)
-  prove compiled.diagram.outcome(yes_values) == rule.holds(yes)
-    and compiled.diagram.outcome(no_values) == rule.holds(no)
-
-  prove every other: C {
-    if rule.evaluates(yes, other) { compiled.conditions.has(other) }
-  } by {
-    evaluated_is_mentioned(rule, yes, other)
-  }
-}
-
-pub proof fn values_read_back<C: Key + Copy + Owned>(compiled: Compiled<C>, case: Case<C>) {
-  require case.keys() == compiled.conditions
-  claim compiled.is_complete(case) and numbered(compiled.conditions, case) == case.values()
 }
