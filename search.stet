@@ -147,6 +147,8 @@ fn Search.explore(
 
   condition = @diagram.branches[node].condition
   @chosen[condition] = @guide[condition]
+
+  // allow(deep-input): each level gives one more of the rule's conditions a value.
   first = @explore(true_walk, false_walk, edit completer, edit budget, is_possible)
   if first is :found(_) { return first }
 

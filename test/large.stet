@@ -1,0 +1,32 @@
+// Runs the sizes that README.md speaks of through a built program.
+import mcdc { Rule, Suite }
+
+fn chain(count: Int) -> Rule<Int> {
+  :all_of(List.filled_by(count, at => Rule<Int>.condition(at)))
+}
+
+fn pair_count(suite: Suite<Int>) -> Int {
+  suite.verdicts.count((_, verdict) => verdict is :pair(_))
+}
+
+fn main() {
+  long = mcdc.generate(chain(1_000), _ => true)
+  if pair_count(long) != 1_000 or long.cases.size != 1_001 { panic("a long rule wasn't covered") }
+  if mcdc.coverage(chain(1_000), long.cases, _ => true).pairs.size != 1_000 {
+    panic("a long rule's suite failed the coverage check")
+  }
+
+  implied = mcdc.generate(chain(22), case => case[1] or not case[0])
+  if implied.verdicts[1] != :no_pair or pair_count(implied) != 21 {
+    panic("an implied condition wasn't settled by the default budget")
+  }
+
+  wide = mcdc.generate(chain(100_000), _ => true, budget: 300_000)
+  if wide.verdicts[0] is not :pair(_) or wide.steps != 300_000 {
+    panic("a very wide rule didn't stop at its budget")
+  }
+
+  var nested: Rule<Int> = :condition(0)
+  for level in 0..100_000 { nested = :all_of([nested, :condition(level % 8)]) }
+  if pair_count(mcdc.generate(nested, _ => true)) != 8 { panic("a deep rule wasn't covered") }
+}
