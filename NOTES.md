@@ -11,3 +11,12 @@
 4. The search never goes over my budget, and what it didn't settle is called undecided, never "no pair".
 5. A coverage report credits a condition exactly when two of my cases are a pair for it.
 6. The cases that I'm given pass the package's own coverage check, for every condition that's said to have a pair.
+
+## Other rules
+- The same call always gives the same suite. A larger budget keeps each case and each verdict that a smaller one settled.
+- The conditions take turns with the budget, so one that's too hard doesn't leave the easy ones undecided.
+- `:all_of([])` is true, and `:any_of([])` is false. A rule with no conditions gets no cases.
+- An existing case may list its conditions in any order, and may have some that the rule doesn't mention. Those are dropped before `is_possible` sees the case, and from the suite that `extend` returns.
+- An existing case needs a value even for a condition that it skips, since `is_possible` may depend on it.
+- Checking existing cases doesn't use up the budget, so their pairs are reported even with a budget of 0.
+- If several pairs cover a condition, the one whose later case comes first is reported.

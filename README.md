@@ -1,3 +1,82 @@
 # mcdc
 
-Test pairs for Boolean rules, for modified condition and decision coverage (MC/DC).
+Generates test cases for modified condition and decision coverage (MC/DC). For each condition in a Boolean rule, it finds two possible cases which show that the condition independently changes the outcome, or establishes that there are none. It also reports what your existing cases cover.
+
+Add it with `stet add DIR you/mcdc`, where DIR is this folder.
+
+```stet
+import you/mcdc { Case, Rule }
+
+type Clause = over_25 | over_18 | licensed
+
+// over_25 and over_18 and licensed
+const is_eligible: Rule<Clause> =
+  :all_of([:condition(:over_25), :condition(:over_18), :condition(:licensed)])
+
+// Anyone who's over 25 is over 18.
+fn is_possible(case: Case<Clause>) -> Bool { case[:over_18] or not case[:over_25] }
+
+fn main() {
+  suite = mcdc.generate(is_eligible, is_possible)
+  for clause, verdict in suite.verdicts {
+    Console.print(match verdict {
+      :pair(pair) => "{clause.name}: cases {pair.when_true} and {pair.when_false}"
+      :no_pair => "{clause.name}: no pair"
+      :undecided => "{clause.name}: undecided"
+    })
+  }
+}
+```
+
+This prints:
+
+    over_25: cases 0 and 1
+    over_18: no pair
+    licensed: cases 0 and 2
+
+demo/main.stet is a longer example, for a brake controller.
+
+## Calls
+
+A `Rule<C>` is built from `:condition(c)`, `:negated(rule)`, `:all_of(rules)` and `:any_of(rules)`. C is any type of yours that can be a Map's key. A `Case<C>` is a `Map<C, Bool>`.
+
+| Call | What it returns |
+|-|-|
+| `generate(rule, is_possible, budget)` | A suite: its `cases`, the `verdicts` for the conditions, and the `steps` that were spent. A pair is two positions in `cases`. The budget is optional. |
+| `extend(rule, cases, is_possible, budget)` | A suite that begins with your cases, and adds what they don't cover. |
+| `coverage(rule, cases, is_possible)` | The `pairs` among your cases, and the conditions that are `uncovered`. |
+| `rule.evaluate(case)` | The `outcome`, and the conditions that were `evaluated`. |
+| `rule.conditions()` | Each condition once, in order of first appearance. |
+
+`extend` and `coverage` fail with `:incomplete(position)` if one of your cases lacks a condition of the rule, and with `:impossible(position)` if `is_possible` rejects one.
+
+`is_possible` is given a value for each of the rule's conditions and no others, so `case[c]` panics if c isn't in the rule. It must always give the same answer for the same case. If everything is possible, pass `_ => true`.
+
+## What the verdicts mean
+
+Rules are evaluated left to right, with short-circuiting. Two cases are a **pair** for a condition if their outcomes differ, the condition is evaluated in both and flips, and every other condition that's evaluated in both stays the same.
+
+- **A repeated condition is one condition.** It has one value and one verdict, and counts as evaluated if any of its appearances is. To judge each appearance, make them different conditions, and have `is_possible` require that they agree.
+- **`:no_pair` doesn't always mean that a condition can be deleted.** It may matter, but only ever change along with another that's evaluated.
+- **`:undecided` means that the budget ran out.** The budget is in steps, for all the conditions together, and is 10 million by default. A step is one call of `is_possible`, or one point in the search. Checking cases against each other isn't counted, and takes time that's quadratic in the number of cases.
+
+## How far it goes
+
+The default budget takes a few seconds for a rule of up to a few dozen conditions, and longer for larger ones. A rule of 1,000 different conditions with nothing impossible takes under a second.
+
+The costly verdict is a `:no_pair` that's due to `is_possible`. Each combination of the skipped conditions has to be asked about, so the default budget settles that for about 20 skipped conditions. If possible cases are very rare, give `extend` one or two to search around.
+
+Rules with 100,000 conditions or 100,000 levels of nesting fit on the stack. One with a million doesn't, and panics.
+
+## What's proved
+
+- Each pair that's reported is a pair, as defined above, and each case in a suite is possible.
+- If the verdict is `:no_pair`, no two possible cases are a pair for that condition.
+- Each condition gets a verdict, and it's only `:undecided` if the suite's `steps` have reached the budget.
+- `coverage` credits a condition exactly when two of the cases are a pair for it. It and `extend` fail exactly when a case is incomplete or impossible.
+- `coverage` accepts a generated suite, and credits just the conditions that were given a pair.
+- `evaluate` gives the right outcome, and the right set of evaluated conditions.
+
+The proofs are checked for conditions of type Int, and for any `is_possible` that has no effects. They're about calls that return. A pair that the search proposes goes through the proved coverage check on every call, and the package would panic if it failed.
+
+These are only tested: that each call of `is_possible` during the search is counted as a step, that `extend` keeps your cases in their positions, which position a failure names, the order of conditions, that cases are reused, and that the search settles small rules within the default budget. The tests also compare the verdicts with a plain model that tries all pairs.
