@@ -77,6 +77,6 @@ Rules with 100,000 conditions or 100,000 levels of nesting fit on the stack. One
 - `coverage` accepts a generated suite, and credits just the conditions that were given a pair.
 - `evaluate` gives the right outcome, and the right set of evaluated conditions.
 
-The proofs are checked for conditions of type Int, and for any `is_possible` that has no effects. They're about calls that return. A pair that the search proposes goes through the proved coverage check on every call, and the package would panic if it failed.
+The proofs are checked for conditions of type Int, with an `is_possible` that looks cases up in an arbitrary list, and so stands for any function without effects. They're about calls that return. A pair that the search proposes goes through the proved coverage check on every call, and the package would panic if it failed.
 
 These are only tested: that each call of `is_possible` during the search is counted as a step, that `extend` keeps your cases in their positions, which position a failure names, the order of conditions, that cases are reused, and that the search settles small rules within the default budget. The tests also compare the verdicts with a plain model that tries all pairs.

@@ -92,7 +92,9 @@ fn complete(
   for count in 0..skipped.size + 1 {
     invariant values == start and budget.left <= old budget.left
     invariant every other: List<Bool> {
-      if fits(seen, other) and distance(skipped, start, other) < count { not is_possible(other) }
+      if fits(seen, other) and distance(skipped, start, other) < count {
+        not allows(is_possible, other)
+      }
     }
 
     if try_flips(edit values, skipped, count, edit budget, is_possible) { return values }
@@ -114,19 +116,19 @@ fn try_flips(
   decreases count
   claim budget.left <= old budget.left
   claim if succeeds and result { differs_within(free, old values, values) }
-  claim if succeeds and result { is_possible(values) }
+  claim if succeeds and result { allows(is_possible, values) }
   claim if succeeds and not result { values == old values }
   claim if succeeds and not result {
     every other: List<Bool> {
       if differs_within(free, values, other) and distance(free, values, other) == count {
-        not is_possible(other)
+        not allows(is_possible, other)
       }
     }
   }
 
   if count == 0 {
     budget.spend()
-    return is_possible(values)
+    return ask(is_possible, values)
   }
 
   for last in count - 1..free.size {
@@ -136,7 +138,7 @@ fn try_flips(
     invariant every other: List<Bool> {
       if differs_within(free[..last], values, other)
           and distance(free[..last], values, other) == count {
-        not is_possible(other)
+        not allows(is_possible, other)
       }
     }
 
@@ -151,6 +153,14 @@ fn try_flips(
   false
 }
 
+// Claims ask through this, so that they also cover a function that panics on some cases.
+pub spec fn allows(is_possible: fn([Bool]) -> Bool, values: [Bool]) -> Bool {
+  ask(is_possible, values) returns _ and ask(is_possible, values)
+}
+
+// A claim can only say that a call returns if it's a call of a named function.
+fn ask(is_possible: fn([Bool]) -> Bool, values: [Bool]) -> Bool { is_possible(values) }
+
 // Whether a case has all the values in `seen`.
 pub spec fn fits(seen: [Bool?], values: [Bool]) -> Bool {
   values.size == seen.size and every at, value in seen { value is none or value == values[at] }
@@ -158,13 +168,13 @@ pub spec fn fits(seen: [Bool?], values: [Bool]) -> Bool {
 
 pub spec fn is_ruled_out(seen: [Bool?], is_possible: fn([Bool]) -> Bool) -> Bool {
   every values: List<Bool> {
-    if fits(seen, values) { not is_possible(values) }
+    if fits(seen, values) { not allows(is_possible, values) }
   }
 }
 
 pub spec fn is_answer(seen: [Bool?], answer: List<Bool>?, is_possible: fn([Bool]) -> Bool) -> Bool {
   match answer {
-    some(values) => fits(seen, values) and is_possible(values)
+    some(values) => fits(seen, values) and allows(is_possible, values)
     none => is_ruled_out(seen, is_possible)
   }
 }

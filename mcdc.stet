@@ -136,7 +136,7 @@ fn ledger_of<C: Key + Copy + Owned>(
 ) -> Ledger {
   claim if succeeds { holds_cases(result, compiled, cases) }
   claim if succeeds {
-    every values in result.cases { is_possible(compiled.case_of(values)) }
+    every values in result.cases { accepts(is_possible, compiled.case_of(values)) }
   }
 
   claim succeeds == every case in cases { is_possible_case(compiled.conditions, case, is_possible) }
@@ -144,13 +144,14 @@ fn ledger_of<C: Key + Copy + Owned>(
   var record = Ledger.new(compiled.diagram)
   for position, case in cases {
     values = compiled.values_of(case) else fail BadCase.incomplete(position)
-    if not is_possible(compiled.case_of(values)) { fail BadCase.impossible(position) }
+    if not ask(is_possible, compiled.case_of(values)) { fail BadCase.impossible(position) }
     record.add(values)
   }
 
   record
 }
 
+// Searches for what the ledger doesn't cover. The rule is only here for the claims.
 fn finish<C: Key + Copy + Owned>(
   rule: Rule<C>,
   compiled: Compiled<C>,
@@ -164,11 +165,11 @@ fn finish<C: Key + Copy + Owned>(
   claim result.judges_each_condition(rule)
     and result.has_true_pairs(rule)
     and result.keeps_to(budget)
-  claim if every values in (old record).cases { is_possible(compiled.case_of(values)) } {
+  claim if every values in (old record).cases { accepts(is_possible, compiled.case_of(values)) } {
     result.is_feasible(rule, is_possible) and result.misses_no_pair(rule, is_possible)
   }
 
-  planned = plan(record, budget, values => is_possible(compiled.case_of(values)))
+  planned = plan(record, budget, values => ask(is_possible, compiled.case_of(values)))
 
   var verdicts = Map<C, Verdict>()
   for number, condition in compiled.conditions {
@@ -198,7 +199,7 @@ fn finish<C: Key + Copy + Owned>(
   }
 
   prove every number, condition in compiled.conditions {
-    if has_no_pair(compiled.diagram, number, values => is_possible(compiled.case_of(values))) {
+    if has_no_pair(compiled.diagram, number, values => ask(is_possible, compiled.case_of(values))) {
       has_no_possible_pair(rule, condition, is_possible)
     }
   } by {

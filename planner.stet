@@ -5,7 +5,7 @@
 
 import random
 import ./budget { Budget }
-import ./completion { Completer, Found }
+import ./completion { Completer, Found, allows }
 import ./ledger { Ledger }
 import ./search { find_pair, has_no_pair }
 
@@ -28,7 +28,9 @@ pub fn plan(take record: Ledger, steps: Size, is_possible: fn([Bool]) -> Bool) -
   claim result.record.extends(old record) and result.steps_left <= steps
   claim result.steps_left == 0
     or every target in 0..result.is_pairless.size { result.is_settled(target) }
-  claim if every case in (old record).cases { is_possible(case) } { result.is_sound(is_possible) }
+  claim if every case in (old record).cases { allows(is_possible, case) } {
+    result.is_sound(is_possible)
+  }
 
   count = record.diagram.condition_count
   var planner = Planner { record, is_pairless: List.filled(count, false), steps_left: steps }
@@ -47,7 +49,7 @@ pub fn plan(take record: Ledger, steps: Size, is_possible: fn([Bool]) -> Bool) -
       planner.is_settled(target) or has_turn(turns.items(), target)
     }
 
-    invariant if every case in (old record).cases { is_possible(case) } {
+    invariant if every case in (old record).cases { allows(is_possible, case) } {
       planner.is_sound(is_possible)
     }
 
@@ -159,7 +161,7 @@ spec fn has_turn(turns: [Turn], target: Int) -> Bool {
 // Every case is possible, and a condition is only called pairless if it is.
 pub spec fn Planner.is_sound(self, is_possible: fn([Bool]) -> Bool) -> Bool {
   @completer.agrees_with(is_possible)
-    and (every case in @record.cases { is_possible(case) })
+    and (every case in @record.cases { allows(is_possible, case) })
     and every target, is_pairless in @is_pairless {
       if is_pairless { has_no_pair(@record.diagram, target, is_possible) }
     }

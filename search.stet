@@ -6,7 +6,7 @@
 // case. Conditions that neither walk needs are never branched on.
 
 import ./budget { Budget, OutOfSteps, is_cache_full }
-import ./completion { Completer, Found, fits, is_ruled_out }
+import ./completion { Completer, Found, allows, fits, is_ruled_out }
 import ./diagram { Diagram, Node, ends_true, only_lower_nodes_matter, same_reads_same_route }
 
 part proofs/search
@@ -26,7 +26,7 @@ pub fn find_pair(
   claim if (old completer).agrees_with(is_possible) { completer.agrees_with(is_possible) }
   claim if succeeds and (old completer).agrees_with(is_possible) {
     match result {
-      some(found) => is_possible(found.when_true) and is_possible(found.when_false)
+      some(found) => allows(is_possible, found.when_true) and allows(is_possible, found.when_false)
       none => has_no_pair(diagram, target, is_possible)
     }
   }
@@ -56,7 +56,9 @@ pub fn find_pair(
 pub spec fn has_no_pair(diagram: Diagram, target: Int, is_possible: fn([Bool]) -> Bool) -> Bool {
   every yes: List<Bool> {
     every no: List<Bool> {
-      if diagram.is_pair(target, yes, no) { not (is_possible(yes) and is_possible(no)) }
+      if diagram.is_pair(target, yes, no) {
+        not (allows(is_possible, yes) and allows(is_possible, no))
+      }
     }
   }
 }
@@ -117,7 +119,8 @@ fn Search.explore(
 
   claim if succeeds and (old completer).agrees_with(is_possible) {
     match result {
-      :found(found) => is_possible(found.when_true) and is_possible(found.when_false)
+      :found(found) =>
+        allows(is_possible, found.when_true) and allows(is_possible, found.when_false)
       :same_outcome | :impossible =>
         is_hopeless(@diagram, @target, from_true, from_false, @chosen, is_possible)
     }

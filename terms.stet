@@ -29,7 +29,7 @@ pub spec fn Suite.is_feasible<C: Key + Copy + Owned>(
   rule: Rule<C>,
   is_possible: fn(Case<C>) -> Bool,
 ) -> Bool {
-  (every case in @cases { is_possible(case) }) and are_possible(rule, @cases, is_possible)
+  (every case in @cases { accepts(is_possible, case) }) and are_possible(rule, @cases, is_possible)
 }
 
 pub spec fn Suite.misses_no_pair<C: Key + Copy + Owned>(
@@ -58,6 +58,19 @@ pub spec fn has_no_possible_pair<C: Key + Copy + Owned>(
   }
 }
 
+// A case on which the function would panic doesn't count as possible.
+pub spec fn accepts<C: Key + Copy + Owned>(
+  is_possible: fn(Case<C>) -> Bool,
+  case: Case<C>,
+) -> Bool {
+  ask(is_possible, case) returns _ and ask(is_possible, case)
+}
+
+// A claim can only say that a call returns if it's a call of a named function.
+fn ask<C: Key + Copy + Owned>(is_possible: fn(Case<C>) -> Bool, case: Case<C>) -> Bool {
+  is_possible(case)
+}
+
 // The case has a value for each condition, and those values are a possible combination.
 pub spec fn is_possible_case<C: Key + Copy + Owned>(
   conditions: [C],
@@ -66,7 +79,7 @@ pub spec fn is_possible_case<C: Key + Copy + Owned>(
 ) -> Bool {
   conditions.size < 1 << 32  // This is the most that a Map can hold.
     and (every condition in conditions { case.has(condition) })
-    and is_possible(case_of(conditions, numbered(conditions, case)))
+    and accepts(is_possible, case_of(conditions, numbered(conditions, case)))
 }
 
 pub spec fn are_possible<C: Key + Copy + Owned>(

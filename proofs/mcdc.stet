@@ -47,7 +47,11 @@ proof fn no_pair_carries_over<C: Key + Copy + Owned>(
   require compiled.stands_for(rule),
     compiled.conditions == rule.conditions(),
     0 <= number < compiled.conditions.size
-  require has_no_pair(compiled.diagram, number, values => is_possible(compiled.case_of(values)))
+  require has_no_pair(
+    compiled.diagram,
+    number,
+    values => ask(is_possible, compiled.case_of(values)),
+  )
   claim has_no_possible_pair(rule, compiled.conditions[number], is_possible)
 
   prove every yes: Case<C> {

@@ -34,7 +34,7 @@ spec fn never_occurs(diagram: Diagram, values: [Bool], is_possible: fn([Bool]) -
   every other: List<Bool> {
     if other.size == values.size
         and every at, value in values { value == other[at] or not diagram.evaluates(values, at) } {
-      not is_possible(other)
+      not allows(is_possible, other)
     }
   }
 }
@@ -121,7 +121,9 @@ proof fn walks_miss_no_pair(
 
   prove every yes: List<Bool> {
     every no: List<Bool> {
-      if diagram.is_pair(target, yes, no) { not (is_possible(yes) and is_possible(no)) }
+      if diagram.is_pair(target, yes, no) {
+        not (allows(is_possible, yes) and allows(is_possible, no))
+      }
     }
   } by {
     spec merged =
