@@ -58,6 +58,7 @@ fn add_branches<C: Key + Copy + Owned>(
 
       var rest = undecided
       for at, part in reverse parts {
+        // `rest` is where the parts that have been added so far begin.
         invariant chain.starts_at(at, branches, rest)
 
         spec before = branches

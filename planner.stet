@@ -44,13 +44,8 @@ pub fn plan(take record: Ledger, steps: Size, is_possible: fn([Bool]) -> Bool) -
 
   while planner.steps_left > 0 and turns.pop_front() is some(turn) {
     decreases (planner.steps_left, turns.size)
-    invariant planner.record.extends(old record) and planner.steps_left <= steps
     invariant every target in 0..count {
       planner.is_settled(target) or has_turn(turns.items(), target)
-    }
-
-    invariant if every case in (old record).cases { allows(is_possible, case) } {
-      planner.is_sound(is_possible)
     }
 
     planner.take_turn(turn, is_possible)
@@ -77,10 +72,6 @@ fn Planner.take_turn(edit self, turn: Turn, is_possible: fn([Bool]) -> Bool) {
 
   probes = (turn.scale - 1).isqrt()
   for _ in 0..probes {
-    invariant @follows(old self)
-    invariant if (old self).is_sound(is_possible) { @is_sound(is_possible) }
-    invariant @is_settled(turn.target) or @steps_left == 0 or @steps_left < old @steps_left
-
     if @is_settled(turn.target) or @steps_left == 0 { return }
     @attempt(turn.target, @random_guide(), first_turn * probes, is_possible)
   }

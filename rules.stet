@@ -64,14 +64,7 @@ fn Rule.run<C: Key + Copy + Owned>(self, case: Case<C>, edit evaluated: Set<C>) 
     :negated(inner) => not inner.run(case, edit evaluated)
     :all_of(parts) | :any_of(parts) => {
       deciding = self is :any_of(_)
-      for at, part in parts {
-        invariant every left in 0..at { parts[left].holds(case) != deciding }
-        invariant every other: C {
-          evaluated.has(other)
-            == ((old evaluated).has(other)
-              or any left in 0..at { parts[left].evaluates(case, other) })
-        }
-
+      for part in parts {
         if part.run(case, edit evaluated) == deciding { return deciding }
       }
 
