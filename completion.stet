@@ -7,6 +7,7 @@ pub data Found { when_true: List<Bool>, when_false: List<Bool> }
 // Remembers each answer, since the same evaluation comes up for many partners and many conditions,
 // and it takes 2^n calls to rule out one that skips n conditions.
 pub type Completer { answers: Map<List<Bool?>, List<Bool>?> }
+  claim every seen, answer in @answers { keeps_seen(seen, answer) }
 
 pub fn Completer.new() -> Completer {
   claim result.is_empty()
@@ -26,6 +27,10 @@ pub fn Completer.complete_both(
 ) -> Found? fails OutOfSteps {
   claim budget.left <= old budget.left
   claim if (old self).agrees_with(is_possible) { @agrees_with(is_possible) }
+  claim if succeeds and result is some(found) {
+    fits(true_seen, found.when_true) and fits(false_seen, found.when_false)
+  }
+
   claim if succeeds and (old self).agrees_with(is_possible) {
     match result {
       some(found) => is_answer(true_seen, found.when_true, is_possible)
@@ -57,6 +62,7 @@ fn Completer.answer(
 ) -> List<Bool>? fails OutOfSteps {
   claim budget.left <= old budget.left
   claim if (old self).agrees_with(is_possible) { @agrees_with(is_possible) }
+  claim if succeeds { keeps_seen(seen, result) }
   claim if succeeds and (old self).agrees_with(is_possible) { is_answer(seen, result, is_possible) }
 
   if @answers.get(seen) is some(known) { return known }
@@ -164,6 +170,10 @@ fn ask(is_possible: fn([Bool]) -> Bool, values: [Bool]) -> Bool { is_possible(va
 // Whether a case has all the values in `seen`.
 pub spec fn fits(seen: [Bool?], values: [Bool]) -> Bool {
   values.size == seen.size and every at, value in seen { value is none or value == values[at] }
+}
+
+spec fn keeps_seen(seen: [Bool?], answer: List<Bool>?) -> Bool {
+  if answer is some(values) { fits(seen, values) }
 }
 
 pub spec fn is_ruled_out(seen: [Bool?], is_possible: fn([Bool]) -> Bool) -> Bool {

@@ -90,6 +90,11 @@ pub fn Ledger.add(edit self, take values: List<Bool>) {
 
 // Whether some case in the ledger would make a pair for the condition with this one.
 pub fn Ledger.has_partner(self, values: [Bool], condition: Size) -> Bool {
+  require values.size == @diagram.condition_count
+  claim result == any case in @cases {
+    @diagram.is_pair(condition, case, values) or @diagram.is_pair(condition, values, case)
+  }
+
   trace = @diagram.trace(values)
   @first_cases.any((other, _) => shown_by(trace, other) == condition)
 }

@@ -7,7 +7,7 @@ import random
 import ./budget { Budget }
 import ./completion { Completer, Found, allows }
 import ./ledger { Ledger }
-import ./search { find_pair, has_no_pair }
+import ./search { find_pair, has_no_pair, is_found }
 
 pub type Planner {
   pub readonly record: Ledger,
@@ -117,9 +117,11 @@ fn Planner.attempt(
 
 // Adds only one of the two cases, if the ledger already has a partner for it.
 fn Planner.keep(edit self, target: Size, found: Found) {
+  proved require is_found(@record.diagram, target, found)
+  claim @record.pairs[target] is not none
+
   if not @record.has_partner(found.when_false, target) { @record.add(found.when_true) }
   if @record.pairs[target] is none { @record.add(found.when_false) }
-  if @record.pairs[target] is none { panic("a pair that was found failed the coverage check") }
 }
 
 // A search that follows a case which already reaches the target can often reuse that case.

@@ -24,6 +24,7 @@ pub fn find_pair(
   require target < diagram.condition_count
   claim budget.left <= old budget.left
   claim if (old completer).agrees_with(is_possible) { completer.agrees_with(is_possible) }
+  claim if succeeds and result is some(found) { is_found(diagram, target, found) }
   claim if succeeds and (old completer).agrees_with(is_possible) {
     match result {
       some(found) => allows(is_possible, found.when_true) and allows(is_possible, found.when_false)
@@ -50,6 +51,10 @@ pub fn find_pair(
   }
 
   none
+}
+
+pub spec fn is_found(diagram: Diagram, target: Int, found: Found) -> Bool {
+  diagram.is_pair(target, found.when_true, found.when_false)
 }
 
 // What trying all pairs of assignments would establish.
@@ -107,11 +112,13 @@ fn Search.explore(
   edit budget: Budget,
   is_possible: fn([Bool]) -> Bool,
 ) -> Ending fails OutOfSteps {
+  proved require @has_come_to(from_true, from_false)
   decreases budget.left
   claim terminates
   claim @diagram == old @diagram and @target == old @target
   claim budget.left <= old budget.left
   claim if (old completer).agrees_with(is_possible) { completer.agrees_with(is_possible) }
+  claim if succeeds and result is :found(found) { is_found(@diagram, @target, found) }
   claim if succeeds and result is not :found(_) { @chosen == old @chosen }
   claim if succeeds and result is :same_outcome {
     is_dead_end(@diagram, @target, from_true, from_false, @chosen)
@@ -139,9 +146,12 @@ fn Search.explore(
   // The walk that's behind goes first, so that a meeting isn't missed.
   node = max(true_walk, false_walk)
   if node < 0 {
-    found =
-      completer.complete_both(@seen_by(true), @seen_by(false), @guide, edit budget, is_possible)
-    return :found(found else return :impossible)
+    true_seen = @seen_by(true)
+    false_seen = @seen_by(false)
+    completed = completer.complete_both(true_seen, false_seen, @guide, edit budget, is_possible)
+    found = completed else return :impossible
+    proof parted_walks_make_pair(self, true_seen, false_seen, found)
+    return :found(found)
   }
 
   if not @dead_ends.is_empty() and @dead_ends.has(@point(true_walk, false_walk)) {
@@ -149,13 +159,16 @@ fn Search.explore(
   }
 
   condition = @diagram.branches[node].condition
+  spec before = @chosen
   @chosen[condition] = @guide[condition]
+  proof walks_resume(self, before)
 
   // allow(deep-input): each level gives one more of the rule's conditions a value.
   first = @explore(true_walk, false_walk, edit completer, edit budget, is_possible)
   if first is :found(_) { return first }
 
   @chosen[condition] = not @guide[condition]
+  proof walks_resume(self, before)
   second = @explore(true_walk, false_walk, edit completer, edit budget, is_possible)
   if second is :found(_) { return second }
 
@@ -188,6 +201,8 @@ fn Search.value_of(self, condition: Size, target_value: Bool) -> Bool? {
 
 // Moves a walk on, until it ends or needs a condition that has no value yet.
 fn Search.follow(self, start: Node, target_value: Bool) -> Node {
+  proved require start < @diagram.branches.size
+  claim result == @stop(start, target_value)
   claim result < 0
     or (result < @diagram.branches.size
       and @value_of(@diagram.branches[result].condition, target_value) is none)
@@ -200,6 +215,8 @@ fn Search.follow(self, start: Node, target_value: Bool) -> Node {
 
   var node = start
   while node >= 0 {
+    invariant @stop(node, target_value) == @stop(start, target_value)
+
     branch = @diagram.branches[node]
     value = @value_of(branch.condition, target_value) else break
     node = branch.next(value)
@@ -210,14 +227,13 @@ fn Search.follow(self, start: Node, target_value: Bool) -> Node {
 
 // Returns the values that a finished walk used.
 fn Search.seen_by(self, target_value: Bool) -> List<Bool?> {
-  claim every values: List<Bool> {
-    if fits(@chosen, values) {
-      @diagram.sees(values.with_item_at(@target, target_value), result)
-    }
-  }
+  proved require @stop(@diagram.entry, target_value) < 0
+  claim never panics
+  claim @has_used(target_value, result)
 
   var seen = List<Bool?>.filled(@diagram.condition_count, none), node = @diagram.entry
   while node >= 0 {
+    invariant @stop(node, target_value) < 0
     invariant every values: List<Bool> {
       if fits(@chosen, values) {
         @diagram.has_seen(values.with_item_at(@target, target_value), seen, node)
