@@ -1,10 +1,12 @@
 // Limits the steps that a search takes, and the memory that it uses.
 
-pub type Budget { pub readonly left: Size }
+pub type Budget { pub readonly limit: Size, pub readonly left: Size } where left <= limit
 
 pub data OutOfSteps {}
 
-pub fn Budget.new(steps: Size) -> Budget { Budget { left: steps } }
+pub fn Budget.new(steps: Size) -> Budget { Budget { limit: steps, left: steps } }
+
+pub fn Budget.spent(self) -> Size { @limit - @left }
 
 pub fn Budget.spend(edit self) fails OutOfSteps {
   if @left == 0 { fail OutOfSteps {} }

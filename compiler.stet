@@ -9,7 +9,8 @@ part proofs/compiler
 
 // A condition's number in the diagram is its position in `conditions`.
 pub data Compiled<C: Key + Copy + Owned> { conditions: List<C>, diagram: Diagram }
-  where conditions.size < 1 << 32  // They came from a Set, so a Map has room for them too.
+  where diagram.condition_count == conditions.size,
+    conditions.size < 1 << 32  // They came from a Set, so a Map has room for them too.
 
 pub fn compile<C: Key + Copy + Owned>(rule: Rule<C>) -> Compiled<C> {
   claim result.stands_for(rule) and result.conditions == rule.conditions()
@@ -17,6 +18,8 @@ pub fn compile<C: Key + Copy + Owned>(rule: Rule<C>) -> Compiled<C> {
   conditions = rule.condition_set()
   var branches = List<Branch>()
   entry = add_branches(rule, conditions, true_end, false_end, edit branches)
+
+  // allow(slow-guard): it's one pass over the branches, once for each call.
   diagram = Diagram { condition_count: conditions.size, branches, entry }
   Compiled { conditions: conditions.keys(), diagram }
 }
@@ -31,6 +34,11 @@ fn add_branches<C: Key + Copy + Owned>(
   edit branches: List<Branch>,
 ) -> Node {
   proved require if_true < branches.size and if_false < branches.size
+  proved require every condition: C {
+    if rule.mentions(condition) { conditions.has(condition) }
+  }
+
+  claim if are_sound(old branches, conditions.size) { are_sound(branches, conditions.size) }
   claim result < branches.size and (old branches).is_prefix_of(branches)
   claim every case: Case<C> {
     leads_to(
@@ -73,9 +81,16 @@ fn add_branches<C: Key + Copy + Owned>(
   }
 }
 
+spec fn are_sound(branches: [Branch], condition_count: Int) -> Bool {
+  every node, branch in branches {
+    branch.condition < condition_count and branch.if_true < node and branch.if_false < node
+  }
+}
+
 // Returns none unless the case has a value for each of the rule's conditions.
 pub fn Compiled.values_of(self, case: Case<C>) -> List<Bool>? {
   claim (result is not none) == @is_complete(case)
+  claim if result is some(found) { found.size == @conditions.size }
   claim if result is some(found) { found == numbered(@conditions, case) }
 
   var values = List<Bool>()
@@ -83,7 +98,10 @@ pub fn Compiled.values_of(self, case: Case<C>) -> List<Bool>? {
   values
 }
 
-pub fn Compiled.case_of(self, values: [Bool]) -> Case<C> { case_of(@conditions, values) }
+pub fn Compiled.case_of(self, values: [Bool]) -> Case<C> {
+  if values.size != @conditions.size { panic("there's a value for each condition") }
+  case_of(@conditions, values)
+}
 
 pub fn case_of<C: Key + Copy + Owned>(conditions: [C], values: [Bool]) -> Case<C> {
   require values.size == conditions.size < 1 << 32

@@ -25,6 +25,7 @@ pub fn Completer.complete_both(
   edit budget: Budget,
   is_possible: fn([Bool]) -> Bool,
 ) -> Found? fails OutOfSteps {
+  require true_seen.size == guide.size and false_seen.size == guide.size
   claim budget.left <= old budget.left
   claim if (old self).agrees_with(is_possible) { @agrees_with(is_possible) }
   claim if succeeds and result is some(found) {
@@ -60,6 +61,7 @@ fn Completer.answer(
   edit budget: Budget,
   is_possible: fn([Bool]) -> Bool,
 ) -> List<Bool>? fails OutOfSteps {
+  require seen.size == guide.size
   claim budget.left <= old budget.left
   claim if (old self).agrees_with(is_possible) { @agrees_with(is_possible) }
   claim if succeeds { keeps_seen(seen, result) }
@@ -82,6 +84,7 @@ fn complete(
   edit budget: Budget,
   is_possible: fn([Bool]) -> Bool,
 ) -> List<Bool>? fails OutOfSteps {
+  require seen.size == guide.size
   claim budget.left <= old budget.left
   claim if succeeds { is_answer(seen, result, is_possible) }
 
@@ -118,6 +121,7 @@ fn try_flips(
   edit budget: Budget,
   is_possible: fn([Bool]) -> Bool,
 ) -> Bool fails OutOfSteps {
+  require every condition in free { condition < values.size }
   proved require are_positions(free, values.size) and count <= free.size
   decreases count
   claim budget.left <= old budget.left

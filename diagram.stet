@@ -27,6 +27,7 @@ pub data Diagram { condition_count: Size, branches: List<Branch>, entry: Node }
 pub data Trace { outcome: Bool, seen: List<Bool?> }
 
 pub fn Diagram.trace(self, values: [Bool]) -> Trace {
+  require values.size == @condition_count
   claim @has_trace(values, result)
 
   var seen = List<Bool?>.filled(@condition_count, none), node = @entry

@@ -13,8 +13,8 @@ pub type Ledger {
   // Cases with the same trace cover the same things, so only the first of them is compared.
   first_cases: Map<Trace, Size>,
 }
-  claim @pairs.size == @diagram.condition_count
-  claim every case in @cases { case.size == @diagram.condition_count }
+  where pairs.size == diagram.condition_count,
+    every case in cases { case.size == diagram.condition_count }
   // A condition is credited exactly when two of the cases are a pair for it.
   claim every condition, pair in @pairs {
     if pair is some(found) { shows(@diagram, @cases, condition, found) }
@@ -101,6 +101,8 @@ pub fn Ledger.has_partner(self, values: [Bool], condition: Size) -> Bool {
 
 // Returns the position of the newest case that evaluates the condition, not counting repeats.
 pub fn Ledger.last_case_reaching(self, condition: Size) -> Size? {
+  require condition < @diagram.condition_count
+
   for at in reverse 0..@first_cases.size {
     if @first_cases.key_at(at).seen[condition] is not none { return @first_cases.value_at(at) }
   }

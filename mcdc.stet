@@ -9,6 +9,8 @@
 
 pub module
 
+must only panic explicitly
+
 import ./compiler { Compiled, case_of, compile, numbered, pairs_agree, values_read_back }
 import ./ledger { Ledger }
 import ./planner { Planner, plan }
@@ -159,6 +161,7 @@ fn finish<C: Key + Copy + Owned>(
   is_possible: fn(Case<C>) -> Bool,
   budget: Size,
 ) -> Suite<C> {
+  require record.diagram.condition_count == compiled.conditions.size
   proved require compiled.stands_for(rule)
     and compiled.conditions == rule.conditions()
     and record.diagram == compiled.diagram
@@ -206,10 +209,12 @@ fn finish<C: Key + Copy + Owned>(
     no_pair_carries_over(compiled, rule, number, is_possible)
   }
 
-  Suite { cases, verdicts, steps: budget - planned.steps_left }
+  Suite { cases, verdicts, steps: planned.steps - planned.steps_left }
 }
 
 fn verdict_of(planned: Planner, number: Size) -> Verdict {
+  require number < planned.is_pairless.size
+
   match planned.record.pairs[number] {
     some(pair) => :pair(pair)
     none => if planned.is_pairless[number] { :no_pair } else { :undecided }

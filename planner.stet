@@ -12,20 +12,18 @@ import ./search { find_pair, has_no_pair, is_found }
 pub type Planner {
   pub readonly record: Ledger,
   pub readonly is_pairless: List<Bool>,
+  pub readonly steps: Size,
   pub readonly steps_left: Size,
   completer: Completer = Completer.new(),
   // The seed is fixed, so the same call always gives the same suite.
   rng: random.Rng = random.new(0),
-}
-  claim @is_pairless.size == @record.diagram.condition_count
-
-// `scale` is the turn's length, as a multiple of a first turn's.
-type Turn { target: Size, scale: Int } where scale >= 1
+} where is_pairless.size == record.diagram.condition_count, steps_left <= steps
 
 // Adds cases until every condition is settled or the steps run out.
 pub fn plan(take record: Ledger, steps: Size, is_possible: fn([Bool]) -> Bool) -> Planner {
   claim terminates
-  claim result.record.extends(old record) and result.steps_left <= steps
+  claim result.is_pairless.size == old record.diagram.condition_count
+  claim result.record.extends(old record) and result.steps == steps
   claim result.steps_left == 0
     or every target in 0..result.is_pairless.size { result.is_settled(target) }
   claim if every case in (old record).cases { allows(is_possible, case) } {
@@ -33,25 +31,22 @@ pub fn plan(take record: Ledger, steps: Size, is_possible: fn([Bool]) -> Bool) -
   }
 
   count = record.diagram.condition_count
-  var planner = Planner { record, is_pairless: List.filled(count, false), steps_left: steps }
+  var planner = Planner { record, is_pairless: List.filled(count, false), steps, steps_left: steps }
 
-  var turns = Deque<Turn>()
-  for target in 0..count {
-    invariant every queued in 0..target { has_turn(turns.items(), queued) }
+  var scale = 1
+  while planner.steps_left > 0 and not planner.is_all_settled() {
+    decreases planner.steps_left
 
-    turns.push_back(Turn { target, scale: 1 })
-  }
+    spec before = planner
+    for target in 0..count {
+      invariant planner.steps_left < before.steps_left
+        or (identical(planner, before) and every done in 0..target { planner.is_settled(done) })
 
-  while planner.steps_left > 0 and turns.pop_front() is some(turn) {
-    decreases (planner.steps_left, turns.size)
-    invariant every target in 0..count {
-      planner.is_settled(target) or has_turn(turns.items(), target)
+      if planner.steps_left == 0 { break }
+      if not planner.is_settled(target) { planner.take_turn(target, scale, is_possible) }
     }
 
-    planner.take_turn(turn, is_possible)
-    if not planner.is_settled(turn.target) {
-      turns.push_back(Turn { ..turn, scale: 2 * turn.scale })
-    }
+    scale = scale.saturating_mul(2)
   }
 
   planner
@@ -59,25 +54,38 @@ pub fn plan(take record: Ledger, steps: Size, is_possible: fn([Bool]) -> Bool) -
 
 // One long search can establish that there's no pair. But an early choice that's impossible can
 // hold it up for good, so it's followed by short ones that start from other guides.
-fn Planner.take_turn(edit self, turn: Turn, is_possible: fn([Bool]) -> Bool) {
-  claim @follows(old self)
+//
+// `scale` is the turn's length, as a multiple of a first turn's. Lengths can saturate without harm,
+// since each is cut to the steps that are left.
+fn Planner.take_turn(edit self, target: Size, scale: Int, is_possible: fn([Bool]) -> Bool) {
+  require target < @is_pairless.size and scale >= 1 and @steps_left > 0
+  claim @follows(old self) and @steps_left < old @steps_left
   claim if (old self).is_sound(is_possible) { @is_sound(is_possible) }
-  claim @is_settled(turn.target) or @steps_left == 0 or @steps_left < old @steps_left
-
-  if @is_settled(turn.target) { return }
 
   // This is enough for any rule with no repeats and nothing impossible.
   first_turn = 2 * @record.diagram.condition_count + 3
-  @attempt(turn.target, @guide_for(turn.target), first_turn * turn.scale, is_possible)
+  @attempt(target, @guide_for(target), first_turn.saturating_mul(scale), is_possible)
 
-  probes = (turn.scale - 1).isqrt()
+  probes = (scale - 1).isqrt()
   for _ in 0..probes {
-    if @is_settled(turn.target) or @steps_left == 0 { return }
-    @attempt(turn.target, @random_guide(), first_turn * probes, is_possible)
+    if @is_settled(target) or @steps_left == 0 { return }
+    @attempt(target, @random_guide(), first_turn.saturating_mul(probes), is_possible)
   }
 }
 
+fn Planner.is_all_settled(self) -> Bool {
+  claim result == every target in 0..@is_pairless.size { @is_settled(target) }
+
+  for target in 0..@is_pairless.size {
+    if not @is_settled(target) { return false }
+  }
+
+  true
+}
+
 pub fn Planner.is_settled(self, target: Size) -> Bool {
+  require target < @is_pairless.size
+
   @record.pairs[target] is not none or @is_pairless[target]
 }
 
@@ -89,14 +97,11 @@ fn Planner.attempt(
   steps: Int,
   is_possible: fn([Bool]) -> Bool,
 ) {
-  require steps > 0
-  claim @follows(old self)
+  require target < @is_pairless.size == guide.size and steps > 0 and @steps_left > 0
+  claim @follows(old self) and @steps_left < old @steps_left
   claim if (old self).is_sound(is_possible) { @is_sound(is_possible) }
-  claim @is_settled(target) or @steps_left == 0 or @steps_left < old @steps_left
 
-  allowance = min(steps, @steps_left)
-  @steps_left -= allowance
-  var budget = Budget.new(allowance)
+  var budget = Budget.new(min(steps, @steps_left))
   answer = find_pair(
     @record.diagram,
     target,
@@ -105,10 +110,11 @@ fn Planner.attempt(
     edit budget,
     is_possible,
   ) catch _ {
+    @steps_left -= budget.limit
     return
   }
 
-  @steps_left += budget.left
+  @steps_left -= budget.spent()
   match answer {
     some(found) => @keep(target, found)
     none => @is_pairless[target] = true
@@ -117,6 +123,7 @@ fn Planner.attempt(
 
 // Adds only one of the two cases, if the ledger already has a partner for it.
 fn Planner.keep(edit self, target: Size, found: Found) {
+  require target < @is_pairless.size
   proved require is_found(@record.diagram, target, found)
   claim @record.pairs[target] is not none
 
@@ -126,12 +133,18 @@ fn Planner.keep(edit self, target: Size, found: Found) {
 
 // A search that follows a case which already reaches the target can often reuse that case.
 fn Planner.guide_for(self, target: Size) -> List<Bool> {
+  require target < @is_pairless.size
+  claim result.size == @is_pairless.size
+
   reaching = @record.last_case_reaching(target) else @record.cases.size - 1
   @record.cases.get(reaching) else List.filled(@record.diagram.condition_count, false)
 }
 
 // Returns a case that's near one in the ledger, or any case if the ledger is empty.
 fn Planner.random_guide(edit self) -> List<Bool> {
+  require @is_pairless.size > 0
+  claim result.size == @is_pairless.size
+
   count = @record.diagram.condition_count
   if @record.cases.is_empty() {
     share = @rng.float()
@@ -147,10 +160,6 @@ fn Planner.random_guide(edit self) -> List<Bool> {
   guide
 }
 
-spec fn has_turn(turns: [Turn], target: Int) -> Bool {
-  any turn in turns { turn.target == target }
-}
-
 // Every case is possible, and a condition is only called pairless if it is.
 pub spec fn Planner.is_sound(self, is_possible: fn([Bool]) -> Bool) -> Bool {
   @completer.agrees_with(is_possible)
@@ -163,6 +172,7 @@ pub spec fn Planner.is_sound(self, is_possible: fn([Bool]) -> Bool) -> Bool {
 // No case or answer has been lost since `earlier`, and no steps have been gained.
 spec fn Planner.follows(self, earlier: Planner) -> Bool {
   @record.extends(earlier.record)
+    and @steps == earlier.steps
     and @steps_left <= earlier.steps_left
     and every target in 0..@is_pairless.size {
       @is_settled(target) or not earlier.is_settled(target)

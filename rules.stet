@@ -59,7 +59,7 @@ fn Rule.run<C: Key + Copy + Owned>(self, case: Case<C>, edit evaluated: Set<C>) 
   match self {
     :condition(condition) => {
       evaluated.add(condition)
-      case[condition]
+      case.get(condition) else panic("the case has no value for a condition that's reached")
     }
     :negated(inner) => not inner.run(case, edit evaluated)
     :all_of(parts) | :any_of(parts) => {

@@ -21,8 +21,8 @@ pub fn find_pair(
   edit budget: Budget,
   is_possible: fn([Bool]) -> Bool,
 ) -> Found? fails OutOfSteps {
-  require target < diagram.condition_count
-  claim budget.left <= old budget.left
+  require target < diagram.condition_count == guide.size
+  claim budget.left <= old budget.left and if succeeds { budget.left < old budget.left }
   claim if (old completer).agrees_with(is_possible) { completer.agrees_with(is_possible) }
   claim if succeeds and result is some(found) { is_found(diagram, target, found) }
   claim if succeeds and (old completer).agrees_with(is_possible) {
@@ -87,7 +87,9 @@ type Search {
   // An `impossible` can't be kept here, since it depends on the route too.
   dead_ends: Set<Point> = Set(),
 }
-  claim @target < @diagram.condition_count == @chosen.size and @chosen[@target] is none
+  where target < chosen.size,
+    diagram.condition_count == guide.size == last_nodes.size == chosen.size
+  claim @chosen[@target] is none
   claim are_last_nodes(@diagram, @last_nodes)
   claim every point in @dead_ends {
     is_dead_end(@diagram, @target, point.true_walk, point.false_walk, point.chosen)
@@ -95,7 +97,7 @@ type Search {
 
 // For each condition, the node below which no branch tests it.
 fn last_nodes(diagram: Diagram) -> List<Size> {
-  claim are_last_nodes(diagram, result)
+  claim result.size == diagram.condition_count and are_last_nodes(diagram, result)
 
   var nodes = List<Size>.filled(diagram.condition_count, diagram.branches.size)
   for node, branch in reverse diagram.branches { nodes[branch.condition] = node }
@@ -112,11 +114,12 @@ fn Search.explore(
   edit budget: Budget,
   is_possible: fn([Bool]) -> Bool,
 ) -> Ending fails OutOfSteps {
+  require max(from_true, from_false) < @diagram.branches.size
   proved require @has_come_to(from_true, from_false)
   decreases budget.left
   claim terminates
   claim @diagram == old @diagram and @target == old @target
-  claim budget.left <= old budget.left
+  claim budget.left <= old budget.left and if succeeds { budget.left < old budget.left }
   claim if (old completer).agrees_with(is_possible) { completer.agrees_with(is_possible) }
   claim if succeeds and result is :found(found) { is_found(@diagram, @target, found) }
   claim if succeeds and result is not :found(_) { @chosen == old @chosen }
@@ -196,12 +199,15 @@ fn Search.point(self, true_walk: Node, false_walk: Node) -> Point {
 }
 
 fn Search.value_of(self, condition: Size, target_value: Bool) -> Bool? {
+  require condition < @chosen.size
+
   if condition == @target { target_value } else { @chosen[condition] }
 }
 
 // Moves a walk on, until it ends or needs a condition that has no value yet.
 fn Search.follow(self, start: Node, target_value: Bool) -> Node {
-  proved require start < @diagram.branches.size
+  require start < @diagram.branches.size
+  claim result <= start
   claim result == @stop(start, target_value)
   claim result < 0
     or (result < @diagram.branches.size
@@ -229,7 +235,7 @@ fn Search.follow(self, start: Node, target_value: Bool) -> Node {
 fn Search.seen_by(self, target_value: Bool) -> List<Bool?> {
   proved require @stop(@diagram.entry, target_value) < 0
   claim never panics
-  claim @has_used(target_value, result)
+  claim result.size == @diagram.condition_count and @has_used(target_value, result)
 
   var seen = List<Bool?>.filled(@diagram.condition_count, none), node = @diagram.entry
   while node >= 0 {

@@ -81,6 +81,11 @@ test "with no budget, everything is undecided" {
   expect suite.cases.is_empty() and suite.verdicts.values() == [:undecided, :undecided]
 }
 
+test "the largest budget gives the same suite as one that's just enough" (rule: Rule<Letter>) {
+  suite = mcdc.generate(rule, _ => true, budget: 1 << 56)
+  expect is_decided(suite) and suite == mcdc.generate(rule, _ => true, budget: suite.steps)
+}
+
 test "every verdict agrees with trying all pairs" (rule: Rule<Letter>, impossible: u16) {
   possible = possible_cases(rule, impossible)
   suite = mcdc.generate(rule, case => possible.has(case))
