@@ -99,7 +99,8 @@ pub fn Compiled.values_of(self, case: Case<C>) -> List<Bool>? {
 }
 
 pub fn Compiled.case_of(self, values: [Bool]) -> Case<C> {
-  if values.size != @conditions.size { panic("there's a value for each condition") }
+  require values.size == @conditions.size
+
   case_of(@conditions, values)
 }
 

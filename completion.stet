@@ -124,6 +124,7 @@ fn try_flips(
   require every condition in free { condition < values.size }
   proved require are_positions(free, values.size) and count <= free.size
   decreases count
+  claim before ask(_, asked) { asked.size == old values.size }
   claim budget.left <= old budget.left
   claim if succeeds and result { differs_within(free, old values, values) }
   claim if succeeds and result { allows(is_possible, values) }

@@ -16,6 +16,7 @@ import ./ledger { Ledger }
 import ./planner { Planner, plan }
 import ./rules
 import ./search { has_no_pair }
+import ./completion
 
 part terms, proofs/mcdc
 
@@ -168,11 +169,12 @@ fn finish<C: Key + Copy + Owned>(
   claim result.judges_each_condition(rule)
     and result.has_true_pairs(rule)
     and result.keeps_to(budget)
+  claim before completion.ask(_, asked) { asked.size == compiled.conditions.size }
   claim if every values in (old record).cases { accepts(is_possible, compiled.case_of(values)) } {
     result.is_feasible(rule, is_possible) and result.misses_no_pair(rule, is_possible)
   }
 
-  planned = plan(record, budget, values => ask(is_possible, compiled.case_of(values)))
+  planned = plan(record, budget, values => ask_numbered(is_possible, compiled, values))
 
   var verdicts = Map<C, Verdict>()
   for number, condition in compiled.conditions {
@@ -202,7 +204,11 @@ fn finish<C: Key + Copy + Owned>(
   }
 
   prove every number, condition in compiled.conditions {
-    if has_no_pair(compiled.diagram, number, values => ask(is_possible, compiled.case_of(values))) {
+    if has_no_pair(
+      compiled.diagram,
+      number,
+      values => ask_numbered(is_possible, compiled, values),
+    ) {
       has_no_possible_pair(rule, condition, is_possible)
     }
   } by {
@@ -210,6 +216,17 @@ fn finish<C: Key + Copy + Owned>(
   }
 
   Suite { cases, verdicts, steps: planned.steps - planned.steps_left }
+}
+
+// The search only asks about whole cases, as `plan` claims. But a proof about panics can't carry
+// that into a closure, so the size is tested here.
+fn ask_numbered<C: Key + Copy + Owned>(
+  is_possible: fn(Case<C>) -> Bool,
+  compiled: Compiled<C>,
+  values: [Bool],
+) -> Bool {
+  if values.size != compiled.conditions.size { panic("there's a value for each condition") }
+  ask(is_possible, compiled.case_of(values))
 }
 
 fn verdict_of(planned: Planner, number: Size) -> Verdict {

@@ -22,6 +22,7 @@ pub type Planner {
 // Adds cases until every condition is settled or the steps run out.
 pub fn plan(take record: Ledger, steps: Size, is_possible: fn([Bool]) -> Bool) -> Planner {
   claim terminates
+  claim before completion.ask(_, asked) { asked.size == old record.diagram.condition_count }
   claim result.is_pairless.size == old record.diagram.condition_count
   claim result.record.extends(old record) and result.steps == steps
   claim result.steps_left == 0

@@ -1,12 +1,16 @@
 // This file is only here for its proofs. A function that takes a closure is proved for the closures
 // that it's given, so these pass one that can stand for any: a lookup in an arbitrary list.
-import ./mcdc { Case, Rule, Suite }
+//
+// `mcdc.ask_numbered` only panics on values of the wrong size, which `finish` claims it never gets.
+import ./mcdc { Case, Coverage, Rule, Suite }
 
 pub type Entries = List<MapEntry<Int, Bool>>
 
 // The coverage check accepts a generated suite, and credits just the conditions that have a pair.
 pub fn generated_suite_passes(rule: Rule<Int>, possible: [Entries], budget: Size) -> Bool {
   claim succeeds and result
+  claim terminates
+  claim never panics except ["deep recursion", mcdc.ask_numbered]
 
   suite = mcdc.generate(rule, case => possible.has(case.entry_list()), budget)
   report = mcdc.coverage(rule, suite.cases, case => possible.has(case.entry_list()))
@@ -19,5 +23,15 @@ pub fn extend_for_any(
   possible: [Entries],
   budget: Size,
 ) -> Suite<Int> {
+  claim terminates
+  claim never panics except ["deep recursion", mcdc.ask_numbered]
+
   mcdc.extend(rule, cases, case => possible.has(case.entry_list()), budget)
+}
+
+pub fn coverage_for_any(rule: Rule<Int>, cases: [Case<Int>], possible: [Entries]) -> Coverage<Int> {
+  claim terminates
+  claim never panics except ["deep recursion"]
+
+  mcdc.coverage(rule, cases, case => possible.has(case.entry_list()))
 }

@@ -118,6 +118,7 @@ fn Search.explore(
   proved require @has_come_to(from_true, from_false)
   decreases budget.left
   claim terminates
+  claim before completion.ask(_, asked) { asked.size == old @chosen.size }
   claim @diagram == old @diagram and @target == old @target
   claim budget.left <= old budget.left and if succeeds { budget.left < old budget.left }
   claim if (old completer).agrees_with(is_possible) { completer.agrees_with(is_possible) }

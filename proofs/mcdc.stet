@@ -50,7 +50,7 @@ proof fn no_pair_carries_over<C: Key + Copy + Owned>(
   require has_no_pair(
     compiled.diagram,
     number,
-    values => ask(is_possible, compiled.case_of(values)),
+    values => ask_numbered(is_possible, compiled, values),
   )
   claim has_no_possible_pair(rule, compiled.conditions[number], is_possible)
 
