@@ -1,6 +1,17 @@
 // Limits the steps that a search takes, and the memory that it uses.
 
+import ./completion
+import ./search
+
 pub type Budget { pub readonly limit: Size, pub readonly left: Size } where left <= limit
+
+// The work that has really been done so far, in the call whose claim asks.
+pub spec fn steps_taken() -> Int { completion.ask.calls.size + search.Search.visit.calls.size }
+
+// Whether just that work was paid for.
+pub spec fn is_charged(before: Budget, after: Budget) -> Bool {
+  after.left <= before.left and after.left == before.left - steps_taken()
+}
 
 pub data OutOfSteps {}
 

@@ -1,6 +1,6 @@
 // Gives values to the conditions that an evaluation skipped, so that the whole case is possible.
 
-import ./budget { Budget, OutOfSteps, is_cache_full }
+import ./budget { Budget, OutOfSteps, is_cache_full, is_charged }
 
 pub data Found { when_true: List<Bool>, when_false: List<Bool> }
 
@@ -26,7 +26,7 @@ pub fn Completer.complete_both(
   is_possible: fn([Bool]) -> Bool,
 ) -> Found? fails OutOfSteps {
   require true_seen.size == guide.size and false_seen.size == guide.size
-  claim budget.left <= old budget.left
+  claim is_charged(old budget, budget) and (succeeds or budget.left == 0)
   claim if (old self).agrees_with(is_possible) { @agrees_with(is_possible) }
   claim if succeeds and result is some(found) {
     fits(true_seen, found.when_true) and fits(false_seen, found.when_false)
@@ -62,7 +62,7 @@ fn Completer.answer(
   is_possible: fn([Bool]) -> Bool,
 ) -> List<Bool>? fails OutOfSteps {
   require seen.size == guide.size
-  claim budget.left <= old budget.left
+  claim is_charged(old budget, budget) and (succeeds or budget.left == 0)
   claim if (old self).agrees_with(is_possible) { @agrees_with(is_possible) }
   claim if succeeds { keeps_seen(seen, result) }
   claim if succeeds and (old self).agrees_with(is_possible) { is_answer(seen, result, is_possible) }
@@ -85,7 +85,7 @@ fn complete(
   is_possible: fn([Bool]) -> Bool,
 ) -> List<Bool>? fails OutOfSteps {
   require seen.size == guide.size
-  claim budget.left <= old budget.left
+  claim is_charged(old budget, budget) and (succeeds or budget.left == 0)
   claim if succeeds { is_answer(seen, result, is_possible) }
 
   var values = List<Bool>(), skipped = List<Size>()
@@ -99,7 +99,7 @@ fn complete(
 
   spec start = values
   for count in 0..skipped.size + 1 {
-    invariant values == start and budget.left <= old budget.left
+    invariant values == start and is_charged(old budget, budget)
     invariant every other: List<Bool> {
       if fits(seen, other) and distance(skipped, start, other) < count {
         not allows(is_possible, other)
@@ -125,7 +125,7 @@ fn try_flips(
   proved require are_positions(free, values.size) and count <= free.size
   decreases count
   claim before ask(_, asked) { asked.size == old values.size }
-  claim budget.left <= old budget.left
+  claim is_charged(old budget, budget) and (succeeds or budget.left == 0)
   claim if succeeds and result { differs_within(free, old values, values) }
   claim if succeeds and result { allows(is_possible, values) }
   claim if succeeds and not result { values == old values }
@@ -143,7 +143,7 @@ fn try_flips(
   }
 
   for last in count - 1..free.size {
-    invariant values == old values and budget.left <= old budget.left
+    invariant values == old values and is_charged(old budget, budget)
 
     // Every choice of flips that all come before `last` has been tried.
     invariant every other: List<Bool> {

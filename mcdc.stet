@@ -11,6 +11,7 @@ pub module
 
 must only panic explicitly
 
+import ./budget { steps_taken }
 import ./compiler { Compiled, case_of, compile, numbered, pairs_agree, values_read_back }
 import ./ledger { Ledger }
 import ./planner { Planner, plan }
@@ -65,6 +66,7 @@ pub fn generate<C: Key + Copy + Owned>(
     and result.has_true_pairs(rule)
     and result.keeps_to(budget)
   claim result.is_feasible(rule, is_possible) and result.misses_no_pair(rule, is_possible)
+  claim result.steps == steps_taken()
 
   compiled = compile(rule)
   finish(rule, compiled, Ledger.new(compiled.diagram), is_possible, budget)
@@ -86,6 +88,8 @@ pub fn extend<C: Key + Copy + Owned>(
   claim if succeeds {
     result.is_feasible(rule, is_possible) and result.misses_no_pair(rule, is_possible)
   }
+
+  claim if succeeds { result.steps == steps_taken() }
 
   compiled = compile(rule)
   finish(rule, compiled, ledger_of(compiled, cases, is_possible), is_possible, budget)
@@ -169,6 +173,7 @@ fn finish<C: Key + Copy + Owned>(
   claim result.judges_each_condition(rule)
     and result.has_true_pairs(rule)
     and result.keeps_to(budget)
+  claim result.steps == steps_taken()
   claim before completion.ask(_, asked) { asked.size == compiled.conditions.size }
   claim if every values in (old record).cases { accepts(is_possible, compiled.case_of(values)) } {
     result.is_feasible(rule, is_possible) and result.misses_no_pair(rule, is_possible)
@@ -225,6 +230,8 @@ fn ask_numbered<C: Key + Copy + Owned>(
   compiled: Compiled<C>,
   values: [Bool],
 ) -> Bool {
+  claim ask.calls.size == 1
+
   if values.size != compiled.conditions.size { panic("there's a value for each condition") }
   ask(is_possible, compiled.case_of(values))
 }

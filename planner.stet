@@ -4,7 +4,7 @@
 // hard can't starve the others, and a larger budget only carries on from where a smaller one stops.
 
 import random
-import ./budget { Budget }
+import ./budget { Budget, steps_taken }
 import ./completion { Completer, Found, allows }
 import ./ledger { Ledger }
 import ./search { find_pair, has_no_pair, is_found }
@@ -25,6 +25,7 @@ pub fn plan(take record: Ledger, steps: Size, is_possible: fn([Bool]) -> Bool) -
   claim before completion.ask(_, asked) { asked.size == old record.diagram.condition_count }
   claim result.is_pairless.size == old record.diagram.condition_count
   claim result.record.extends(old record) and result.steps == steps
+  claim result.steps_left == steps - steps_taken()
   claim result.steps_left == 0
     or every target in 0..result.is_pairless.size { result.is_settled(target) }
   claim if every case in (old record).cases { allows(is_possible, case) } {
@@ -37,9 +38,11 @@ pub fn plan(take record: Ledger, steps: Size, is_possible: fn([Bool]) -> Bool) -
   var scale = 1
   while planner.steps_left > 0 and not planner.is_all_settled() {
     decreases planner.steps_left
+    invariant planner.steps_left == steps - steps_taken()
 
     spec before = planner
     for target in 0..count {
+      invariant planner.steps_left == steps - steps_taken()
       invariant planner.steps_left < before.steps_left
         or (identical(planner, before) and every done in 0..target { planner.is_settled(done) })
 
@@ -61,6 +64,7 @@ pub fn plan(take record: Ledger, steps: Size, is_possible: fn([Bool]) -> Bool) -
 fn Planner.take_turn(edit self, target: Size, scale: Int, is_possible: fn([Bool]) -> Bool) {
   require target < @is_pairless.size and scale >= 1 and @steps_left > 0
   claim @follows(old self) and @steps_left < old @steps_left
+  claim @steps_left == old @steps_left - steps_taken()
   claim if (old self).is_sound(is_possible) { @is_sound(is_possible) }
 
   // This is enough for any rule with no repeats and nothing impossible.
@@ -69,6 +73,8 @@ fn Planner.take_turn(edit self, target: Size, scale: Int, is_possible: fn([Bool]
 
   probes = (scale - 1).isqrt()
   for _ in 0..probes {
+    invariant @steps_left == old @steps_left - steps_taken()
+
     if @is_settled(target) or @steps_left == 0 { return }
     @attempt(target, @random_guide(), first_turn.saturating_mul(probes), is_possible)
   }
@@ -100,6 +106,7 @@ fn Planner.attempt(
 ) {
   require target < @is_pairless.size == guide.size and steps > 0 and @steps_left > 0
   claim @follows(old self) and @steps_left < old @steps_left
+  claim @steps_left == old @steps_left - steps_taken()
   claim if (old self).is_sound(is_possible) { @is_sound(is_possible) }
 
   var budget = Budget.new(min(steps, @steps_left))

@@ -5,7 +5,7 @@
 // they reach different ends, they're a pair, provided that each can be completed to a possible
 // case. Conditions that neither walk needs are never branched on.
 
-import ./budget { Budget, OutOfSteps, is_cache_full }
+import ./budget { Budget, OutOfSteps, is_cache_full, is_charged }
 import ./completion { Completer, Found, allows, fits, is_ruled_out }
 import ./diagram { Diagram, Node, ends_true, only_lower_nodes_matter, same_reads_same_route }
 
@@ -22,7 +22,8 @@ pub fn find_pair(
   is_possible: fn([Bool]) -> Bool,
 ) -> Found? fails OutOfSteps {
   require target < diagram.condition_count == guide.size
-  claim budget.left <= old budget.left and if succeeds { budget.left < old budget.left }
+  claim is_charged(old budget, budget)
+  claim if succeeds { budget.left < old budget.left } else { budget.left == 0 }
   claim if (old completer).agrees_with(is_possible) { completer.agrees_with(is_possible) }
   claim if succeeds and result is some(found) { is_found(diagram, target, found) }
   claim if succeeds and (old completer).agrees_with(is_possible) {
@@ -120,7 +121,8 @@ fn Search.explore(
   claim terminates
   claim before completion.ask(_, asked) { asked.size == old @chosen.size }
   claim @diagram == old @diagram and @target == old @target
-  claim budget.left <= old budget.left and if succeeds { budget.left < old budget.left }
+  claim is_charged(old budget, budget)
+  claim if succeeds { budget.left < old budget.left } else { budget.left == 0 }
   claim if (old completer).agrees_with(is_possible) { completer.agrees_with(is_possible) }
   claim if succeeds and result is :found(found) { is_found(@diagram, @target, found) }
   claim if succeeds and result is not :found(_) { @chosen == old @chosen }
@@ -138,8 +140,7 @@ fn Search.explore(
   }
 
   budget.spend()
-  true_walk = @follow(from_true, true)
-  false_walk = @follow(from_false, false)
+  (true_walk, false_walk) = @visit(from_true, from_false)
 
   // Walks that have met can only be parted by the target.
   if true_walk == false_walk and true_walk < @last_nodes[@target] {
@@ -184,6 +185,14 @@ fn Search.explore(
   proof passed_conditions_are_irrelevant(self, point)
   @dead_ends.put(point)
   :same_outcome
+}
+
+// Moves both walks on to the search's next point. Claims count the points by the calls of this.
+fn Search.visit(self, from_true: Node, from_false: Node) -> (Node, Node) {
+  require max(from_true, from_false) < @diagram.branches.size
+  claim result.0 <= from_true and result.1 <= from_false
+
+  (@follow(from_true, true), @follow(from_false, false))
 }
 
 fn Search.point(self, true_walk: Node, false_walk: Node) -> Point {

@@ -29,6 +29,14 @@ fn expect_sound<C: Key + Copy + Owned>(rule: Rule<C>, suite: Suite<C>, possible:
   }
 }
 
+// Checks that a larger budget kept each case, and each verdict that was settled.
+fn expect_continues<C: Key + Copy + Owned>(short: Suite<C>, long: Suite<C>) {
+  expect long.cases.first_items(short.cases.size) == short.cases
+  expect short.verdicts.all(
+    (condition, verdict) => verdict == :undecided or verdict == long.verdicts[condition]
+  )
+}
+
 fn is_decided<C: Key>(suite: Suite<C>) -> Bool {
   suite.verdicts.all((_, verdict) => verdict is not :undecided)
 }
@@ -118,12 +126,7 @@ test "a short budget is kept to, and only leaves things undecided" (
   expect calls <= suite.steps <= budget
   expect is_decided(suite) or suite.steps == budget
   expect_sound(rule, suite, possible)
-
-  full = mcdc.generate(rule, case => possible.has(case))
-  expect full.cases.first_items(suite.cases.size) == suite.cases
-  expect suite.verdicts.all(
-    (condition, verdict) => verdict == :undecided or verdict == full.verdicts[condition]
-  )
+  expect_continues(suite, mcdc.generate(rule, case => possible.has(case)))
 }
 
 test "a condition that's too hard doesn't starve the others" {
@@ -196,4 +199,53 @@ test "pairs are found even if every possible case is far from the first guide" {
   suite =
     mcdc.generate(rule, case => case.count((at, value) => at < 100 and value) >= 18, budget: 50_000)
   expect suite.verdicts.all((_, verdict) => verdict is :pair(_))
+}
+
+test "the steps are the calls and the points, and the given cases are free" {
+  // A rule of one condition has one point, and each of its two cases takes one call.
+  var calls = 0
+  suite = mcdc.extend(a, List.filled(5, model.letters("T")), _ => {
+    calls += 1
+    true
+  })
+
+  expect suite.steps == 3 and calls == 5 + 2
+}
+
+test "extending a suite keeps to a short budget, and a larger one carries on from it" (
+  seed: u32,
+  budget: u8,
+) {
+  var rng = random.new(seed)
+  rule = model.random_rule(edit rng, rng.between(4, 14), 6)
+  share = rng.float()
+  possible = model.all_cases(rule).filter(_ => rng.chance(share))
+  existing = possible.filter(_ => rng.chance(0.1))
+
+  var asked = List<Case<Int>>()
+  suite = mcdc.extend(rule, existing, case => {
+    asked.push(copy case)
+    possible.has(case)
+  }, budget)
+
+  expect asked.size - existing.size <= suite.steps <= budget
+  expect asked.all(case => case.keys() == model.conditions_of(rule))
+  expect is_decided(suite) or suite.steps == budget
+  expect_sound(rule, suite, possible)
+  expect_continues(suite, mcdc.extend(rule, existing, case => possible.has(case)))
+}
+
+test "a search that can't finish keeps to its budget, through long turns and short probes" {
+  // 0 can't be true, but that takes 2^39 calls to establish.
+  rule: Rule<Int> = :any_of(List.filled_by(40, at => Rule<Int>.condition(at)))
+  existing = List.filled(each(0, 3), Map.of(rule.conditions(), at => (at, false)))
+  budget = each(1, 83, 84, 5_000, 20_000)
+  var calls = 0
+  suite = mcdc.extend(rule, existing, case => {
+    calls += 1
+    not case[0]
+  }, budget)
+
+  expect calls - existing.size <= budget and suite.steps == budget
+  expect_continues(suite, mcdc.extend(rule, existing, case => not case[0], 2 * budget))
 }
