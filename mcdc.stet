@@ -81,6 +81,7 @@ pub fn extend<C: Key + Copy + Owned>(
   budget: Size = default_budget,
 ) -> Suite<C> fails BadCase {
   claim succeeds == are_possible(rule, cases, is_possible)
+  claim if fails BadCase(bad) { is_first_bad(rule.conditions(), cases, is_possible, bad) }
   claim if succeeds {
     result.judges_each_condition(rule) and result.has_true_pairs(rule) and result.keeps_to(budget)
   }
@@ -89,7 +90,9 @@ pub fn extend<C: Key + Copy + Owned>(
     result.is_feasible(rule, is_possible) and result.misses_no_pair(rule, is_possible)
   }
 
-  claim if succeeds { result.steps == steps_taken() }
+  claim if succeeds {
+    result.begins_with(rule, cases) and result.steps == steps_taken()
+  }
 
   compiled = compile(rule)
   finish(rule, compiled, ledger_of(compiled, cases, is_possible), is_possible, budget)
@@ -103,6 +106,7 @@ pub fn coverage<C: Key + Copy + Owned>(
   is_possible: fn(Case<C>) -> Bool,
 ) -> Coverage<C> fails BadCase {
   claim succeeds == are_possible(rule, cases, is_possible)
+  claim if fails BadCase(bad) { is_first_bad(rule.conditions(), cases, is_possible, bad) }
   claim if succeeds {
     every condition: C {
       rule.mentions(condition) == (result.pairs.has(condition) or result.uncovered.has(condition))
@@ -147,6 +151,7 @@ fn ledger_of<C: Key + Copy + Owned>(
   }
 
   claim succeeds == every case in cases { is_possible_case(compiled.conditions, case, is_possible) }
+  claim if fails BadCase(bad) { is_first_bad(compiled.conditions, cases, is_possible, bad) }
 
   var record = Ledger.new(compiled.diagram)
   for position, case in cases {
@@ -174,6 +179,11 @@ fn finish<C: Key + Copy + Owned>(
     and result.has_true_pairs(rule)
     and result.keeps_to(budget)
   claim result.steps == steps_taken()
+  claim (old record).cases.size <= result.cases.size
+    and every position, values in (old record).cases {
+      numbered(compiled.conditions, result.cases[position]) == values
+    }
+
   claim before completion.ask(_, asked) { asked.size == compiled.conditions.size }
   claim if every values in (old record).cases { accepts(is_possible, compiled.case_of(values)) } {
     result.is_feasible(rule, is_possible) and result.misses_no_pair(rule, is_possible)

@@ -12,7 +12,11 @@ pub type Rule<C: Key> =
 pub type Case<C: Key> = Map<C, Bool>
 
 // Returns each condition once, in order of first appearance.
-pub fn Rule.conditions<C: Key + Copy + Owned>(self) -> List<C> { @condition_set().keys() }
+pub fn Rule.conditions<C: Key + Copy + Owned>(self) -> List<C> {
+  claim every condition: C { result.has(condition) == @mentions(condition) }
+
+  @condition_set().keys()
+}
 
 internal fn Rule.condition_set<C: Key + Copy + Owned>(self) -> Set<C> {
   claim every condition: C { result.has(condition) == @mentions(condition) }

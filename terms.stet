@@ -3,8 +3,24 @@ part of mcdc
 
 // There's a verdict for each condition, and each case has a value for each.
 pub spec fn Suite.judges_each_condition<C: Key + Copy + Owned>(self, rule: Rule<C>) -> Bool {
-  (every condition: C { @verdicts.has(condition) == rule.mentions(condition) })
+  @verdicts.keys() == rule.conditions()
+    and (every condition: C { @verdicts.has(condition) == rule.mentions(condition) })
     and every case in @cases { case.keys() == rule.conditions() }
+}
+
+// Each of the given cases has its old position, and its old value for each of the rule's
+// conditions.
+pub spec fn Suite.begins_with<C: Key + Copy + Owned>(
+  self,
+  rule: Rule<C>,
+  given: [Case<C>],
+) -> Bool {
+  given.size <= @cases.size and every position, case in given {
+    every condition: C {
+      @cases[position].get(condition)
+        == if rule.mentions(condition) { case.get(condition) } else { none }
+    }
+  }
 }
 
 // Each pair is real, and the cases hold none for a condition that wasn't given one.
@@ -88,6 +104,23 @@ pub spec fn are_possible<C: Key + Copy + Owned>(
   is_possible: fn(Case<C>) -> Bool,
 ) -> Bool {
   every case in cases { is_possible_case(rule.conditions(), case, is_possible) }
+}
+
+// The failure names the first case that isn't possible, and says what's wrong with it.
+pub spec fn is_first_bad<C: Key + Copy + Owned>(
+  conditions: [C],
+  cases: [Case<C>],
+  is_possible: fn(Case<C>) -> Bool,
+  bad: BadCase,
+) -> Bool {
+  position = match bad {
+    :incomplete(at) | :impossible(at) => at
+  }
+
+  position < cases.size
+    and (every earlier in 0..position { is_possible_case(conditions, cases[earlier], is_possible) })
+    and not is_possible_case(conditions, cases[position], is_possible)
+    and (bad is :impossible(_)) == every condition in conditions { cases[position].has(condition) }
 }
 
 pub spec fn is_shown<C: Key + Copy + Owned>(

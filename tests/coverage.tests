@@ -1,4 +1,4 @@
-import mcdc { Case, Pair, Rule }
+import mcdc { BadCase, Case, Pair, Rule }
 import ./model { Letter, letters }
 
 const a_and_b: Rule<Letter> = :all_of([:condition(:a), :condition(:b)])
@@ -31,6 +31,14 @@ test "a case that's incomplete or impossible is refused" {
   )
 }
 
+test "a failure names the first bad case, and says what's wrong with it" {
+  cases = [letters("TT"), letters("FT"), letters("T")]
+  expect mcdc.coverage(a_and_b, cases, case => case[:a]) fails :impossible(1)
+  expect mcdc.coverage(a_and_b, cases, _ => true) fails :incomplete(2)
+  expect "{BadCase.impossible(1)}" == "case 1 is an impossible combination"
+  expect "{BadCase.incomplete(2)}" == "case 2 has no value for one of the rule's conditions"
+}
+
 test "a case may list conditions in any order, along with some that aren't in the rule" {
   shuffled: Case<Letter> = Map.of_pairs([(:d, true), (:b, true), (:a, false)])
   report = mcdc.coverage(a_and_b, [shuffled, letters("TTF")], case => case.keys() == [:a, :b])
@@ -53,5 +61,8 @@ test "a condition is covered exactly when the model finds a pair" (
   expect report.uncovered == conditions.filter(c => not model.has_pair(rule, c, cases))
   for condition, pair in report.pairs {
     expect model.is_pair(rule, condition, cases[pair.when_true], cases[pair.when_false])
+
+    // Of several pairs, it's the one whose later case comes first.
+    expect not model.has_pair(rule, condition, cases[..max(pair.when_true, pair.when_false)])
   }
 }

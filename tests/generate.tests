@@ -249,3 +249,35 @@ test "a search that can't finish keeps to its budget, through long turns and sho
   expect calls - existing.size <= budget and suite.steps == budget
   expect_continues(suite, mcdc.extend(rule, existing, case => not case[0], 2 * budget))
 }
+
+// A case over all four letters, which lists them in any order.
+type Listing { values: [Bool; 4], order: u32 }
+type Listings = List<Listing> where it.size <= 8
+
+fn Listing.case(self) -> Case<Letter> {
+  var letters = List.filled_by(4, at => Letter.all[at]), rng = random.new(@order)
+  rng.shuffle(edit letters)
+  Map.of(letters, letter => (letter, @values[Int(letter)]))
+}
+
+test "given cases keep their positions and values, whatever else they list and in any order" (
+  rule: Rule<Letter>,
+  listings: Listings,
+) {
+  conditions = model.conditions_of(rule)
+  existing = listings.map(listing => listing.case())
+  suite = mcdc.extend(rule, existing, case => case.keys() == conditions)
+  for position, given in existing {
+    expect suite.cases[position].keys() == conditions
+    expect suite.cases[position].values() == conditions.map(condition => given[condition])
+  }
+
+  expect_sound(rule, suite, model.all_cases(rule))
+}
+
+test "a given case is put in the rule's order, loses what isn't in the rule, and may be a repeat" {
+  shuffled: Case<Letter> = Map.of_pairs([(:d, true), (:b, true), (:a, false)])
+  suite = mcdc.extend<Letter>(:all_of([a, b]), [shuffled, shuffled], _ => true, budget: 0)
+  expect suite.cases.size == 2
+  expect suite.cases.all(case => case.keys() == [:a, :b] and case.values() == [false, true])
+}
