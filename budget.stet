@@ -29,5 +29,14 @@ const cache_bytes = 64 << 20
 // Whether a cache should be emptied, by a rough estimate of its size. That only costs steps, and it
 // keeps memory from growing with the budget.
 pub fn is_cache_full(entries: Size, condition_count: Size) -> Bool {
+  claim result == ((entries + 1) * entry_bytes(condition_count) > 64 * 1024 * 1024)
+
   entries >= cache_bytes / (128 + 4 * condition_count)
 }
+
+// The limit that README.md gives. A cache keeps its newest entry, however large that is.
+pub spec fn fits_in_cache(entries: Int, condition_count: Int) -> Bool {
+  entries <= 1 or entries * entry_bytes(condition_count) <= 64 * 1024 * 1024
+}
+
+spec fn entry_bytes(condition_count: Int) -> Int { 128 + 4 * condition_count }

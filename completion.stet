@@ -1,18 +1,21 @@
 // Gives values to the conditions that an evaluation skipped, so that the whole case is possible.
 
-import ./budget { Budget, OutOfSteps, is_cache_full, is_charged }
+import ./budget { Budget, OutOfSteps, fits_in_cache, is_cache_full, is_charged }
 
 pub data Found { when_true: List<Bool>, when_false: List<Bool> }
 
 // Remembers each answer, since the same evaluation comes up for many partners and many conditions,
 // and it takes 2^n calls to rule out one that skips n conditions.
-pub type Completer { answers: Map<List<Bool?>, List<Bool>?> }
-  claim every seen, answer in @answers { keeps_seen(seen, answer) }
+pub type Completer { pub readonly condition_count: Size, answers: Map<List<Bool?>, List<Bool>?> }
+  claim every seen, answer in @answers {
+    seen.size == @condition_count and keeps_seen(seen, answer)
+  }
+  claim fits_in_cache(@answers.size, @condition_count)
 
-pub fn Completer.new() -> Completer {
-  claim result.is_empty()
+pub fn Completer.new(condition_count: Size) -> Completer {
+  claim result.condition_count == condition_count and result.is_empty()
 
-  Completer { answers: Map() }
+  Completer { condition_count, answers: Map() }
 }
 
 // Returns none unless both can be completed. Each is completed by itself, since a condition that
@@ -25,7 +28,7 @@ pub fn Completer.complete_both(
   edit budget: Budget,
   is_possible: fn([Bool]) -> Bool,
 ) -> Found? fails OutOfSteps {
-  require true_seen.size == guide.size and false_seen.size == guide.size
+  require true_seen.size == false_seen.size == guide.size == @condition_count
   claim is_charged(old budget, budget) and (succeeds or budget.left == 0)
   claim if (old self).agrees_with(is_possible) { @agrees_with(is_possible) }
   claim if succeeds and result is some(found) {
@@ -61,7 +64,7 @@ fn Completer.answer(
   edit budget: Budget,
   is_possible: fn([Bool]) -> Bool,
 ) -> List<Bool>? fails OutOfSteps {
-  require seen.size == guide.size
+  require seen.size == guide.size == @condition_count
   claim is_charged(old budget, budget) and (succeeds or budget.left == 0)
   claim if (old self).agrees_with(is_possible) { @agrees_with(is_possible) }
   claim if succeeds { keeps_seen(seen, result) }
@@ -70,7 +73,7 @@ fn Completer.answer(
   if @answers.get(seen) is some(known) { return known }
 
   answer = complete(seen, guide, edit budget, is_possible)
-  if is_cache_full(@answers.size, seen.size) { @answers.clear() }
+  if is_cache_full(@answers.size, @condition_count) { @answers.clear() }
   @answers[seen] = answer
   answer
 }

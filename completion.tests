@@ -28,7 +28,7 @@ test "one wrong value among many is mended in few steps" (wrong: u8) {
 }
 
 test "an evaluation that has been ruled out costs nothing the next time, on either side" {
-  var budget = Budget.new(4), completer = Completer.new()
+  var budget = Budget.new(4), completer = Completer.new(3)
   ruled_out: List<Bool?> = [true, none, none]
   other: List<Bool?> = [false, none, none]
   expect completer.complete_both(ruled_out, other, [false; 3], edit budget, v => not v[0]) is none
@@ -37,7 +37,23 @@ test "an evaluation that has been ruled out costs nothing the next time, on eith
 }
 
 test "the side that skips less is tried first" {
-  var budget = Budget.new(1), completer = Completer.new()
+  var budget = Budget.new(1), completer = Completer.new(2)
   found = completer.complete_both([true, none], [false, true], [false; 2], edit budget, _ => false)
   expect found is none
+}
+
+test "a full cache is emptied, and what it forgot is worked out again" {
+  // At this size, 64 MiB has room for 16 answers.
+  size = 1_000_000
+  guide = List.filled(size, false)
+  var budget = Budget.new(18), completer = Completer.new(size)
+  for turn in 0..18 {
+    var seen = List<Bool?>.filled(size, false)
+    seen[turn % 17] = true
+    found = completer.answer(seen, guide, edit budget, values => values[0])
+    expect (found is not none) == (turn % 17 == 0)
+    expect completer.answers.size == turn % 16 + 1
+  }
+
+  expect budget.left == 0
 }

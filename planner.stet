@@ -14,10 +14,12 @@ pub type Planner {
   pub readonly is_pairless: List<Bool>,
   pub readonly steps: Size,
   pub readonly steps_left: Size,
-  completer: Completer = Completer.new(),
+  completer: Completer,
   // The seed is fixed, so the same call always gives the same suite.
   rng: random.Rng = random.new(0),
-} where is_pairless.size == record.diagram.condition_count, steps_left <= steps
+}
+  where is_pairless.size == record.diagram.condition_count == completer.condition_count,
+    steps_left <= steps
 
 // Adds cases until every condition is settled or the steps run out.
 pub fn plan(take record: Ledger, steps: Size, is_possible: fn([Bool]) -> Bool) -> Planner {
@@ -33,7 +35,13 @@ pub fn plan(take record: Ledger, steps: Size, is_possible: fn([Bool]) -> Bool) -
   }
 
   count = record.diagram.condition_count
-  var planner = Planner { record, is_pairless: List.filled(count, false), steps, steps_left: steps }
+  var planner = Planner {
+    record,
+    is_pairless: List.filled(count, false),
+    steps,
+    steps_left: steps,
+    completer: Completer.new(count),
+  }
 
   var scale = 1
   while planner.steps_left > 0 and not planner.is_all_settled() {

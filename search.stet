@@ -5,7 +5,7 @@
 // they reach different ends, they're a pair, provided that each can be completed to a possible
 // case. Conditions that neither walk needs are never branched on.
 
-import ./budget { Budget, OutOfSteps, is_cache_full, is_charged }
+import ./budget { Budget, OutOfSteps, fits_in_cache, is_cache_full, is_charged }
 import ./completion { Completer, Found, allows, fits, is_ruled_out }
 import ./diagram { Diagram, Node, ends_true, only_lower_nodes_matter, same_reads_same_route }
 
@@ -21,7 +21,7 @@ pub fn find_pair(
   edit budget: Budget,
   is_possible: fn([Bool]) -> Bool,
 ) -> Found? fails OutOfSteps {
-  require target < diagram.condition_count == guide.size
+  require target < guide.size, guide.size == diagram.condition_count == completer.condition_count
   claim is_charged(old budget, budget)
   claim if succeeds { budget.left < old budget.left } else { budget.left == 0 }
   claim if (old completer).agrees_with(is_possible) { completer.agrees_with(is_possible) }
@@ -92,6 +92,7 @@ type Search {
     diagram.condition_count == guide.size == last_nodes.size == chosen.size
   claim @chosen[@target] is none
   claim are_last_nodes(@diagram, @last_nodes)
+  claim fits_in_cache(@dead_ends.size, @diagram.condition_count)
   claim every point in @dead_ends {
     is_dead_end(@diagram, @target, point.true_walk, point.false_walk, point.chosen)
   }
@@ -116,6 +117,7 @@ fn Search.explore(
   is_possible: fn([Bool]) -> Bool,
 ) -> Ending fails OutOfSteps {
   require max(from_true, from_false) < @diagram.branches.size
+  require completer.condition_count == @chosen.size
   proved require @has_come_to(from_true, from_false)
   decreases budget.left
   claim terminates
