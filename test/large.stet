@@ -21,6 +21,13 @@ fn main() {
     panic("an implied condition wasn't settled by the default budget")
   }
 
+  // It would take 2^24 calls to establish that 0 can't be false.
+  generated = mcdc.generate(chain(25), case => case[0])
+  extended = mcdc.extend(chain(25), [], case => case[0])
+  if generated.steps != 10_000_000 or generated.verdicts[0] != :undecided or extended != generated {
+    panic("a hard rule didn't stop at the default budget")
+  }
+
   wide = mcdc.generate(chain(100_000), _ => true, budget: 300_000)
   if wide.verdicts[0] is not :pair(_) or wide.steps != 300_000 {
     panic("a very wide rule didn't stop at its budget")

@@ -84,6 +84,10 @@ test "a rule with no conditions needs no cases" {
   expect suite.cases.is_empty() and suite.verdicts.is_empty() and suite.steps == 0
 }
 
+test "the default budget is the one that README.md gives" {
+  expect mcdc.default_budget == 10_000_000
+}
+
 test "with no budget, everything is undecided" {
   suite = mcdc.generate<Letter>(:any_of([a, b]), _ => true, budget: 0)
   expect suite.cases.is_empty() and suite.verdicts.values() == [:undecided, :undecided]
