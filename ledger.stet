@@ -43,6 +43,9 @@ pub spec fn Ledger.extends(self, earlier: Ledger) -> Bool {
   @diagram == earlier.diagram and earlier.cases.is_prefix_of(@cases)
 }
 
+// The most cases that the ledger could come to hold, at two for each condition that lacks a pair.
+pub spec fn Ledger.most_cases(self) -> Int { @cases.size + 2 * @pairs.count(pair => pair is none) }
+
 pub fn Ledger.new(take diagram: Diagram) -> Ledger {
   claim result.diagram == old diagram and result.cases.is_empty()
 
@@ -54,6 +57,7 @@ pub fn Ledger.new(take diagram: Diagram) -> Ledger {
 pub fn Ledger.add(edit self, take values: List<Bool>) {
   require values.size == @diagram.condition_count
   claim @diagram == old @diagram and @cases == old @cases + [old values]
+  claim @pairs == old @pairs or @most_cases() < (old self).most_cases()
   claim every condition, pair in old @pairs { pair is none or @pairs[condition] == pair }
 
   trace = @diagram.trace(values)
@@ -63,6 +67,8 @@ pub fn Ledger.add(edit self, take values: List<Bool>) {
 
   for earlier, earlier_position in @first_cases {
     invariant @pairs.size == @diagram.condition_count
+    invariant @pairs == old @pairs
+      or @pairs.count(pair => pair is none) < (old @pairs).count(pair => pair is none)
     invariant every condition, pair in old @pairs { pair is none or @pairs[condition] == pair }
     invariant every condition, pair in @pairs {
       if pair is some(found) { shows(@diagram, @cases, condition, found) }

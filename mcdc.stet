@@ -67,6 +67,7 @@ pub fn generate<C: Key + Copy + Owned>(
     and result.keeps_to(budget)
   claim result.is_feasible(rule, is_possible) and result.misses_no_pair(rule, is_possible)
   claim result.steps == steps_taken()
+  claim result.cases.size <= 2 * result.verdicts.size
 
   compiled = compile(rule)
   finish(rule, compiled, Ledger.new(compiled.diagram), is_possible, budget)
@@ -90,8 +91,9 @@ pub fn extend<C: Key + Copy + Owned>(
     result.is_feasible(rule, is_possible) and result.misses_no_pair(rule, is_possible)
   }
 
+  claim if succeeds { result.steps == steps_taken() }
   claim if succeeds {
-    result.begins_with(rule, cases) and result.steps == steps_taken()
+    result.begins_with(rule, cases) and result.cases.size <= cases.size + 2 * result.verdicts.size
   }
 
   compiled = compile(rule)
@@ -179,7 +181,9 @@ fn finish<C: Key + Copy + Owned>(
     and result.has_true_pairs(rule)
     and result.keeps_to(budget)
   claim result.steps == steps_taken()
-  claim (old record).cases.size <= result.cases.size
+  claim (old record).cases.size
+      <= result.cases.size
+      <= (old record).cases.size + 2 * result.verdicts.size
     and every position, values in (old record).cases {
       numbered(compiled.conditions, result.cases[position]) == values
     }

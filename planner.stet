@@ -27,6 +27,7 @@ pub fn plan(take record: Ledger, steps: Size, is_possible: fn([Bool]) -> Bool) -
   claim before completion.ask(_, asked) { asked.size == old record.diagram.condition_count }
   claim result.is_pairless.size == old record.diagram.condition_count
   claim result.record.extends(old record) and result.steps == steps
+  claim result.record.most_cases() <= (old record).most_cases()
   claim result.steps_left == steps - steps_taken()
   claim result.steps_left == 0
     or every target in 0..result.is_pairless.size { result.is_settled(target) }
@@ -71,6 +72,7 @@ pub fn plan(take record: Ledger, steps: Size, is_possible: fn([Bool]) -> Bool) -
 // since each is cut to the steps that are left.
 fn Planner.take_turn(edit self, target: Size, scale: Int, is_possible: fn([Bool]) -> Bool) {
   require target < @is_pairless.size and scale >= 1 and @steps_left > 0
+  proved require not @is_settled(target)
   claim @follows(old self) and @steps_left < old @steps_left
   claim @steps_left == old @steps_left - steps_taken()
   claim if (old self).is_sound(is_possible) { @is_sound(is_possible) }
@@ -113,6 +115,7 @@ fn Planner.attempt(
   is_possible: fn([Bool]) -> Bool,
 ) {
   require target < @is_pairless.size == guide.size and steps > 0 and @steps_left > 0
+  proved require not @is_settled(target)
   claim @follows(old self) and @steps_left < old @steps_left
   claim @steps_left == old @steps_left - steps_taken()
   claim if (old self).is_sound(is_possible) { @is_sound(is_possible) }
@@ -141,7 +144,8 @@ fn Planner.attempt(
 fn Planner.keep(edit self, target: Size, found: Found) {
   require target < @is_pairless.size
   proved require is_found(@record.diagram, target, found)
-  claim @record.pairs[target] is not none
+  proved require @record.pairs[target] is none
+  claim @record.pairs[target] is not none and @record.most_cases() <= (old @record).most_cases()
 
   if not @record.has_partner(found.when_false, target) { @record.add(found.when_true) }
   if @record.pairs[target] is none { @record.add(found.when_false) }
@@ -185,9 +189,11 @@ pub spec fn Planner.is_sound(self, is_possible: fn([Bool]) -> Bool) -> Bool {
     }
 }
 
-// No case or answer has been lost since `earlier`, and no steps have been gained.
+// Since `earlier`, no case or answer has been lost, no more than two cases have been added for each
+// new pair, and no steps have been gained.
 spec fn Planner.follows(self, earlier: Planner) -> Bool {
   @record.extends(earlier.record)
+    and @record.most_cases() <= earlier.record.most_cases()
     and @steps == earlier.steps
     and @steps_left <= earlier.steps_left
     and every target in 0..@is_pairless.size {
