@@ -181,12 +181,10 @@ fn finish<C: Key + Copy + Owned>(
     and result.has_true_pairs(rule)
     and result.keeps_to(budget)
   claim result.steps == steps_taken()
-  claim (old record).cases.size
-      <= result.cases.size
-      <= (old record).cases.size + 2 * result.verdicts.size
-    and every position, values in (old record).cases {
-      numbered(compiled.conditions, result.cases[position]) == values
-    }
+  claim 0 <= result.cases.size - (old record).cases.size <= 2 * result.verdicts.size
+  claim every position, values in (old record).cases {
+    numbered(compiled.conditions, result.cases[position]) == values
+  }
 
   claim before completion.ask(_, asked) { asked.size == compiled.conditions.size }
   claim if every values in (old record).cases { accepts(is_possible, compiled.case_of(values)) } {
@@ -194,6 +192,41 @@ fn finish<C: Key + Copy + Owned>(
   }
 
   planned = plan(record, budget, values => ask_numbered(is_possible, compiled, values))
+  prove every number, condition in compiled.conditions {
+    if has_no_pair(
+      compiled.diagram,
+      number,
+      values => ask_numbered(is_possible, compiled, values),
+    ) {
+      has_no_possible_pair(rule, condition, is_possible)
+    }
+  } by {
+    no_pair_carries_over(compiled, rule, number, is_possible)
+  }
+
+  suite_of(rule, compiled, planned)
+}
+
+// Puts the planner's cases and answers in the user's terms. The rule is only here for the claims.
+fn suite_of<C: Key + Copy + Owned>(
+  rule: Rule<C>,
+  compiled: Compiled<C>,
+  planned: Planner,
+) -> Suite<C> {
+  require planned.record.diagram.condition_count == compiled.conditions.size
+  proved require compiled.stands_for(rule)
+    and compiled.conditions == rule.conditions()
+    and planned.record.diagram == compiled.diagram
+  claim result.judges_each_condition(rule) and result.has_true_pairs(rule)
+  claim result.steps == planned.steps - planned.steps_left
+  claim holds_cases(planned.record, compiled, result.cases)
+  claim every position, values in planned.record.cases {
+    identical(result.cases[position], compiled.case_of(values))
+  }
+
+  claim every number in 0..compiled.conditions.size {
+    result.verdicts.values()[number] == verdict_of(planned, number)
+  }
 
   var verdicts = Map<C, Verdict>()
   for number, condition in compiled.conditions {
@@ -220,18 +253,6 @@ fn finish<C: Key + Copy + Owned>(
     }
   } by {
     credit_is_right(compiled, rule, cases, planned.record, number)
-  }
-
-  prove every number, condition in compiled.conditions {
-    if has_no_pair(
-      compiled.diagram,
-      number,
-      values => ask_numbered(is_possible, compiled, values),
-    ) {
-      has_no_possible_pair(rule, condition, is_possible)
-    }
-  } by {
-    no_pair_carries_over(compiled, rule, number, is_possible)
   }
 
   Suite { cases, verdicts, steps: planned.steps - planned.steps_left }
