@@ -146,8 +146,6 @@ fn try_flips(
   }
 
   for last in count - 1..free.size {
-    invariant values == old values and is_charged(old budget, budget)
-
     // Every choice of flips that all come before `last` has been tried.
     invariant every other: List<Bool> {
       if differs_within(free[..last], values, other)

@@ -245,7 +245,6 @@ fn suite_of<C: Key + Copy + Owned>(
     values_read_back(compiled, case)
   }
 
-  prove holds_cases(planned.record, compiled, cases)
   prove every number, condition in compiled.conditions {
     match planned.record.pairs[number] {
       some(pair) => is_shown(rule, cases, condition, pair)

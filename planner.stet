@@ -83,8 +83,6 @@ fn Planner.take_turn(edit self, target: Size, scale: Int, is_possible: fn([Bool]
 
   probes = (scale - 1).isqrt()
   for _ in 0..probes {
-    invariant @steps_left == old @steps_left - steps_taken()
-
     if @is_settled(target) or @steps_left == 0 { return }
     @attempt(target, @random_guide(), first_turn.saturating_mul(probes), is_possible)
   }

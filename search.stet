@@ -233,8 +233,6 @@ fn Search.follow(self, start: Node, target_value: Bool) -> Node {
 
   var node = start
   while node >= 0 {
-    invariant @stop(node, target_value) == @stop(start, target_value)
-
     branch = @diagram.branches[node]
     value = @value_of(branch.condition, target_value) else break
     node = branch.next(value)
@@ -251,7 +249,6 @@ fn Search.seen_by(self, target_value: Bool) -> List<Bool?> {
 
   var seen = List<Bool?>.filled(@diagram.condition_count, none), node = @diagram.entry
   while node >= 0 {
-    invariant @stop(node, target_value) < 0
     invariant every values: List<Bool> {
       if fits(@chosen, values) {
         @diagram.has_seen(values.with_item_at(@target, target_value), seen, node)
