@@ -9,8 +9,6 @@
 
 pub module
 
-must only panic explicitly
-
 import ./budget { steps_taken }
 import ./compiler { Compiled, case_of, compile, numbered, pairs_agree, values_read_back }
 import ./ledger { Ledger }

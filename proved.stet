@@ -2,6 +2,12 @@
 // that it's given, so these pass one that can stand for any: a lookup in an arbitrary list.
 //
 // `mcdc.ask_numbered` only panics on values of the wrong size, which `finish` claims it never gets.
+
+// This covers the whole package. It can't go in mcdc.stet, where it would bind importers too: some
+// guards are only proved by claims, which an importer's release doesn't use, so it would be
+// refused.
+must only panic explicitly
+
 import ./mcdc { Case, Coverage, Rule, Suite }
 
 pub type Entries = List<MapEntry<Int, Bool>>
