@@ -216,6 +216,19 @@ test "the steps are the calls and the points, and the given cases are free" {
   expect suite.steps == 3 and calls == 5 + 2
 }
 
+test "a chain takes one call for each case that's given, and one for each that's needed" {
+  count = each(1, 5, 40)
+  rule: Rule<Int> = :all_of(List.filled_by(count, at => Rule<Int>.condition(at)))
+  existing = List.filled(each(0, 3), Map.of(rule.conditions(), at => (at, true)))
+  var calls = 0
+  _ = mcdc.extend(rule, existing, _ => {
+    calls += 1
+    true
+  })
+
+  expect calls == existing.size + count + 1
+}
+
 test "extending a suite keeps to a short budget, and a larger one carries on from it" (
   seed: u32,
   budget: u8,
