@@ -11,6 +11,8 @@
 4. The search never goes over my budget, and what it didn't settle is called undecided, never "no pair".
 5. A coverage report credits a condition exactly when two of my cases are a pair for it.
 6. The cases that I'm given pass the package's own coverage check, for every condition that's said to have a pair.
+7. When I extend a suite, my cases keep their positions, and their values for the rule's conditions.
+8. Any rule that fits on the stack gets an answer, and not a crash or a hang. Memory doesn't keep growing with the budget.
 
 ## Other rules
 - The same call always gives the same suite. A larger budget keeps each case and each verdict that a smaller one settled.

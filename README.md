@@ -66,6 +66,8 @@ The default budget takes a few seconds for a rule of up to a few dozen condition
 
 The costly verdict is a `:no_pair` that's due to `is_possible`. Each combination of the skipped conditions has to be asked about, so the default budget settles that for about 20 skipped conditions. If possible cases are very rare, give `extend` one or two to search around.
 
+Memory doesn't keep growing with the budget. The search has two caches, and each is emptied before it passes 64 MiB, counting 128 bytes for an entry and 4 more for each condition. A cache always keeps its newest entry.
+
 Rules with 100,000 conditions or 100,000 levels of nesting fit on the stack. One with a million doesn't, and panics.
 
 ## What's proved
@@ -73,10 +75,31 @@ Rules with 100,000 conditions or 100,000 levels of nesting fit on the stack. One
 - Each pair that's reported is a pair, as defined above, and each case in a suite is possible.
 - If the verdict is `:no_pair`, no two possible cases are a pair for that condition.
 - Each condition gets a verdict, and it's only `:undecided` if the suite's `steps` have reached the budget.
-- `coverage` credits a condition exactly when two of the cases are a pair for it. It and `extend` fail exactly when a case is incomplete or impossible.
+- `steps` is never over the budget, and is exactly the work that the search did: its calls of `is_possible`, plus the points that it visited.
+- `extend` keeps each of your cases in its position, with its values for the rule's conditions.
+- `coverage` credits a condition exactly when two of the cases are a pair for it. It and `extend` fail exactly when a case is incomplete or impossible, and name the first such case and its fault.
 - `coverage` accepts a generated suite, and credits just the conditions that were given a pair.
 - `evaluate` gives the right outcome, and the right set of evaluated conditions.
+- `generate`, `extend` and `coverage` always end, and don't panic unless they run out of stack or memory. What the search finds is always a pair, and is always credited.
+- Whatever the budget, a suite gains at most two cases for each condition, and the two caches keep to their limit.
 
-The proofs are checked for conditions of type Int, with an `is_possible` that looks cases up in an arbitrary list, and so stands for any function without effects. They're about calls that return. A pair that the search proposes goes through the proved coverage check on every call, and the package would panic if it failed.
+### Where the proofs stop
 
-These are only tested: that each call of `is_possible` during the search is counted as a step, that `extend` keeps your cases in their positions, which position a failure names, the order of conditions, that cases are reused, and that the search settles small rules within the default budget. The tests also compare the verdicts with a plain model that tries all pairs.
+- They're checked for conditions of type Int, with an `is_possible` that looks cases up in an arbitrary list, and so stands for any function that has no effects and always returns. If yours panics, so does the call.
+- Calls of `is_possible` are counted where they go through the search's one helper for that. That none goes round it is only tested, by counting the real calls.
+- Nothing bounds the time that a step takes, which grows with the rule.
+- A cache's size is the estimate above, and not the bytes that are really allocated. Real memory was only measured by hand: a hard rule of 25 conditions took 38 MB at both 10 million and 60 million steps.
+- The proof about panics leaves out one function, `ask_numbered`, which checks on every call that it has a value for each condition. A separate claim proves that the search only passes that many.
+- `evaluate` is only proved for calls that return. It panics if the case lacks a condition that's reached.
+
+`stet add` still reports some calls of `panic`, unproved guards and a loop, since it doesn't use the claims. Apart from the stack's guards and the panic in `evaluate`, these proofs rule them out.
+
+### What's only tested
+
+- That the search settles small rules within the default budget, and the sizes under "How far it goes". The proofs would allow a search that spent every budget and decided nothing.
+- That a larger budget keeps the cases and verdicts of a smaller one, and that a hard condition doesn't starve the others.
+- That `is_possible` is given just the rule's conditions, and is called once for each case that you pass in.
+- The default budget's value, the order of conditions, which of several pairs is reported, and that cases are reused.
+- That a new project can add the package, and run the example above.
+
+The tests also compare the verdicts with a plain model that tries all pairs.

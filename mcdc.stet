@@ -255,7 +255,7 @@ fn suite_of<C: Key + Copy + Owned>(
   Suite { cases, verdicts, steps: planned.steps - planned.steps_left }
 }
 
-// The search only asks about whole cases, as `plan` claims. But a proof about panics can't carry
+// The search only asks about whole cases, as `finish` claims. But a proof about panics can't carry
 // that into a closure, so the size is tested here.
 fn ask_numbered<C: Key + Copy + Owned>(
   is_possible: fn(Case<C>) -> Bool,
