@@ -1,0 +1,61 @@
+// Checks that many cases don't take far longer together than they do a few at a time. Both are
+// timed here, so the machine's speed doesn't matter.
+import mcdc { Case, Rule }
+import random
+
+const batch_size = 50
+const most_slowdown = 16
+
+// Runs `work`, and says whether it kept pace with checking the cases in small batches.
+fn keeps_pace(title: Str, rule: Rule<Int>, cases: [Case<Int>], work: fn()) -> Bool {
+  started = Clock.monotonic()
+  for batch in cases.chunks(batch_size) {
+    _ = mcdc.coverage(rule, batch, _ => true) catch _ { panic("the cases are complete") }
+  }
+
+  batched = Clock.monotonic()
+  work()
+  (apart, together) = (batched - started, Clock.monotonic() - batched)
+  is_fast = together <= apart * most_slowdown
+  Console.print(
+    "{if is_fast { "ok" } else { "SLOW" }}: {title}: {together.ms()} ms, against {apart.ms()} ms"
+  )
+  is_fast
+}
+
+fn random_cases(edit rng: random.Rng, rule: Rule<Int>) -> List<Case<Int>> {
+  conditions = rule.conditions()
+  List.filled_by(50_000, _ => Map.of(conditions, condition => (condition, rng.chance(0.5))))
+}
+
+// Any of `count` clauses, each of which needs all of its own conditions.
+fn clauses(count: Int, width: Int) -> Rule<Int> {
+  :any_of(
+    List.filled_by(
+      count,
+      clause => Rule<Int>.all_of(
+        List.filled_by(width, at => Rule<Int>.condition(clause * width + at))
+      ),
+    )
+  )
+}
+
+// An editor checks a log of applications, and finds the one clause that's redundant.
+fn log_keeps_pace() -> Bool {
+  var rng = random.new(0)
+  redundant: Rule<Int> = :any_of([:all_of([:condition(100), :condition(101)]), :condition(100)])
+  rule: Rule<Int> = :all_of([redundant, clauses(15, 4)])
+
+  // Random cases alone don't cover the last clauses.
+  cases = random_cases(edit rng, rule) + mcdc.generate(rule, _ => true).cases
+  keeps_pace("a log", rule, cases, () => {
+    report = mcdc.coverage(rule, cases, _ => true) catch _ { panic("the cases are complete") }
+    if report.uncovered != [101] {
+      panic("the redundant clause wasn't the one that's uncovered")
+    }
+  })
+}
+
+fn main() {
+  if not log_keeps_pace() { panic("checking many cases was too slow") }
+}
