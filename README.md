@@ -58,11 +58,13 @@ Rules are evaluated left to right, with short-circuiting. Two cases are a **pair
 
 - **A repeated condition is one condition.** It has one value and one verdict, and counts as evaluated if any of its appearances is. To judge each appearance, make them different conditions, and have `is_possible` require that they agree.
 - **`:no_pair` doesn't always mean that a condition can be deleted.** It may matter, but only ever change along with another that's evaluated.
-- **`:undecided` means that the budget ran out.** The budget is in steps, for all the conditions together, and is 10 million by default. A step is one call of `is_possible`, or one point in the search. Checking cases against each other isn't counted, and takes time that's quadratic in the number of cases.
+- **`:undecided` means that the budget ran out.** The budget is in steps, for all the conditions together, and is 10 million by default. A step is one call of `is_possible`, or one point in the search. Checking cases against each other isn't counted.
 
 ## How far it goes
 
 The default budget takes a few seconds for a rule of up to a few dozen conditions, and longer for larger ones. A rule of 1,000 different conditions with nothing impossible takes under a second.
+
+Checking 100,000 cases of a few dozen conditions takes a few seconds. The time is usually in proportion to the number of cases, and is quadratic at worst.
 
 The costly verdict is a `:no_pair` that's due to `is_possible`. Each combination of the skipped conditions has to be asked about, so the default budget settles that for about 20 skipped conditions. If possible cases are very rare, give `extend` one or two to search around.
 
@@ -100,6 +102,7 @@ Rules with 100,000 conditions or 100,000 levels of nesting fit on the stack. One
 - That a larger budget keeps the cases and verdicts of a smaller one, and that a hard condition doesn't starve the others.
 - That `is_possible` is given just the rule's conditions, and is called once for each case that you pass in.
 - The default budget's value, the order of conditions, which of several pairs is reported, and that cases are reused.
+- That many cases don't take far longer to check together than a few at a time.
 - That a new project can add the package, and run the example above.
 
 The tests also compare the verdicts with a plain model that tries all pairs.

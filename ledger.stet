@@ -1,6 +1,9 @@
 // The coverage check. A ledger holds cases, and knows which conditions they show at work.
 
 import ./diagram { Diagram, Trace }
+import ./index { Index, flips, flips_only }
+
+part proofs/ledger
 
 // Two positions in a list of cases. The condition is true in the first and false in the second.
 pub data Pair { when_true: Size, when_false: Size }
@@ -12,6 +15,9 @@ pub type Ledger {
   pub readonly pairs: List<Pair?>,
   // Cases with the same trace cover the same things, so only the first of them is compared.
   first_cases: Map<Trace, Size>,
+  // Those traces, by outcome. Each is numbered by its position in `first_cases`.
+  true_traces: Index = Index.new(),
+  false_traces: Index = Index.new(),
 }
   where pairs.size == diagram.condition_count,
     every case in cases { case.size == diagram.condition_count }
@@ -32,6 +38,8 @@ pub type Ledger {
   claim every case in @cases {
     any trace, _ in @first_cases { @diagram.has_trace(case, trace) }
   }
+  claim is_index_of(@true_traces, @first_cases.keys(), true, @diagram.condition_count)
+  claim is_index_of(@false_traces, @first_cases.keys(), false, @diagram.condition_count)
 
 pub spec fn shows(diagram: Diagram, cases: [List<Bool>], condition: Int, pair: Pair) -> Bool {
   pair.when_true < cases.size
@@ -61,48 +69,130 @@ pub fn Ledger.add(edit self, take values: List<Bool>) {
   claim every condition, pair in old @pairs { pair is none or @pairs[condition] == pair }
 
   trace = @diagram.trace(values)
+  if @first_cases.has(trace) {
+    @cases.push(values)
+    return
+  }
+
+  partners = @partners(values, @pairs.map(pair => pair is none))
   position = @cases.size
   @cases.push(values)
-  if @first_cases.has(trace) { return }
-
-  for earlier, earlier_position in @first_cases {
+  for condition, partner in partners {
     invariant @pairs.size == @diagram.condition_count
     invariant @pairs == old @pairs
       or @pairs.count(pair => pair is none) < (old @pairs).count(pair => pair is none)
-    invariant every condition, pair in old @pairs { pair is none or @pairs[condition] == pair }
-    invariant every condition, pair in @pairs {
-      if pair is some(found) { shows(@diagram, @cases, condition, found) }
-    }
-
-    invariant every condition, pair in @pairs {
-      if pair is none {
-        every done, _ in @first_cases {
-          _rest.has(done) or not differ_only_in(trace, done, condition)
-        }
+    invariant every other, pair in @pairs {
+      if other < condition and partners[other] is not none {
+        pair is some(found) and shows(@diagram, @cases, other, found)
+      } else {
+        pair == (old @pairs)[other]
       }
     }
 
-    condition = shown_by(trace, earlier) else continue
-    if @pairs[condition] is not none { continue }
+    earlier = partner else continue
     @pairs[condition] = if trace.seen[condition] == true {
-      Pair { when_true: position, when_false: earlier_position }
+      Pair { when_true: position, when_false: earlier }
     } else {
-      Pair { when_true: earlier_position, when_false: position }
+      Pair { when_true: earlier, when_false: position }
     }
   }
 
+  edit traces = if trace.outcome { @true_traces } else { @false_traces }
+  traces.add(trace.seen, @first_cases.size)
   @first_cases[trace] = position
 }
 
 // Whether some case in the ledger would make a pair for the condition with this one.
 pub fn Ledger.has_partner(self, values: [Bool], condition: Size) -> Bool {
-  require values.size == @diagram.condition_count
-  claim result == any case in @cases {
-    @diagram.is_pair(condition, case, values) or @diagram.is_pair(condition, values, case)
+  require condition < values.size == @diagram.condition_count
+  claim result == any case in @cases { are_partners(@diagram, condition, values, case) }
+
+  @partners(values, List.filled_by(values.size, at => at == condition))[condition] is not none
+}
+
+// For each wanted condition, returns the first case that would make a pair for it with this one.
+fn Ledger.partners(self, values: [Bool], is_wanted: [Bool]) -> List<Size?> {
+  require values.size == is_wanted.size == @diagram.condition_count
+  claim result.size == is_wanted.size
+  claim every condition, partner in result {
+    if partner is some(at) {
+      is_wanted[condition]
+        and at < @cases.size
+        and are_partners(@diagram, condition, values, @cases[at])
+    }
+  }
+
+  claim every condition, partner in result {
+    if partner is none and is_wanted[condition] {
+      every case in @cases { not are_partners(@diagram, condition, values, case) }
+    }
   }
 
   trace = @diagram.trace(values)
-  @first_cases.any((other, _) => shown_by(trace, other) == condition)
+  opposite = if trace.outcome { @false_traces } else { @true_traces }
+  numbers = opposite.one_flip_from(trace.seen, is_wanted)
+  prove every number in numbers { number < @first_cases.size }
+
+  var partners = List<Size?>.filled(values.size, none)
+  for at, number in numbers {
+    invariant partners.size == is_wanted.size
+    invariant every condition, partner in partners {
+      if partner is some(found) {
+        is_wanted[condition]
+          and found < @cases.size
+          and are_partners(@diagram, condition, values, @cases[found])
+      }
+    }
+
+    invariant every condition, partner in partners {
+      if partner is none and is_wanted[condition] {
+        every done in 0..at {
+          not differ_only_in(trace, @first_cases.key_at(numbers[done]), condition)
+        }
+      }
+    }
+
+    condition = shown_by(trace, @first_cases.key_at(number)) else continue
+    if is_wanted[condition] and partners[condition] is none {
+      proof traces_show_pair(
+        @diagram,
+        condition,
+        values,
+        trace,
+        @cases[@first_cases.value_at(number)],
+        @first_cases.key_at(number),
+      )
+      partners[condition] = @first_cases.value_at(number)
+    }
+  }
+
+  prove every condition, partner in partners {
+    if partner is none and is_wanted[condition] {
+      every number: Size {
+        if number < @first_cases.size {
+          not differ_only_in(trace, @first_cases.key_at(number), condition)
+        }
+      }
+    }
+  }
+
+  prove every case in @cases {
+    every other, _ in @first_cases {
+      every condition in 0..values.size {
+        if @diagram.has_trace(case, other) {
+          are_partners(@diagram, condition, values, case) == differ_only_in(trace, other, condition)
+        }
+      }
+    }
+  } by {
+    traces_show_pair(@diagram, condition, values, trace, case, other)
+  }
+
+  partners
+}
+
+pub spec fn are_partners(diagram: Diagram, condition: Int, one: [Bool], other: [Bool]) -> Bool {
+  diagram.is_pair(condition, one, other) or diagram.is_pair(condition, other, one)
 }
 
 // Returns the position of the newest case that evaluates the condition, not counting repeats.
@@ -130,11 +220,11 @@ fn shown_by(one: Trace, other: Trace) -> Size? {
   var flipped: Size? = none
   for condition, seen in one.seen {
     invariant if flipped is some(first) { first < condition }
-    invariant every done in 0..condition { flips(one, other, done) == (flipped == done) }
+    invariant every done in 0..condition { flips(one.seen, other.seen, done) == (flipped == done) }
 
     if seen is some(value) and other.seen[condition] == (not value) {
       if flipped is some(first) {
-        prove flips(one, other, first) and flips(one, other, condition)
+        prove flips(one.seen, other.seen, first) and flips(one.seen, other.seen, condition)
         return none
       }
 
@@ -145,14 +235,6 @@ fn shown_by(one: Trace, other: Trace) -> Size? {
   flipped
 }
 
-spec fn flips(one: Trace, other: Trace, condition: Int) -> Bool {
-  0 <= condition < min(one.seen.size, other.seen.size)
-    and one.seen[condition] is some(value)
-    and other.seen[condition] == (not value)
-}
-
 spec fn differ_only_in(one: Trace, other: Trace, condition: Int) -> Bool {
-  one.outcome != other.outcome
-    and flips(one, other, condition)
-    and every at in 0..one.seen.size { at == condition or not flips(one, other, at) }
+  one.outcome != other.outcome and flips_only(one.seen, other.seen, condition)
 }

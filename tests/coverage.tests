@@ -1,4 +1,5 @@
 import mcdc { BadCase, Case, Pair, Rule }
+import random
 import ./model { Letter, letters }
 
 const a_and_b: Rule<Letter> = :all_of([:condition(:a), :condition(:b)])
@@ -65,4 +66,31 @@ test "a condition is covered exactly when the model finds a pair" (
     // Of several pairs, it's the one whose later case comes first.
     expect not model.has_pair(rule, condition, cases[..max(pair.when_true, pair.when_false)])
   }
+}
+
+test "larger rules are credited as the model says, with the first pair" (seed: u32) {
+  var rng = random.new(seed)
+  rule = model.random_rule(edit rng, rng.between(4, 20), 8)
+  all = model.all_cases(rule)
+  cases = List.filled_by(rng.below(25), _ => all[rng.below(all.size)])
+  report = mcdc.coverage(rule, cases, _ => true)
+
+  for condition in model.conditions_of(rule) {
+    expect report.pairs.get(condition) == first_pair(rule, condition, cases)
+  }
+}
+
+// Of the pairs whose later case comes first, the one whose earlier case does.
+fn first_pair(rule: Rule<Int>, condition: Int, cases: [Case<Int>]) -> Pair? {
+  for later in 0..cases.size {
+    for earlier in 0..later {
+      for (when_true, when_false) in [(earlier, later), (later, earlier)] {
+        if model.is_pair(rule, condition, cases[when_true], cases[when_false]) {
+          return Pair { when_true, when_false }
+        }
+      }
+    }
+  }
+
+  none
 }

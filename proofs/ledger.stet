@@ -1,0 +1,27 @@
+// Why looking a trace up in the index finds each case that it makes a pair with.
+part of ledger
+
+// Whether the index has each trace with this outcome, and no number that isn't a trace's.
+spec fn is_index_of(index: Index, traces: [Trace], outcome: Bool, condition_count: Int) -> Bool {
+  index.fits_in(condition_count)
+    and (every number: Size { number < traces.size or not index.lists(number) })
+    and every number: Size {
+      if number < traces.size and traces[number].outcome == outcome {
+        index.has(traces[number].seen, number, 0)
+      }
+    }
+}
+
+proof fn traces_show_pair(
+  diagram: Diagram,
+  condition: Int,
+  one: [Bool],
+  one_trace: Trace,
+  other: [Bool],
+  other_trace: Trace,
+) {
+  require one.size == other.size == diagram.condition_count
+  require diagram.has_trace(one, one_trace) and diagram.has_trace(other, other_trace)
+  claim are_partners(diagram, condition, one, other)
+    == differ_only_in(one_trace, other_trace, condition)
+}
