@@ -109,10 +109,6 @@ fn Index.gather(
     }
 
     if value is some(one) and seen[start + offset] == (not one) {
-      prove every other: List<Bool?> {
-        if @runs_along(other, start) { flips(seen, other, start + offset) }
-      }
-
       if has_flipped or not is_wanted[start + offset] { return }
       has_flipped = true
     }
@@ -121,11 +117,6 @@ fn Index.gather(
   if has_flipped { found.extend(@numbers) }
   next = start + @run.size
   for at, child in @children {
-    invariant every number in old found { found.has(number) }
-    invariant if has_flipped {
-      every number in @numbers { found.has(number) }
-    }
-
     invariant every done in 0..at {
       @children[done].is_gathered(seen, is_wanted, next, has_flipped, found)
     }

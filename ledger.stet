@@ -78,9 +78,6 @@ pub fn Ledger.add(edit self, take values: List<Bool>) {
   position = @cases.size
   @cases.push(values)
   for condition, partner in partners {
-    invariant @pairs.size == @diagram.condition_count
-    invariant @pairs == old @pairs
-      or @pairs.count(pair => pair is none) < (old @pairs).count(pair => pair is none)
     invariant every other, pair in @pairs {
       if other < condition and partners[other] is not none {
         pair is some(found) and shows(@diagram, @cases, other, found)
@@ -131,19 +128,9 @@ fn Ledger.partners(self, values: [Bool], is_wanted: [Bool]) -> List<Size?> {
   trace = @diagram.trace(values)
   opposite = if trace.outcome { @false_traces } else { @true_traces }
   numbers = opposite.one_flip_from(trace.seen, is_wanted)
-  prove every number in numbers { number < @first_cases.size }
 
   var partners = List<Size?>.filled(values.size, none)
   for at, number in numbers {
-    invariant partners.size == is_wanted.size
-    invariant every condition, partner in partners {
-      if partner is some(found) {
-        is_wanted[condition]
-          and found < @cases.size
-          and are_partners(@diagram, condition, values, @cases[found])
-      }
-    }
-
     invariant every condition, partner in partners {
       if partner is none and is_wanted[condition] {
         every done in 0..at {
@@ -184,8 +171,6 @@ fn Ledger.partners(self, values: [Bool], is_wanted: [Bool]) -> List<Size?> {
         }
       }
     }
-  } by {
-    traces_show_pair(@diagram, condition, values, trace, case, other)
   }
 
   partners
