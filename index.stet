@@ -4,20 +4,49 @@ part proofs/index
 
 // A tree of numbered evaluations. A path from the root spells out what one saw of each condition in
 // turn, and those that begin alike share a path. So one flip too many rules out a whole subtree.
-//
-// Wherever a function takes `start`, it's the condition at which that subtree's run begins.
-pub type Index {
+pub type Index { pub readonly condition_count: Size, root: Subtree }
+  claim @root.fits_in(@condition_count)
+
+pub fn Index.new(condition_count: Size) -> Index { Index { condition_count, root: Subtree {} } }
+
+pub fn Index.add(edit self, seen: [Bool?], number: Size) {
+  require seen.size == @condition_count
+
+  @root.add(seen, number, 0)
+}
+
+// Returns, in rising order, the numbers of the evaluations that flip a wanted condition and no
+// other.
+pub fn Index.one_flip_from(self, seen: [Bool?], is_wanted: [Bool]) -> List<Size> {
+  require is_wanted.size == seen.size == @condition_count
+  claim every number in result { @lists(number) }
+  claim every other: List<Bool?> {
+    every number: Size {
+      every condition in 0..seen.size {
+        if @has(other, number) and is_wanted[condition] and flips_only(seen, other, condition) {
+          result.has(number)
+        }
+      }
+    }
+  }
+
+  var found = List<Size>()
+  @root.gather(seen, is_wanted, 0, false, edit found)
+  found.sort()
+  found
+}
+
+// Where a method takes `start`, it's the condition at which the subtree's run begins.
+type Subtree {
   // What all the evaluations here saw, from where the parent's run stops.
   run: List<Bool?> = [],
   // The evaluations that end with this run.
   numbers: List<Size> = [],
   // Their runs begin differently, so there are at most three.
-  children: List<Index> = [],
+  children: List<Subtree> = [],
 }
 
-pub fn Index.new() -> Index { Index {} }
-
-pub fn Index.add(edit self, seen: [Bool?], number: Size, start: Size = 0) {
+fn Subtree.add(edit self, seen: [Bool?], number: Size, start: Size) {
   proved require @fits_in(seen.size - start)
   claim terminates
   claim @fits_in(seen.size - start) and @has(seen, number, start)
@@ -42,15 +71,15 @@ pub fn Index.add(edit self, seen: [Bool?], number: Size, start: Size = 0) {
     // allow(deep-input): each level takes at least one more of the rule's conditions.
     @children[at].add(seen, number, next)
   } else {
-    @children.push(Index { run: copy seen[next..], numbers: [number] })
+    @children.push(Subtree { run: copy seen[next..], numbers: [number] })
   }
 }
 
 // Keeps the first `size` values of the run, and moves all else to a new child.
-fn Index.split(edit self, size: Size) {
+fn Subtree.split(edit self, size: Size) {
   require size <= @run.size
 
-  child = Index {
+  child = Subtree {
     run: @run.split_off(size),
     numbers: replace(edit @numbers, []),
     children: replace(edit @children, []),
@@ -59,30 +88,8 @@ fn Index.split(edit self, size: Size) {
   @children.push(child)
 }
 
-// Returns, in rising order, the numbers of the evaluations that flip a wanted condition and no
-// other.
-pub fn Index.one_flip_from(self, seen: [Bool?], is_wanted: [Bool]) -> List<Size> {
-  require is_wanted.size == seen.size
-  proved require @fits_in(seen.size)
-  claim every number in result { @lists(number) }
-  claim every other: List<Bool?> {
-    every number: Size {
-      every condition in 0..seen.size {
-        if @has(other, number, 0) and is_wanted[condition] and flips_only(seen, other, condition) {
-          result.has(number)
-        }
-      }
-    }
-  }
-
-  var found = List<Size>()
-  @gather(seen, is_wanted, 0, false, edit found)
-  found.sort()
-  found
-}
-
 // `had_flipped` says whether the path to this subtree has used up the one flip.
-fn Index.gather(
+fn Subtree.gather(
   self,
   seen: [Bool?],
   is_wanted: [Bool],

@@ -15,7 +15,7 @@ fn scan(all: [Seen], seen: Seen, is_wanted: [Bool; 5]) -> List<Size> {
 }
 
 fn index_of(all: [Seen]) -> Index {
-  var index = Index.new()
+  var index = Index.new(5)
   for number, seen in all { index.add(seen, number) }
   index
 }
@@ -39,6 +39,6 @@ test "a condition that either side skipped isn't a flip" {
 
 test "evaluations that begin alike share a path" {
   index = index_of([[true, none, true, true, true], [true, none, true, false, none]])
-  expect index.children.map(child => child.run) == [[true, none, true]]
-  expect index.children[0].children.map(child => child.run) == [[true, true], [false, none]]
+  expect index.root.children.map(child => child.run) == [[true, none, true]]
+  expect index.root.children[0].children.map(child => child.run) == [[true, true], [false, none]]
 }

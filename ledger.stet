@@ -16,10 +16,11 @@ pub type Ledger {
   // Cases with the same trace cover the same things, so only the first of them is compared.
   first_cases: Map<Trace, Size>,
   // Those traces, by outcome. Each is numbered by its position in `first_cases`.
-  true_traces: Index = Index.new(),
-  false_traces: Index = Index.new(),
+  true_traces: Index,
+  false_traces: Index,
 }
   where pairs.size == diagram.condition_count,
+    true_traces.condition_count == false_traces.condition_count == diagram.condition_count,
     every case in cases { case.size == diagram.condition_count }
   // A condition is credited exactly when two of the cases are a pair for it.
   claim every condition, pair in @pairs {
@@ -38,8 +39,8 @@ pub type Ledger {
   claim every case in @cases {
     any trace, _ in @first_cases { @diagram.has_trace(case, trace) }
   }
-  claim is_index_of(@true_traces, @first_cases.keys(), true, @diagram.condition_count)
-  claim is_index_of(@false_traces, @first_cases.keys(), false, @diagram.condition_count)
+  claim is_index_of(@true_traces, @first_cases.keys(), true)
+  claim is_index_of(@false_traces, @first_cases.keys(), false)
 
 pub spec fn shows(diagram: Diagram, cases: [List<Bool>], condition: Int, pair: Pair) -> Bool {
   pair.when_true < cases.size
@@ -58,7 +59,8 @@ pub fn Ledger.new(take diagram: Diagram) -> Ledger {
   claim result.diagram == old diagram and result.cases.is_empty()
 
   pairs = List<Pair?>.filled(diagram.condition_count, none)
-  Ledger { diagram, cases: [], pairs, first_cases: Map() }
+  empty = Index.new(diagram.condition_count)
+  Ledger { diagram, cases: [], pairs, first_cases: Map(), true_traces: empty, false_traces: empty }
 }
 
 // Adds a case, and credits each condition for which it completes a pair.

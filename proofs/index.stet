@@ -1,24 +1,28 @@
 // The index's claims are written in terms of these definitions.
 part of index
 
+pub spec fn Index.has(self, seen: [Bool?], number: Size) -> Bool { @root.has(seen, number, 0) }
+
+pub spec fn Index.lists(self, number: Size) -> Bool { @root.lists(number) }
+
 // Whether a path spells out `seen` from `start` on, and ends with this number.
-pub spec fn Index.has(self, seen: [Bool?], number: Size, start: Int) -> Bool {
+spec fn Subtree.has(self, seen: [Bool?], number: Size, start: Int) -> Bool {
   @runs_along(seen, start)
     and ((start + @run.size == seen.size and @numbers.has(number))
       or any child in @children { child.has(seen, number, start + @run.size) })
 }
 
-spec fn Index.runs_along(self, seen: [Bool?], start: Int) -> Bool {
+spec fn Subtree.runs_along(self, seen: [Bool?], start: Int) -> Bool {
   0 <= start <= seen.size - @run.size
     and every offset, value in @run { seen[start + offset] == value }
 }
 
-pub spec fn Index.lists(self, number: Size) -> Bool {
+spec fn Subtree.lists(self, number: Size) -> Bool {
   @numbers.has(number) or any child in @children { child.lists(number) }
 }
 
 // Whether no path is longer than `size`.
-pub spec fn Index.fits_in(self, size: Int) -> Bool {
+spec fn Subtree.fits_in(self, size: Int) -> Bool {
   @run.size <= size and every child in @children { child.fits_in(size - @run.size) }
 }
 
@@ -35,7 +39,7 @@ pub spec fn flips_only(one: [Bool?], other: [Bool?], condition: Int) -> Bool {
 }
 
 // Whether `found` has each of this subtree's evaluations that flips just one wanted condition.
-spec fn Index.is_gathered(
+spec fn Subtree.is_gathered(
   self,
   seen: [Bool?],
   is_wanted: [Bool],

@@ -2,14 +2,12 @@
 part of ledger
 
 // Whether the index has each trace with this outcome, and no number that isn't a trace's.
-spec fn is_index_of(index: Index, traces: [Trace], outcome: Bool, condition_count: Int) -> Bool {
-  index.fits_in(condition_count)
-    and (every number: Size { number < traces.size or not index.lists(number) })
-    and every number: Size {
-      if number < traces.size and traces[number].outcome == outcome {
-        index.has(traces[number].seen, number, 0)
-      }
+spec fn is_index_of(index: Index, traces: [Trace], outcome: Bool) -> Bool {
+  (every number: Size { number < traces.size or not index.lists(number) }) and every number: Size {
+    if number < traces.size and traces[number].outcome == outcome {
+      index.has(traces[number].seen, number)
     }
+  }
 }
 
 proof fn traces_show_pair(

@@ -17,3 +17,7 @@ stet run src/main.stet > printed
 sed -n '/^This prints:$/,/^demo/s/^    //p' "$package/README.md" > expected
 test -s expected
 diff expected printed
+
+# A `proved require` on any `pub` function would make each user prove the package's claims again.
+stet prove > proved 2>&1 || { cat proved; exit 1; }
+if grep '^Proved' proved; then exit 1; fi
