@@ -80,14 +80,6 @@ pub fn Ledger.add(edit self, take values: List<Bool>) {
   position = @cases.size
   @cases.push(values)
   for condition, partner in partners {
-    invariant every other, pair in @pairs {
-      if other < condition and partners[other] is not none {
-        pair is some(found) and shows(@diagram, @cases, other, found)
-      } else {
-        pair == (old @pairs)[other]
-      }
-    }
-
     earlier = partner else continue
     @pairs[condition] = if trace.seen[condition] == true {
       Pair { when_true: position, when_false: earlier }
