@@ -38,7 +38,7 @@ demo/main.stet is a longer example, for a brake controller.
 
 ## Calls
 
-A `Rule<C>` is built from `:condition(c)`, `:negated(rule)`, `:all_of(rules)` and `:any_of(rules)`. C is any type of yours that can be a Map's key. A `Case<C>` is a `Map<C, Bool>`.
+A `Rule<C>` is built from `:condition(c)`, `:negated(rule)`, `:all_of(rules)` and `:any_of(rules)`. C is any type of yours that can be a Map's key and owns its data, so use Text and not Str. A `Case<C>` is a `Map<C, Bool>`.
 
 | Call | What it returns |
 |-|-|
@@ -62,13 +62,17 @@ Rules are evaluated left to right, with short-circuiting. Two cases are a **pair
 
 ## How far it goes
 
-The default budget takes a few seconds for a rule of up to a few dozen conditions, and longer for larger ones. A rule of 1,000 different conditions with nothing impossible takes under a second.
+A rule of 1,000 conditions, with none repeated and nothing impossible, takes under a second. One hard condition spends the whole budget, and a step takes longer in a larger rule. The default budget then takes 5 to 10 seconds for a few dozen conditions, 20 for 200 and 90 for 1,000.
 
-Checking 100,000 cases of a few dozen conditions takes a few seconds. The time is usually in proportion to the number of cases, and is quadratic at worst.
+Checking 100,000 cases of a few dozen conditions takes a few seconds. The time is usually in proportion to the number of cases, but is quadratic at worst, as when a large part of the rule can never change the outcome.
 
 The costly verdict is a `:no_pair` that's due to `is_possible`. Each combination of the skipped conditions has to be asked about, so the default budget settles that for about 20 skipped conditions. If possible cases are very rare, give `extend` one or two to search around.
 
-Memory doesn't keep growing with the budget. The search has two caches, and each is emptied before it passes 64 MiB, counting 128 bytes for an entry and 4 more for each condition. A cache always keeps its newest entry.
+Repeats can make `:no_pair` costly too, even if nothing is impossible. A rule of 30 conditions with 200 appearances can be left wholly undecided.
+
+The search's own memory doesn't keep growing with the budget. It has two caches, and each is emptied before it passes 64 MiB, counting 128 bytes for an entry and 4 more for each condition. A cache always keeps its newest entry.
+
+The suite does grow, by about 40 bytes for each condition of each case, and the budget doesn't count that. A fully covered rule of 3,000 conditions takes 400 MB. One of 100,000 takes 3 MB for each case, and can run out of memory on the default budget.
 
 Rules with 100,000 conditions or 100,000 levels of nesting fit on the stack. One with a million doesn't, and panics.
 
@@ -98,11 +102,11 @@ Rules with 100,000 conditions or 100,000 levels of nesting fit on the stack. One
 
 ### What's only tested
 
-- That the search settles small rules within the default budget, and the sizes under "How far it goes". The proofs would allow a search that spent every budget and decided nothing.
+- That the search settles small rules within the default budget, and that the largest sizes above fit on the stack. The times and memory there were measured by hand. The proofs would allow a search that spent every budget and decided nothing.
 - That a larger budget keeps the cases and verdicts of a smaller one, and that a hard condition doesn't starve the others.
 - That `is_possible` is given just the rule's conditions, and is called once for each case that you pass in.
 - The default budget's value, the order of conditions, which of several pairs is reported, and that cases are reused.
 - That many cases don't take far longer to check together than a few at a time.
-- That a new project can add the package, and run the example above.
+- That a new project can add the package and run the example above, with none of its claims to prove.
 
 The tests also compare the verdicts with a plain model that tries all pairs.
