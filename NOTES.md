@@ -1,26 +1,31 @@
 # Notes
 
 ## Open questions
-- **Should an existing case that's impossible stop a coverage report?** The spec doesn't say. Today it does, and the failure names the case. Either the case or the user's function is wrong, and a wrong function would spoil every verdict.
-- **May the user's function ask about a condition that isn't in the rule?** Today it may not. It's given a value for each of the rule's conditions, and for no others. So one function that's shared by several rules panics on a rule that lacks a condition which it reads. The alternative is to let the caller list extra conditions for the search to fill in.
-- **Should the budget also limit time and memory for very large rules?** Today a step counts as one, however large the rule is, and a case in the suite is free. So one hard condition among 1,000 takes 90 s on the default budget, and a nested rule of 100,000 conditions took 3.6 GB on a twentieth of it. The alternative is to charge steps and cases by the rule's size, which would leave more undecided.
-- **Does a rule of a million conditions need an answer?** Today it overflows the stack and panics, even if it's flat. The alternative is a search that doesn't recurse, though each case would still take 30 MB.
+- **Should the redundancy check also say which conditions can go together?** Today each is judged alone, as the ticket says, so rule 9 holds for one fix at a time. In "a and b", where each implies the other, both are redundant as true, but fixing both changes an outcome. So fix one, and check again. The alternative is a second call that returns a set which is safe as a whole.
 
 ## Rules that must always hold
 1. A pair that I'm given really shows its condition at work: the outcomes differ, the condition is evaluated in both cases and flips, and every other condition that's evaluated in both stays the same.
-2. I'm never given a case that my function calls impossible.
+2. I'm never given a case that my function or my facts make impossible.
 3. If I'm told that a condition has no pair, trying all pairs of possible cases wouldn't find one.
-4. The search never goes over my budget, and what it didn't settle is called undecided, never "no pair".
+4. The search never goes over my budget, and what it didn't settle is called undecided, never "no pair", "redundant" or "impossible".
 5. A coverage report credits a condition exactly when two of my cases are a pair for it.
-6. The cases that I'm given pass the package's own coverage check, for every condition that's said to have a pair.
+6. The cases that I'm given pass the package's own coverage check, for every condition that's said to have a pair. With outside conditions, that check needs enough budget of its own.
 7. When I extend a suite, my cases keep their positions, and their values for the rule's conditions.
-8. Any rule that fits on the stack, and whose suite fits in memory, gets an answer, and not a crash or a hang. Apart from the suite, memory doesn't keep growing with the budget.
+8. Any rule that fits on the stack, and whose cases fit in memory, gets an answer, and not a crash or a hang. Whatever the budget, a suite gains at most two cases for each condition, and other memory doesn't keep growing with the budget.
+9. If I fix a condition that I'm told is redundant, as I'm told to, no possible case changes its outcome. If both values would do, I'm told "either".
+10. If I'm told that a condition is needed, its two cases are possible and show it.
+11. Nothing is called redundant until some case is known to be possible. If the facts allow none, the redundancy check fails.
 
 ## Other rules
-- The same call always gives the same suite. A larger budget keeps each case and each verdict that a smaller one settled.
+- The same call always gives the same answer. A larger budget keeps each case and each verdict that a smaller one settled.
 - The conditions take turns with the budget, so one that's too hard doesn't leave the easy ones undecided.
+- Rules of the trade's size, which is 40 to 60 conditions with facts, are wholly decided on the default budget, in under 10 seconds a call.
+- The budget doesn't count time or bytes, and a rule of a million conditions needs no answer.
 - `:all_of([])` is true, and `:any_of([])` is false. A rule with no conditions gets no cases.
-- An existing case may list its conditions in any order, and may have some that the rule doesn't mention. Those are dropped before `is_possible` sees the case, and from the suite that `extend` returns.
-- An existing case needs a value even for a condition that it skips, since `is_possible` may depend on it.
-- Checking existing cases doesn't use up the budget, so their pairs are reported even with a budget of 0.
+- An existing case may list its conditions in any order, and may have some that the rule doesn't mention. Those are dropped before `is_possible` or the facts judge the case, and from the suite that `extend` returns.
+- An existing case needs a value even for a condition that it skips, since whether it's possible may depend on that.
+- Checking existing cases is free with a function, or with facts that have no outside conditions, so their pairs are reported even with a budget of 0. With outside conditions, each case costs at least one step.
+- Existing cases are checked in order, and a failure names the first that's incomplete, impossible or undecided.
+- A condition stays undecided until both ways to fix it are settled, since "as true" also says that false wouldn't do.
+- If the budget runs out before the facts are known to contradict each other, the redundancy check doesn't fail, and leaves every condition undecided.
 - If several pairs cover a condition, the one whose later case comes first is reported, with that case's first partner.
