@@ -24,6 +24,13 @@ pub fn Budget.spend(edit self) fails OutOfSteps {
   @left -= 1
 }
 
+// Spends all that's left, if that isn't enough.
+pub fn Budget.spend_many(edit self, steps: Size) fails OutOfSteps {
+  is_short = steps > @left
+  @left -= min(steps, @left)
+  if is_short { fail OutOfSteps {} }
+}
+
 const cache_bytes = 64 << 20
 
 // Whether a cache should be emptied, by a rough estimate of its size. That only costs steps, and it
