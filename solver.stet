@@ -25,6 +25,7 @@ const longest_round = 10_000
 // Returns a value for each variable, or none if no values meet every clause. The guide has the
 // values to try first. A step is a run of guesses, up to a conflict or an answer, or a value that's
 // taken back.
+// allow(slow-guard): it goes through the clauses anyway.
 pub fn solve(take clauses: List<Clause>, guide: [Bool], edit budget: Budget) -> List<Bool>?
     fails OutOfSteps {
   require every clause in clauses {
