@@ -5,14 +5,17 @@
 //
 // Each function here takes `is_possible`, which says whether a combination of truth values can
 // occur. It's given a value for each of the rule's conditions and no others, and must always give
-// the same answer for the same case.
+// the same answer for the same case. Or else it takes facts, and then a case is possible if some
+// values of the outside conditions, which the rule doesn't have, make every fact hold.
 
 pub module
 
-import ./budget { steps_taken }
+import ./budget { Budget, steps_taken }
 import ./compiler { Compiled, case_of, compile, numbered, pairs_agree, values_read_back }
+import ./facts
 import ./ledger { Ledger }
 import ./planner { Planner, plan }
+import ./possibilities { Possibilities }
 import ./rules
 import ./search { has_no_pair }
 import ./completion
@@ -22,6 +25,7 @@ part terms, proofs/mcdc
 pub type Rule<C: Key> = rules.Rule<C>
 pub type Case<C: Key> = rules.Case<C>
 pub type Evaluation<C: Key> = rules.Evaluation<C>
+pub type Fact<C: Key> = facts.Fact<C>
 pub type Pair = ledger.Pair
 
 // `no_pair` is certain. `undecided` means that the budget ran out first.
@@ -50,6 +54,13 @@ BadCase is Shown {
       :impossible(position) => "case {position} is an impossible combination"
     }
   }
+}
+
+// The budget ran out in the search for outside values that would make this existing case possible.
+pub data UndecidedCase { position: Size }
+
+UndecidedCase is Shown {
+  fn text(self) -> Text { "case {@position} is undecided, since the budget ran out" }
 }
 
 // Finds a pair of possible cases for each condition, or establishes that it has none. The budget is
@@ -107,22 +118,35 @@ pub fn coverage<C: Key + Copy + Owned>(
 ) -> Coverage<C> fails BadCase {
   claim succeeds == are_possible(rule, cases, is_possible)
   claim if fails BadCase(bad) { is_first_bad(rule.conditions(), cases, is_possible, bad) }
-  claim if succeeds {
-    every condition: C {
-      rule.mentions(condition) == (result.pairs.has(condition) or result.uncovered.has(condition))
-    }
-  }
-
-  claim if succeeds {
-    every condition, pair in result.pairs { is_shown(rule, cases, condition, pair) }
-  }
-
-  claim if succeeds {
-    every condition in result.uncovered { is_uncovered(rule, cases, condition) }
-  }
+  claim if succeeds { result.is_right_about(rule, cases) }
 
   compiled = compile(rule)
-  record = ledger_of(compiled, cases, is_possible)
+  report_of(rule, compiled, cases, ledger_of(compiled, cases, is_possible))
+}
+
+// Like `coverage`, with facts. The budget is only spent if there are outside conditions.
+pub fn coverage_with_facts<C: Key + Copy + Owned>(
+  rule: Rule<C>,
+  cases: [Case<C>],
+  facts: [Fact<C>],
+  budget: Size = default_budget,
+) -> Coverage<C> fails BadCase | UndecidedCase {
+  compiled = compile(rule)
+  var possibilities = Possibilities.new(rule, facts), steps = Budget.new(budget)
+  record = ledger_with_facts(compiled, cases, edit possibilities, edit steps)
+  report_of(rule, compiled, cases, record)
+}
+
+// Puts the ledger's pairs in the user's terms. The rule and the cases are only here for the claims.
+fn report_of<C: Key + Copy + Owned>(
+  rule: Rule<C>,
+  compiled: Compiled<C>,
+  cases: [Case<C>],
+  record: Ledger,
+) -> Coverage<C> {
+  require record.diagram.condition_count == compiled.conditions.size
+  proved require compiled.stands_for(rule) and holds_cases(record, compiled, cases)
+  claim result.is_right_about(rule, cases)
 
   var pairs = Map<C, Pair>(), uncovered = List<C>()
   for number, condition in compiled.conditions {
@@ -157,6 +181,28 @@ fn ledger_of<C: Key + Copy + Owned>(
   for position, case in cases {
     values = compiled.values_of(case) else fail BadCase.incomplete(position)
     if not ask(is_possible, compiled.case_of(values)) { fail BadCase.impossible(position) }
+    record.add(values)
+  }
+
+  record
+}
+
+fn ledger_with_facts<C: Key + Copy + Owned>(
+  compiled: Compiled<C>,
+  cases: [Case<C>],
+  edit possibilities: Possibilities<C>,
+  edit budget: Budget,
+) -> Ledger {
+  require possibilities.inside_count == compiled.conditions.size
+
+  var record = Ledger.new(compiled.diagram)
+  for position, case in cases {
+    values = compiled.values_of(case) else fail BadCase.incomplete(position)
+    is_allowed = possibilities.allow(values, edit budget) catch _ {
+      fail UndecidedCase { position }
+    }
+
+    if not is_allowed { fail BadCase.impossible(position) }
     record.add(values)
   }
 

@@ -126,6 +126,19 @@ pub spec fn is_first_bad<C: Key + Copy + Owned>(
     and (bad is :impossible(_)) == every condition in conditions { cases[position].has(condition) }
 }
 
+// Each condition is reported, and is credited exactly when two of the cases are a pair for it.
+pub spec fn Coverage.is_right_about<C: Key + Copy + Owned>(
+  self,
+  rule: Rule<C>,
+  cases: [Case<C>],
+) -> Bool {
+  (every condition: C {
+    rule.mentions(condition) == (@pairs.has(condition) or @uncovered.has(condition))
+  })
+    and (every condition, pair in @pairs { is_shown(rule, cases, condition, pair) })
+    and every condition in @uncovered { is_uncovered(rule, cases, condition) }
+}
+
 pub spec fn is_shown<C: Key + Copy + Owned>(
   rule: Rule<C>,
   cases: [Case<C>],

@@ -1,5 +1,5 @@
 // A slow, plain version of SPEC.md, which calls none of the package's code, and rules to try on it.
-import mcdc { Case, Rule }
+import mcdc { Case, Fact, Rule }
 import random
 
 // With so few, a generated rule often repeats one.
@@ -35,8 +35,9 @@ pub fn conditions_of<C: Key + Copy>(rule: Rule<C>) -> List<C> {
   }
 }
 
-pub fn all_cases<C: Key + Copy>(rule: Rule<C>) -> List<Case<C>> {
-  conditions = conditions_of(rule)
+pub fn all_cases<C: Key + Copy>(rule: Rule<C>) -> List<Case<C>> { cases_over(conditions_of(rule)) }
+
+fn cases_over<C: Key + Copy>(conditions: [C]) -> List<Case<C>> {
   List.filled_by(1 << conditions.size, bits => {
     var case = Map<C, Bool>()
     for at, condition in conditions { case[condition] = ((bits >> at) & 1) == 1 }
@@ -57,6 +58,35 @@ pub fn is_pair<C: Key + Copy>(rule: Rule<C>, condition: C, yes: Case<C>, no: Cas
 
 pub fn has_pair<C: Key + Copy>(rule: Rule<C>, condition: C, cases: [Case<C>]) -> Bool {
   cases.any(yes => yes[condition] and cases.any(no => is_pair(rule, condition, yes, no)))
+}
+
+fn holds<C: Key + Copy>(fact: Fact<C>, case: Case<C>) -> Bool {
+  match fact {
+    :always(rule) => run(rule, case).outcome
+    :implies(one, other) => run(other, case).outcome or not run(one, case).outcome
+    :at_most_one(listed) => case.count((condition, value) => value and listed.has(condition)) <= 1
+    :exactly_one(listed) => case.count((condition, value) => value and listed.has(condition)) == 1
+  }
+}
+
+pub fn outside_conditions<C: Key + Copy>(rule: Rule<C>, facts: [Fact<C>]) -> List<C> {
+  mentioned = facts.flat_map(fact => match fact {
+    :always(inner) => conditions_of(inner)
+    :implies(one, other) => conditions_of(one) + conditions_of(other)
+    :at_most_one(listed) | :exactly_one(listed) => listed
+  })
+
+  Set.of(mentioned).keys().filter(condition => not conditions_of(rule).has(condition))
+}
+
+// The rule's cases for which some values of the outside conditions make every fact hold.
+pub fn allowed_cases<C: Key + Copy>(rule: Rule<C>, facts: [Fact<C>]) -> List<Case<C>> {
+  outsides = cases_over(outside_conditions(rule, facts))
+  all_cases(rule).filter(case => outsides.any(outside => {
+    var whole = copy case
+    for condition, value in outside { whole[condition] = value }
+    facts.all(fact => holds(fact, whole))
+  }))
 }
 
 // Reads a case such as "TFT", which gives the values of a, b and c.
@@ -81,4 +111,19 @@ pub fn random_rule(edit rng: random.Rng, leaves: Int, variety: Int) -> Rule<Int>
   }
 
   if rng.chance(0.3) { :negated(rule) } else { rule }
+}
+
+// Up to four facts about the first `variety` numbers.
+pub fn random_facts(edit rng: random.Rng, variety: Int) -> List<Fact<Int>> {
+  List.filled_by(rng.below(5), _ => {
+    one = random_rule(edit rng, rng.between(1, 4), variety)
+    other = random_rule(edit rng, rng.between(1, 3), variety)
+    listed = List.filled_by(rng.below(6), _ => rng.below(variety))
+    match rng.below(5) {
+      0 => Fact<Int>.always(one)
+      1 => :at_most_one(listed)
+      2 => :exactly_one(listed)
+      else => :implies(one, other)
+    }
+  })
 }

@@ -1,0 +1,35 @@
+// Rules and facts that several files of tests use.
+import mcdc { Case, Fact, Rule }
+
+pub fn named(name: Str) -> Rule<Text> { :condition(name) }
+
+pub fn all_of(names: [Str]) -> Rule<Text> { :all_of(names.map(name => named(name))) }
+
+pub fn any_of(names: [Str]) -> Rule<Text> { :any_of(names.map(name => named(name))) }
+
+pub fn implies(one: Str, other: Str) -> Fact<Text> { :implies(named(one), named(other)) }
+
+// The rule's case in which just these conditions are true.
+pub fn only(rule: Rule<Text>, names: [Str]) -> Case<Text> {
+  Map.of(rule.conditions(), name => (name, names.has(name)))
+}
+
+pub const eligible = all_of(["over_25", "over_18", "licensed"])
+
+pub const ages: List<Fact<Text>> = [implies("over_25", "over_21"), implies("over_21", "over_18")]
+
+// Says that `name` can only be true if 13 pigeons fit in 12 holes. They don't, but no budget here
+// is enough to establish that. The pigeons' places are outside conditions.
+pub fn too_hard(name: Str) -> List<Fact<Text>> {
+  var facts = List<Fact<Text>>()
+  for pigeon in 0..13 {
+    places = List.filled_by(12, hole => named("{name}: {pigeon} in {hole}"))
+    facts.push(:implies(named(name), :any_of(places)))
+  }
+
+  for hole in 0..12 {
+    facts.push(:at_most_one(List.filled_by(13, pigeon => "{name}: {pigeon} in {hole}")))
+  }
+
+  facts
+}
