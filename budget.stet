@@ -31,6 +31,9 @@ pub fn Budget.spend_many(edit self, steps: Size) fails OutOfSteps {
   if is_short { fail OutOfSteps {} }
 }
 
+// A condition's first turn in a search through facts. An easy one takes only a step or two.
+pub const first_turn_with_facts = 64
+
 const cache_bytes = 64 << 20
 
 // Whether a cache should be emptied, by a rough estimate of its size. That only costs steps, and it

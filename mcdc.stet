@@ -14,7 +14,8 @@ import ./budget { Budget, steps_taken }
 import ./compiler { Compiled, case_of, compile, numbered, pairs_agree, values_read_back }
 import ./facts
 import ./ledger { Ledger }
-import ./planner { Planner, plan }
+import ./pairing { Pairing }
+import ./planner { Planner, plan, plan_with_facts }
 import ./possibilities { Possibilities }
 import ./rules
 import ./search { has_no_pair }
@@ -122,6 +123,31 @@ pub fn coverage<C: Key + Copy + Owned>(
 
   compiled = compile(rule)
   report_of(rule, compiled, cases, ledger_of(compiled, cases, is_possible))
+}
+
+// Like `generate`, with facts. A step is a run of guesses, or a value that the search takes back.
+pub fn generate_with_facts<C: Key + Copy + Owned>(
+  rule: Rule<C>,
+  facts: [Fact<C>],
+  budget: Size = default_budget,
+) -> Suite<C> {
+  compiled = compile(rule)
+  record = Ledger.new(compiled.diagram)
+  possibilities = Possibilities.new(rule, facts)
+  finish_with_facts(rule, facts, compiled, record, possibilities, Budget.new(budget))
+}
+
+// Like `extend`, with facts. If there are outside conditions, checking the cases spends steps too.
+pub fn extend_with_facts<C: Key + Copy + Owned>(
+  rule: Rule<C>,
+  cases: [Case<C>],
+  facts: [Fact<C>],
+  budget: Size = default_budget,
+) -> Suite<C> fails BadCase | UndecidedCase {
+  compiled = compile(rule)
+  var possibilities = Possibilities.new(rule, facts), steps = Budget.new(budget)
+  record = ledger_with_facts(compiled, cases, edit possibilities, edit steps)
+  finish_with_facts(rule, facts, compiled, record, possibilities, steps)
 }
 
 // Like `coverage`, with facts. The budget is only spent if there are outside conditions.
@@ -249,6 +275,18 @@ fn finish<C: Key + Copy + Owned>(
   }
 
   suite_of(rule, compiled, planned)
+}
+
+fn finish_with_facts<C: Key + Copy + Owned>(
+  rule: Rule<C>,
+  facts: [Fact<C>],
+  compiled: Compiled<C>,
+  take record: Ledger,
+  take possibilities: Possibilities<C>,
+  budget: Budget,
+) -> Suite<C> {
+  pairing = Pairing.new(rule, facts, possibilities.conditions, possibilities.inside_count)
+  suite_of(rule, compiled, plan_with_facts(record, budget, pairing, possibilities))
 }
 
 // Puts the planner's cases and answers in the user's terms. The rule is only here for the claims.

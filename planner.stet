@@ -4,10 +4,14 @@
 // hard can't starve the others, and a larger budget only carries on from where a smaller one stops.
 
 import random
-import ./budget { Budget, steps_taken }
+import ./budget { Budget, first_turn_with_facts, steps_taken }
 import ./completion { Completer, Found, allows }
 import ./ledger { Ledger }
+import ./pairing { Pairing }
+import ./possibilities { Possibilities }
 import ./search { find_pair, has_no_pair, is_found }
+
+part fact_planner
 
 pub type Planner {
   pub readonly record: Ledger,
@@ -20,6 +24,17 @@ pub type Planner {
 }
   where is_pairless.size == record.diagram.condition_count == completer.condition_count,
     steps_left <= steps
+
+fn Planner.new(take record: Ledger, budget: Budget) -> Planner {
+  count = record.diagram.condition_count
+  Planner {
+    record,
+    is_pairless: List.filled(count, false),
+    steps: budget.limit,
+    steps_left: budget.left,
+    completer: Completer.new(count),
+  }
+}
 
 // Adds cases until every condition is settled or the steps run out.
 pub fn plan(take record: Ledger, steps: Size, is_possible: fn([Bool]) -> Bool) -> Planner {
@@ -36,15 +51,7 @@ pub fn plan(take record: Ledger, steps: Size, is_possible: fn([Bool]) -> Bool) -
   }
 
   count = record.diagram.condition_count
-  var planner = Planner {
-    record,
-    is_pairless: List.filled(count, false),
-    steps,
-    steps_left: steps,
-    completer: Completer.new(count),
-  }
-
-  var scale = 1
+  var planner = Planner.new(record, Budget.new(steps)), scale = 1
   while planner.steps_left > 0 and not planner.is_all_settled() {
     decreases planner.steps_left
     invariant planner.steps_left == steps - steps_taken()

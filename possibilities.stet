@@ -38,6 +38,15 @@ pub fn Possibilities.allow(edit self, values: [Bool], edit budget: Budget) -> Bo
   true
 }
 
+// Whether the facts allow any case at all. It's free once one has been found.
+pub fn Possibilities.allow_any(edit self, edit budget: Budget) -> Bool fails OutOfSteps {
+  if @example is none {
+    @example = @circuit.find_inputs([@facts_hold], @guide([]), edit budget)
+  }
+
+  @example is not none
+}
+
 // Returns inputs that begin with these values, and go on like the example.
 pub fn Possibilities.guide(self, values: [Bool]) -> List<Bool> {
   require values.size <= @conditions.size

@@ -7,9 +7,11 @@ import ./rules { Rule }
 // The inputs that stand for one case. There's one for each condition, in order, from `first` on.
 pub data Inputs<C: Key + Copy + Owned> { conditions: read Set<C>, first: Size }
 
-pub fn Inputs.wire(self, condition: C) -> Wire {
-  input(@first + (@conditions.position(condition) else panic("every condition has been numbered")))
+fn Inputs.number(self, condition: C) -> Size {
+  @conditions.position(condition) else panic("every condition has been numbered")
 }
+
+fn Inputs.wire(self, condition: C) -> Wire { input(@first + @number(condition)) }
 
 // Returns a wire that's true when the rule holds.
 pub fn Inputs.add_rule(self, edit circuit: Circuit, rule: Rule<C>) -> Wire {
@@ -20,6 +22,39 @@ pub fn Inputs.add_rule(self, edit circuit: Circuit, rule: Rule<C>) -> Wire {
       var wires = List<Wire>()
       for part in parts { wires.push(@add_rule(edit circuit, part)) }
       if rule is :all_of(_) { circuit.all_of(wires) } else { circuit.any_of(wires) }
+    }
+  }
+}
+
+// Like `add_rule`, for a rule that's only run if `reached` is true. `evaluated` has a wire for each
+// condition, by number, which is made true too when this rule evaluates the condition.
+pub fn Inputs.add_run(
+  self,
+  edit circuit: Circuit,
+  rule: Rule<C>,
+  reached: Wire,
+  edit evaluated: List<Wire>,
+) -> Wire {
+  match rule {
+    :condition(condition) => {
+      number = @number(condition)
+      evaluated[number] = circuit.any_of([evaluated[number], reached])
+      input(@first + number)
+    }
+    :negated(inner) => @add_run(edit circuit, inner, reached, edit evaluated).negated()
+    :all_of(parts) | :any_of(parts) => {
+      // A part with this outcome decides the whole, and any other passes on to the next part.
+      deciding = rule is :any_of(_)
+      var passes = List<Wire>(), is_next_reached = reached
+      for part in parts {
+        holds = @add_run(edit circuit, part, is_next_reached, edit evaluated)
+        passes_on = if deciding { holds.negated() } else { holds }
+        passes.push(passes_on)
+        is_next_reached = circuit.all_of([is_next_reached, passes_on])
+      }
+
+      all_pass = circuit.all_of(passes)
+      if deciding { all_pass.negated() } else { all_pass }
     }
   }
 }

@@ -1,45 +1,11 @@
-import mcdc { Case, Rule, Suite }
+import mcdc { Case, Rule }
 import random
 import ./model { Letter }
+import ./suites { expect_continues, expect_sound, is_decided }
 
 const a: Rule<Letter> = :condition(:a)
 const b: Rule<Letter> = :condition(:b)
 const c: Rule<Letter> = :condition(:c)
-
-// Checks all that a suite says against the model, which tries every pair of possible cases.
-fn expect_sound<C: Key + Copy + Owned>(rule: Rule<C>, suite: Suite<C>, possible: [Case<C>]) {
-  expect suite.verdicts.keys() == model.conditions_of(rule)
-  expect suite.cases.all(case => possible.has(case))
-
-  report = mcdc.coverage(rule, suite.cases, case => possible.has(case))
-  for condition, verdict in suite.verdicts {
-    expect (verdict is :pair(_)) == report.pairs.has(condition)
-    match verdict {
-      :pair(pair) => {
-        expect model.is_pair(
-          rule,
-          condition,
-          suite.cases[pair.when_true],
-          suite.cases[pair.when_false],
-        )
-      }
-      :no_pair => expect not model.has_pair(rule, condition, possible)
-      :undecided => {}
-    }
-  }
-}
-
-// Checks that a larger budget kept each case, and each verdict that was settled.
-fn expect_continues<C: Key + Copy + Owned>(short: Suite<C>, long: Suite<C>) {
-  expect long.cases.first_items(short.cases.size) == short.cases
-  expect short.verdicts.all(
-    (condition, verdict) => verdict == :undecided or verdict == long.verdicts[condition]
-  )
-}
-
-fn is_decided<C: Key>(suite: Suite<C>) -> Bool {
-  suite.verdicts.all((_, verdict) => verdict is not :undecided)
-}
 
 // The cases whose bits in `impossible` are clear.
 fn possible_cases(rule: Rule<Letter>, impossible: u16) -> List<Case<Letter>> {

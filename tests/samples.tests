@@ -33,3 +33,18 @@ pub fn too_hard(name: Str) -> List<Fact<Text>> {
 
   facts
 }
+
+// All of 40 conditions, named by their positions.
+pub const forty: Rule<Text> = :all_of(List.filled_by(40, at => named("{at}")))
+
+// Each clause is "low or (medium and waiver) or (high and approval)", over conditions of its own.
+pub const twelve_clauses: Rule<Text> = :all_of(List.filled_by(12, at => Rule<Text>.any_of([
+  named("low {at}"),
+  all_of(["medium {at}", "waiver {at}"]),
+  all_of(["high {at}", "approval {at}"]),
+])))
+
+pub const twelve_risks: List<Fact<Text>> =
+  List.filled_by(12, at => Fact<Text>.exactly_one(["low {at}", "medium {at}", "high {at}"]))
+
+pub const contradiction: List<Fact<Text>> = [:always(all_of(["x", "y"])), :at_most_one(["x", "y"])]
