@@ -31,6 +31,13 @@ pub fn Budget.spend_many(edit self, steps: Size) fails OutOfSteps {
   if is_short { fail OutOfSteps {} }
 }
 
+// Spends what was spent of a part of this budget.
+pub fn Budget.pay_for(edit self, turn: Budget) {
+  require turn.limit <= @left
+
+  @left -= turn.spent()
+}
+
 // A condition's first turn in a search through facts. An easy one takes only a step or two.
 pub const first_turn_with_facts = 64
 

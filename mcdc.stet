@@ -17,6 +17,7 @@ import ./ledger { Ledger }
 import ./pairing { Pairing }
 import ./planner { Planner, plan, plan_with_facts }
 import ./possibilities { Possibilities }
+import ./redundancies
 import ./rules
 import ./search { has_no_pair }
 import ./completion
@@ -28,6 +29,11 @@ pub type Case<C: Key> = rules.Case<C>
 pub type Evaluation<C: Key> = rules.Evaluation<C>
 pub type Fact<C: Key> = facts.Fact<C>
 pub type Pair = ledger.Pair
+pub type Redundancy<C: Key> = redundancies.Redundancy<C>
+pub type Need<C: Key> = redundancies.Need<C>
+pub type Fixing = redundancies.Fixing
+pub type Evidence<C: Key> = redundancies.Evidence<C>
+pub type Contradiction = redundancies.Contradiction
 
 // `no_pair` is certain. `undecided` means that the budget ran out first.
 pub type Verdict = pair(Pair) | no_pair | undecided
@@ -161,6 +167,17 @@ pub fn coverage_with_facts<C: Key + Copy + Owned>(
   var possibilities = Possibilities.new(rule, facts), steps = Budget.new(budget)
   record = ledger_with_facts(compiled, cases, edit possibilities, edit steps)
   report_of(rule, compiled, cases, record)
+}
+
+// Says of each condition whether it can be fixed, which is to replace all its appearances by true
+// or all by false, without changing any possible case's outcome. Each is judged with the others
+// left in place, so after fixing one, check again before you fix another.
+pub fn redundancy<C: Key + Copy + Owned>(
+  rule: Rule<C>,
+  facts: [Fact<C>],
+  budget: Size = default_budget,
+) -> Redundancy<C> fails Contradiction {
+  redundancies.judge_all(rule, facts, budget)
 }
 
 // Puts the ledger's pairs in the user's terms. The rule and the cases are only here for the claims.

@@ -38,6 +38,20 @@ fn Rule.add_conditions<C: Key + Copy + Owned>(self, edit found: Set<C>) {
   }
 }
 
+// Returns the rule with each appearance of the condition replaced by the value.
+internal fn Rule.fixed<C: Key + Copy + Owned>(self, wanted: C, value: Bool) -> Rule<C> {
+  match self {
+    :condition(condition) if condition == wanted => if value { :all_of([]) } else { :any_of([]) }
+    :condition(condition) => :condition(condition)
+    :negated(inner) => :negated(inner.fixed(wanted, value))
+    :all_of(parts) | :any_of(parts) => {
+      var fixed_parts = List<Rule<C>>()
+      for part in parts { fixed_parts.push(part.fixed(wanted, value)) }
+      if self is :all_of(_) { :all_of(fixed_parts) } else { :any_of(fixed_parts) }
+    }
+  }
+}
+
 // What happened when a rule was run on a case. `evaluated` has only the conditions that weren't
 // skipped, in the order that they were first reached.
 pub data Evaluation<C: Key> { outcome: Bool, evaluated: List<C> }

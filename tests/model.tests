@@ -89,6 +89,13 @@ pub fn allowed_cases<C: Key + Copy>(rule: Rule<C>, facts: [Fact<C>]) -> List<Cas
   }))
 }
 
+// Whether the case's outcome changes if each appearance of the condition is replaced by the value.
+pub fn changes<C: Key + Copy>(rule: Rule<C>, condition: C, value: Bool, case: Case<C>) -> Bool {
+  var fixed = copy case
+  fixed[condition] = value
+  run(rule, fixed).outcome != run(rule, case).outcome
+}
+
 // Reads a case such as "TFT", which gives the values of a, b and c.
 pub fn letters(values: Str) -> Case<Letter> {
   var case = Map<Letter, Bool>()
