@@ -13,6 +13,10 @@ pub spec fn is_charged(before: Budget, after: Budget) -> Bool {
   after.left <= before.left and after.left == before.left - steps_taken()
 }
 
+pub spec fn is_drawn_on(before: Budget, after: Budget) -> Bool {
+  after.limit == before.limit and after.left <= before.left
+}
+
 pub data OutOfSteps {}
 
 pub fn Budget.new(steps: Size) -> Budget { Budget { limit: steps, left: steps } }
