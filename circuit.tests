@@ -43,10 +43,12 @@ test "each wire has its truth table, and inputs are found exactly when it has a 
 
   (one, other) = (pick(edit rng, known), pick(edit rng, known))
   var budget = Budget.new(10_000)
-  found = circuit.find_inputs([one.wire, other.wire], inputs_of(rng.below(16)), edit budget)
+  found = circuit.find_run([one.wire, other.wire], inputs_of(rng.below(16)), edit budget)
   expect (found is not none) == ((one.table & other.table) != 0)
-  if found is some(inputs) {
-    expect one.wire.holds(circuit.run(inputs)) and other.wire.holds(circuit.run(inputs))
+  if found is some(values) {
+    expect values == circuit.run(values[..4])
+      and one.wire.holds(values)
+      and other.wire.holds(values)
   }
 }
 

@@ -8,7 +8,7 @@ import ./circuit { Circuit, Wire, input }
 import ./completion { Found }
 import ./facts { Fact }
 import ./rules { Rule }
-import ./wiring { Inputs }
+import ./wiring { Inputs, Traced }
 
 pub type Pairing {
   // The number of inputs for each case. Those of the case where the target is true come first.
@@ -55,8 +55,7 @@ fn add_side<C: Key + Copy + Owned>(
   inputs: Inputs<C>,
 ) -> Side {
   is_possible = inputs.add_facts(edit circuit, facts)
-  var evaluated = List.filled(inputs.conditions.size, circuit.constant(false))
-  outcome = inputs.add_run(edit circuit, rule, circuit.constant(true), edit evaluated)
+  Traced { outcome, evaluated } = inputs.add_traced(edit circuit, rule)
   Side { is_possible, outcome, evaluated }
 }
 
@@ -70,7 +69,7 @@ pub fn Pairing.find(self, target: Size, guide: [Bool], edit budget: Budget) -> F
     wanted.push(if number == target { falls } else { falls.negated() })
   }
 
-  inputs = try @circuit.find_inputs(wanted, guide + guide, edit budget)
+  inputs = try @circuit.find_run(wanted, guide + guide, edit budget)
   Found {
     when_true: copy inputs[..@falls.size],
     when_false: copy inputs[@width..@width + @falls.size],

@@ -34,14 +34,14 @@ pub fn Possibilities.allow(edit self, values: [Bool], edit budget: Budget) -> Bo
 
   var wanted: List<Wire> = [@facts_hold]
   for variable, value in values { wanted.push(Wire { variable, value }) }
-  @example = @circuit.find_inputs(wanted, @guide(values), edit budget) else return false
+  @example = @circuit.find_run(wanted, @guide(values), edit budget) else return false
   true
 }
 
 // Whether the facts allow any case at all. It's free once one has been found.
 pub fn Possibilities.allow_any(edit self, edit budget: Budget) -> Bool fails OutOfSteps {
   if @example is none {
-    @example = @circuit.find_inputs([@facts_hold], @guide([]), edit budget)
+    @example = @circuit.find_run([@facts_hold], @guide([]), edit budget)
   }
 
   @example is not none
@@ -52,7 +52,7 @@ pub fn Possibilities.guide(self, values: [Bool]) -> List<Bool> {
   require values.size <= @conditions.size
 
   var inputs = copy values
-  if @example is some(example) { inputs.extend(example[values.size..]) }
+  if @example is some(example) { inputs.extend(example[values.size..@conditions.size]) }
   inputs.grow_to(@conditions.size, false)
   inputs
 }

@@ -94,6 +94,6 @@ fn find_change<C: Key + Copy + Owned>(
   differs = circuit.differ(before, after)
 
   wanted = [possibilities.facts_hold, differs]
-  values = try circuit.find_inputs(wanted, possibilities.guide([]), edit budget)
+  values = try circuit.find_run(wanted, possibilities.guide([]), edit budget)
   case_of(rule.conditions(), values[..possibilities.inside_count])
 }

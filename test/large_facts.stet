@@ -36,6 +36,8 @@ fn decide_clauses(count: Int) {
 
 // A rule of the listed appearances, in which "and" and "or" take turns.
 fn drawn_rule(edit rng: random.Rng, leaves: [Int], is_all: Bool) -> Rule<Int> {
+  max_depth 100
+
   if leaves.size == 1 {
     return if rng.chance(0.2) { :negated(is_true(leaves[0])) } else { is_true(leaves[0]) }
   }
