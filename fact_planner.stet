@@ -4,18 +4,45 @@ part of planner
 // Adds cases until every condition is settled or the budget runs out.
 pub fn plan_with_facts<C: Key + Copy + Owned>(
   take record: Ledger,
+  setting: Setting<C>,
+  take example: List<Bool>?,
   budget: Budget,
-  pairing: Pairing,
-  take possibilities: Possibilities<C>,
 ) -> Planner {
+  require record.diagram == setting.compiled.diagram
+  claim terminates
+  claim result.record.extends(old record) and result.steps == budget.limit
+  claim result.record.most_cases() <= (old record).most_cases()
+  claim result.steps_left == 0
+    or every target in 0..result.is_pairless.size { result.is_settled(target) }
+  claim if every case in (old record).cases {
+    allow_values(setting.facts, setting.compiled.conditions, case)
+  } {
+    result.keeps_to_facts(setting)
+  }
+
   count = record.diagram.condition_count
+  pairing = Pairing.new(setting)
   var planner = Planner.new(record, budget), length = first_turn_with_facts
+  spec start = planner
   while planner.steps_left > 0 and not planner.is_all_settled() {
-    planner.seek_example(length.saturating_mul(count), edit possibilities)
+    decreases planner.steps_left
+    invariant planner.follows(start) and length > 0
+    invariant if start.keeps_to_facts(setting) { planner.keeps_to_facts(setting) }
+
+    spec before = planner
+    if example is none {
+      example = planner.seek_example(setting, length.saturating_mul(count))
+    }
+
     for target in 0..count {
+      invariant planner.follows(start) and planner.steps_left <= before.steps_left
+      invariant if start.keeps_to_facts(setting) { planner.keeps_to_facts(setting) }
+      invariant planner.steps_left < before.steps_left
+        or (identical(planner, before) and every done in 0..target { planner.is_settled(done) })
+
       if planner.steps_left == 0 { break }
       if not planner.is_settled(target) {
-        planner.seek_pair(target, length, pairing, possibilities)
+        planner.seek_pair(setting, pairing, example, target, length)
       }
     }
 
@@ -29,29 +56,42 @@ pub fn plan_with_facts<C: Key + Copy + Owned>(
 // theirs. If they contradict each other, that settles every condition.
 fn Planner.seek_example<C: Key + Copy + Owned>(
   edit self,
+  setting: Setting<C>,
   steps: Int,
-  edit possibilities: Possibilities<C>,
-) {
-  require steps >= 0
+) -> List<Bool>? {
+  require steps > 0 and @steps_left > 0
+  claim @follows(old self) and @steps_left < old @steps_left
+  claim if (old self).keeps_to_facts(setting) { @keeps_to_facts(setting) }
 
   var budget = Budget.new(min(steps, @steps_left))
-  is_contradiction = (not possibilities.allow_any(edit budget)) catch _ { false }
+  example = setting.find_example(edit budget) catch _ {
+    @steps_left -= budget.limit
+    return none
+  }
+
   @steps_left -= budget.spent()
-  if is_contradiction { @is_pairless = List.filled(@is_pairless.size, true) }
+  if example is none { @is_pairless = List.filled(@is_pairless.size, true) }
+  example
 }
 
 // Searches for at most `steps`, and records the answer if there is one.
 fn Planner.seek_pair<C: Key + Copy + Owned>(
   edit self,
+  setting: Setting<C>,
+  pairing: Pairing,
+  example: List<Bool>?,
   target: Size,
   steps: Int,
-  pairing: Pairing,
-  possibilities: Possibilities<C>,
 ) {
   require target < @is_pairless.size and steps > 0 and @steps_left > 0
+  proved require not @is_settled(target)
+  proved require pairing.is_for(setting) and @record.diagram == setting.compiled.diagram
+  claim @follows(old self) and @steps_left < old @steps_left
+  claim if (old self).keeps_to_facts(setting) { @keeps_to_facts(setting) }
 
   var budget = Budget.new(min(steps, @steps_left))
-  answer = pairing.find(target, possibilities.guide(@guide_for(target)), edit budget) catch _ {
+  guide = setting.guide(@guide_for(target), example)
+  answer = pairing.find(setting, target, guide, edit budget) catch _ {
     @steps_left -= budget.limit
     return
   }
@@ -61,4 +101,14 @@ fn Planner.seek_pair<C: Key + Copy + Owned>(
     some(found) => @keep(target, found)
     none => @is_pairless[target] = true
   }
+}
+
+// The facts allow every case, and a condition is only called pairless if it is.
+pub spec fn Planner.keeps_to_facts<C: Key + Copy + Owned>(self, setting: Setting<C>) -> Bool {
+  (every case in @record.cases {
+    allow_values(setting.facts, setting.compiled.conditions, case)
+  })
+    and every target, is_pairless in @is_pairless {
+      if is_pairless { has_no_allowed_pair(setting, target) }
+    }
 }

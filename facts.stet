@@ -84,3 +84,23 @@ pub spec fn allow_values<C: Key + Copy + Owned>(
     all_are_true(facts, whole) and numbered(conditions, whole) == values
   }
 }
+
+// The case has a value for each condition, and the facts allow those values.
+pub spec fn is_allowed<C: Key + Copy + Owned>(
+  conditions: [C],
+  case: Case<C>,
+  facts: [Fact<C>],
+) -> Bool {
+  (every condition in conditions { case.has(condition) })
+    and allow_values(facts, conditions, numbered(conditions, case))
+}
+
+pub spec fn are_consistent<C: Key>(facts: [Fact<C>]) -> Bool {
+  any whole: Case<C> { all_are_true(facts, whole) }
+}
+
+pub spec fn have_outside_conditions<C: Key>(facts: [Fact<C>], rule: Rule<C>) -> Bool {
+  any condition: C {
+    not rule.mentions(condition) and any fact in facts { fact.mentions(condition) }
+  }
+}

@@ -12,14 +12,14 @@ pub module
 
 import ./budget { Budget, steps_taken }
 import ./compiler { Compiled, case_of, compile, numbered, pairs_agree, values_read_back }
-import ./facts
+import ./facts { allow_values, are_consistent, have_outside_conditions, is_allowed }
 import ./ledger { Ledger }
-import ./pairing { Pairing }
+import ./pairing { has_no_allowed_pair }
 import ./planner { Planner, plan, plan_with_facts }
-import ./possibilities { Possibilities }
 import ./redundancies
 import ./rules
 import ./search { has_no_pair }
+import ./setting { Setting }
 import ./completion
 
 part terms, proofs/mcdc
@@ -137,10 +137,14 @@ pub fn generate_with_facts<C: Key + Copy + Owned>(
   facts: [Fact<C>],
   budget: Size = default_budget,
 ) -> Suite<C> {
-  compiled = compile(rule)
-  record = Ledger.new(compiled.diagram)
-  possibilities = Possibilities.new(rule, facts)
-  finish_with_facts(rule, facts, compiled, record, possibilities, Budget.new(budget))
+  claim result.judges_each_condition(rule)
+    and result.has_true_pairs(rule)
+    and result.keeps_to(budget)
+  claim are_allowed(rule, result.cases, facts) and result.misses_no_allowed_pair(rule, facts)
+  claim result.cases.size <= 2 * result.verdicts.size
+
+  setting = Setting.new(rule, facts)
+  finish_with_facts(setting, Ledger.new(setting.compiled.diagram), none, Budget.new(budget))
 }
 
 // Like `extend`, with facts. If there are outside conditions, checking the cases spends steps too.
@@ -150,10 +154,25 @@ pub fn extend_with_facts<C: Key + Copy + Owned>(
   facts: [Fact<C>],
   budget: Size = default_budget,
 ) -> Suite<C> fails BadCase | UndecidedCase {
-  compiled = compile(rule)
-  var possibilities = Possibilities.new(rule, facts), steps = Budget.new(budget)
-  record = ledger_with_facts(compiled, cases, edit possibilities, edit steps)
-  finish_with_facts(rule, facts, compiled, record, possibilities, steps)
+  claim if succeeds { are_allowed(rule, cases, facts) }
+  claim if fails BadCase(bad) { is_first_refused(rule.conditions(), cases, facts, bad) }
+  claim if fails UndecidedCase(_) { have_outside_conditions(facts, rule) }
+  claim if succeeds {
+    result.judges_each_condition(rule) and result.has_true_pairs(rule) and result.keeps_to(budget)
+  }
+
+  claim if succeeds {
+    are_allowed(rule, result.cases, facts) and result.misses_no_allowed_pair(rule, facts)
+  }
+
+  claim if succeeds {
+    result.begins_with(rule, cases) and result.cases.size <= cases.size + 2 * result.verdicts.size
+  }
+
+  setting = Setting.new(rule, facts)
+  var example: List<Bool>? = none, steps = Budget.new(budget)
+  record = ledger_with_facts(setting, cases, edit example, edit steps)
+  finish_with_facts(setting, record, example, steps)
 }
 
 // Like `coverage`, with facts. The budget is only spent if there are outside conditions.
@@ -163,10 +182,15 @@ pub fn coverage_with_facts<C: Key + Copy + Owned>(
   facts: [Fact<C>],
   budget: Size = default_budget,
 ) -> Coverage<C> fails BadCase | UndecidedCase {
-  compiled = compile(rule)
-  var possibilities = Possibilities.new(rule, facts), steps = Budget.new(budget)
-  record = ledger_with_facts(compiled, cases, edit possibilities, edit steps)
-  report_of(rule, compiled, cases, record)
+  claim if succeeds { are_allowed(rule, cases, facts) }
+  claim if fails BadCase(bad) { is_first_refused(rule.conditions(), cases, facts, bad) }
+  claim if fails UndecidedCase(_) { have_outside_conditions(facts, rule) }
+  claim if succeeds { result.is_right_about(rule, cases) }
+
+  setting = Setting.new(rule, facts)
+  var example: List<Bool>? = none, steps = Budget.new(budget)
+  record = ledger_with_facts(setting, cases, edit example, edit steps)
+  report_of(rule, setting.compiled, cases, record)
 }
 
 // Says of each condition whether it can be fixed, which is to replace all its appearances by true
@@ -177,6 +201,12 @@ pub fn redundancy<C: Key + Copy + Owned>(
   facts: [Fact<C>],
   budget: Size = default_budget,
 ) -> Redundancy<C> fails Contradiction {
+  claim if succeeds {
+    result.is_right_about(rule, facts) and result.keeps_to(budget)
+  }
+
+  claim if are_consistent(facts) { succeeds } else { fails or result.says_nothing(budget) }
+
   redundancies.judge_all(rule, facts, budget)
 }
 
@@ -231,21 +261,36 @@ fn ledger_of<C: Key + Copy + Owned>(
 }
 
 fn ledger_with_facts<C: Key + Copy + Owned>(
-  compiled: Compiled<C>,
+  setting: Setting<C>,
   cases: [Case<C>],
-  edit possibilities: Possibilities<C>,
+  edit example: List<Bool>?,
   edit budget: Budget,
 ) -> Ledger {
-  require possibilities.inside_count == compiled.conditions.size
+  spec conditions = setting.compiled.conditions
+  claim budget.limit == old budget.limit
+  claim if succeeds { holds_cases(result, setting.compiled, cases) }
+  claim if succeeds {
+    every case in cases { is_allowed(conditions, case, setting.facts) }
+  }
 
-  var record = Ledger.new(compiled.diagram)
+  claim if fails BadCase(bad) { is_first_refused(conditions, cases, setting.facts, bad) }
+  claim if fails UndecidedCase(_) { budget.left == 0 }
+  claim have_outside_conditions(setting.facts, setting.rule)
+    or (budget == old budget and not fails UndecidedCase(_))
+
+  var record = Ledger.new(setting.compiled.diagram)
   for position, case in cases {
-    values = compiled.values_of(case) else fail BadCase.incomplete(position)
-    is_allowed = possibilities.allow(values, edit budget) catch _ {
+    invariant holds_cases(record, setting.compiled, cases[..position])
+    invariant every done in 0..position { is_allowed(conditions, cases[done], setting.facts) }
+    invariant budget.limit == old budget.limit
+    invariant have_outside_conditions(setting.facts, setting.rule) or budget == old budget
+
+    values = setting.compiled.values_of(case) else fail BadCase.incomplete(position)
+    is_possible = setting.allows(values, edit example, edit budget) catch _ {
       fail UndecidedCase { position }
     }
 
-    if not is_allowed { fail BadCase.impossible(position) }
+    if not is_possible { fail BadCase.impossible(position) }
     record.add(values)
   }
 
@@ -295,15 +340,33 @@ fn finish<C: Key + Copy + Owned>(
 }
 
 fn finish_with_facts<C: Key + Copy + Owned>(
-  rule: Rule<C>,
-  facts: [Fact<C>],
-  compiled: Compiled<C>,
+  setting: Setting<C>,
   take record: Ledger,
-  take possibilities: Possibilities<C>,
+  take example: List<Bool>?,
   budget: Budget,
 ) -> Suite<C> {
-  pairing = Pairing.new(rule, facts, possibilities.conditions, possibilities.inside_count)
-  suite_of(rule, compiled, plan_with_facts(record, budget, pairing, possibilities))
+  spec rule = setting.rule
+  spec conditions = setting.compiled.conditions
+  proved require record.diagram == setting.compiled.diagram
+  proved require every values in record.cases { allow_values(setting.facts, conditions, values) }
+  claim result.judges_each_condition(rule)
+    and result.has_true_pairs(rule)
+    and result.keeps_to(budget.limit)
+  claim are_allowed(rule, result.cases, setting.facts)
+  claim result.misses_no_allowed_pair(rule, setting.facts)
+  claim 0 <= result.cases.size - (old record).cases.size <= 2 * result.verdicts.size
+  claim every position, values in (old record).cases {
+    numbered(conditions, result.cases[position]) == values
+  }
+
+  planned = plan_with_facts(record, setting, example, budget)
+  prove every number, condition in conditions {
+    if has_no_allowed_pair(setting, number) { is_pairless_under(rule, condition, setting.facts) }
+  } by {
+    no_allowed_pair_carries_over(setting, number)
+  }
+
+  suite_of(setting.rule, setting.compiled, planned)
 }
 
 // Puts the planner's cases and answers in the user's terms. The rule is only here for the claims.

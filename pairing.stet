@@ -3,46 +3,65 @@
 // The definition of a pair is built as a circuit over two cases. Each has its own inputs for the
 // outside conditions too, so the two needn't agree on those.
 
-import ./budget { Budget, OutOfSteps }
-import ./circuit { Circuit, Wire, input }
+import ./budget { Budget, OutOfSteps, is_drawn_on }
+import ./circuit { Circuit, Wire, all_hold, input }
+import ./compiler { numbered }
 import ./completion { Found }
-import ./facts { Fact }
-import ./rules { Rule }
-import ./wiring { Inputs, Traced }
+import ./diagram { Diagram }
+import ./facts { all_are_true, allow_values }
+import ./rules { Case }
+import ./setting { Setting }
+import ./wiring { Inputs, Traced, first_values_are_carried }
 
+part proofs/pairing
+
+// The inputs of the case in which the target is true come first, and then the other's.
 pub type Pairing {
-  // The number of inputs for each case. Those of the case where the target is true come first.
-  pub readonly width: Size,
   circuit: Circuit,
-  // Both cases are possible and their outcomes differ, and no condition that's evaluated in both
-  // goes from false to true.
-  always_wanted: List<Wire>,
+  // Both cases are possible, and their outcomes differ.
+  differs: Wire,
   // For each of the rule's conditions, whether it's evaluated in both and goes from true to false.
-  pub readonly falls: List<Wire>,
-}
+  falls: List<Wire>,
+  // The same, from false to true.
+  rises: List<Wire>,
+} where falls.size == rises.size
+  claim @differs.variable < @circuit.size()
+    and @circuit.has_all(@falls)
+    and @circuit.has_all(@rises)
 
-// `conditions` has the rule's `inside_count` conditions, and then the outside ones.
-pub fn Pairing.new<C: Key + Copy + Owned>(
-  rule: Rule<C>,
-  facts: [Fact<C>],
-  conditions: Set<C>,
-  inside_count: Size,
-) -> Pairing {
-  width = conditions.size
+pub fn Pairing.new<C: Key + Copy + Owned>(setting: Setting<C>) -> Pairing {
+  claim result.is_for(setting)
+
+  width = setting.conditions.size
   var circuit = Circuit.new(2 * width)
-  yes = add_side(edit circuit, rule, facts, Inputs { conditions, first: 0 })
-  no = add_side(edit circuit, rule, facts, Inputs { conditions, first: width })
+  yes = add_side(edit circuit, setting, 0)
+  no = add_side(edit circuit, setting, width)
+  outcomes_differ = circuit.differ(yes.outcome, no.outcome)
+  differs = circuit.all_of([yes.is_possible, no.is_possible, outcomes_differ])
 
-  var always_wanted: List<Wire> = [yes.is_possible, no.is_possible], falls = List<Wire>()
-  always_wanted.push(circuit.differ(yes.outcome, no.outcome))
-  for number in 0..inside_count {
+  spec sides = circuit
+  var falls = List<Wire>(), rises = List<Wire>()
+  for number in 0..setting.compiled.conditions.size {
+    invariant circuit.extends(sides) and falls.size == rises.size == number
+    invariant circuit.has_all(falls) and circuit.has_all(rises)
+    invariant every values: List<Bool> {
+      if circuit.fits(values) {
+        every done in 0..number {
+          falls[done].holds(values)
+              == (yes.has(done, true, 0, values) and no.has(done, false, width, values))
+            and rises[done].holds(values)
+              == (yes.has(done, false, 0, values) and no.has(done, true, width, values))
+        }
+      }
+    }
+
     in_both = circuit.all_of([yes.evaluated[number], no.evaluated[number]])
     (before, after) = (input(number), input(width + number))
     falls.push(circuit.all_of([in_both, before, after.negated()]))
-    always_wanted.push(circuit.all_of([in_both, before.negated(), after]).negated())
+    rises.push(circuit.all_of([in_both, before.negated(), after]))
   }
 
-  Pairing { width, circuit, always_wanted, falls }
+  Pairing { circuit, differs, falls, rises }
 }
 
 // The wires that describe one of the two cases.
@@ -50,28 +69,116 @@ type Side { is_possible: Wire, outcome: Wire, evaluated: List<Wire> }
 
 fn add_side<C: Key + Copy + Owned>(
   edit circuit: Circuit,
-  rule: Rule<C>,
-  facts: [Fact<C>],
-  inputs: Inputs<C>,
+  setting: Setting<C>,
+  first: Size,
 ) -> Side {
-  is_possible = inputs.add_facts(edit circuit, facts)
-  Traced { outcome, evaluated } = inputs.add_traced(edit circuit, rule)
+  require first <= circuit.input_count - setting.conditions.size
+  claim circuit.extends(old circuit) and result.evaluated.size == setting.conditions.size
+  claim max(result.is_possible.variable, result.outcome.variable) < circuit.size()
+  claim circuit.has_all(result.evaluated)
+  claim every values: List<Bool> {
+    every case: Case<C> {
+      if Inputs { conditions: setting.conditions, first }.is_run(circuit, values, case) {
+        result.describes(setting, first, values, case)
+      }
+    }
+  }
+
+  inputs = Inputs { conditions: setting.conditions, first }
+  is_possible = inputs.add_facts(edit circuit, setting.facts)
+  Traced { outcome, evaluated } = inputs.add_traced(edit circuit, setting.rule)
   Side { is_possible, outcome, evaluated }
 }
 
 // Returns a pair, or none if the target has none. Both cases start from the guide.
-pub fn Pairing.find(self, target: Size, guide: [Bool], edit budget: Budget) -> Found?
-    fails OutOfSteps {
-  require target < @falls.size and guide.size == @width
-
-  var wanted = copy @always_wanted
-  for number, falls in @falls {
-    wanted.push(if number == target { falls } else { falls.negated() })
+pub fn Pairing.find<C: Key + Copy + Owned>(
+  self,
+  setting: Setting<C>,
+  target: Size,
+  guide: [Bool],
+  edit budget: Budget,
+) -> Found? fails OutOfSteps {
+  require target < setting.compiled.conditions.size and guide.size == setting.conditions.size
+  require @has_sizes_for(setting)
+  claim is_drawn_on(old budget, budget)
+  claim if succeeds { budget.left < old budget.left } else { budget.left == 0 }
+  claim if succeeds and @is_for(setting) {
+    match result {
+      some(found) => is_allowed_pair(setting, target, found.when_true, found.when_false)
+      none => has_no_allowed_pair(setting, target)
+    }
   }
 
-  inputs = try @circuit.find_run(wanted, guide + guide, edit budget)
-  Found {
-    when_true: copy inputs[..@falls.size],
-    when_false: copy inputs[@width..@width + @falls.size],
+  wanted = @wanted(target)
+  run = @circuit.find_run(wanted, guide + guide, edit budget) else {
+    prove if @is_for(setting) { has_no_allowed_pair(setting, target) } by {
+      no_run_means_no_pair(self, setting, target)
+    }
+
+    return none
+  }
+
+  (count, width) = (@falls.size, guide.size)
+  prove if @is_for(setting) {
+    is_allowed_pair(setting, target, run[..count], run[width..width + count])
+  } by {
+    run_is_pair(self, setting, target, run)
+  }
+
+  Found { when_true: copy run[..count], when_false: copy run[width..width + count] }
+}
+
+// The outcomes differ and the target falls, and nothing else falls or rises.
+fn Pairing.wanted(self, target: Size) -> List<Wire> {
+  require target < @falls.size
+  claim @circuit.has_all(result)
+  claim every values: List<Bool> { all_hold(result, values) == @shows(target, values) }
+
+  var wanted: List<Wire> = [@differs, @falls[target]]
+  for number in 0..@falls.size {
+    invariant @circuit.has_all(wanted)
+    invariant every values: List<Bool> {
+      all_hold(wanted, values)
+        == (@differs.holds(values) and @falls[target].holds(values) and every done in 0..number {
+          done == target or not (@falls[done].holds(values) or @rises[done].holds(values))
+        })
+    }
+
+    if number != target {
+      wanted.extend([@falls[number].negated(), @rises[number].negated()])
+    }
+  }
+
+  wanted
+}
+
+pub fn Pairing.has_sizes_for<C: Key + Copy + Owned>(self, setting: Setting<C>) -> Bool {
+  @falls.size == setting.compiled.conditions.size
+    and @circuit.input_count == 2 * setting.conditions.size
+}
+
+pub spec fn is_allowed_pair<C: Key + Copy + Owned>(
+  setting: Setting<C>,
+  target: Int,
+  yes: [Bool],
+  no: [Bool],
+) -> Bool {
+  setting.compiled.diagram.is_pair(target, yes, no)
+    and allow_values(setting.facts, setting.compiled.conditions, yes)
+    and allow_values(setting.facts, setting.compiled.conditions, no)
+}
+
+// What trying all pairs of assignments would establish.
+pub spec fn has_no_allowed_pair<C: Key + Copy + Owned>(setting: Setting<C>, target: Int) -> Bool {
+  every yes: Case<C> {
+    every no: Case<C> {
+      if all_are_true(setting.facts, yes) and all_are_true(setting.facts, no) {
+        not setting.compiled.diagram.is_pair(
+          target,
+          numbered(setting.compiled.conditions, yes),
+          numbered(setting.compiled.conditions, no),
+        )
+      }
+    }
   }
 }

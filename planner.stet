@@ -6,10 +6,11 @@
 import random
 import ./budget { Budget, first_turn_with_facts, steps_taken }
 import ./completion { Completer, Found, allows }
+import ./facts { allow_values }
 import ./ledger { Ledger }
-import ./pairing { Pairing }
-import ./possibilities { Possibilities }
+import ./pairing { Pairing, has_no_allowed_pair }
 import ./search { find_pair, has_no_pair, is_found }
+import ./setting { Setting }
 
 part fact_planner
 

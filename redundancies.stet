@@ -1,11 +1,13 @@
 // Finds the conditions that can be fixed to true or to false without changing any outcome.
 
-import ./budget { Budget, OutOfSteps, first_turn_with_facts }
-import ./compiler { case_of }
-import ./facts { Fact }
-import ./possibilities { Possibilities }
+import ./budget { Budget, OutOfSteps, first_turn_with_facts, is_drawn_on }
+import ./circuit { all_hold }
+import ./compiler { numbered, values_read_back }
+import ./facts { Fact, all_are_true, are_consistent, is_allowed }
 import ./rules { Case, Rule }
-import ./wiring { Inputs }
+import ./setting { Setting, run_is_of_case }
+
+part proofs/redundancies
 
 pub data Redundancy<C: Key> {
   // One for each of the rule's conditions, in order of first appearance.
@@ -36,42 +38,88 @@ pub fn judge_all<C: Key + Copy + Owned>(
   facts: [Fact<C>],
   steps: Size,
 ) -> Redundancy<C> fails Contradiction {
-  conditions = rule.conditions()
-  var needs = List<Need<C>>.filled(conditions.size, :undecided)
-  var possibilities = Possibilities.new(rule, facts), budget = Budget.new(steps)
+  claim terminates
+  claim if succeeds {
+    result.is_right_about(rule, facts) and result.keeps_to(steps)
+  }
 
-  // With no possible case, every condition would look redundant. If this runs out, no steps are
-  // left to judge any.
-  is_contradiction = (not possibilities.allow_any(edit budget)) catch _ { false }
-  if is_contradiction { fail Contradiction {} }
+  claim if are_consistent(facts) { succeeds } else { fails or result.says_nothing(steps) }
+
+  setting = Setting.new(rule, facts)
+  conditions = setting.compiled.conditions
+  var needs = List<Need<C>>.filled(conditions.size, :undecided), budget = Budget.new(steps)
+
+  // With no possible case, every condition would look redundant.
+  example = setting.find_example(edit budget) catch _ { return report_of(conditions, needs, steps) }
+  if example is none { fail Contradiction {} }
 
   var length = first_turn_with_facts
   while budget.left > 0 and needs.any(need => need is :undecided) {
+    decreases budget.left
+    invariant length > 0 and budget.limit == steps and needs.size == conditions.size
+    invariant every at, need in needs { need.is_right(rule, conditions, facts, conditions[at]) }
+
+    spec left_before = budget.left
+    spec needs_before = needs
     for number, condition in conditions {
+      invariant budget.limit == steps
+        and needs.size == conditions.size
+        and budget.left <= left_before
+      invariant every at, need in needs { need.is_right(rule, conditions, facts, conditions[at]) }
+      invariant budget.left < left_before
+        or (identical(needs, needs_before)
+          and every done in 0..number { needs[done] is not :undecided })
+
       if budget.left == 0 { break }
       if needs[number] is not :undecided { continue }
 
       var turn = Budget.new(min(length, budget.left))
-      needs[number] = judge(rule, condition, possibilities, edit turn) catch _ { :undecided }
+      needs[number] = judge(setting, condition, example, edit turn) catch _ { :undecided }
       budget.pay_for(turn)
     }
 
     length = length.saturating_mul(2)
   }
 
+  report_of(conditions, needs, budget.spent())
+}
+
+fn report_of<C: Key + Copy + Owned>(
+  conditions: [C],
+  take needs: List<Need<C>>,
+  steps: Size,
+) -> Redundancy<C> {
+  require needs.size == conditions.size < 1 << 32
+  proved require compiler.are_distinct(conditions)
+  claim result.verdicts.keys() == conditions and identical(result.verdicts.values(), old needs)
+  claim result.steps == steps
+
   var verdicts = Map<C, Need<C>>()
-  for number, need in take needs { verdicts[conditions[number]] = need }
-  Redundancy { verdicts, steps: budget.spent() }
+  for number, need in take needs {
+    invariant verdicts.keys() == conditions[..number]
+    invariant identical(verdicts.values(), (old needs)[..number])
+
+    verdicts[conditions[number]] = need
+  }
+
+  Redundancy { verdicts, steps }
 }
 
 fn judge<C: Key + Copy + Owned>(
-  rule: Rule<C>,
+  setting: Setting<C>,
   condition: C,
-  possibilities: Possibilities<C>,
+  example: List<Bool>?,
   edit budget: Budget,
 ) -> Need<C> fails OutOfSteps {
-  if_true = find_change(rule, rule.fixed(condition, true), possibilities, edit budget)
-  if_false = find_change(rule, rule.fixed(condition, false), possibilities, edit budget)
+  spec conditions = setting.compiled.conditions
+  claim is_drawn_on(old budget, budget)
+  claim if succeeds { budget.left < old budget.left } else { budget.left == 0 }
+  claim if succeeds {
+    result.is_right(setting.rule, conditions, setting.facts, condition)
+  }
+
+  if_true = find_change(setting, condition, true, example, edit budget)
+  if_false = find_change(setting, condition, false, example, edit budget)
   match (if_true, if_false) {
     (some(against_true), some(against_false)) => :needed(Evidence { against_true, against_false })
     (none, some(_)) => :redundant(:as_true)
@@ -80,20 +128,130 @@ fn judge<C: Key + Copy + Owned>(
   }
 }
 
-// Returns a possible case for which the two rules' outcomes differ, or none if there isn't one.
+// Returns a possible case whose outcome changes if the condition is fixed so, or none if there
+// isn't one.
 fn find_change<C: Key + Copy + Owned>(
-  rule: Rule<C>,
-  changed: Rule<C>,
-  possibilities: Possibilities<C>,
+  setting: Setting<C>,
+  condition: C,
+  value: Bool,
+  example: List<Bool>?,
   edit budget: Budget,
 ) -> Case<C>? fails OutOfSteps {
-  var circuit = copy possibilities.circuit
-  inputs = Inputs { conditions: possibilities.conditions, first: 0 }
-  before = inputs.add_rule(edit circuit, rule)
-  after = inputs.add_rule(edit circuit, changed)
-  differs = circuit.differ(before, after)
+  spec conditions = setting.compiled.conditions
+  claim is_drawn_on(old budget, budget)
+  claim if succeeds { budget.left < old budget.left } else { budget.left == 0 }
+  claim if succeeds {
+    match result {
+      some(case) => speaks_against(setting.rule, conditions, setting.facts, condition, value, case)
+      none => can_fix(setting.rule, conditions, setting.facts, condition, value)
+    }
+  }
 
-  wanted = [possibilities.facts_hold, differs]
-  values = try circuit.find_run(wanted, possibilities.guide([]), edit budget)
-  case_of(rule.conditions(), values[..possibilities.inside_count])
+  var circuit = copy setting.circuit
+  before = setting.inputs().add_rule(edit circuit, setting.rule)
+  after = setting.inputs().add_rule(edit circuit, setting.rule.fixed(condition, value))
+  differs = circuit.differ(before, after)
+  wanted = circuit.all_of([setting.facts_hold, differs])
+  prove every values: List<Bool> {
+    every whole: Case<C> {
+      if setting.inputs().is_run(circuit, values, whole) {
+        wanted.holds(values)
+          == (all_are_true(setting.facts, whole) and changes(setting.rule, condition, value, whole))
+      }
+    }
+  }
+
+  run = circuit.find_run([wanted], setting.guide([], example), edit budget) else {
+    prove every whole: Case<C> {
+      if all_are_true(setting.facts, whole) { not changes(setting.rule, condition, value, whole) }
+    } by {
+      prove not all_hold([wanted], setting.run_on(circuit, whole))
+    }
+
+    proof outside_values_are_irrelevant(setting.rule, conditions, setting.facts, condition, value)
+    return none
+  }
+
+  case = setting.compiled.case_of(run[..setting.compiled.conditions.size])
+  proof run_is_of_case(setting, run)
+  proof values_read_back(setting.compiled, case)
+  proof same_values_change_alike(
+    setting.rule,
+    conditions,
+    condition,
+    value,
+    case,
+    setting.inputs().case_in(run),
+  )
+  case
+}
+
+// The claims are written in terms of these definitions, which follow README.md.
+
+pub spec fn Redundancy.is_right_about<C: Key + Copy + Owned>(
+  self,
+  rule: Rule<C>,
+  facts: [Fact<C>],
+) -> Bool {
+  @verdicts.keys() == rule.conditions() and every condition, need in @verdicts {
+    need.is_right(rule, @verdicts.keys(), facts, condition)
+  }
+}
+
+// Nothing is undecided unless the whole budget was spent.
+pub spec fn Redundancy.keeps_to(self, budget: Int) -> Bool {
+  @steps <= budget and every _, need in @verdicts { need is not :undecided or @steps == budget }
+}
+
+pub spec fn Redundancy.says_nothing(self, budget: Int) -> Bool {
+  @steps == budget and every _, need in @verdicts { need is :undecided }
+}
+
+pub spec fn Need.is_right<C: Key + Copy + Owned>(
+  self,
+  rule: Rule<C>,
+  conditions: [C],
+  facts: [Fact<C>],
+  condition: C,
+) -> Bool {
+  match self {
+    :redundant(fixing) => can_fix(rule, conditions, facts, condition, true)
+        == (fixing is not :as_false)
+      and can_fix(rule, conditions, facts, condition, false) == (fixing is not :as_true)
+    :needed(evidence) => speaks_against(
+      rule, conditions, facts, condition, true, evidence.against_true,
+    ) and speaks_against(rule, conditions, facts, condition, false, evidence.against_false)
+    :undecided => true
+  }
+}
+
+// Fixing the condition so changes no possible case's outcome.
+pub spec fn can_fix<C: Key + Copy + Owned>(
+  rule: Rule<C>,
+  conditions: [C],
+  facts: [Fact<C>],
+  condition: C,
+  value: Bool,
+) -> Bool {
+  every case: Case<C> {
+    if is_allowed(conditions, case, facts) { not changes(rule, condition, value, case) }
+  }
+}
+
+// The case is possible and has just the rule's conditions, and fixing so changes its outcome.
+pub spec fn speaks_against<C: Key + Copy + Owned>(
+  rule: Rule<C>,
+  conditions: [C],
+  facts: [Fact<C>],
+  condition: C,
+  value: Bool,
+  case: Case<C>,
+) -> Bool {
+  case.keys() == conditions
+    and is_allowed(conditions, case, facts)
+    and changes(rule, condition, value, case)
+}
+
+pub spec fn changes<C: Key>(rule: Rule<C>, condition: C, value: Bool, case: Case<C>) -> Bool {
+  rule.holds_if_fixed(case, condition, value) != rule.holds(case)
 }

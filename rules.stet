@@ -40,13 +40,24 @@ fn Rule.add_conditions<C: Key + Copy + Owned>(self, edit found: Set<C>) {
 
 // Returns the rule with each appearance of the condition replaced by the value.
 internal fn Rule.fixed<C: Key + Copy + Owned>(self, wanted: C, value: Bool) -> Rule<C> {
+  claim every case: Case<C> { result.holds(case) == @holds_if_fixed(case, wanted, value) }
+
   match self {
     :condition(condition) if condition == wanted => if value { :all_of([]) } else { :any_of([]) }
     :condition(condition) => :condition(condition)
     :negated(inner) => :negated(inner.fixed(wanted, value))
     :all_of(parts) | :any_of(parts) => {
       var fixed_parts = List<Rule<C>>()
-      for part in parts { fixed_parts.push(part.fixed(wanted, value)) }
+      for at, part in parts {
+        invariant fixed_parts.size == at and every case: Case<C> {
+          every done in 0..at {
+            fixed_parts[done].holds(case) == parts[done].holds_if_fixed(case, wanted, value)
+          }
+        }
+
+        fixed_parts.push(part.fixed(wanted, value))
+      }
+
       if self is :all_of(_) { :all_of(fixed_parts) } else { :any_of(fixed_parts) }
     }
   }
@@ -121,6 +132,16 @@ pub spec fn Rule.holds(self, case: Case<C>) -> Bool {
     :negated(inner) => not inner.holds(case)
     :all_of(parts) => every part in parts { part.holds(case) }
     :any_of(parts) => any part in parts { part.holds(case) }
+  }
+}
+
+// Whether the rule holds once each appearance of the condition is replaced by the value.
+pub spec fn Rule.holds_if_fixed(self, case: Case<C>, wanted: C, value: Bool) -> Bool {
+  match self {
+    :condition(condition) => if condition == wanted { value } else { case.get(condition) == true }
+    :negated(inner) => not inner.holds_if_fixed(case, wanted, value)
+    :all_of(parts) => every part in parts { part.holds_if_fixed(case, wanted, value) }
+    :any_of(parts) => any part in parts { part.holds_if_fixed(case, wanted, value) }
   }
 }
 

@@ -159,3 +159,53 @@ pub spec fn is_uncovered<C: Key + Copy + Owned>(
     every no in cases { not rule.is_pair(condition, yes, no) }
   }
 }
+
+// The same terms for facts, where `is_allowed` says what's possible.
+
+pub spec fn are_allowed<C: Key + Copy + Owned>(
+  rule: Rule<C>,
+  cases: [Case<C>],
+  facts: [Fact<C>],
+) -> Bool {
+  every case in cases { is_allowed(rule.conditions(), case, facts) }
+}
+
+pub spec fn Suite.misses_no_allowed_pair<C: Key + Copy + Owned>(
+  self,
+  rule: Rule<C>,
+  facts: [Fact<C>],
+) -> Bool {
+  every condition, verdict in @verdicts {
+    if verdict is :no_pair { is_pairless_under(rule, condition, facts) }
+  }
+}
+
+pub spec fn is_pairless_under<C: Key + Copy + Owned>(
+  rule: Rule<C>,
+  condition: C,
+  facts: [Fact<C>],
+) -> Bool {
+  every yes: Case<C> {
+    every no: Case<C> {
+      if is_allowed(rule.conditions(), yes, facts) and is_allowed(rule.conditions(), no, facts) {
+        not rule.is_pair(condition, yes, no)
+      }
+    }
+  }
+}
+
+pub spec fn is_first_refused<C: Key + Copy + Owned>(
+  conditions: [C],
+  cases: [Case<C>],
+  facts: [Fact<C>],
+  bad: BadCase,
+) -> Bool {
+  position = match bad {
+    :incomplete(at) | :impossible(at) => at
+  }
+
+  position < cases.size
+    and (every earlier in 0..position { is_allowed(conditions, cases[earlier], facts) })
+    and not is_allowed(conditions, cases[position], facts)
+    and (bad is :impossible(_)) == every condition in conditions { cases[position].has(condition) }
+}

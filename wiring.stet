@@ -1,6 +1,7 @@
 // Adds a user's rules and facts to a circuit.
 
 import ./circuit { Circuit, Wire, all_hold, input }
+import ./compiler { case_of, numbered }
 import ./facts { Fact, all_are_true, has_any, has_several }
 import ./rules { Case, Rule }
 
@@ -16,6 +17,26 @@ pub spec fn Inputs.carry(self, values: [Bool], case: Case<C>) -> Bool {
   every number, condition in @conditions.keys() {
     (values.get(@first + number) == true) == (case.get(condition) == true)
   }
+}
+
+// The case whose values the inputs have.
+pub spec fn Inputs.case_in(self, values: [Bool]) -> Case<C> {
+  require @first + @conditions.size <= values.size
+  claim @carry(values, result)
+
+  case_of(@conditions.keys(), values[@first..@first + @conditions.size])
+}
+
+// Any of the first few conditions can be read off in the same way.
+pub proof fn first_values_are_carried<C: Key + Copy + Owned>(
+  inputs: Inputs<C>,
+  inside: [C],
+  values: [Bool],
+  case: Case<C>,
+) {
+  require inside.is_prefix_of(inputs.conditions.keys()), inputs.carry(values, case)
+  require inputs.first + inside.size <= values.size
+  claim numbered(inside, case) == values[inputs.first..inputs.first + inside.size]
 }
 
 // Whether these are the values of a run of the circuit on the case.

@@ -65,3 +65,21 @@ proof fn no_pair_carries_over<C: Key + Copy + Owned>(
     pairs_agree(compiled, rule, number, yes, no)
   }
 }
+
+proof fn no_allowed_pair_carries_over<C: Key + Copy + Owned>(setting: Setting<C>, number: Int) {
+  spec conditions = setting.compiled.conditions
+
+  require 0 <= number < conditions.size, has_no_allowed_pair(setting, number)
+
+  claim is_pairless_under(setting.rule, conditions[number], setting.facts)
+
+  prove every yes: Case<C> {
+    every no: Case<C> {
+      if is_allowed(conditions, yes, setting.facts) and is_allowed(conditions, no, setting.facts) {
+        not setting.rule.is_pair(conditions[number], yes, no)
+      }
+    }
+  } by {
+    pairs_agree(setting.compiled, setting.rule, number, yes, no)
+  }
+}
