@@ -106,7 +106,8 @@ fn main() {
 
   var nested: Rule<Int> = is_true(0)
   for level in 0..100_000 { nested = :all_of([nested, is_true(level % 8)]) }
-  if mcdc.generate_with_facts(nested, implied).cases.size != 9
+  deep = mcdc.generate_with_facts(nested, implied)
+  if deep.verdicts.filter((_, verdict) => verdict is not :pair(_)).keys() != [1]
       or mcdc.redundancy(nested, implied, budget: 20).steps != 20 {
     panic("a deep rule wasn't covered, or didn't stop at its budget")
   }
