@@ -96,6 +96,9 @@ type Solver {
   // Two literals of each clause. It can't force a value or fail until one of those is false, so
   // it's only looked at then.
   watched: List<(Literal, Literal)> = [],
+  // Where in each clause the last stand-in was found. Going on from there, and not from the start,
+  // keeps a very long clause from taking quadratic time.
+  bookmarks: List<Size> = [],
   // For each literal's slot, the positions of the clauses that watch it.
   watchers: List<List<Size>>,
   values: List<Bool?>,
@@ -112,7 +115,7 @@ type Solver {
 }
   where values.size == causes.size == guide.size,
     watchers.size == 2 * values.size,
-    watched.size == clauses.size
+    watched.size == bookmarks.size == clauses.size
   claim every clause in @clauses { is_clause_over(clause, @values.size) }
   claim every pair in @watched {
     pair.0.variable < @values.size and pair.1.variable < @values.size
@@ -204,6 +207,7 @@ fn Solver.add(edit self, take clause: Clause) {
   position = @clauses.size
   @clauses.push(clause)
   @watched.push((first, second))
+  @bookmarks.push(0)
   @watchers[first.slot()].push(position)
   @watchers[second.slot()].push(position)
   if is_forced { @set(first, position) }
@@ -265,7 +269,9 @@ fn Solver.follow_up(edit self) -> Size? {
       other = if first == lost { second } else { first }
       if @is_true(other) { continue }
 
-      if @stand_in(position, other) is some(next) {
+      if @stand_in(position, other) is some(bookmark) {
+        next = @clauses[position][bookmark]
+        @bookmarks[position] = bookmark
         @watched[position] = (other, next)
         _ = @watchers[lost.slot()].swap_remove(at)
         @watchers[next.slot()].push(position)
@@ -280,19 +286,20 @@ fn Solver.follow_up(edit self) -> Size? {
   none
 }
 
-// Returns a literal of the clause that can still hold, apart from `other`.
-fn Solver.stand_in(self, position: Size, other: Literal) -> Literal? {
+// Returns where the clause has a literal that can still hold, apart from `other`.
+fn Solver.stand_in(self, position: Size, other: Literal) -> Size? {
   require position < @clauses.size
-  claim if result is some(literal) { literal.variable < @values.size }
+  claim if result is some(at) { at < @clauses[position].size }
   claim if result is none {
     every literal in @clauses[position] { literal == other or @is_false(literal) }
   }
 
-  for literal in @clauses[position] {
-    if literal != other and not @is_false(literal) { return literal }
+  clause = @clauses[position]
+  for at in @bookmarks[position]..clause.size {
+    if clause[at] != other and not @is_false(clause[at]) { return at }
   }
 
-  none
+  clause.find_where(literal => literal != other and not @is_false(literal))
 }
 
 // A clause that's being learned, split by whether a literal became false since the last guess.

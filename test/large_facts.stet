@@ -115,7 +115,8 @@ fn main() {
   started = Clock.monotonic()
   wide = chain(100_000)
   if mcdc.generate_with_facts(wide, [:always(:negated(wide))], budget: 4).steps != 4
-      or mcdc.redundancy(wide, implied, budget: 4).verdicts[0] is not :needed(_) {
+      or mcdc.redundancy(wide, implied, budget: 4).verdicts[0] is not :needed(_)
+      or mcdc.redundancy(:any_of(List.filled_by(100_000, is_true)), [], budget: 4).steps != 4 {
     panic("a very wide rule didn't stop at its budget")
   }
 
