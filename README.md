@@ -1,13 +1,13 @@
 # mcdc
 
-Generates test cases for modified condition and decision coverage (MC/DC). For each condition in a Boolean rule, it finds two possible cases which show that the condition independently changes the outcome, or establishes that there are none. It also reports what your existing cases cover.
+Generates test cases for modified condition and decision coverage (MC/DC). For each condition in a Boolean rule, it finds two possible cases which show that the condition independently changes the outcome, or establishes that there are none. It also reports what your existing cases cover, and which conditions are redundant.
 
 Add it with `stet add DIR you/mcdc`, where DIR is this folder.
 
 ```stet
-import you/mcdc { Case, Rule }
+import you/mcdc { Case, Fact, Rule }
 
-type Clause = over_25 | over_18 | licensed
+type Clause = over_25 | over_21 | over_18 | licensed
 
 // over_25 and over_18 and licensed
 const is_eligible: Rule<Clause> =
@@ -15,6 +15,12 @@ const is_eligible: Rule<Clause> =
 
 // Anyone who's over 25 is over 18.
 fn is_possible(case: Case<Clause>) -> Bool { case[:over_18] or not case[:over_25] }
+
+// The same, as facts. They may mention conditions that the rule doesn't have.
+const ages: List<Fact<Clause>> = [
+  :implies(:condition(:over_25), :condition(:over_21)),
+  :implies(:condition(:over_21), :condition(:over_18)),
+]
 
 fn main() {
   suite = mcdc.generate(is_eligible, is_possible)
@@ -25,6 +31,14 @@ fn main() {
       :undecided => "{clause.name}: undecided"
     })
   }
+
+  for clause, need in mcdc.redundancy(is_eligible, ages).verdicts {
+    Console.print(match need {
+      :redundant(fixing) => "{clause.name} is redundant {fixing.name}"
+      :needed(_) => "{clause.name} is needed"
+      :undecided => "{clause.name} is undecided"
+    })
+  }
 }
 ```
 
@@ -33,6 +47,9 @@ This prints:
     over_25: cases 0 and 1
     over_18: no pair
     licensed: cases 0 and 2
+    over_25 is needed
+    over_18 is redundant as_true
+    licensed is needed
 
 demo/main.stet is a longer example, for a brake controller.
 
@@ -42,25 +59,62 @@ A `Rule<C>` is built from `:condition(c)`, `:negated(rule)`, `:all_of(rules)` an
 
 | Call | What it returns |
 |-|-|
-| `generate(rule, is_possible, budget)` | A suite: its `cases`, the `verdicts` for the conditions, and the `steps` that were spent. A pair is two positions in `cases`. The budget is optional. |
+| `generate(rule, is_possible, budget)` | A suite: its `cases`, the `verdicts` for the conditions, and the `steps` that were spent. A pair is two positions in `cases`. |
 | `extend(rule, cases, is_possible, budget)` | A suite that begins with your cases, and adds what they don't cover. |
 | `coverage(rule, cases, is_possible)` | The `pairs` among your cases, and the conditions that are `uncovered`. |
+| `generate_with_facts(rule, facts, budget)` | The same as `generate`, with facts in place of the function. |
+| `extend_with_facts(rule, cases, facts, budget)` | The same as `extend`. |
+| `coverage_with_facts(rule, cases, facts, budget)` | The same as `coverage`. |
+| `redundancy(rule, facts, budget)` | The `verdicts` on which conditions can go, and the `steps` that were spent. |
 | `rule.evaluate(case)` | The `outcome`, and the conditions that were `evaluated`. |
 | `rule.conditions()` | Each condition once, in order of first appearance. |
+
+The budget is always optional.
 
 `extend` and `coverage` fail with `:incomplete(position)` if one of your cases lacks a condition of the rule, and with `:impossible(position)` if `is_possible` rejects one.
 
 `is_possible` is given a value for each of the rule's conditions and no others, so `case[c]` panics if c isn't in the rule. It must always give the same answer for the same case. If everything is possible, pass `_ => true`.
+
+## Facts
+
+| `Fact<C>` | What it says |
+|-|-|
+| `:always(rule)` | The rule always holds. |
+| `:implies(one, other)` | If one rule holds, so does the other. |
+| `:at_most_one(conditions)` | At most one of them is true. That holds of an empty list. |
+| `:exactly_one(conditions)` | Exactly one of them is true. That doesn't hold of an empty list. |
+
+A condition that's listed twice counts once. With no facts, everything is possible.
+
+Facts may mention **outside conditions**, which the rule doesn't have, so one list can serve many rules. A case is possible if some values of the outside conditions make every fact hold, and the two cases of a pair needn't use the same ones. Outside conditions get no verdict and are in no returned case, and your own cases' values for them are dropped.
+
+`extend_with_facts` and `coverage_with_facts` fail on an incomplete or impossible case, as above. If there are outside conditions, checking your cases spends steps. If those run out, the call fails with `UndecidedCase { position }`.
+
+If the facts allow no case, `redundancy` fails with `Contradiction`. The other calls treat such facts as they do a function that rejects everything.
 
 ## What the verdicts mean
 
 Rules are evaluated left to right, with short-circuiting. Two cases are a **pair** for a condition if their outcomes differ, the condition is evaluated in both and flips, and every other condition that's evaluated in both stays the same.
 
 - **A repeated condition is one condition.** It has one value and one verdict, and counts as evaluated if any of its appearances is. To judge each appearance, make them different conditions, and have `is_possible` require that they agree.
-- **`:no_pair` doesn't always mean that a condition can be deleted.** It may matter, but only ever change along with another that's evaluated.
-- **`:undecided` means that the budget ran out.** The budget is in steps, for all the conditions together, and is 10 million by default. A step is one call of `is_possible`, or one point in the search. Checking cases against each other isn't counted.
+- **`:no_pair` doesn't always mean that a condition can be deleted.** It may matter, but only ever change along with another that's evaluated. And one that has a pair may be redundant, so ask `redundancy`.
+- **`:undecided` means that the budget ran out.** The budget is in steps, for all the conditions together, and is 10 million by default. Checking cases against each other isn't counted.
+- **With a function, a step is** one call of `is_possible`, or one point in the search.
+- **With facts, a step is** one run of guesses, or one value that's taken back. The search guesses values and sets those that follow, until it has an answer or meets a conflict, and then takes some back. So a search with no conflict is one step, however large the rule is.
+
+### Redundancy
+
+To **fix** a condition is to replace all its appearances by true, or all by false. Each condition gets one of these:
+
+- **`:redundant(:as_true)`, `:redundant(:as_false)` or `:redundant(:as_either)`.** Fixing it so changes no possible case's outcome. If both values would do, it's `:as_either`.
+- **`:needed(evidence)`.** Fixing it true changes the outcome of the possible case `evidence.against_true`, and fixing it false changes that of `evidence.against_false`.
+- **`:undecided`.** The budget ran out first. Every condition is undecided until some case is known to be possible.
+
+**Fix one condition, and then check again.** Each is judged with the others left in place. In "a and b", where each implies the other, both are redundant as true, but only one can go.
 
 ## How far it goes
+
+### With a function
 
 A rule of 1,000 conditions, with none repeated and nothing impossible, takes under a second. One hard condition spends the whole budget, and a step takes longer in a larger rule. The default budget then takes 5 to 10 seconds for a few dozen conditions, 20 for 200 and 90 for 1,000.
 
@@ -76,7 +130,19 @@ The suite does grow, by about 40 bytes for each condition of each case, and the 
 
 Rules with 100,000 conditions or 100,000 levels of nesting fit on the stack. One with a million doesn't, and panics.
 
+### With facts
+
+Rules of 40 to 60 conditions with a few dozen facts are wholly decided in under a second, and on a tenth of the default budget. Every search goes through all the facts, so with 2,000 of them a call takes about 2 seconds. All of 1,000 conditions takes about 3.
+
+Facts can still state a problem that's too hard, such as fitting 13 pigeons in 12 holes. That spends the default budget in about 15 seconds, and larger facts take longer. The search keeps at most about 20,000 of the clauses that it learns, so its memory doesn't keep growing with the budget.
+
+Checking 100,000 cases against a dozen facts takes about 3 seconds if there are outside conditions, and much less if there aren't.
+
+The same sizes of rule fit on the stack. A case takes as much memory as above, and `redundancy` returns two for each needed condition. A case can cost just one step here, so even a small budget doesn't keep a rule of 100,000 conditions from running out of memory.
+
 ## What's proved
+
+With a function:
 
 - Each pair that's reported is a pair, as defined above, and each case in a suite is possible.
 - If the verdict is `:no_pair`, no two possible cases are a pair for that condition.
@@ -89,6 +155,19 @@ Rules with 100,000 conditions or 100,000 levels of nesting fit on the stack. One
 - `generate`, `extend` and `coverage` always end, and don't panic unless they run out of stack or memory. What the search finds is always a pair, and is always credited.
 - Whatever the budget, a suite gains at most two cases for each condition, and the two caches keep to their limit.
 
+With facts:
+
+- Each pair that's reported is a pair, and the facts allow each case in a suite. If the verdict is `:no_pair`, no two possible cases are a pair for that condition.
+- If a condition is called redundant, fixing it as stated changes no possible case's outcome, and it's `:as_either` exactly when both values would do.
+- If a condition is called needed, its two cases are possible, and each one's outcome changes as stated.
+- `redundancy` only fails if the facts allow no case. On such facts it either fails, or spends its budget and leaves every condition undecided.
+- Each of the rule's conditions gets a verdict, in the order of `rule.conditions()`, and each returned case has just those conditions. A verdict is only `:undecided` if `steps` has reached the budget, and `steps` is never over it.
+- `extend_with_facts` keeps your cases as `extend` does, and `coverage_with_facts` credits conditions as `coverage` does. They only succeed if all your cases are possible. A case that they call incomplete or impossible is so, and is the first that's either.
+- A case is only called undecided if there are outside conditions and the budget ran out. With no outside conditions, checking cases spends nothing.
+- Unless its own budget runs out, `coverage_with_facts` accepts a generated suite, and credits just the conditions that were given a pair.
+- Whatever the budget, a suite gains at most two cases for each condition.
+- The calls always end, and don't panic unless they run out of stack or memory, or one of the two checks below fails.
+
 ### Where the proofs stop
 
 - They're checked for conditions of type Int, with an `is_possible` that looks cases up in an arbitrary list, and so stands for any function that has no effects and always returns. If yours panics, so does the call.
@@ -96,17 +175,19 @@ Rules with 100,000 conditions or 100,000 levels of nesting fit on the stack. One
 - Nothing bounds the time that a step takes, which grows with the rule.
 - A cache's size is the estimate above, and not the bytes that are really allocated. Real memory was only measured by hand: a hard rule of 25 conditions took 38 MB at both 10 million and 60 million steps.
 - The proof about panics leaves out one function, `ask_numbered`, which checks on every call that it has a value for each condition. A separate claim proves that the search only passes that many.
+- With facts, two rules are checked on every call, and the call would panic if one were broken: that the values which the solver finds meet all its clauses, and that each condition has been numbered. So it's proved that an impossible case is never returned, but only tested that these checks pass. That the solver misses no solution is proved outright.
 - `evaluate` is only proved for calls that return. It panics if the case lacks a condition that's reached.
 
-`stet add` still reports some calls of `panic`, unproved guards and a loop, since it doesn't use the claims. Apart from the stack's guards and the panic in `evaluate`, these proofs rule them out.
+`stet add` still reports some calls of `panic`, unproved guards and loops, since it doesn't use the claims. Apart from the stack's guards, those two checks and the panic in `evaluate`, these proofs rule them out.
 
 ### What's only tested
 
-- That the search settles small rules within the default budget, and that the largest sizes above fit on the stack. The times and memory there were measured by hand. The proofs would allow a search that spent every budget and decided nothing.
+- That the searches settle small rules within the default budget, and with facts those of 40 to 60 conditions in under 10 seconds, and that the largest sizes above fit on the stack. The times and memory there were measured by hand. The proofs would allow a search that spent every budget and decided nothing.
 - That a larger budget keeps the cases and verdicts of a smaller one, and that a hard condition doesn't starve the others.
 - That `is_possible` is given just the rule's conditions, and is called once for each case that you pass in.
+- That with facts, `steps` counts just what's described above, and that an undecided case is named by the right position.
 - The default budget's value, the order of conditions, which of several pairs is reported, and that cases are reused.
 - That many cases don't take far longer to check together than a few at a time.
 - That a new project can add the package and run the example above, with none of its claims to prove.
 
-The tests also compare the verdicts with a plain model that tries all pairs.
+The tests also compare the verdicts with a plain model that tries all pairs, and all values of the outside conditions.

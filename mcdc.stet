@@ -3,10 +3,10 @@
 // Two cases are a *pair* for a condition if the rule's outcomes differ, the condition is evaluated
 // in both and flips, and every other condition that's evaluated in both stays the same.
 //
-// Each function here takes `is_possible`, which says whether a combination of truth values can
-// occur. It's given a value for each of the rule's conditions and no others, and must always give
-// the same answer for the same case. Or else it takes facts, and then a case is possible if some
-// values of the outside conditions, which the rule doesn't have, make every fact hold.
+// What can occur is said in one of two ways. `is_possible` judges a combination of truth values.
+// It's given a value for each of the rule's conditions and no others, and must always give the same
+// answer for the same case. Facts may also mention outside conditions, which the rule doesn't have.
+// A case is then possible if some values of those make every fact hold.
 
 pub module
 
