@@ -94,9 +94,6 @@ pub fn Circuit.run(self, inputs: [Bool]) -> List<Bool> {
 
   var values = copy inputs
   for position in 0..@gates.size {
-    invariant values.size == @input_count + position and inputs.is_prefix_of(values)
-    invariant every done in 0..position { @gate_fits(done, values) }
-
     values.push(@gates.key_at(position).all(part => part.holds(values)))
   }
 
@@ -133,7 +130,6 @@ fn Circuit.clauses(self, wanted: [Wire]) -> List<Clause> {
 
   var clauses = List<Clause>()
   for position in 0..@gates.size {
-    invariant are_clauses_over(clauses, @size())
     invariant every values: List<Bool> {
       solves(values, clauses) == every done in 0..position { @gate_fits(done, values) }
     }
@@ -141,14 +137,7 @@ fn Circuit.clauses(self, wanted: [Wire]) -> List<Clause> {
     add_gate(edit clauses, @gate(position), @gates.key_at(position))
   }
 
-  for at, wire in wanted {
-    invariant are_clauses_over(clauses, @size())
-    invariant every values: List<Bool> {
-      solves(values, clauses) == (@fits(values) and all_hold(wanted[..at], values))
-    }
-
-    add_clause(edit clauses, [wire])
-  }
+  for wire in wanted { add_clause(edit clauses, [wire]) }
 
   clauses
 }

@@ -136,14 +136,6 @@ fn Pairing.wanted(self, target: Size) -> List<Wire> {
 
   var wanted: List<Wire> = [@differs, @falls[target]]
   for number in 0..@falls.size {
-    invariant @circuit.has_all(wanted)
-    invariant every values: List<Bool> {
-      all_hold(wanted, values)
-        == (@differs.holds(values) and @falls[target].holds(values) and every done in 0..number {
-          done == target or not (@falls[done].holds(values) or @rises[done].holds(values))
-        })
-    }
-
     if number != target {
       wanted.extend([@falls[number].negated(), @rises[number].negated()])
     }

@@ -130,6 +130,4 @@ pub proof fn run_is_of_case<C: Key + Copy + Owned>(setting: Setting<C>, run: Lis
   spec whole = setting.inputs().case_in(run)
   claim setting.facts_hold.holds(run) == all_are_true(setting.facts, whole)
   claim numbered(setting.compiled.conditions, whole) == run[..setting.compiled.conditions.size]
-
-  first_values_are_carried(setting.inputs(), setting.compiled.conditions, run, whole)
 }

@@ -152,11 +152,7 @@ fn Solver.new(
     order,
   }
 
-  for done, clause in take clauses {
-    invariant solver.clauses == (old clauses)[..done] and solver.values.size == old guide.size
-
-    solver.add(clause)
-  }
+  for clause in take clauses { solver.add(clause) }
 
   solver
 }
@@ -234,8 +230,6 @@ fn Solver.guess_until_conflict(edit self) -> Size? {
   if @follow_up() is some(conflict) { return conflict }
 
   for at in 0..@order.size {
-    invariant @has_kept_problem(old self)
-
     variable = @order[at]
     if @values[variable] is not none { continue }
 
@@ -254,7 +248,6 @@ fn Solver.follow_up(edit self) -> Size? {
 
   while @followed < @trail.size {
     decreases max(@work_left(), 0)
-    invariant @has_kept_problem(old self)
 
     lost = @trail[@followed].negated()
     @followed += 1
@@ -262,7 +255,6 @@ fn Solver.follow_up(edit self) -> Size? {
     spec work_left = @work_left()
     for at in reverse 0..@watchers[lost.slot()].size {
       invariant @has_kept_problem(old self) and @work_left() == work_left
-      invariant at <= @watchers[lost.slot()].size
 
       position = @watchers[lost.slot()][at]
       (first, second) = @watched[position]

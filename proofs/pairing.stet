@@ -114,7 +114,6 @@ proof fn run_is_pair<C: Key + Copy + Owned>(
   spec yes = setting.inputs().case_in(run)
   spec no = second_inputs(setting).case_in(run)
   first_values_are_carried(setting.inputs(), setting.compiled.conditions, run, yes)
-  first_values_are_carried(second_inputs(setting), setting.compiled.conditions, run, no)
   wires_show_pair(pairing, setting, target, run, yes, no)
 }
 
@@ -143,8 +142,6 @@ proof fn no_run_means_no_pair<C: Key + Copy + Owned>(
   } by {
     spec all = setting.conditions.keys()
     spec run = pairing.circuit.run(numbered(all, yes) + numbered(all, no))
-    prove setting.inputs().carry(run, yes)
     prove second_inputs(setting).carry(run, no)
-    wires_show_pair(pairing, setting, target, run, yes, no)
   }
 }

@@ -43,10 +43,6 @@ proof fn same_values_change_alike<C: Key + Copy + Owned>(
   require numbered(conditions, one) == numbered(conditions, other)
   claim changes(rule, wanted, value, one) == changes(rule, wanted, value, other)
 
-  prove every at, condition in conditions {
-    numbered(conditions, one)[at] == (other.get(condition) == true)
-  }
-
   only_mentioned_conditions_matter(rule, wanted, value, one, other)
 }
 
