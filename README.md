@@ -132,9 +132,9 @@ Rules with 100,000 conditions or 100,000 levels of nesting fit on the stack. One
 
 ### With facts
 
-Rules of 40 to 60 conditions with a few dozen facts are wholly decided in under a second, and on a tenth of the default budget. Every search goes through all the facts, so with 2,000 of them a call takes about 2 seconds. All of 1,000 conditions takes about 3.
+Each rule that was tried of 40 to 60 conditions, with up to 60 facts, was wholly decided in under a second, on at most a tenth of the default budget. Every search goes through all the facts, so with 2,000 of them a call takes about 2 seconds. All of 1,000 conditions takes about 3.
 
-Facts can still state a problem that's too hard, such as fitting 13 pigeons in 12 holes. That spends the default budget in about 15 seconds, and larger facts take longer. The search keeps at most about 20,000 of the clauses that it learns, so its memory doesn't keep growing with the budget.
+Facts can still state a problem that's too hard, such as fitting 13 pigeons in 12 holes. That spends the default budget in about 10 seconds, and larger facts take longer. The search keeps at most about 20,000 of the clauses that it learns, so its memory doesn't keep growing with the budget. The pigeons took 13 MB at 10 million steps, 18 at 30 million and 19 at 60 million.
 
 Checking 100,000 cases against a dozen facts takes about 3 seconds if there are outside conditions, and much less if there aren't.
 
