@@ -1,7 +1,8 @@
 # Notes
 
 ## Open questions
-- **Should the redundancy check also say which conditions can go together?** Today each is judged alone, as the ticket says, so rule 9 holds for one fix at a time. In "a and b", where each implies the other, both are redundant as true, but fixing both changes an outcome. So fix one, and check again. The alternative is a second call that returns a set which is safe as a whole.
+- **What should happen when a usual value would make a case impossible?** The ticket doesn't say. In "over_18 and over_25", where over_25 is usually true, the case with over_18 false can't have it. Today rules 2 and 12 win: the pair is still given, and only the usual values that clash give way. Nothing marks them, and the search doesn't look for another pair that would have no clash.
+- **With a function, how long should it look for a way to keep a usual value?** Ruling one out takes a call for each combination of the skipped conditions that aren't at a usual value, so with 60 of those, no budget would be enough for rule 12. Today it tries the nearest 4,096, which is all of them for up to 12 conditions, and then lets the value give way. The alternative is to leave the condition undecided. With facts there's no such limit.
 
 ## Rules that must always hold
 1. A pair that I'm given really shows its condition at work: the outcomes differ, the condition is evaluated in both cases and flips, and every other condition that's evaluated in both stays the same.
@@ -15,6 +16,8 @@
 9. If I fix a condition that I'm told is redundant, as I'm told to, no possible case changes its outcome. If both values would do, I'm told "either".
 10. If I'm told that a condition is needed, its two cases are possible and show it.
 11. Nothing is called redundant until some case is known to be possible. If the facts allow none, the redundancy check fails.
+12. Given enough budget, the same conditions have pairs with usual values as without.
+13. With no usual values, I get just the answers that I got before there were any, steps included, and as fast.
 
 ## Other rules
 - The same call always gives the same answer. A larger budget keeps each case and each verdict that a smaller one settled.
@@ -29,3 +32,8 @@
 - A condition stays undecided until both ways to fix it are settled, since "as true" also says that false wouldn't do.
 - If the budget runs out before the facts are known to contradict each other, the redundancy check doesn't fail, and leaves every condition undecided.
 - If several pairs cover a condition, the one whose later case comes first is reported, with that case's first partner.
+- Each condition's redundancy is judged alone, so rule 9 holds for one fix at a time. The owner wants no call for a set that's safe as a whole.
+- In a case that a call adds, a condition none of whose appearances is evaluated takes its usual value, as far as the case stays possible. A skipped condition with no usual value may take either, and is changed if that lets another keep its own.
+- A usual value for a condition that the rule doesn't have is ignored, even if the facts mention it.
+- Putting usual values in a case spends steps. If those run out, the case isn't added, so a short budget never gives a less usual case.
+- If either of two usual values could be kept, but not both, there's no promise of which, or that as few as possible give way.
