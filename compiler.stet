@@ -98,6 +98,11 @@ pub fn Compiled.values_of(self, case: Case<C>) -> List<Bool>? {
   values
 }
 
+// Returns each condition's value in the map, if it has one.
+pub fn Compiled.look_up(self, values: Map<C, Bool>) -> List<Bool?> {
+  @conditions.map(condition => values.get(condition))
+}
+
 pub fn Compiled.case_of(self, values: [Bool]) -> Case<C> {
   require values.size == @conditions.size
 

@@ -171,7 +171,7 @@ pub spec fn allows(is_possible: fn([Bool]) -> Bool, values: [Bool]) -> Bool {
 }
 
 // A claim can only say that a call returns if it's a call of a named function.
-fn ask(is_possible: fn([Bool]) -> Bool, values: [Bool]) -> Bool { is_possible(values) }
+pub fn ask(is_possible: fn([Bool]) -> Bool, values: [Bool]) -> Bool { is_possible(values) }
 
 // Whether a case has all the values in `seen`.
 pub spec fn fits(seen: [Bool?], values: [Bool]) -> Bool {

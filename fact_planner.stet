@@ -22,7 +22,8 @@ pub fn plan_with_facts<C: Key + Copy + Owned>(
 
   count = record.diagram.condition_count
   pairing = Pairing.new(setting)
-  var planner = Planner.new(record, budget), length = first_turn_with_facts
+  var planner = Planner.new(record, List<Bool?>.filled(count, none), budget)
+  var length = first_turn_with_facts
   spec start = planner
   while planner.steps_left > 0 and not planner.is_all_settled() {
     decreases planner.steps_left
@@ -98,7 +99,7 @@ fn Planner.seek_pair<C: Key + Copy + Owned>(
 
   @steps_left -= budget.spent()
   match answer {
-    some(found) => @keep(target, found)
+    some(found) => @keep(target, @lacking(target, found))
     none => @is_pairless[target] = true
   }
 }

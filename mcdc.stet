@@ -73,10 +73,14 @@ UndecidedCase is Shown {
 // Finds a pair of possible cases for each condition, or establishes that it has none. The budget is
 // in steps, for all the conditions together. A step is a call of `is_possible`, or a point in the
 // search.
+//
+// In each case, a condition that's skipped takes its value in `usual`, as far as the case stays
+// possible. `usual` may leave conditions out, and may have some that the rule doesn't mention.
 pub fn generate<C: Key + Copy + Owned>(
   rule: Rule<C>,
   is_possible: fn(Case<C>) -> Bool,
   budget: Size = default_budget,
+  usual: Map<C, Bool> = Map(),
 ) -> Suite<C> {
   claim result.judges_each_condition(rule)
     and result.has_true_pairs(rule)
@@ -86,16 +90,18 @@ pub fn generate<C: Key + Copy + Owned>(
   claim result.cases.size <= 2 * result.verdicts.size
 
   compiled = compile(rule)
-  finish(rule, compiled, Ledger.new(compiled.diagram), is_possible, budget)
+  finish(rule, compiled, Ledger.new(compiled.diagram), is_possible, budget, usual)
 }
 
 // Like `generate`, but starts from existing cases, and searches only for what they don't cover.
 // They keep their positions in the suite, and lose any conditions that the rule doesn't mention.
+// Usual values are only for the cases that are added.
 pub fn extend<C: Key + Copy + Owned>(
   rule: Rule<C>,
   cases: [Case<C>],
   is_possible: fn(Case<C>) -> Bool,
   budget: Size = default_budget,
+  usual: Map<C, Bool> = Map(),
 ) -> Suite<C> fails BadCase {
   claim succeeds == are_possible(rule, cases, is_possible)
   claim if fails BadCase(bad) { is_first_bad(rule.conditions(), cases, is_possible, bad) }
@@ -113,7 +119,7 @@ pub fn extend<C: Key + Copy + Owned>(
   }
 
   compiled = compile(rule)
-  finish(rule, compiled, ledger_of(compiled, cases, is_possible), is_possible, budget)
+  finish(rule, compiled, ledger_of(compiled, cases, is_possible), is_possible, budget, usual)
 }
 
 // Reports which conditions have a pair among the cases. Conditions that the rule doesn't mention
@@ -304,6 +310,7 @@ fn finish<C: Key + Copy + Owned>(
   take record: Ledger,
   is_possible: fn(Case<C>) -> Bool,
   budget: Size,
+  usual: Map<C, Bool>,
 ) -> Suite<C> {
   require record.diagram.condition_count == compiled.conditions.size
   proved require compiled.stands_for(rule)
@@ -323,7 +330,12 @@ fn finish<C: Key + Copy + Owned>(
     result.is_feasible(rule, is_possible) and result.misses_no_pair(rule, is_possible)
   }
 
-  planned = plan(record, budget, values => ask_numbered(is_possible, compiled, values))
+  planned = plan(
+    record,
+    compiled.look_up(usual),
+    budget,
+    values => ask_numbered(is_possible, compiled, values),
+  )
   prove every number, condition in compiled.conditions {
     if has_no_pair(
       compiled.diagram,

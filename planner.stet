@@ -4,13 +4,14 @@
 // hard can't starve the others, and a larger budget only carries on from where a smaller one stops.
 
 import random
-import ./budget { Budget, first_turn_with_facts, steps_taken }
+import ./budget { Budget, OutOfSteps, first_turn_with_facts, steps_taken }
 import ./completion { Completer, Found, allows }
 import ./facts { allow_values }
 import ./ledger { Ledger }
 import ./pairing { Pairing, has_no_allowed_pair }
 import ./search { find_pair, has_no_pair, is_found }
 import ./setting { Setting }
+import ./usual { aim_of, approach }
 
 part fact_planner
 
@@ -19,26 +20,38 @@ pub type Planner {
   pub readonly is_pairless: List<Bool>,
   pub readonly steps: Size,
   pub readonly steps_left: Size,
+  // The value that each condition should have where it's skipped, if there is one.
+  usual: List<Bool?>,
   completer: Completer,
   // The seed is fixed, so the same call always gives the same suite.
   rng: random.Rng = random.new(0),
 }
   where is_pairless.size == record.diagram.condition_count == completer.condition_count,
+    usual.size == is_pairless.size,
     steps_left <= steps
 
-fn Planner.new(take record: Ledger, budget: Budget) -> Planner {
+fn Planner.new(take record: Ledger, take usual: List<Bool?>, budget: Budget) -> Planner {
+  require usual.size == record.diagram.condition_count
+
   count = record.diagram.condition_count
   Planner {
     record,
     is_pairless: List.filled(count, false),
     steps: budget.limit,
     steps_left: budget.left,
+    usual,
     completer: Completer.new(count),
   }
 }
 
 // Adds cases until every condition is settled or the steps run out.
-pub fn plan(take record: Ledger, steps: Size, is_possible: fn([Bool]) -> Bool) -> Planner {
+pub fn plan(
+  take record: Ledger,
+  usual: [Bool?],
+  steps: Size,
+  is_possible: fn([Bool]) -> Bool,
+) -> Planner {
+  require usual.size == record.diagram.condition_count
   claim terminates
   claim before completion.ask(_, asked) { asked.size == old record.diagram.condition_count }
   claim result.is_pairless.size == old record.diagram.condition_count
@@ -52,7 +65,7 @@ pub fn plan(take record: Ledger, steps: Size, is_possible: fn([Bool]) -> Bool) -
   }
 
   count = record.diagram.condition_count
-  var planner = Planner.new(record, Budget.new(steps)), scale = 1
+  var planner = Planner.new(record, usual, Budget.new(steps)), scale = 1
   while planner.steps_left > 0 and not planner.is_all_settled() {
     decreases planner.steps_left
     invariant planner.steps_left == steps - steps_taken()
@@ -85,7 +98,7 @@ fn Planner.take_turn(edit self, target: Size, scale: Int, is_possible: fn([Bool]
   claim @steps_left == old @steps_left - steps_taken()
   claim if (old self).is_sound(is_possible) { @is_sound(is_possible) }
 
-  // This is enough for any rule with no repeats and nothing impossible.
+  // This is enough for any rule with no repeats and nothing impossible, apart from usual values.
   first_turn = 2 * @record.diagram.condition_count + 3
   @attempt(target, @guide_for(target), first_turn.saturating_mul(scale), is_possible)
 
@@ -127,34 +140,53 @@ fn Planner.attempt(
   claim if (old self).is_sound(is_possible) { @is_sound(is_possible) }
 
   var budget = Budget.new(min(steps, @steps_left))
-  answer = find_pair(
-    @record.diagram,
-    target,
-    guide,
-    edit @completer,
-    edit budget,
-    is_possible,
-  ) catch _ {
+  answer = @find_cases(target, guide, edit budget, is_possible) catch _ {
     @steps_left -= budget.limit
     return
   }
 
   @steps_left -= budget.spent()
   match answer {
-    some(found) => @keep(target, found)
+    some(cases) => @keep(target, cases)
     none => @is_pairless[target] = true
   }
 }
 
-// Adds only one of the two cases, if the ledger already has a partner for it.
-fn Planner.keep(edit self, target: Size, found: Found) {
+// Returns the cases to add for the target, or none if it has no pair.
+fn Planner.find_cases(
+  edit self,
+  target: Size,
+  guide: [Bool],
+  edit budget: Budget,
+  is_possible: fn([Bool]) -> Bool,
+) -> List<List<Bool>>? fails OutOfSteps {
+  require target < @is_pairless.size == guide.size
+
+  found = try find_pair(@record.diagram, target, guide, edit @completer, edit budget, is_possible)
+  var cases = @lacking(target, found)
+  for edit case in cases {
+    approach(aim_of(@record.diagram, @usual, case), edit case, edit budget, is_possible)
+  }
+
+  cases
+}
+
+// Returns only one of the two cases, if the ledger already has a partner for it.
+fn Planner.lacking(self, target: Size, found: Found) -> List<List<Bool>> {
   require target < @is_pairless.size
   proved require is_found(@record.diagram, target, found)
+
+  if @record.has_partner(found.when_false, target) { return [found.when_false] }
+  if @record.has_partner(found.when_true, target) { return [found.when_true] }
+  [found.when_true, found.when_false]
+}
+
+fn Planner.keep(edit self, target: Size, cases: [List<Bool>]) {
+  require target < @is_pairless.size
   proved require @record.pairs[target] is none
   claim @record.pairs[target] is not none and @record.most_cases() <= (old @record).most_cases()
 
-  if not @record.has_partner(found.when_false, target) { @record.add(found.when_true) }
-  if @record.pairs[target] is none { @record.add(found.when_false) }
+  for case in cases { @record.add(case) }
 }
 
 // A search that follows a case which already reaches the target can often reuse that case.
