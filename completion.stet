@@ -117,7 +117,7 @@ fn complete(
 
 // Tries each way to flip exactly `count` of the free conditions. It stops at the first possible
 // case, and leaves that in `values`. If there's none, it puts the values back.
-fn try_flips(
+pub fn try_flips(
   edit values: List<Bool>,
   free: [Size],
   count: Size,

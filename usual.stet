@@ -4,7 +4,7 @@
 // is one, of each that it skips. Changing skipped conditions can't spoil a pair.
 
 import ./budget { Budget, OutOfSteps }
-import ./completion { ask }
+import ./completion { ask, try_flips }
 import ./diagram { Diagram }
 
 pub fn aim_of(diagram: Diagram, usual: [Bool?], values: [Bool]) -> List<Bool?> {
@@ -21,7 +21,12 @@ fn ideal(aim: [Bool?], values: [Bool]) -> List<Bool> {
   List.filled_by(values.size, at => aim[at] else values[at])
 }
 
-// Moves a possible case toward its aim. Each call of `is_possible` is one step.
+// A function can only be asked about one case at a time, so it takes 2^n calls to rule out a usual
+// value if n other conditions may change. Without a limit, that could cost a pair on any budget.
+const most_tries = 4_096
+
+// Moves a possible case toward its aim, until no closer case is possible or none is found in
+// `most_tries`. Each call of `is_possible` is one step.
 pub fn approach(
   aim: [Bool?],
   edit values: List<Bool>,
@@ -30,9 +35,56 @@ pub fn approach(
 ) fails OutOfSteps {
   require aim.size == values.size
 
-  wanted = ideal(aim, values)
-  if wanted == values { return }
+  loop {
+    decreases budget.left
 
-  budget.spend()
-  if ask(is_possible, wanted) { values = wanted }
+    wanted = ideal(aim, values)
+    if wanted == values { return }
+
+    budget.spend()
+    if ask(is_possible, wanted) {
+      values = wanted
+      return
+    }
+
+    var tries = Budget.new(min(most_tries, budget.left))
+    closer = find_closer(aim, values, edit tries, is_possible) catch _ {
+      budget.pay_for(tries)
+
+      // If it's the budget that cut the search short, a larger one might give a closer case.
+      if tries.limit < most_tries { fail OutOfSteps {} }
+      return
+    }
+
+    budget.pay_for(tries)
+    values = closer else return
+  }
+}
+
+// Returns a possible case that meets all of the aim that `values` does and more, or none if there
+// isn't one. Those nearest to `values` are tried first.
+fn find_closer(
+  aim: [Bool?],
+  values: [Bool],
+  edit budget: Budget,
+  is_possible: fn([Bool]) -> Bool,
+) -> List<Bool>? fails OutOfSteps {
+  require aim.size == values.size
+
+  open = List<Size>.filled_by(values.size, at => at).filter(at => aim[at] != values[at])
+  for count in 0..open.size {
+    for missed in open {
+      if aim[missed] is none { continue }
+
+      // A case that gains several usual values is only tried for the last of them.
+      others = open.filter(at => at < missed or aim[at] is none)
+      if count > others.size { continue }
+
+      var closer = copy values
+      closer[missed] = not values[missed]
+      if try_flips(edit closer, others, count, edit budget, is_possible) { return closer }
+    }
+  }
+
+  none
 }

@@ -96,6 +96,20 @@ pub fn changes<C: Key + Copy>(rule: Rule<C>, condition: C, value: Bool, case: Ca
   run(rule, fixed).outcome != run(rule, case).outcome
 }
 
+// Whether `other` differs from the case only in skipped conditions, and has each usual value that
+// the case has, and more.
+pub fn is_more_usual<C: Key + Copy>(
+  rule: Rule<C>,
+  usual: Map<C, Bool>,
+  other: Case<C>,
+  case: Case<C>,
+) -> Bool {
+  changed = conditions_of(rule).filter(condition => other[condition] != case[condition])
+  changed.any(condition => usual.get(condition) == other[condition])
+    and changed.all(condition => usual.get(condition) != case[condition])
+    and run(rule, case).seen.all(condition => not changed.has(condition))
+}
+
 // Reads a case such as "TFT", which gives the values of a, b and c.
 pub fn letters(values: Str) -> Case<Letter> {
   var case = Map<Letter, Bool>()

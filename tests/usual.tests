@@ -1,7 +1,8 @@
 import mcdc { Case, Fact, Rule, Suite }
+import random
 import ./model
-import ./samples { all_of, any_of, eligible, implies, named, only }
-import ./suites { expect_sound }
+import ./samples { all_of, any_of, eligible, implies, named }
+import ./suites { expect_continues, expect_sound, is_decided }
 
 const abc = all_of(["a", "b", "c"])
 
@@ -100,4 +101,104 @@ test "a usual value that would make a case impossible gives way, and the pair is
   rule = all_of(["over_18", "over_25"])
   suite = suite_for(rule, values(rule, "TT"), [implies("over_25", "over_18")])
   expect sorted(suite.cases) == "FF TF TT" and paired(suite).size == 2
+}
+
+test "only the usual values that clash give way" {
+  rule = all_of(["a", "b", "c", "d"])
+  suite = suite_for(rule, values(rule, "-TTT"), [implies("c", "a")])
+  expect pair_for(suite, "a") == "TTTT FTFT"
+}
+
+test "a skipped condition with no usual value changes, so that another can keep its own" {
+  suite = suite_for(abc, values(abc, "-T-"), [implies("b", "c")])
+  expect pair_for(suite, "a") == "TTT FTT"
+}
+
+test "usual values that are only possible together are kept, though another clashes" {
+  rule = all_of(["a", "b", "c", "d"])
+  facts = [implies("b", "c"), implies("c", "b"), implies("d", "a")]
+  expect pair_for(suite_for(rule, values(rule, "-TTT"), facts), "a") == "TTTT FTTF"
+}
+
+test "usual values that no case could have cost no pair" {
+  suite = suite_for(any_of(["a", "b", "c"]), values(abc, "TTT"), [:at_most_one(["a", "b", "c"])])
+  expect sorted(suite.cases) == "FFF FFT FTF TFF" and paired(suite).size == 3
+}
+
+test "a clash that's too hard to establish costs no pair, and no other usual value" {
+  // 39 can't be true without 0, but it would take 2^37 calls to establish that.
+  usual: Map<Text, Bool> = Map.of_pairs([("38", true), ("39", true)])
+  suite = mcdc.generate(samples.forty, case => case["0"] or not case["39"], usual: usual)
+  expect paired(suite).size == 40 and suite.steps < 50_000
+  for case in suite.cases {
+    expect case["39"] == case["0"] or samples.forty.evaluate(case).evaluated.has("39")
+    expect case["38"] or samples.forty.evaluate(case).evaluated.has("38")
+  }
+
+  short = mcdc.generate(samples.forty, case => case["0"] or not case["39"], 5_000, usual)
+  expect short.verdicts["0"] == :undecided and paired(short).size == 39
+  expect_continues(short, suite)
+}
+
+test "every combination of 12 skipped conditions is tried" {
+  // Where 0 is false, the others have to agree. Only the last has a usual value.
+  rule: Rule<Int> = :all_of(List.filled_by(13, at => Rule<Int>.condition(at)))
+  usual: Map<Int, Bool> = Map.of_pairs([(12, true)])
+  suite =
+    mcdc.generate(rule, case => case[0] or case.count((_, value) => value) % 12 == 0, usual: usual)
+  expect suite.cases.filter(case => not case[0]).map(case => case[12]) == [true]
+}
+
+// A rule with its facts, the cases that they allow, some to start from, and usual values.
+type Drawn {
+  rule: Rule<Int>,
+  facts: List<Fact<Int>>,
+  possible: List<Case<Int>>,
+  existing: List<Case<Int>>,
+  usual: Map<Int, Bool>,
+}
+
+fn Drawn.new(edit rng: random.Rng) -> Drawn {
+  rule = model.random_rule(edit rng, rng.between(3, 14), 6)
+  facts = model.random_facts(edit rng, 8)
+  possible = model.allowed_cases(rule, facts)
+  share = if rng.chance(0.5) { 0.0 } else { 0.1 }
+  var usual = Map<Int, Bool>()
+  for condition in 0..8 {
+    if rng.chance(0.75) { usual[condition] = rng.chance(0.5) }
+  }
+
+  Drawn { rule, facts, possible, existing: possible.filter(_ => rng.chance(share)), usual }
+}
+
+// The suite is sound, keeps the existing cases, and adds none that could be more usual.
+fn Drawn.expect_usual(self, suite: Suite<Int>) {
+  expect_sound(@rule, suite, @possible)
+  expect suite.cases.first_items(@existing.size) == @existing
+  for case in suite.cases[@existing.size..] {
+    expect not @possible.any(other => model.is_more_usual(@rule, @usual, other, case))
+  }
+}
+
+test "with a function, no added case could be more usual, whatever the budget" (seed: u32) {
+  var rng = random.new(seed), drawn = Drawn.new(edit rng)
+  share = rng.float()
+  drawn.possible = drawn.possible.filter(case => drawn.existing.has(case) or rng.chance(share))
+  Drawn { rule, possible, existing, usual, .. } = drawn
+
+  var calls = 0
+  suite = mcdc.extend(rule, existing, case => {
+    calls += 1
+    possible.has(case)
+  }, usual: usual)
+
+  expect is_decided(suite) and calls - existing.size <= suite.steps
+  expect suite == mcdc.extend(rule, existing, case => possible.has(case), suite.steps, usual)
+  drawn.expect_usual(suite)
+
+  budget = rng.between(0, suite.steps)
+  short = mcdc.extend(rule, existing, case => possible.has(case), budget, usual)
+  expect short.steps == budget
+  drawn.expect_usual(short)
+  expect_continues(short, suite)
 }
