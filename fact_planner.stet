@@ -4,11 +4,13 @@ part of planner
 // Adds cases until every condition is settled or the budget runs out.
 pub fn plan_with_facts<C: Key + Copy + Owned>(
   take record: Ledger,
+  usual: [Bool?],
   setting: Setting<C>,
   take example: List<Bool>?,
   budget: Budget,
 ) -> Planner {
   require record.diagram == setting.compiled.diagram
+  require usual.size == record.diagram.condition_count
   claim terminates
   claim result.record.extends(old record) and result.steps == budget.limit
   claim result.record.most_cases() <= (old record).most_cases()
@@ -22,7 +24,7 @@ pub fn plan_with_facts<C: Key + Copy + Owned>(
 
   count = record.diagram.condition_count
   pairing = Pairing.new(setting)
-  var planner = Planner.new(record, List<Bool?>.filled(count, none), budget)
+  var planner = Planner.new(record, usual, budget)
   var length = first_turn_with_facts
   spec start = planner
   while planner.steps_left > 0 and not planner.is_all_settled() {
@@ -91,17 +93,39 @@ fn Planner.seek_pair<C: Key + Copy + Owned>(
   claim if (old self).keeps_to_facts(setting) { @keeps_to_facts(setting) }
 
   var budget = Budget.new(min(steps, @steps_left))
-  guide = setting.guide(@guide_for(target), example)
-  answer = pairing.find(setting, target, guide, edit budget) catch _ {
+  answer = @find_allowed_cases(setting, pairing, example, target, edit budget) catch _ {
     @steps_left -= budget.limit
     return
   }
 
   @steps_left -= budget.spent()
   match answer {
-    some(found) => @keep(target, @lacking(target, found))
+    some(cases) => @keep(target, cases)
     none => @is_pairless[target] = true
   }
+}
+
+// Returns the cases to add for the target, or none if it has no pair.
+fn Planner.find_allowed_cases<C: Key + Copy + Owned>(
+  self,
+  setting: Setting<C>,
+  pairing: Pairing,
+  example: List<Bool>?,
+  target: Size,
+  edit budget: Budget,
+) -> List<List<Bool>>? fails OutOfSteps {
+  require target < @is_pairless.size
+  proved require pairing.is_for(setting) and @record.diagram == setting.compiled.diagram
+
+  guide = setting.guide(@guide_for(target), example)
+  found = try pairing.find(setting, target, guide, edit budget)
+  var cases = @lacking(target, found)
+  for edit case in cases {
+    aim = aim_of(@record.diagram, @usual, case)
+    approach_with_facts(aim, edit case, setting, example, edit budget)
+  }
+
+  cases
 }
 
 // The facts allow every case, and a condition is only called pairless if it is.

@@ -142,6 +142,7 @@ pub fn generate_with_facts<C: Key + Copy + Owned>(
   rule: Rule<C>,
   facts: [Fact<C>],
   budget: Size = default_budget,
+  usual: Map<C, Bool> = Map(),
 ) -> Suite<C> {
   claim result.judges_each_condition(rule)
     and result.has_true_pairs(rule)
@@ -150,7 +151,7 @@ pub fn generate_with_facts<C: Key + Copy + Owned>(
   claim result.cases.size <= 2 * result.verdicts.size
 
   setting = Setting.new(rule, facts)
-  finish_with_facts(setting, Ledger.new(setting.compiled.diagram), none, Budget.new(budget))
+  finish_with_facts(setting, Ledger.new(setting.compiled.diagram), none, Budget.new(budget), usual)
 }
 
 // Like `extend`, with facts. If there are outside conditions, checking the cases spends steps too.
@@ -159,6 +160,7 @@ pub fn extend_with_facts<C: Key + Copy + Owned>(
   cases: [Case<C>],
   facts: [Fact<C>],
   budget: Size = default_budget,
+  usual: Map<C, Bool> = Map(),
 ) -> Suite<C> fails BadCase | UndecidedCase {
   claim if succeeds { are_allowed(rule, cases, facts) }
   claim if fails BadCase(bad) { is_first_refused(rule.conditions(), cases, facts, bad) }
@@ -178,7 +180,7 @@ pub fn extend_with_facts<C: Key + Copy + Owned>(
   setting = Setting.new(rule, facts)
   var example: List<Bool>? = none, steps = Budget.new(budget)
   record = ledger_with_facts(setting, cases, edit example, edit steps)
-  finish_with_facts(setting, record, example, steps)
+  finish_with_facts(setting, record, example, steps, usual)
 }
 
 // Like `coverage`, with facts. The budget is only spent if there are outside conditions.
@@ -356,6 +358,7 @@ fn finish_with_facts<C: Key + Copy + Owned>(
   take record: Ledger,
   take example: List<Bool>?,
   budget: Budget,
+  usual: Map<C, Bool>,
 ) -> Suite<C> {
   spec rule = setting.rule
   spec conditions = setting.compiled.conditions
@@ -371,7 +374,7 @@ fn finish_with_facts<C: Key + Copy + Owned>(
     numbered(conditions, result.cases[position]) == values
   }
 
-  planned = plan_with_facts(record, setting, example, budget)
+  planned = plan_with_facts(record, setting.compiled.look_up(usual), setting, example, budget)
   prove every number, condition in conditions {
     if has_no_allowed_pair(setting, number) { is_pairless_under(rule, condition, setting.facts) }
   } by {

@@ -11,7 +11,7 @@ import ./ledger { Ledger }
 import ./pairing { Pairing, has_no_allowed_pair }
 import ./search { find_pair, has_no_pair, is_found }
 import ./setting { Setting }
-import ./usual { aim_of, approach }
+import ./usual { aim_of, approach, approach_with_facts }
 
 part fact_planner
 

@@ -4,8 +4,10 @@
 // is one, of each that it skips. Changing skipped conditions can't spoil a pair.
 
 import ./budget { Budget, OutOfSteps }
+import ./circuit { Wire }
 import ./completion { ask, try_flips }
 import ./diagram { Diagram }
+import ./setting { Setting }
 
 pub fn aim_of(diagram: Diagram, usual: [Bool?], values: [Bool]) -> List<Bool?> {
   require usual.size == values.size == diagram.condition_count
@@ -87,4 +89,45 @@ fn find_closer(
   }
 
   none
+}
+
+// Moves a case that the facts allow toward its aim, until they allow no closer one.
+pub fn approach_with_facts<C: Key + Copy + Owned>(
+  aim: [Bool?],
+  edit values: List<Bool>,
+  setting: Setting<C>,
+  example: List<Bool>?,
+  edit budget: Budget,
+) fails OutOfSteps {
+  require aim.size == values.size == setting.compiled.conditions.size
+
+  while ideal(aim, values) != values {
+    decreases budget.left
+
+    values = find_closer_with_facts(aim, values, setting, example, edit budget) else return
+  }
+}
+
+// Like `find_closer`. The search starts from the ideal case, so it usually gains all that it can.
+fn find_closer_with_facts<C: Key + Copy + Owned>(
+  aim: [Bool?],
+  values: [Bool],
+  setting: Setting<C>,
+  example: List<Bool>?,
+  edit budget: Budget,
+) -> List<Bool>? fails OutOfSteps {
+  require aim.size == values.size == setting.compiled.conditions.size
+
+  var met = List<Wire>(), missed = List<Wire>()
+  for at, aimed in aim {
+    value = aimed else continue
+    wire = Wire { variable: at, value }
+    if value == values[at] { met.push(wire) } else { missed.push(wire) }
+  }
+
+  var circuit = copy setting.circuit
+  gains = circuit.any_of(missed)
+  guide = setting.guide(ideal(aim, values), example)
+  run = try circuit.find_run(met + [gains, setting.facts_hold], guide, edit budget)
+  copy run[..values.size]
 }

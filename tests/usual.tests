@@ -1,7 +1,7 @@
 import mcdc { Case, Fact, Rule, Suite }
 import random
 import ./model
-import ./samples { all_of, any_of, eligible, implies, named }
+import ./samples { all_of, any_of, eligible, implies, named, too_hard }
 import ./suites { expect_continues, expect_sound, is_decided }
 
 const abc = all_of(["a", "b", "c"])
@@ -31,7 +31,8 @@ fn pair_for(suite: Suite<Text>, name: Str) -> Text {
   "{letters(suite.cases[pair.when_true])} {letters(suite.cases[pair.when_false])}"
 }
 
-// Generates a suite, or extends one if there are cases, and checks it against the model.
+// Generates a suite, or extends one if there are cases, and checks it against the model. A test
+// that calls this runs both with facts, and with a function that says the same.
 fn suite_for(
   rule: Rule<Text>,
   usual: Map<Text, Bool>,
@@ -39,11 +40,13 @@ fn suite_for(
   cases: [Case<Text>] = [],
   budget: Size = mcdc.default_budget,
 ) -> Suite<Text> {
+  uses_facts = each(false, true)
   possible = model.allowed_cases(rule, facts)
-  suite = if cases.is_empty() {
-    mcdc.generate(rule, case => possible.has(case), budget, usual)
-  } else {
-    mcdc.extend(rule, cases, case => possible.has(case), budget, usual)
+  suite = match (uses_facts, cases.is_empty()) {
+    (false, true) => mcdc.generate(rule, case => possible.has(case), budget, usual)
+    (false, false) => mcdc.extend(rule, cases, case => possible.has(case), budget, usual)
+    (true, true) => mcdc.generate_with_facts(rule, facts, budget, usual)
+    (true, false) => mcdc.extend_with_facts(rule, cases, facts, budget, usual)
   }
 
   expect_sound(rule, suite, possible)
@@ -149,6 +152,23 @@ test "every combination of 12 skipped conditions is tried" {
   expect suite.cases.filter(case => not case[0]).map(case => case[12]) == [true]
 }
 
+test "a usual value for an outside condition is ignored" {
+  facts = [implies("b", "x"), implies("y", "a")]
+  suite = suite_for(abc, Map.of_pairs([("b", true), ("x", false), ("y", true)]), facts)
+  expect suite.cases.all(case => case["a"] or case["b"]) and paired(suite).size == 3
+}
+
+test "a usual value gives way if it clashes through an outside condition" {
+  rule = all_of(["over_18", "over_25", "licensed"])
+  expect pair_for(suite_for(rule, values(rule, "TTT"), samples.ages), "over_18") == "TTT FFT"
+}
+
+test "a usual value that's too hard for the facts doesn't starve the other conditions" {
+  rule: Rule<Text> = :all_of([named("a"), any_of(["hard", "b"]), named("c")])
+  suite = mcdc.generate_with_facts(rule, too_hard("hard"), 50_000, values(rule, "-T--"))
+  expect paired(suite) == ["b", "c"] and suite.verdicts["a"] == :undecided
+}
+
 // A rule with its facts, the cases that they allow, some to start from, and usual values.
 type Drawn {
   rule: Rule<Int>,
@@ -201,4 +221,35 @@ test "with a function, no added case could be more usual, whatever the budget" (
   expect short.steps == budget
   drawn.expect_usual(short)
   expect_continues(short, suite)
+}
+
+test "with facts, no added case could be more usual, whatever the budget" (seed: u32) {
+  var rng = random.new(seed)
+  drawn = Drawn.new(edit rng)
+  Drawn { rule, facts, existing, usual, .. } = drawn
+
+  suite = mcdc.extend_with_facts(rule, existing, facts, usual: usual)
+  expect is_decided(suite)
+  expect suite == mcdc.extend_with_facts(rule, existing, facts, suite.steps, usual)
+  drawn.expect_usual(suite)
+
+  // Checking the existing cases may take all of a short budget.
+  budget = rng.between(0, suite.steps)
+  short = mcdc.extend_with_facts(rule, existing, facts, budget, usual) catch mcdc.UndecidedCase(_) {
+    return
+  }
+
+  expect short.steps == budget
+  drawn.expect_usual(short)
+  expect_continues(short, suite)
+}
+
+test "usual values that the rule doesn't have change nothing, not even the steps" (seed: u32) {
+  var rng = random.new(seed)
+  Drawn { rule, facts, possible, usual, .. } = Drawn.new(edit rng)
+  others = usual.filter((condition, _) => not model.conditions_of(rule).has(condition))
+  expect mcdc.generate(rule, case => possible.has(case), usual: others)
+    == mcdc.generate(rule, case => possible.has(case))
+  expect mcdc.generate_with_facts(rule, facts, usual: others)
+    == mcdc.generate_with_facts(rule, facts)
 }
