@@ -120,6 +120,8 @@ fn Planner.find_allowed_cases<C: Key + Copy + Owned>(
   guide = setting.guide(@guide_for(target), example)
   found = try pairing.find(setting, target, guide, edit budget)
   var cases = @lacking(target, found)
+  if @usual.all(value => value is none) { return cases }
+
   for edit case in cases {
     aim = aim_of(@record.diagram, @usual, case)
     approach_with_facts(aim, edit case, setting, example, edit budget)

@@ -164,6 +164,8 @@ fn Planner.find_cases(
 
   found = try find_pair(@record.diagram, target, guide, edit @completer, edit budget, is_possible)
   var cases = @lacking(target, found)
+  if @usual.all(value => value is none) { return cases }
+
   for edit case in cases {
     approach(aim_of(@record.diagram, @usual, case), edit case, edit budget, is_possible)
   }
