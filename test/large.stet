@@ -9,7 +9,30 @@ fn pair_count(suite: Suite<Int>) -> Int {
   suite.verdicts.count((_, verdict) => verdict is :pair(_))
 }
 
+// The last few conditions are usually true, but the very last can only be true if all the others
+// are.
+fn cover_with_clashes(count: Int, usual_count: Int) {
+  usual = Map.of(List.filled_by(usual_count, at => count - 1 - at), number => (number, true))
+  started = Clock.monotonic()
+  suite = mcdc.generate(
+    chain(count),
+    case => not case[count - 1] or case.all((_, value) => value),
+    usual: usual,
+  )
+  Console.print(
+    "{usual_count} usual of {count}: {suite.steps} steps in {Clock.monotonic() - started}"
+  )
+  if pair_count(suite) != count { panic("usual values cost a pair") }
+  if suite.cases.any(case => usual.count((number, _) => not case[number]) > 2) {
+    panic("a usual value gave way without a clash")
+  }
+}
+
 fn main() {
+  cover_with_clashes(300, 300)
+  cover_with_clashes(60, 30)
+  cover_with_clashes(60, 1)
+
   long = mcdc.generate(chain(1_000), _ => true)
   if pair_count(long) != 1_000 or long.cases.size != 1_001 { panic("a long rule wasn't covered") }
   if mcdc.coverage(chain(1_000), long.cases, _ => true).pairs.size != 1_000 {

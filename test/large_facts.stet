@@ -1,5 +1,5 @@
 // Runs the sizes that README.md gives for facts through a built program.
-import mcdc { Fact, Rule }
+import mcdc { Fact, Rule, Suite }
 import random
 
 fn is_true(number: Int) -> Rule<Int> { :condition(number) }
@@ -21,6 +21,30 @@ fn decide(title: Str, rule: Rule<Int>, facts: [Fact<Int>], limit: Duration = 10s
   }
 
   if max(first, second) > limit { panic("a call took too long") }
+  for period in [1, 2, 3] { decide_with_usual(rule, facts, suite, period, limit) }
+}
+
+// Every `period`th condition is usually true, which clashes with many of the facts here.
+fn decide_with_usual(
+  rule: Rule<Int>,
+  facts: [Fact<Int>],
+  plain: Suite<Int>,
+  period: Int,
+  limit: Duration,
+) {
+  usual = Map.of(rule.conditions(), number => (number, number % period == 0))
+  started = Clock.monotonic()
+  suite = mcdc.generate_with_facts(rule, facts, usual: usual)
+  time = Clock.monotonic() - started
+  Console.print("  with usual values: {suite.steps} steps in {time}")
+
+  for number, verdict in suite.verdicts {
+    if verdict is :undecided or (verdict == :no_pair) != (plain.verdicts[number] == :no_pair) {
+      panic("usual values changed a verdict")
+    }
+  }
+
+  if time > limit { panic("a call with usual values took too long") }
 }
 
 // Clauses such as "low or (medium and waiver) or (high and approval)", each with one risk level.
