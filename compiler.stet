@@ -100,6 +100,8 @@ pub fn Compiled.values_of(self, case: Case<C>) -> List<Bool>? {
 
 // Returns each condition's value in the map, if it has one.
 pub fn Compiled.look_up(self, values: Map<C, Bool>) -> List<Bool?> {
+  claim result.size == @conditions.size
+
   @conditions.map(condition => values.get(condition))
 }
 

@@ -202,7 +202,7 @@ pub spec fn Completer.agrees_with(self, is_possible: fn([Bool]) -> Bool) -> Bool
 }
 
 // Whether these are different positions below `size`, in rising order.
-spec fn are_positions(free: [Size], size: Int) -> Bool {
+pub spec fn are_positions(free: [Size], size: Int) -> Bool {
   every at, position in free {
     position < size and every earlier in 0..at { free[earlier] < position }
   }

@@ -92,6 +92,14 @@ pub spec fn Diagram.has_trace(self, values: [Bool], trace: Trace) -> Bool {
   trace.outcome == @outcome(values) and @sees(values, trace.seen)
 }
 
+// Whether two cases have the same outcome, and evaluate the same conditions to the same values.
+pub spec fn Diagram.runs_alike(self, one: [Bool], other: [Bool]) -> Bool {
+  one.size == other.size and @outcome(one) == @outcome(other) and every condition in 0..one.size {
+    @evaluates(one, condition) == @evaluates(other, condition)
+      and if @evaluates(one, condition) { one[condition] == other[condition] }
+  }
+}
+
 // `Rule.is_pair`, for numbered conditions.
 pub spec fn Diagram.is_pair(self, condition: Int, when_true: [Bool], when_false: [Bool]) -> Bool {
   when_true.size == @condition_count

@@ -116,17 +116,33 @@ fn Planner.find_allowed_cases<C: Key + Copy + Owned>(
 ) -> List<List<Bool>>? fails OutOfSteps {
   require target < @is_pairless.size
   proved require pairing.is_for(setting) and @record.diagram == setting.compiled.diagram
+  claim is_drawn_on(old budget, budget)
+  claim if succeeds { budget.left < old budget.left } else { budget.left == 0 }
+  claim if succeeds {
+    match result {
+      some(cases) => @record.gains_pair(target, cases)
+        and every case in cases { setting.has_case(case) }
+      none => has_no_allowed_pair(setting, target)
+    }
+  }
 
   guide = setting.guide(@guide_for(target), example)
   found = try pairing.find(setting, target, guide, edit budget)
   var cases = @lacking(target, found)
   if @usual.all(value => value is none) { return cases }
 
-  for edit case in cases {
-    aim = aim_of(@record.diagram, @usual, case)
-    approach_with_facts(aim, edit case, setting, example, edit budget)
+  spec lacking = cases
+  spec before = budget
+  for at, edit case in cases {
+    invariant is_drawn_on(before, budget)
+    invariant cases.size == lacking.size and every done in 0..at {
+      @record.diagram.runs_alike(lacking[done], cases[done]) and setting.has_case(cases[done])
+    }
+
+    approach_with_facts(@aim_for(case), edit case, setting, example, edit budget)
   }
 
+  proof alike_cases_gain_pair(@record, target, lacking, cases)
   cases
 }
 

@@ -55,6 +55,12 @@ pub spec fn Ledger.extends(self, earlier: Ledger) -> Bool {
 // The most cases that the ledger could come to hold, at two for each condition that lacks a pair.
 pub spec fn Ledger.most_cases(self) -> Int { @cases.size + 2 * @pairs.count(pair => pair is none) }
 
+// Whether these are one case that has a partner in the ledger, or two that are a pair.
+pub spec fn Ledger.gains_pair(self, condition: Int, added: [List<Bool>]) -> Bool {
+  if added.size == 2 { return @diagram.is_pair(condition, added[0], added[1]) }
+  added.size == 1 and any case in @cases { are_partners(@diagram, condition, added[0], case) }
+}
+
 pub fn Ledger.new(take diagram: Diagram) -> Ledger {
   claim result.diagram == old diagram and result.cases.is_empty()
 

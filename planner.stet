@@ -4,10 +4,10 @@
 // hard can't starve the others, and a larger budget only carries on from where a smaller one stops.
 
 import random
-import ./budget { Budget, OutOfSteps, first_turn_with_facts, steps_taken }
+import ./budget { Budget, OutOfSteps, first_turn_with_facts, is_charged, is_drawn_on, steps_taken }
 import ./completion { Completer, Found, allows }
 import ./facts { allow_values }
-import ./ledger { Ledger }
+import ./ledger { Ledger, alike_cases_gain_pair }
 import ./pairing { Pairing, has_no_allowed_pair }
 import ./search { find_pair, has_no_pair, is_found }
 import ./setting { Setting }
@@ -161,22 +161,52 @@ fn Planner.find_cases(
   is_possible: fn([Bool]) -> Bool,
 ) -> List<List<Bool>>? fails OutOfSteps {
   require target < @is_pairless.size == guide.size
+  claim identical(self, Planner { ..old self, completer: @completer })
+  claim is_charged(old budget, budget)
+  claim if succeeds { budget.left < old budget.left } else { budget.left == 0 }
+  claim if (old @completer).agrees_with(is_possible) { @completer.agrees_with(is_possible) }
+  claim if succeeds and result is some(cases) { @record.gains_pair(target, cases) }
+  claim if succeeds and (old @completer).agrees_with(is_possible) {
+    match result {
+      some(cases) => every case in cases { allows(is_possible, case) }
+      none => has_no_pair(@record.diagram, target, is_possible)
+    }
+  }
 
   found = try find_pair(@record.diagram, target, guide, edit @completer, edit budget, is_possible)
   var cases = @lacking(target, found)
   if @usual.all(value => value is none) { return cases }
 
-  for edit case in cases {
-    approach(aim_of(@record.diagram, @usual, case), edit case, edit budget, is_possible)
+  spec lacking = cases
+  spec before = budget
+  for at, edit case in cases {
+    invariant is_charged(old budget, budget) and budget.left <= before.left
+    invariant cases.size == lacking.size
+      and every done in 0..at { @record.diagram.runs_alike(lacking[done], cases[done]) }
+    invariant every done in 0..at {
+      if allows(is_possible, lacking[done]) { allows(is_possible, cases[done]) }
+    }
+
+    approach(@aim_for(case), edit case, edit budget, is_possible)
   }
 
+  proof alike_cases_gain_pair(@record, target, lacking, cases)
   cases
+}
+
+fn Planner.aim_for(self, case: [Bool]) -> List<Bool?> {
+  proved require case.size == @usual.size
+  claim result.size == case.size
+
+  aim_of(@record.diagram, @usual, case)
 }
 
 // Returns only one of the two cases, if the ledger already has a partner for it.
 fn Planner.lacking(self, target: Size, found: Found) -> List<List<Bool>> {
   require target < @is_pairless.size
   proved require is_found(@record.diagram, target, found)
+  claim @record.gains_pair(target, result)
+  claim every case in result { case == found.when_true or case == found.when_false }
 
   if @record.has_partner(found.when_false, target) { return [found.when_false] }
   if @record.has_partner(found.when_true, target) { return [found.when_true] }
@@ -185,7 +215,8 @@ fn Planner.lacking(self, target: Size, found: Found) -> List<List<Bool>> {
 
 fn Planner.keep(edit self, target: Size, cases: [List<Bool>]) {
   require target < @is_pairless.size
-  proved require @record.pairs[target] is none
+  proved require @record.pairs[target] is none and @record.gains_pair(target, cases)
+  claim @record.diagram == old @record.diagram and @record.cases == old @record.cases + cases
   claim @record.pairs[target] is not none and @record.most_cases() <= (old @record).most_cases()
 
   for case in cases { @record.add(case) }

@@ -116,6 +116,10 @@ pub fn Setting.guide(self, values: [Bool], example: List<Bool>?) -> List<Bool> {
   List.filled_by(@conditions.size, at => values.get(at) else example?.get(at) else false)
 }
 
+pub spec fn Setting.has_case(self, values: [Bool]) -> Bool {
+  allow_values(@facts, @compiled.conditions, values)
+}
+
 // The values that a case gives to a circuit over the same inputs.
 pub spec fn Setting.run_on(self, circuit: Circuit, whole: Case<C>) -> List<Bool> {
   require circuit.input_count == @conditions.size

@@ -3,17 +3,28 @@
 // A case's *aim* has the value of each condition that it evaluates, and the usual value, if there
 // is one, of each that it skips. Changing skipped conditions can't spoil a pair.
 
-import ./budget { Budget, OutOfSteps }
-import ./circuit { Wire }
-import ./completion { ask, try_flips }
-import ./diagram { Diagram }
-import ./setting { Setting }
+import ./budget { Budget, OutOfSteps, is_charged, is_drawn_on }
+import ./circuit { Wire, all_hold }
+import ./completion { allows, are_positions, ask, try_flips }
+import ./diagram { Diagram, same_reads_same_route }
+import ./setting { Setting, run_is_of_case }
 
 pub fn aim_of(diagram: Diagram, usual: [Bool?], values: [Bool]) -> List<Bool?> {
   require usual.size == values.size == diagram.condition_count
+  claim result.size == values.size
+  claim every other: List<Bool> {
+    if is_as_close(result, other, values) { diagram.runs_alike(values, other) }
+  }
 
   seen = diagram.trace(values).seen
-  List.filled_by(values.size, at => seen[at] else usual[at])
+  aim = List.filled_by(values.size, at => seen[at] else usual[at])
+  prove every other: List<Bool> {
+    if is_as_close(aim, other, values) { diagram.runs_alike(values, other) }
+  } by {
+    same_reads_same_route(diagram.branches, diagram.entry, values, other)
+  }
+
+  aim
 }
 
 // Returns the case that meets the whole aim, and has these values where there's none.
@@ -36,9 +47,16 @@ pub fn approach(
   is_possible: fn([Bool]) -> Bool,
 ) fails OutOfSteps {
   require aim.size == values.size
+  claim terminates
+  claim before completion.ask(_, asked) { asked.size == aim.size }
+  claim is_charged(old budget, budget) and (succeeds or budget.left == 0)
+  claim is_as_close(aim, values, old values)
+  claim if allows(is_possible, old values) { allows(is_possible, values) }
 
   loop {
     decreases budget.left
+    invariant is_charged(old budget, budget) and is_as_close(aim, values, old values)
+    invariant if allows(is_possible, old values) { allows(is_possible, values) }
 
     wanted = ideal(aim, values)
     if wanted == values { return }
@@ -72,14 +90,23 @@ fn find_closer(
   is_possible: fn([Bool]) -> Bool,
 ) -> List<Bool>? fails OutOfSteps {
   require aim.size == values.size
+  claim before completion.ask(_, asked) { asked.size == aim.size }
+  claim is_charged(old budget, budget) and (succeeds or budget.left == 0)
+  claim if succeeds and result is some(closer) {
+    is_as_close(aim, closer, values) and allows(is_possible, closer)
+  }
 
-  open = List<Size>.filled_by(values.size, at => at).filter(at => aim[at] != values[at])
+  open = open_before(values.size, aim, values)
   for count in 0..open.size {
+    invariant is_charged(old budget, budget)
+
     for missed in open {
+      invariant is_charged(old budget, budget)
+
       if aim[missed] is none { continue }
 
       // A case that gains several usual values is only tried for the last of them.
-      others = open.filter(at => at < missed or aim[at] is none)
+      others = open_before(missed, aim, values)
       if count > others.size { continue }
 
       var closer = copy values
@@ -91,6 +118,22 @@ fn find_closer(
   none
 }
 
+// Returns the conditions that have no aim, and those before `end` that miss theirs.
+fn open_before(end: Size, aim: [Bool?], values: [Bool]) -> List<Size> {
+  require aim.size == values.size
+  claim are_positions(result, values.size)
+  claim every at in result { at < values.size and aim[at] != values[at] }
+
+  var open = List<Size>()
+  for at, aimed in aim {
+    invariant are_positions(open, at) and every done in open { aim[done] != values[done] }
+
+    if aimed is none or (at < end and aimed != values[at]) { open.push(at) }
+  }
+
+  open
+}
+
 // Moves a case that the facts allow toward its aim, until they allow no closer one.
 pub fn approach_with_facts<C: Key + Copy + Owned>(
   aim: [Bool?],
@@ -100,9 +143,15 @@ pub fn approach_with_facts<C: Key + Copy + Owned>(
   edit budget: Budget,
 ) fails OutOfSteps {
   require aim.size == values.size == setting.compiled.conditions.size
+  claim terminates
+  claim is_drawn_on(old budget, budget) and (succeeds or budget.left == 0)
+  claim is_as_close(aim, values, old values)
+  claim if setting.has_case(old values) { setting.has_case(values) }
 
   while ideal(aim, values) != values {
     decreases budget.left
+    invariant is_drawn_on(old budget, budget) and is_as_close(aim, values, old values)
+    invariant if setting.has_case(old values) { setting.has_case(values) }
 
     values = find_closer_with_facts(aim, values, setting, example, edit budget) else return
   }
@@ -117,17 +166,36 @@ fn find_closer_with_facts<C: Key + Copy + Owned>(
   edit budget: Budget,
 ) -> List<Bool>? fails OutOfSteps {
   require aim.size == values.size == setting.compiled.conditions.size
+  claim is_drawn_on(old budget, budget)
+  claim if succeeds { budget.left < old budget.left } else { budget.left == 0 }
+  claim if succeeds and result is some(closer) {
+    is_as_close(aim, closer, values) and setting.has_case(closer)
+  }
 
-  var met = List<Wire>(), missed = List<Wire>()
+  var wanted: List<Wire> = [setting.facts_hold], missed = List<Wire>()
   for at, aimed in aim {
+    invariant setting.circuit.has_all(wanted) and setting.circuit.has_all(missed)
+    invariant every run: List<Bool> {
+      all_hold(wanted, run)
+        == (setting.facts_hold.holds(run) and every done in 0..at {
+          aim[done] != values[done] or (run.get(done) == true) == values[done]
+        })
+    }
+
     value = aimed else continue
     wire = Wire { variable: at, value }
-    if value == values[at] { met.push(wire) } else { missed.push(wire) }
+    if value == values[at] { wanted.push(wire) } else { missed.push(wire) }
   }
 
   var circuit = copy setting.circuit
-  gains = circuit.any_of(missed)
-  guide = setting.guide(ideal(aim, values), example)
-  run = try circuit.find_run(met + [gains, setting.facts_hold], guide, edit budget)
+  wanted.push(circuit.any_of(missed))
+  run = try circuit.find_run(wanted, setting.guide(ideal(aim, values), example), edit budget)
+  proof run_is_of_case(setting, run)
   copy run[..values.size]
+}
+
+// Whether `other` meets all of the aim that `values` does.
+pub spec fn is_as_close(aim: [Bool?], other: [Bool], values: [Bool]) -> Bool {
+  aim.size == other.size == values.size
+    and every at, aimed in aim { aimed != values[at] or aimed == other[at] }
 }

@@ -23,3 +23,15 @@ proof fn traces_show_pair(
   claim are_partners(diagram, condition, one, other)
     == differ_only_in(one_trace, other_trace, condition)
 }
+
+// Changing the conditions that a case skips doesn't change what it's a pair with.
+pub proof fn alike_cases_gain_pair(
+  record: Ledger,
+  condition: Int,
+  before: [List<Bool>],
+  after: [List<Bool>],
+) {
+  require record.gains_pair(condition, before), before.size == after.size
+  require every at in 0..before.size { record.diagram.runs_alike(before[at], after[at]) }
+  claim record.gains_pair(condition, after)
+}
