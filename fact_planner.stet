@@ -22,6 +22,8 @@ pub fn plan_with_facts<C: Key + Copy + Owned>(
     result.keeps_to_facts(setting)
   }
 
+  claim result.usual == usual and result.is_most_usual_from(old record.cases.size, setting)
+
   count = record.diagram.condition_count
   pairing = Pairing.new(setting)
   var planner = Planner.new(record, usual, budget)
@@ -30,6 +32,7 @@ pub fn plan_with_facts<C: Key + Copy + Owned>(
   while planner.steps_left > 0 and not planner.is_all_settled() {
     decreases planner.steps_left
     invariant planner.follows(start) and length > 0
+    invariant planner.is_most_usual_from(start.record.cases.size, setting)
     invariant if start.keeps_to_facts(setting) { planner.keeps_to_facts(setting) }
 
     spec before = planner
@@ -39,6 +42,7 @@ pub fn plan_with_facts<C: Key + Copy + Owned>(
 
     for target in 0..count {
       invariant planner.follows(start) and planner.steps_left <= before.steps_left
+      invariant planner.is_most_usual_from(start.record.cases.size, setting)
       invariant if start.keeps_to_facts(setting) { planner.keeps_to_facts(setting) }
       invariant planner.steps_left < before.steps_left
         or (identical(planner, before) and every done in 0..target { planner.is_settled(done) })
@@ -91,6 +95,7 @@ fn Planner.seek_pair<C: Key + Copy + Owned>(
   proved require pairing.is_for(setting) and @record.diagram == setting.compiled.diagram
   claim @follows(old self) and @steps_left < old @steps_left
   claim if (old self).keeps_to_facts(setting) { @keeps_to_facts(setting) }
+  claim @is_most_usual_from(old @record.cases.size, setting)
 
   var budget = Budget.new(min(steps, @steps_left))
   answer = @find_allowed_cases(setting, pairing, example, target, edit budget) catch _ {
@@ -121,7 +126,7 @@ fn Planner.find_allowed_cases<C: Key + Copy + Owned>(
   claim if succeeds {
     match result {
       some(cases) => @record.gains_pair(target, cases)
-        and every case in cases { setting.has_case(case) }
+        and every case in cases { setting.has_case(case) and @is_most_usual(case, setting) }
       none => has_no_allowed_pair(setting, target)
     }
   }
@@ -135,6 +140,7 @@ fn Planner.find_allowed_cases<C: Key + Copy + Owned>(
   spec before = budget
   for at, edit case in cases {
     invariant is_drawn_on(before, budget)
+    invariant every done in 0..at { @is_most_usual(cases[done], setting) }
     invariant cases.size == lacking.size and every done in 0..at {
       @record.diagram.runs_alike(lacking[done], cases[done]) and setting.has_case(cases[done])
     }
@@ -154,4 +160,20 @@ pub spec fn Planner.keeps_to_facts<C: Key + Copy + Owned>(self, setting: Setting
     and every target, is_pairless in @is_pairless {
       if is_pairless { has_no_allowed_pair(setting, target) }
     }
+}
+
+pub spec fn Planner.is_most_usual<C: Key + Copy + Owned>(
+  self,
+  case: [Bool],
+  setting: Setting<C>,
+) -> Bool {
+  is_closest(aims(@record.diagram, @usual, case), case, setting)
+}
+
+pub spec fn Planner.is_most_usual_from<C: Key + Copy + Owned>(
+  self,
+  first: Int,
+  setting: Setting<C>,
+) -> Bool {
+  every at, case in @record.cases { at < first or @is_most_usual(case, setting) }
 }

@@ -20,6 +20,7 @@ import ./redundancies
 import ./rules
 import ./search { has_no_pair }
 import ./setting { Setting }
+import ./usual { aims, is_closer, is_closest, is_ideal_if_possible }
 import ./completion
 
 part terms, proofs/mcdc
@@ -88,6 +89,7 @@ pub fn generate<C: Key + Copy + Owned>(
   claim result.is_feasible(rule, is_possible) and result.misses_no_pair(rule, is_possible)
   claim result.steps == steps_taken()
   claim result.cases.size <= 2 * result.verdicts.size
+  claim result.is_usual_from(0, rule, usual, is_possible)
 
   compiled = compile(rule)
   finish(rule, compiled, Ledger.new(compiled.diagram), is_possible, budget, usual)
@@ -117,6 +119,8 @@ pub fn extend<C: Key + Copy + Owned>(
   claim if succeeds {
     result.begins_with(rule, cases) and result.cases.size <= cases.size + 2 * result.verdicts.size
   }
+
+  claim if succeeds { result.is_usual_from(cases.size, rule, usual, is_possible) }
 
   compiled = compile(rule)
   finish(rule, compiled, ledger_of(compiled, cases, is_possible), is_possible, budget, usual)
@@ -149,6 +153,7 @@ pub fn generate_with_facts<C: Key + Copy + Owned>(
     and result.keeps_to(budget)
   claim are_allowed(rule, result.cases, facts) and result.misses_no_allowed_pair(rule, facts)
   claim result.cases.size <= 2 * result.verdicts.size
+  claim result.is_most_usual_from(0, rule, usual, facts)
 
   setting = Setting.new(rule, facts)
   finish_with_facts(setting, Ledger.new(setting.compiled.diagram), none, Budget.new(budget), usual)
@@ -176,6 +181,8 @@ pub fn extend_with_facts<C: Key + Copy + Owned>(
   claim if succeeds {
     result.begins_with(rule, cases) and result.cases.size <= cases.size + 2 * result.verdicts.size
   }
+
+  claim if succeeds { result.is_most_usual_from(cases.size, rule, usual, facts) }
 
   setting = Setting.new(rule, facts)
   var example: List<Bool>? = none, steps = Budget.new(budget)
@@ -332,6 +339,9 @@ fn finish<C: Key + Copy + Owned>(
     result.is_feasible(rule, is_possible) and result.misses_no_pair(rule, is_possible)
   }
 
+  claim result.is_usual_from(old record.cases.size, rule, usual, is_possible)
+
+  spec given_count = record.cases.size
   planned = plan(
     record,
     compiled.look_up(usual),
@@ -350,7 +360,14 @@ fn finish<C: Key + Copy + Owned>(
     no_pair_carries_over(compiled, rule, number, is_possible)
   }
 
-  suite_of(rule, compiled, planned)
+  suite = suite_of(rule, compiled, planned)
+  prove every position, case in suite.cases {
+    if position >= given_count { is_usual(rule, usual, case, is_possible) }
+  } by {
+    usual_carries_over(compiled, rule, usual, case, is_possible)
+  }
+
+  suite
 }
 
 fn finish_with_facts<C: Key + Copy + Owned>(
@@ -374,6 +391,9 @@ fn finish_with_facts<C: Key + Copy + Owned>(
     numbered(conditions, result.cases[position]) == values
   }
 
+  claim result.is_most_usual_from(old record.cases.size, rule, usual, setting.facts)
+
+  spec given_count = record.cases.size
   planned = plan_with_facts(record, setting.compiled.look_up(usual), setting, example, budget)
   prove every number, condition in conditions {
     if has_no_allowed_pair(setting, number) { is_pairless_under(rule, condition, setting.facts) }
@@ -381,7 +401,14 @@ fn finish_with_facts<C: Key + Copy + Owned>(
     no_allowed_pair_carries_over(setting, number)
   }
 
-  suite_of(setting.rule, setting.compiled, planned)
+  suite = suite_of(setting.rule, setting.compiled, planned)
+  prove every position, case in suite.cases {
+    if position >= given_count { is_most_usual(rule, usual, case, setting.facts) }
+  } by {
+    most_usual_carries_over(setting, usual, case)
+  }
+
+  suite
 }
 
 // Puts the planner's cases and answers in the user's terms. The rule is only here for the claims.

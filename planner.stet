@@ -11,7 +11,7 @@ import ./ledger { Ledger, alike_cases_gain_pair }
 import ./pairing { Pairing, has_no_allowed_pair }
 import ./search { find_pair, has_no_pair, is_found }
 import ./setting { Setting }
-import ./usual { aim_of, approach, approach_with_facts }
+import ./usual { aim_of, aims, approach, approach_with_facts, is_closest, is_ideal_if_possible }
 
 part fact_planner
 
@@ -21,7 +21,7 @@ pub type Planner {
   pub readonly steps: Size,
   pub readonly steps_left: Size,
   // The value that each condition should have where it's skipped, if there is one.
-  usual: List<Bool?>,
+  pub readonly usual: List<Bool?>,
   completer: Completer,
   // The seed is fixed, so the same call always gives the same suite.
   rng: random.Rng = random.new(0),
@@ -64,15 +64,20 @@ pub fn plan(
     result.is_sound(is_possible)
   }
 
+  claim result.usual == usual and result.is_usual_from(old record.cases.size, is_possible)
+
   count = record.diagram.condition_count
+  spec given_count = record.cases.size
   var planner = Planner.new(record, usual, Budget.new(steps)), scale = 1
   while planner.steps_left > 0 and not planner.is_all_settled() {
     decreases planner.steps_left
     invariant planner.steps_left == steps - steps_taken()
+    invariant planner.is_usual_from(given_count, is_possible)
 
     spec before = planner
     for target in 0..count {
       invariant planner.steps_left == steps - steps_taken()
+      invariant planner.is_usual_from(given_count, is_possible)
       invariant planner.steps_left < before.steps_left
         or (identical(planner, before) and every done in 0..target { planner.is_settled(done) })
 
@@ -97,6 +102,7 @@ fn Planner.take_turn(edit self, target: Size, scale: Int, is_possible: fn([Bool]
   claim @follows(old self) and @steps_left < old @steps_left
   claim @steps_left == old @steps_left - steps_taken()
   claim if (old self).is_sound(is_possible) { @is_sound(is_possible) }
+  claim @is_usual_from(old @record.cases.size, is_possible)
 
   // This is enough for any rule with no repeats and nothing impossible, apart from usual values.
   first_turn = 2 * @record.diagram.condition_count + 3
@@ -138,6 +144,7 @@ fn Planner.attempt(
   claim @follows(old self) and @steps_left < old @steps_left
   claim @steps_left == old @steps_left - steps_taken()
   claim if (old self).is_sound(is_possible) { @is_sound(is_possible) }
+  claim @is_usual_from(old @record.cases.size, is_possible)
 
   var budget = Budget.new(min(steps, @steps_left))
   answer = @find_cases(target, guide, edit budget, is_possible) catch _ {
@@ -166,6 +173,10 @@ fn Planner.find_cases(
   claim if succeeds { budget.left < old budget.left } else { budget.left == 0 }
   claim if (old @completer).agrees_with(is_possible) { @completer.agrees_with(is_possible) }
   claim if succeeds and result is some(cases) { @record.gains_pair(target, cases) }
+  claim if succeeds and result is some(cases) {
+    every case in cases { @is_usual(case, is_possible) }
+  }
+
   claim if succeeds and (old @completer).agrees_with(is_possible) {
     match result {
       some(cases) => every case in cases { allows(is_possible, case) }
@@ -181,6 +192,7 @@ fn Planner.find_cases(
   spec before = budget
   for at, edit case in cases {
     invariant is_charged(old budget, budget) and budget.left <= before.left
+    invariant every done in 0..at { @is_usual(cases[done], is_possible) }
     invariant cases.size == lacking.size
       and every done in 0..at { @record.diagram.runs_alike(lacking[done], cases[done]) }
     invariant every done in 0..at {
@@ -260,11 +272,20 @@ pub spec fn Planner.is_sound(self, is_possible: fn([Bool]) -> Bool) -> Bool {
     }
 }
 
+pub spec fn Planner.is_usual(self, case: [Bool], is_possible: fn([Bool]) -> Bool) -> Bool {
+  is_ideal_if_possible(aims(@record.diagram, @usual, case), case, is_possible)
+}
+
+pub spec fn Planner.is_usual_from(self, first: Int, is_possible: fn([Bool]) -> Bool) -> Bool {
+  every at, case in @record.cases { at < first or @is_usual(case, is_possible) }
+}
+
 // Since `earlier`, no case or answer has been lost, no more than two cases have been added for each
 // new pair, and no steps have been gained.
 spec fn Planner.follows(self, earlier: Planner) -> Bool {
   @record.extends(earlier.record)
     and @record.most_cases() <= earlier.record.most_cases()
+    and @usual == earlier.usual
     and @steps == earlier.steps
     and @steps_left <= earlier.steps_left
     and every target in 0..@is_pairless.size {

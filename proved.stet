@@ -16,12 +16,17 @@ import ./wiring
 pub type Entries = List<MapEntry<Int, Bool>>
 
 // The coverage check accepts a generated suite, and credits just the conditions that have a pair.
-pub fn generated_suite_passes(rule: Rule<Int>, possible: [Entries], budget: Size) -> Bool {
+pub fn generated_suite_passes(
+  rule: Rule<Int>,
+  possible: [Entries],
+  budget: Size,
+  usual: Map<Int, Bool>,
+) -> Bool {
   claim succeeds and result
   claim terminates
   claim never panics except ["deep recursion", mcdc.ask_numbered]
 
-  suite = mcdc.generate(rule, case => possible.has(case.entry_list()), budget)
+  suite = mcdc.generate(rule, case => possible.has(case.entry_list()), budget, usual)
   report = mcdc.coverage(rule, suite.cases, case => possible.has(case.entry_list()))
   suite.verdicts.all((condition, verdict) => (verdict is :pair(_)) == report.pairs.has(condition))
 }
@@ -31,11 +36,12 @@ pub fn extend_for_any(
   cases: [Case<Int>],
   possible: [Entries],
   budget: Size,
+  usual: Map<Int, Bool>,
 ) -> Suite<Int> {
   claim terminates
   claim never panics except ["deep recursion", mcdc.ask_numbered]
 
-  mcdc.extend(rule, cases, case => possible.has(case.entry_list()), budget)
+  mcdc.extend(rule, cases, case => possible.has(case.entry_list()), budget, usual)
 }
 
 pub fn coverage_for_any(rule: Rule<Int>, cases: [Case<Int>], possible: [Entries]) -> Coverage<Int> {
@@ -51,13 +57,14 @@ pub fn suite_from_facts_passes(
   rule: Rule<Int>,
   facts: [Fact<Int>],
   budget: Size,
+  usual: Map<Int, Bool>,
   checking_budget: Size,
 ) -> Bool {
   claim succeeds and result
   claim terminates
   claim never panics except ["deep recursion", solver.Solver.solution, wiring.Inputs.number]
 
-  suite = mcdc.generate_with_facts(rule, facts, budget)
+  suite = mcdc.generate_with_facts(rule, facts, budget, usual)
   report = mcdc.coverage_with_facts(
     rule, suite.cases, facts, checking_budget,
   ) catch mcdc.UndecidedCase(_) {
@@ -72,11 +79,12 @@ pub fn extend_for_any_facts(
   cases: [Case<Int>],
   facts: [Fact<Int>],
   budget: Size,
+  usual: Map<Int, Bool>,
 ) -> Suite<Int> {
   claim terminates
   claim never panics except ["deep recursion", solver.Solver.solution, wiring.Inputs.number]
 
-  mcdc.extend_with_facts(rule, cases, facts, budget)
+  mcdc.extend_with_facts(rule, cases, facts, budget, usual)
 }
 
 pub fn redundancy_for_any_facts(
@@ -88,4 +96,49 @@ pub fn redundancy_for_any_facts(
   claim never panics except ["deep recursion", solver.Solver.solution, wiring.Inputs.number]
 
   mcdc.redundancy(rule, facts, budget)
+}
+
+// Usual values never turn a pair into "no pair", or the other way, whatever the two budgets are.
+pub fn usual_values_keep_verdicts(
+  rule: Rule<Int>,
+  possible: [Entries],
+  budgets: (Size, Size),
+  usual: Map<Int, Bool>,
+) -> Bool {
+  claim result
+
+  both_agree(rule, case => possible.has(case.entry_list()), budgets, usual)
+}
+
+fn both_agree(
+  rule: Rule<Int>,
+  is_possible: fn(Case<Int>) -> Bool,
+  budgets: (Size, Size),
+  usual: Map<Int, Bool>,
+) -> Bool {
+  claim result
+
+  plain = mcdc.generate(rule, is_possible, budgets.0)
+  agree(plain, mcdc.generate(rule, is_possible, budgets.1, usual))
+}
+
+pub fn usual_values_keep_verdicts_with_facts(
+  rule: Rule<Int>,
+  facts: [Fact<Int>],
+  budgets: (Size, Size),
+  usual: Map<Int, Bool>,
+) -> Bool {
+  claim result
+
+  plain = mcdc.generate_with_facts(rule, facts, budgets.0)
+  agree(plain, mcdc.generate_with_facts(rule, facts, budgets.1, usual))
+}
+
+// Whether each condition that both suites decide has a pair in both, or in neither.
+fn agree(one: Suite<Int>, other: Suite<Int>) -> Bool {
+  one.verdicts.all((condition, verdict) => match verdict {
+    :pair(_) => other.verdicts.get(condition) is some(:pair(_) | :undecided)
+    :no_pair => other.verdicts.get(condition) is some(:no_pair | :undecided)
+    :undecided => true
+  })
 }

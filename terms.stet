@@ -209,3 +209,87 @@ pub spec fn is_first_refused<C: Key + Copy + Owned>(
     and not is_allowed(conditions, cases[position], facts)
     and (bad is :impossible(_)) == every condition in conditions { cases[position].has(condition) }
 }
+
+// The terms for usual values.
+
+// In each case from `first` on, every skipped condition has its usual value, unless giving them all
+// theirs would make the case impossible.
+pub spec fn Suite.is_usual_from<C: Key + Copy + Owned>(
+  self,
+  first: Int,
+  rule: Rule<C>,
+  usual: Map<C, Bool>,
+  is_possible: fn(Case<C>) -> Bool,
+) -> Bool {
+  every position, case in @cases { position < first or is_usual(rule, usual, case, is_possible) }
+}
+
+pub spec fn is_usual<C: Key + Copy + Owned>(
+  rule: Rule<C>,
+  usual: Map<C, Bool>,
+  case: Case<C>,
+  is_possible: fn(Case<C>) -> Bool,
+) -> Bool {
+  every other: Case<C> {
+    if is_possible_case(rule.conditions(), other, is_possible)
+        and is_reset(rule, usual, case, other) {
+      every condition in rule.conditions() { other.get(condition) == case.get(condition) }
+    }
+  }
+}
+
+// Whether `other` is the case, with each skipped condition that has a usual value set to that.
+pub spec fn is_reset<C: Key + Copy + Owned>(
+  rule: Rule<C>,
+  usual: Map<C, Bool>,
+  case: Case<C>,
+  other: Case<C>,
+) -> Bool {
+  every condition in rule.conditions() {
+    other.get(condition)
+      == if usual.has(condition) and not rule.evaluates(case, condition) {
+        usual.get(condition)
+      } else {
+        case.get(condition)
+      }
+  }
+}
+
+// The facts allow nothing that's more usual than a case from `first` on.
+pub spec fn Suite.is_most_usual_from<C: Key + Copy + Owned>(
+  self,
+  first: Int,
+  rule: Rule<C>,
+  usual: Map<C, Bool>,
+  facts: [Fact<C>],
+) -> Bool {
+  every position, case in @cases { position < first or is_most_usual(rule, usual, case, facts) }
+}
+
+pub spec fn is_most_usual<C: Key + Copy + Owned>(
+  rule: Rule<C>,
+  usual: Map<C, Bool>,
+  case: Case<C>,
+  facts: [Fact<C>],
+) -> Bool {
+  every other: Case<C> {
+    if is_allowed(rule.conditions(), other, facts) { not is_more_usual(rule, usual, case, other) }
+  }
+}
+
+// Whether `other` keeps each of the case's values that's evaluated or usual, and gains a usual one.
+pub spec fn is_more_usual<C: Key + Copy + Owned>(
+  rule: Rule<C>,
+  usual: Map<C, Bool>,
+  case: Case<C>,
+  other: Case<C>,
+) -> Bool {
+  (every condition in rule.conditions() {
+    if rule.evaluates(case, condition) or case.get(condition) == usual.get(condition) {
+      other.get(condition) == case.get(condition)
+    }
+  })
+    and any condition in rule.conditions() {
+      other.get(condition) == usual.get(condition) and case.get(condition) != usual.get(condition)
+    }
+}

@@ -5,15 +5,21 @@
 
 import ./budget { Budget, OutOfSteps, is_charged, is_drawn_on }
 import ./circuit { Wire, all_hold }
+import ./compiler { numbered }
 import ./completion { allows, are_positions, ask, try_flips }
 import ./diagram { Diagram, same_reads_same_route }
+import ./facts { all_are_true }
+import ./rules { Case }
 import ./setting { Setting, run_is_of_case }
+import ./wiring { first_values_are_carried }
 
 pub fn aim_of(diagram: Diagram, usual: [Bool?], values: [Bool]) -> List<Bool?> {
   require usual.size == values.size == diagram.condition_count
   claim result.size == values.size
   claim every other: List<Bool> {
-    if is_as_close(result, other, values) { diagram.runs_alike(values, other) }
+    if is_as_close(result, other, values) {
+      diagram.runs_alike(values, other) and result == aims(diagram, usual, other)
+    }
   }
 
   seen = diagram.trace(values).seen
@@ -52,6 +58,7 @@ pub fn approach(
   claim is_charged(old budget, budget) and (succeeds or budget.left == 0)
   claim is_as_close(aim, values, old values)
   claim if allows(is_possible, old values) { allows(is_possible, values) }
+  claim if succeeds { is_ideal_if_possible(aim, values, is_possible) }
 
   loop {
     decreases budget.left
@@ -147,6 +154,7 @@ pub fn approach_with_facts<C: Key + Copy + Owned>(
   claim is_drawn_on(old budget, budget) and (succeeds or budget.left == 0)
   claim is_as_close(aim, values, old values)
   claim if setting.has_case(old values) { setting.has_case(values) }
+  claim if succeeds { is_closest(aim, values, setting) }
 
   while ideal(aim, values) != values {
     decreases budget.left
@@ -172,6 +180,8 @@ fn find_closer_with_facts<C: Key + Copy + Owned>(
     is_as_close(aim, closer, values) and setting.has_case(closer)
   }
 
+  claim if succeeds and result is none { is_closest(aim, values, setting) }
+
   var wanted: List<Wire> = [setting.facts_hold], missed = List<Wire>()
   for at, aimed in aim {
     invariant setting.circuit.has_all(wanted) and setting.circuit.has_all(missed)
@@ -182,6 +192,14 @@ fn find_closer_with_facts<C: Key + Copy + Owned>(
         })
     }
 
+    invariant every run: List<Bool> {
+      every done in 0..at {
+        if aim[done] == (run.get(done) == true) and aim[done] != values[done] {
+          any wire in missed { wire.holds(run) }
+        }
+      }
+    }
+
     value = aimed else continue
     wire = Wire { variable: at, value }
     if value == values[at] { wanted.push(wire) } else { missed.push(wire) }
@@ -189,7 +207,20 @@ fn find_closer_with_facts<C: Key + Copy + Owned>(
 
   var circuit = copy setting.circuit
   wanted.push(circuit.any_of(missed))
-  run = try circuit.find_run(wanted, setting.guide(ideal(aim, values), example), edit budget)
+  run = circuit.find_run(wanted, setting.guide(ideal(aim, values), example), edit budget) else {
+    prove every whole: Case<C> {
+      if all_are_true(setting.facts, whole) {
+        not is_closer(aim, numbered(setting.compiled.conditions, whole), values)
+      }
+    } by {
+      spec other = setting.run_on(circuit, whole)
+      first_values_are_carried(setting.inputs(), setting.compiled.conditions, other, whole)
+      prove not all_hold(wanted, other)
+    }
+
+    return none
+  }
+
   proof run_is_of_case(setting, run)
   copy run[..values.size]
 }
@@ -198,4 +229,47 @@ fn find_closer_with_facts<C: Key + Copy + Owned>(
 pub spec fn is_as_close(aim: [Bool?], other: [Bool], values: [Bool]) -> Bool {
   aim.size == other.size == values.size
     and every at, aimed in aim { aimed != values[at] or aimed == other[at] }
+}
+
+// The same, and it meets more.
+pub spec fn is_closer(aim: [Bool?], other: [Bool], values: [Bool]) -> Bool {
+  is_as_close(aim, other, values)
+    and any at, aimed in aim { aimed == other[at] and aimed != values[at] }
+}
+
+pub spec fn aims(diagram: Diagram, usual: [Bool?], values: [Bool]) -> [Bool?] {
+  range_list(0, values.size).map(at => if diagram.evaluates(values, at) {
+    values.get(at)
+  } else if at < usual.size {
+    usual[at]
+  } else {
+    none
+  })
+}
+
+// The case meets its whole aim, unless making it do so would make it impossible.
+pub spec fn is_ideal_if_possible(
+  aim: [Bool?],
+  values: [Bool],
+  is_possible: fn([Bool]) -> Bool,
+) -> Bool {
+  aim.size == values.size and every other: List<Bool> {
+    if other.size == values.size
+        and (every at, aimed in aim { other[at] == (aimed else values[at]) }) {
+      other == values or not allows(is_possible, other)
+    }
+  }
+}
+
+// The facts allow no closer case.
+pub spec fn is_closest<C: Key + Copy + Owned>(
+  aim: [Bool?],
+  values: [Bool],
+  setting: Setting<C>,
+) -> Bool {
+  every whole: Case<C> {
+    if all_are_true(setting.facts, whole) {
+      not is_closer(aim, numbered(setting.compiled.conditions, whole), values)
+    }
+  }
 }

@@ -83,3 +83,68 @@ proof fn no_allowed_pair_carries_over<C: Key + Copy + Owned>(setting: Setting<C>
     pairs_agree(setting.compiled, setting.rule, number, yes, no)
   }
 }
+
+proof fn aims_agree<C: Key + Copy + Owned>(
+  compiled: Compiled<C>,
+  rule: Rule<C>,
+  usual: Map<C, Bool>,
+  case: Case<C>,
+) {
+  require compiled.stands_for(rule), compiled.is_complete(case)
+
+  spec aim = aims(compiled.diagram, compiled.look_up(usual), numbered(compiled.conditions, case))
+  claim aim.size == compiled.conditions.size and every number, condition in compiled.conditions {
+    aim[number]
+      == if rule.evaluates(case, condition) { case.get(condition) } else { usual.get(condition) }
+  }
+}
+
+proof fn usual_carries_over<C: Key + Copy + Owned>(
+  compiled: Compiled<C>,
+  rule: Rule<C>,
+  usual: Map<C, Bool>,
+  case: Case<C>,
+  is_possible: fn(Case<C>) -> Bool,
+) {
+  spec own = numbered(compiled.conditions, case)
+
+  require compiled.stands_for(rule),
+    compiled.conditions == rule.conditions(),
+    compiled.is_complete(case)
+  require is_ideal_if_possible(
+    aims(compiled.diagram, compiled.look_up(usual), own),
+    own,
+    values => ask_numbered(is_possible, compiled, values),
+  )
+
+  claim is_usual(rule, usual, case, is_possible)
+
+  aims_agree(compiled, rule, usual, case)
+  prove every other: Case<C> {
+    if is_possible_case(rule.conditions(), other, is_possible)
+        and is_reset(rule, usual, case, other) {
+      numbered(compiled.conditions, other) == own
+    }
+  }
+}
+
+proof fn most_usual_carries_over<C: Key + Copy + Owned>(
+  setting: Setting<C>,
+  usual: Map<C, Bool>,
+  case: Case<C>,
+) {
+  spec compiled = setting.compiled
+  spec own = numbered(compiled.conditions, case)
+  spec aim = aims(compiled.diagram, compiled.look_up(usual), own)
+
+  require compiled.is_complete(case), is_closest(aim, own, setting)
+
+  claim is_most_usual(setting.rule, usual, case, setting.facts)
+
+  aims_agree(compiled, setting.rule, usual, case)
+  prove every other: Case<C> {
+    if compiled.is_complete(other) and is_more_usual(setting.rule, usual, case, other) {
+      is_closer(aim, numbered(compiled.conditions, other), own)
+    }
+  }
+}
