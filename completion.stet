@@ -115,9 +115,63 @@ fn complete(
   none
 }
 
+// Returns a possible case that meets all of the aim that `values` does and more, or none if there
+// isn't one. An aim has the value that's wanted for each condition, if any is. Cases nearest to
+// `values` are tried first.
+pub fn find_closer(
+  aim: [Bool?],
+  values: [Bool],
+  edit budget: Budget,
+  is_possible: fn([Bool]) -> Bool,
+) -> List<Bool>? fails OutOfSteps {
+  require aim.size == values.size
+  claim before ask(_, asked) { asked.size == aim.size }
+  claim is_charged(old budget, budget) and (succeeds or budget.left == 0)
+  claim if succeeds and result is some(closer) {
+    is_as_close(aim, closer, values) and allows(is_possible, closer)
+  }
+
+  open = open_before(values.size, aim, values)
+  for count in 0..open.size {
+    invariant is_charged(old budget, budget)
+
+    for missed in open {
+      invariant is_charged(old budget, budget)
+
+      if aim[missed] is none { continue }
+
+      // A case that gains several usual values is only tried for the last of them.
+      others = open_before(missed, aim, values)
+      if count > others.size { continue }
+
+      var closer = copy values
+      closer[missed] = not values[missed]
+      if try_flips(edit closer, others, count, edit budget, is_possible) { return closer }
+    }
+  }
+
+  none
+}
+
+// Returns the conditions that have no aim, and those before `end` that miss theirs.
+fn open_before(end: Size, aim: [Bool?], values: [Bool]) -> List<Size> {
+  require aim.size == values.size
+  claim are_positions(result, values.size)
+  claim every at in result { at < values.size and aim[at] != values[at] }
+
+  var open = List<Size>()
+  for at, aimed in aim {
+    invariant are_positions(open, at) and every done in open { aim[done] != values[done] }
+
+    if aimed is none or (at < end and aimed != values[at]) { open.push(at) }
+  }
+
+  open
+}
+
 // Tries each way to flip exactly `count` of the free conditions. It stops at the first possible
 // case, and leaves that in `values`. If there's none, it puts the values back.
-pub fn try_flips(
+fn try_flips(
   edit values: List<Bool>,
   free: [Size],
   count: Size,
@@ -178,6 +232,12 @@ pub spec fn fits(seen: [Bool?], values: [Bool]) -> Bool {
   values.size == seen.size and every at, value in seen { value is none or value == values[at] }
 }
 
+// Whether `other` meets all of the aim that `values` does.
+pub spec fn is_as_close(aim: [Bool?], other: [Bool], values: [Bool]) -> Bool {
+  aim.size == other.size == values.size
+    and every at, aimed in aim { aimed != values[at] or aimed == other[at] }
+}
+
 spec fn keeps_seen(seen: [Bool?], answer: List<Bool>?) -> Bool {
   if answer is some(values) { fits(seen, values) }
 }
@@ -202,7 +262,7 @@ pub spec fn Completer.agrees_with(self, is_possible: fn([Bool]) -> Bool) -> Bool
 }
 
 // Whether these are different positions below `size`, in rising order.
-pub spec fn are_positions(free: [Size], size: Int) -> Bool {
+spec fn are_positions(free: [Size], size: Int) -> Bool {
   every at, position in free {
     position < size and every earlier in 0..at { free[earlier] < position }
   }

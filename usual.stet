@@ -6,7 +6,7 @@
 import ./budget { Budget, OutOfSteps, is_charged, is_drawn_on }
 import ./circuit { Wire, all_hold }
 import ./compiler { numbered }
-import ./completion { allows, are_positions, ask, try_flips }
+import ./completion { allows, ask, find_closer, is_as_close }
 import ./diagram { Diagram, same_reads_same_route }
 import ./facts { all_are_true }
 import ./rules { Case }
@@ -86,59 +86,6 @@ pub fn approach(
     budget.pay_for(tries)
     values = closer else return
   }
-}
-
-// Returns a possible case that meets all of the aim that `values` does and more, or none if there
-// isn't one. Those nearest to `values` are tried first.
-fn find_closer(
-  aim: [Bool?],
-  values: [Bool],
-  edit budget: Budget,
-  is_possible: fn([Bool]) -> Bool,
-) -> List<Bool>? fails OutOfSteps {
-  require aim.size == values.size
-  claim before completion.ask(_, asked) { asked.size == aim.size }
-  claim is_charged(old budget, budget) and (succeeds or budget.left == 0)
-  claim if succeeds and result is some(closer) {
-    is_as_close(aim, closer, values) and allows(is_possible, closer)
-  }
-
-  open = open_before(values.size, aim, values)
-  for count in 0..open.size {
-    invariant is_charged(old budget, budget)
-
-    for missed in open {
-      invariant is_charged(old budget, budget)
-
-      if aim[missed] is none { continue }
-
-      // A case that gains several usual values is only tried for the last of them.
-      others = open_before(missed, aim, values)
-      if count > others.size { continue }
-
-      var closer = copy values
-      closer[missed] = not values[missed]
-      if try_flips(edit closer, others, count, edit budget, is_possible) { return closer }
-    }
-  }
-
-  none
-}
-
-// Returns the conditions that have no aim, and those before `end` that miss theirs.
-fn open_before(end: Size, aim: [Bool?], values: [Bool]) -> List<Size> {
-  require aim.size == values.size
-  claim are_positions(result, values.size)
-  claim every at in result { at < values.size and aim[at] != values[at] }
-
-  var open = List<Size>()
-  for at, aimed in aim {
-    invariant are_positions(open, at) and every done in open { aim[done] != values[done] }
-
-    if aimed is none or (at < end and aimed != values[at]) { open.push(at) }
-  }
-
-  open
 }
 
 // Moves a case that the facts allow toward its aim, until they allow no closer one.
@@ -225,13 +172,7 @@ fn find_closer_with_facts<C: Key + Copy + Owned>(
   copy run[..values.size]
 }
 
-// Whether `other` meets all of the aim that `values` does.
-pub spec fn is_as_close(aim: [Bool?], other: [Bool], values: [Bool]) -> Bool {
-  aim.size == other.size == values.size
-    and every at, aimed in aim { aimed != values[at] or aimed == other[at] }
-}
-
-// The same, and it meets more.
+// Whether `other` meets all of the aim that `values` does, and more.
 pub spec fn is_closer(aim: [Bool?], other: [Bool], values: [Bool]) -> Bool {
   is_as_close(aim, other, values)
     and any at, aimed in aim { aimed == other[at] and aimed != values[at] }
