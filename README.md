@@ -32,6 +32,12 @@ fn main() {
     })
   }
 
+  // Where a case skips one of these, it takes this value.
+  usual: Map<Clause, Bool> = Map.of_pairs([(:over_18, true), (:licensed, true)])
+  for case in mcdc.generate(is_eligible, is_possible, usual: usual).cases {
+    Console.print(case.map((clause, value) => "{clause.name}={value}").join(" "))
+  }
+
   for clause, need in mcdc.redundancy(is_eligible, ages).verdicts {
     Console.print(match need {
       :redundant(fixing) => "{clause.name} is redundant {fixing.name}"
@@ -47,6 +53,9 @@ This prints:
     over_25: cases 0 and 1
     over_18: no pair
     licensed: cases 0 and 2
+    over_25=true over_18=true licensed=true
+    over_25=false over_18=true licensed=true
+    over_25=true over_18=true licensed=false
     over_25 is needed
     over_18 is redundant as_true
     licensed is needed
@@ -59,17 +68,17 @@ A `Rule<C>` is built from `:condition(c)`, `:negated(rule)`, `:all_of(rules)` an
 
 | Call | What it returns |
 |-|-|
-| `generate(rule, is_possible, budget)` | A suite: its `cases`, the `verdicts` for the conditions, and the `steps` that were spent. A pair is two positions in `cases`. |
-| `extend(rule, cases, is_possible, budget)` | A suite that begins with your cases, and adds what they don't cover. |
+| `generate(rule, is_possible, budget, usual)` | A suite: its `cases`, the `verdicts` for the conditions, and the `steps` that were spent. A pair is two positions in `cases`. |
+| `extend(rule, cases, is_possible, budget, usual)` | A suite that begins with your cases, and adds what they don't cover. |
 | `coverage(rule, cases, is_possible)` | The `pairs` among your cases, and the conditions that are `uncovered`. |
-| `generate_with_facts(rule, facts, budget)` | The same as `generate`, with facts in place of the function. |
-| `extend_with_facts(rule, cases, facts, budget)` | The same as `extend`. |
+| `generate_with_facts(rule, facts, budget, usual)` | The same as `generate`, with facts in place of the function. |
+| `extend_with_facts(rule, cases, facts, budget, usual)` | The same as `extend`. |
 | `coverage_with_facts(rule, cases, facts, budget)` | The same as `coverage`. |
 | `redundancy(rule, facts, budget)` | The `verdicts` on which conditions can go, and the `steps` that were spent. |
 | `rule.evaluate(case)` | The `outcome`, and the conditions that were `evaluated`. |
 | `rule.conditions()` | Each condition once, in order of first appearance. |
 
-The budget is always optional.
+The budget and the usual values are always optional. To give usual values without a budget, write `usual:` before them.
 
 `extend` and `coverage` fail with `:incomplete(position)` if one of your cases lacks a condition of the rule, and with `:impossible(position)` if `is_possible` rejects one.
 
@@ -91,6 +100,17 @@ Facts may mention **outside conditions**, which the rule doesn't have, so one li
 `extend_with_facts` and `coverage_with_facts` fail on an incomplete or impossible case, as above. If there are outside conditions, checking your cases spends steps. If those run out, the call fails with `UndecidedCase { position }`.
 
 If the facts allow no case, `redundancy` fails with `Contradiction`. The other calls treat such facts as they do a function that rejects everything.
+
+## Usual values
+
+A case has a value for every condition, even one that short-circuiting skips. To leave those in their normal state, pass `usual`, a `Map<C, Bool>`. In each case that the call adds, a skipped condition then takes its usual value. So in "pedal or (obstacle and moving and not overridden)", where moving is usually true, the car is moving in the case that presses the pedal.
+
+- A condition is skipped if none of its appearances is evaluated. One that's evaluated takes whatever its pair needs.
+- A skipped condition with no usual value may take either. A usual value for a condition that the rule doesn't have is ignored, even if the facts mention it.
+- The cases that you give to `extend` keep their values.
+- **A usual value gives way if it would make the case impossible,** so you still get the pair. In "over_18 and over_25 and licensed", where all are usually true, the case with over_18 false has over_25 false too, and licensed stays true. If either of two usual values could be kept, but not both, you may get either.
+- **With a function, the search for a way to keep a usual value stops after the nearest 4,096 cases.** That's all of them if the case has up to 12 skipped conditions that aren't at a usual value, counting those that have none. Beyond that, one may give way though some distant case would have kept it. With facts there's no such limit.
+- Putting them in spends steps, and a case isn't added until that's done. So a budget that was just enough without usual values may leave a condition undecided.
 
 ## What the verdicts mean
 
@@ -122,6 +142,8 @@ Checking 100,000 cases of a few dozen conditions takes a few seconds. The time i
 
 The costly verdict is a `:no_pair` that's due to `is_possible`. Each combination of the skipped conditions has to be asked about, so the default budget settles that for about 20 skipped conditions. If possible cases are very rare, give `extend` one or two to search around.
 
+Usual values that don't clash cost about one call for each case. A clash that takes all 4,096 tries costs about 20,000 steps, since its turn is begun again until it's long enough. A rule of 60 conditions with a clash in nearly every case took under a second, and under a tenth of the default budget.
+
 Repeats can make `:no_pair` costly too, even if nothing is impossible. A rule of 30 conditions with 200 appearances can be left wholly undecided.
 
 The search's own memory doesn't keep growing with the budget. It has two caches, and each is emptied before it passes 64 MiB, counting 128 bytes for an entry and 4 more for each condition. A cache always keeps its newest entry.
@@ -132,7 +154,7 @@ Rules with 100,000 conditions or 100,000 levels of nesting fit on the stack. One
 
 ### With facts
 
-Each rule that was tried of 40 to 60 conditions, with up to 60 facts, was wholly decided in under a second, on at most a tenth of the default budget. Every search goes through all the facts, so with 2,000 of them a call takes about 2 seconds. All of 1,000 conditions takes about 3.
+Each rule that was tried of 40 to 60 conditions, with up to 60 facts, was wholly decided in under a second, on at most a tenth of the default budget. Every search goes through all the facts, so with 2,000 of them a call takes about 2 seconds. All of 1,000 conditions takes about 3. Those rules took about as long with usual values, even where many clashed.
 
 Facts can still state a problem that's too hard, such as fitting 13 pigeons in 12 holes. That spends the default budget in about 10 seconds, and larger facts take longer. The search keeps at most about 20,000 of the clauses that it learns, so its memory doesn't keep growing with the budget. The pigeons took 13 MB at 10 million steps, 18 at 30 million and 19 at 60 million.
 
@@ -153,6 +175,7 @@ With a function:
 - `coverage` accepts a generated suite, and credits just the conditions that were given a pair.
 - `evaluate` gives the right outcome, and the right set of evaluated conditions.
 - `generate`, `extend` and `coverage` always end, and don't panic unless they run out of stack or memory. What the search finds is always a pair, and is always credited.
+- In each case that's added, every skipped condition has its usual value, unless giving them all theirs would make the case impossible. Which ones are kept then is only tested.
 - Whatever the budget, a suite gains at most two cases for each condition, and the two caches keep to their limit.
 
 With facts:
@@ -165,8 +188,11 @@ With facts:
 - `extend_with_facts` keeps your cases as `extend` does, and `coverage_with_facts` credits conditions as `coverage` does. They only succeed if all your cases are possible. A case that they call incomplete or impossible is so, and is the first that's either.
 - A case is only called undecided if there are outside conditions and the budget ran out. With no outside conditions, checking cases spends nothing.
 - Unless its own budget runs out, `coverage_with_facts` accepts a generated suite, and credits just the conditions that were given a pair.
+- No case that's added could be more usual. That is, the facts allow no case that keeps its evaluated values and its usual ones, and has one more usual value.
 - Whatever the budget, a suite gains at most two cases for each condition.
 - The calls always end, and don't panic unless they run out of stack or memory, or one of the two checks below fails.
+
+All of that holds with any usual values. With a function or with facts, a condition that `generate` decides both with usual values and without has a pair in both suites, or in neither.
 
 ### Where the proofs stop
 
@@ -184,6 +210,8 @@ With facts:
 
 - That the searches settle small rules within the default budget, and with facts those of 40 to 60 conditions in under 10 seconds, and that the largest sizes above fit on the stack. The times and memory there were measured by hand. The proofs would allow a search that spent every budget and decided nothing.
 - That a larger budget keeps the cases and verdicts of a smaller one, and that a hard condition doesn't starve the others.
+- That with a function and up to 12 skipped conditions, no added case could be more usual, and that a harder clash doesn't cost a pair.
+- That calls with no usual values give the same cases, verdicts and steps as before there were any, for 200 drawn rules. That they're as fast was measured by hand.
 - That `is_possible` is given just the rule's conditions, and is called once for each case that you pass in.
 - That with facts, `steps` counts just what's described above, and that an undecided case is named by the right position.
 - The default budget's value, the order of conditions, which of several pairs is reported, and that cases are reused.
