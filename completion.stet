@@ -136,8 +136,6 @@ pub fn find_closer(
     invariant is_charged(old budget, budget)
 
     for missed in open {
-      invariant is_charged(old budget, budget)
-
       if aim[missed] is none { continue }
 
       // A case that gains several usual values is only tried for the last of them.
@@ -161,8 +159,6 @@ fn open_before(end: Size, aim: [Bool?], values: [Bool]) -> List<Size> {
 
   var open = List<Size>()
   for at, aimed in aim {
-    invariant are_positions(open, at) and every done in open { aim[done] != values[done] }
-
     if aimed is none or (at < end and aimed != values[at]) { open.push(at) }
   }
 

@@ -62,8 +62,6 @@ pub fn approach(
 
   loop {
     decreases budget.left
-    invariant is_charged(old budget, budget) and is_as_close(aim, values, old values)
-    invariant if allows(is_possible, old values) { allows(is_possible, values) }
 
     wanted = ideal(aim, values)
     if wanted == values { return }

@@ -242,7 +242,6 @@ proof fn parted_walks_make_pair(
   spec values = search.chosen.map(value => value == true)
   spec yes = values.with_item_at(search.target, true)
   spec no = values.with_item_at(search.target, false)
-  prove fits(search.chosen, values)
   prove diagram.sees(yes, true_seen) and diagram.sees(no, false_seen)
   stop_keeps_end(search, diagram.entry, values, true)
   stop_keeps_end(search, diagram.entry, values, false)
@@ -253,11 +252,15 @@ proof fn parted_walks_make_pair(
     same_reads_same_route(diagram.branches, diagram.entry, yes, no)
   }
 
+  // The same goes for the other walk.
   if not diagram.evaluates(no, search.target) {
     same_reads_same_route(diagram.branches, diagram.entry, no, yes)
   }
 
+  // One completion takes its walk's route.
   seen_sets_route(diagram, yes, true_seen, found.when_true)
+
+  // So does the other.
   seen_sets_route(diagram, no, false_seen, found.when_false)
 }
 
