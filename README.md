@@ -211,7 +211,7 @@ All of that holds with any usual values. With a function or with facts, a condit
 - That the searches settle small rules within the default budget, and with facts those of 40 to 60 conditions in under 10 seconds, and that the largest sizes above fit on the stack. The times and memory there were measured by hand. The proofs would allow a search that spent every budget and decided nothing.
 - That a larger budget keeps the cases and verdicts of a smaller one, and that a hard condition doesn't starve the others.
 - That with a function and up to 12 skipped conditions, no added case could be more usual, and that a harder clash doesn't cost a pair.
-- That calls with no usual values give the same cases, verdicts and steps as before there were any, for 200 drawn rules. That they're as fast was measured by hand.
+- That calls with no usual values give the same cases, verdicts and steps as before there were any, for 200 drawn rules. Their speed was measured by hand: a mix of rules of 4 to 500 conditions took under 3% more instructions.
 - That `is_possible` is given just the rule's conditions, and is called once for each case that you pass in.
 - That with facts, `steps` counts just what's described above, and that an undecided case is named by the right position.
 - The default budget's value, the order of conditions, which of several pairs is reported, and that cases are reused.

@@ -104,7 +104,7 @@ fn Planner.seek_pair<C: Key + Copy + Owned>(
   }
 
   @steps_left -= budget.spent()
-  match answer {
+  match take answer {
     some(cases) => @keep(target, cases)
     none => @is_pairless[target] = true
   }

@@ -153,7 +153,7 @@ fn Planner.attempt(
   }
 
   @steps_left -= budget.spent()
-  match answer {
+  match take answer {
     some(cases) => @keep(target, cases)
     none => @is_pairless[target] = true
   }
@@ -214,24 +214,24 @@ fn Planner.aim_for(self, case: [Bool]) -> List<Bool?> {
 }
 
 // Returns only one of the two cases, if the ledger already has a partner for it.
-fn Planner.lacking(self, target: Size, found: Found) -> List<List<Bool>> {
+fn Planner.lacking(self, target: Size, take found: Found) -> List<List<Bool>> {
   require target < @is_pairless.size
   proved require is_found(@record.diagram, target, found)
   claim @record.gains_pair(target, result)
-  claim every case in result { case == found.when_true or case == found.when_false }
+  claim every case in result { case == old found.when_true or case == old found.when_false }
 
   if @record.has_partner(found.when_false, target) { return [found.when_false] }
   if @record.has_partner(found.when_true, target) { return [found.when_true] }
   [found.when_true, found.when_false]
 }
 
-fn Planner.keep(edit self, target: Size, cases: [List<Bool>]) {
+fn Planner.keep(edit self, target: Size, take cases: List<List<Bool>>) {
   require target < @is_pairless.size
   proved require @record.pairs[target] is none and @record.gains_pair(target, cases)
-  claim @record.diagram == old @record.diagram and @record.cases == old @record.cases + cases
+  claim @record.diagram == old @record.diagram and @record.cases == old @record.cases + old cases
   claim @record.pairs[target] is not none and @record.most_cases() <= (old @record).most_cases()
 
-  for case in cases { @record.add(case) }
+  for case in take cases { @record.add(case) }
 }
 
 // A search that follows a case which already reaches the target can often reuse that case.
