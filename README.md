@@ -164,40 +164,43 @@ The same sizes of rule fit on the stack. A case takes as much memory as above, a
 
 ## What's proved
 
+The proofs say that an answer is right, but not that you'll get one: they'd allow a search that spent its budget and left everything undecided. They hold with any usual values.
+
 With a function:
 
 - Each pair that's reported is a pair, as defined above, and each case in a suite is possible.
 - If the verdict is `:no_pair`, no two possible cases are a pair for that condition.
 - Each condition gets a verdict, and it's only `:undecided` if the suite's `steps` have reached the budget.
-- `steps` is never over the budget, and is exactly the work that the search did: its calls of `is_possible`, plus the points that it visited.
+- `steps` is never over the budget, and is exactly the work that the search did: its calls of `is_possible`, plus the points that it visited. Checking your own cases isn't counted.
 - `extend` keeps each of your cases in its position, with its values for the rule's conditions.
 - `coverage` credits a condition exactly when two of the cases are a pair for it. It and `extend` fail exactly when a case is incomplete or impossible, and name the first such case and its fault.
 - `coverage` accepts a generated suite, and credits just the conditions that were given a pair.
 - `evaluate` gives the right outcome, and the right set of evaluated conditions.
-- `generate`, `extend` and `coverage` always end, and don't panic unless they run out of stack or memory. What the search finds is always a pair, and is always credited.
-- In each case that's added, every skipped condition has its usual value, unless giving them all theirs would make the case impossible. Which ones are kept then is only tested.
-- Whatever the budget, a suite gains at most two cases for each condition, and the two caches keep to their limit.
+- `generate`, `extend` and `coverage` always end, and don't panic unless they run out of stack or memory.
+- In each case that's added, the skipped conditions have their usual values, unless giving them all theirs, and changing nothing else, would make the case impossible. That any are kept then is only tested.
+- Whatever the budget, a suite gains at most two cases for each condition, and each of the two caches keeps to its 64 MiB.
 
 With facts:
 
 - Each pair that's reported is a pair, and the facts allow each case in a suite. If the verdict is `:no_pair`, no two possible cases are a pair for that condition.
 - If a condition is called redundant, fixing it as stated changes no possible case's outcome, and it's `:as_either` exactly when both values would do.
 - If a condition is called needed, its two cases are possible, and each one's outcome changes as stated.
-- `redundancy` only fails if the facts allow no case. On such facts it either fails, or spends its budget and leaves every condition undecided.
-- Each of the rule's conditions gets a verdict, in the order of `rule.conditions()`, and each returned case has just those conditions. A verdict is only `:undecided` if `steps` has reached the budget, and `steps` is never over it.
-- `extend_with_facts` keeps your cases as `extend` does, and `coverage_with_facts` credits conditions as `coverage` does. They only succeed if all your cases are possible. A case that they call incomplete or impossible is so, and is the first that's either.
-- A case is only called undecided if there are outside conditions and the budget ran out. With no outside conditions, checking cases spends nothing.
-- Unless its own budget runs out, `coverage_with_facts` accepts a generated suite, and credits just the conditions that were given a pair.
-- No case that's added could be more usual. That is, the facts allow no case that keeps its evaluated values and its usual ones, and has one more usual value.
+- `redundancy` only fails if the facts allow no case. If they allow none, it either fails, or spends its budget and leaves every condition undecided.
+- Each of the rule's conditions gets a verdict, in the order of `rule.conditions()`, and each returned case has just those conditions.
+- `steps` is never over the budget, and a verdict is only `:undecided` if `steps` has reached it. That `steps` counts the real work is only tested.
+- `extend_with_facts` keeps your cases as `extend` does, and `coverage_with_facts` credits conditions as `coverage` does. They only succeed if all your cases are possible. If they call a case incomplete or impossible, it is, and no earlier case is either.
+- With no outside conditions, checking your cases spends nothing, and none is called undecided. With outside conditions, it's only tested that the check gets your whole budget before it calls a case undecided.
+- Unless it calls a case undecided, `coverage_with_facts` accepts a generated suite, and credits just the conditions that were given a pair.
+- In a case that's added, a usual value only gives way if it has to: the facts allow no case that has it, along with the values that were evaluated and the usual ones that were kept.
 - Whatever the budget, a suite gains at most two cases for each condition.
-- The calls always end, and don't panic unless they run out of stack or memory, or one of the two checks below fails.
+- The calls always end, and don't panic unless they run out of stack or memory, or one of the two checks under "Where the proofs stop" fails. For `coverage_with_facts`, that's proved when it's given a generated suite, and only tested for other cases.
 
-All of that holds with any usual values. With a function or with facts, a condition that `generate` decides both with usual values and without has a pair in both suites, or in neither.
+With a function or with facts, usual values never turn a pair that `generate` finds into `:no_pair`, or the other way round. They can leave it undecided.
 
 ### Where the proofs stop
 
 - They're checked for conditions of type Int, with an `is_possible` that looks cases up in an arbitrary list, and so stands for any function that has no effects and always returns. If yours panics, so does the call.
-- Calls of `is_possible` are counted where they go through the search's one helper for that. That none goes round it is only tested, by counting the real calls.
+- The proof about `steps` counts the calls of `is_possible` that go through one helper. That the search makes no others is only tested, by counting the real calls.
 - Nothing bounds the time that a step takes, which grows with the rule.
 - A cache's size is the estimate above, and not the bytes that are really allocated. Real memory was only measured by hand: a hard rule of 25 conditions took 38 MB at both 10 million and 60 million steps.
 - The proof about panics leaves out one function, `ask_numbered`, which checks on every call that it has a value for each condition. A separate claim proves that the search only passes that many.
@@ -208,14 +211,14 @@ All of that holds with any usual values. With a function or with facts, a condit
 
 ### What's only tested
 
-- That the searches settle small rules within the default budget, and with facts those of 40 to 60 conditions in under 10 seconds, and that the largest sizes above fit on the stack. The times and memory there were measured by hand. The proofs would allow a search that spent every budget and decided nothing.
+- That the searches settle small rules within the default budget, and with facts those of 40 to 60 conditions in under 10 seconds, and that the largest sizes above fit on the stack. The times and memory there were measured by hand. That's for the rules that were tried, and REVIEWS.md has some of 40 to 60 conditions that are left undecided.
 - That a larger budget keeps the cases and verdicts of a smaller one, and that a hard condition doesn't starve the others.
 - That with a function and up to 12 skipped conditions, no added case could be more usual, and that a harder clash doesn't cost a pair.
 - That calls with no usual values give the same cases, verdicts and steps as before there were any, for 200 drawn rules. Their speed was measured by hand: a mix of rules of 4 to 500 conditions took under 3% more instructions.
 - That `is_possible` is given just the rule's conditions, and is called once for each case that you pass in.
-- That with facts, `steps` counts just what's described above, and that an undecided case is named by the right position.
+- That an undecided case is named by the right position.
 - The default budget's value, the order of conditions, which of several pairs is reported, and that cases are reused.
-- That many cases don't take far longer to check together than a few at a time.
+- That with a function, many cases don't take far longer to check together than a few at a time.
 - That a new project can add the package and run the example above, with none of its claims to prove.
 
 The tests also compare the verdicts with a plain model that tries all pairs, and all values of the outside conditions.
