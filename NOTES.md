@@ -1,8 +1,7 @@
 # Notes
 
 ## Open questions
-- **What should happen when a usual value would make a case impossible?** The ticket doesn't say. In "over_18 and over_25", where over_25 is usually true, the case with over_18 false can't have it. Today rules 2 and 12 win: the pair is still given, and only the usual values that clash give way. Nothing marks them, and the search doesn't look for another pair that would have no clash.
-- **With a function, how long should it look for a way to keep a usual value?** Ruling one out takes a call for each combination of the skipped conditions that aren't at a usual value, so with 60 of those, no budget would be enough for rule 12. Today it tries the nearest 4,096, which is all of them for up to 12 conditions, and then lets the value give way. The alternative is to leave the condition undecided. With facts there's no such limit.
+None.
 
 ## Rules that must always hold
 1. A pair that I'm given really shows its condition at work: the outcomes differ, the condition is evaluated in both cases and flips, and every other condition that's evaluated in both stays the same.
@@ -17,10 +16,10 @@
 10. If I'm told that a condition is needed, its two cases are possible and show it.
 11. Nothing is called redundant until some case is known to be possible. If the facts allow none, the redundancy check fails.
 12. Given enough budget, the same conditions have pairs with usual values as without.
-13. With no usual values, I get just the answers that I got before there were any, steps included, and as fast.
 
 ## Other rules
 - The same call always gives the same answer. A larger budget keeps each case and each verdict that a smaller one settled.
+- Which cases are chosen, and the steps that are spent, may change between versions. On the whole, ordinary calls mustn't get slower, decide less or get larger suites.
 - The conditions take turns with the budget, so one that's too hard doesn't leave the easy ones undecided.
 - Rules of the trade's size, which is 40 to 60 conditions with facts, are wholly decided on the default budget, in under 10 seconds a call.
 - The budget doesn't count time or bytes, and a rule of a million conditions needs no answer.
@@ -36,4 +35,6 @@
 - In a case that a call adds, a condition none of whose appearances is evaluated takes its usual value, as far as the case stays possible. A skipped condition with no usual value may take either, and is changed if that lets another keep its own.
 - A usual value for a condition that the rule doesn't have is ignored, even if the facts mention it.
 - Putting usual values in a case spends steps. If those run out, the case isn't added, so a short budget never gives a less usual case.
+- A usual value that would make a case impossible gives way, and the pair is kept. Nothing marks it, and the search needn't look for another pair that would keep it.
+- With a function, the search for a way to keep a usual value is limited, since a pair matters more. It misses none with up to 12 skipped conditions.
 - If either of two usual values could be kept, but not both, there's no promise of which, or that as few as possible give way.

@@ -214,7 +214,7 @@ With a function or with facts, usual values never turn a pair that `generate` fi
 - That the searches settle small rules within the default budget, and with facts those of 40 to 60 conditions in under 10 seconds, and that the largest sizes above fit on the stack. The times and memory there were measured by hand. That's for the rules that were tried, and REVIEWS.md has some of 40 to 60 conditions that are left undecided.
 - That a larger budget keeps the cases and verdicts of a smaller one, and that a hard condition doesn't starve the others.
 - That with a function and up to 12 skipped conditions, no added case could be more usual, and that a harder clash doesn't cost a pair.
-- That calls with no usual values give the same cases, verdicts and steps as before there were any, for 200 drawn rules. Their speed was measured by hand: a mix of rules of 4 to 500 conditions took under 3% more instructions.
+- That 200 drawn rules, taken together, get suites as small and are decided as cheaply as was once recorded.
 - That `is_possible` is given just the rule's conditions, and is called once for each case that you pass in.
 - That an undecided case is named by the right position.
 - The default budget's value, the order of conditions, which of several pairs is reported, and that cases are reused.
