@@ -1,7 +1,8 @@
 import mcdc { Case, Rule }
 import random
 import ./model { Letter }
-import ./suites { expect_continues, expect_sound, is_decided }
+import ./samples { all_true, twos }
+import ./suites { expect_continues, expect_sound, is_covered, is_decided }
 
 const a: Rule<Letter> = :condition(:a)
 const b: Rule<Letter> = :condition(:b)
@@ -160,6 +161,18 @@ test "one known case is enough to start from, where possible cases are rare" {
   suite =
     mcdc.extend(rule, [known], case => case.count((_, value) => not value) <= 1, budget: 5_000)
   expect suite.verdicts.all((_, verdict) => verdict is :pair(_))
+}
+
+test "a known case that leads the search astray costs no pair" {
+  // 0 implies 3, 4 implies 7, and so on up to 16 and 19.
+  rule = twos(each(16, 20))
+  suite = mcdc.extend(
+    rule,
+    [all_true(rule)],
+    case => [0, 4, 8, 12, 16].all(at => case[at + 3] or not case[at]),
+    budget: 100_000,
+  )
+  expect is_covered(suite) and suite.cases[0] == all_true(rule)
 }
 
 test "pairs are found even if every possible case is far from the first guide" {

@@ -48,3 +48,15 @@ pub const twelve_risks: List<Fact<Text>> =
   List.filled_by(12, at => Fact<Text>.exactly_one(["low {at}", "medium {at}", "high {at}"]))
 
 pub const contradiction: List<Fact<Text>> = [:always(all_of(["x", "y"])), :at_most_one(["x", "y"])]
+
+// "(0 and 1) or (2 and 3) or …", with this many clauses.
+pub fn twos(count: Size) -> Rule<Int> {
+  :any_of(List.filled_by(count, at => Rule<Int>.all_of([
+    :condition(2 * at),
+    :condition(2 * at + 1),
+  ])))
+}
+
+pub fn all_true(rule: Rule<Int>) -> Case<Int> {
+  Map.of(rule.conditions(), number => (number, true))
+}

@@ -36,3 +36,7 @@ pub fn expect_continues<C: Key + Copy + Owned>(short: Suite<C>, long: Suite<C>) 
 pub fn is_decided<C: Key>(suite: Suite<C>) -> Bool {
   suite.verdicts.all((_, verdict) => verdict is not :undecided)
 }
+
+pub fn is_covered<C: Key>(suite: Suite<C>) -> Bool {
+  suite.verdicts.all((_, verdict) => verdict is :pair(_))
+}
