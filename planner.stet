@@ -109,9 +109,13 @@ fn Planner.take_turn(edit self, target: Size, scale: Int, is_possible: fn([Bool]
   @attempt(target, @guide_for(target), first_turn.saturating_mul(scale), is_possible)
 
   probes = (scale - 1).isqrt()
-  for _ in 0..probes {
+  for probe in 0..probes {
     if @is_settled(target) or @steps_left == 0 { return }
-    @attempt(target, @random_guide(), first_turn.saturating_mul(probes), is_possible)
+
+    // Known cases are the best place to look if possible ones are rare. But they may all lead the
+    // same wrong way, so every second probe ignores them.
+    guide = if probe % 2 == 0 { @nearby_guide() } else { @fresh_guide() }
+    @attempt(target, guide, first_turn.saturating_mul(probes), is_possible)
   }
 }
 
@@ -243,20 +247,23 @@ fn Planner.guide_for(self, target: Size) -> List<Bool> {
   @record.cases.get(reaching) else List.filled(@record.diagram.condition_count, false)
 }
 
+fn Planner.fresh_guide(edit self) -> List<Bool> {
+  claim result.size == @is_pairless.size
+
+  share = @rng.float()
+  List.filled_by(@record.diagram.condition_count, _ => @rng.chance(share))
+}
+
 // Returns a case that's near one in the ledger, or any case if the ledger is empty.
-fn Planner.random_guide(edit self) -> List<Bool> {
+fn Planner.nearby_guide(edit self) -> List<Bool> {
   require @is_pairless.size > 0
   claim result.size == @is_pairless.size
 
-  count = @record.diagram.condition_count
-  if @record.cases.is_empty() {
-    share = @rng.float()
-    return List.filled_by(count, _ => @rng.chance(share))
-  }
+  if @record.cases.is_empty() { return @fresh_guide() }
 
   var guide = @record.cases[@rng.below(@record.cases.size)]
   for _ in 0..@rng.below(5) {
-    at = @rng.below(count)
+    at = @rng.below(guide.size)
     guide[at] = not guide[at]
   }
 
