@@ -16,6 +16,7 @@ None.
 10. If I'm told that a condition is needed, its two cases are possible and show it.
 11. Nothing is called redundant until some case is known to be possible. If the facts allow none, the redundancy check fails.
 12. Given enough budget, the same conditions have pairs with usual values as without.
+13. Repeating a case that I've already given never changes whether my cases are accepted, or which conditions are covered.
 
 ## Other rules
 - The same call always gives the same answer. A larger budget keeps each case and each verdict that a smaller one settled.
@@ -26,7 +27,8 @@ None.
 - `:all_of([])` is true, and `:any_of([])` is false. A rule with no conditions gets no cases.
 - An existing case may list its conditions in any order, and may have some that the rule doesn't mention. Those are dropped before `is_possible` or the facts judge the case, and from the suite that `extend` returns.
 - An existing case needs a value even for a condition that it skips, since whether it's possible may depend on that.
-- Checking existing cases is free with a function, or with facts that have no outside conditions, so their pairs are reported even with a budget of 0. With outside conditions, each case costs at least one step.
+- Checking existing cases is free with a function, or with facts that have no outside conditions, so their pairs are reported even with a budget of 0. With outside conditions, a case may cost steps.
+- A case with the same values for the rule's conditions as an earlier one costs no steps. It keeps its position, and the same pairs are reported.
 - Existing cases are checked in order, and a failure names the first that's incomplete, impossible or undecided.
 - A condition stays undecided until both ways to fix it are settled, since "as true" also says that false wouldn't do.
 - If the budget runs out before the facts are known to contradict each other, the redundancy check doesn't fail, and leaves every condition undecided.

@@ -131,7 +131,7 @@ fn Planner.find_allowed_cases<C: Key + Copy + Owned>(
     }
   }
 
-  guide = setting.guide(@guide_for(target), example)
+  guide = setting.guide(@guides.reaching(target), example)
   found = try pairing.find(setting, target, guide, edit budget)
   var cases = @lacking(target, found)
   if @usual.all(value => value is none) { return cases }

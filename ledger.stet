@@ -180,17 +180,6 @@ pub spec fn are_partners(diagram: Diagram, condition: Int, one: [Bool], other: [
   diagram.is_pair(condition, one, other) or diagram.is_pair(condition, other, one)
 }
 
-// Returns the position of the newest case that evaluates the condition, not counting repeats.
-pub fn Ledger.last_case_reaching(self, condition: Size) -> Size? {
-  require condition < @diagram.condition_count
-
-  for at in reverse 0..@first_cases.size {
-    if @first_cases.key_at(at).seen[condition] is not none { return @first_cases.value_at(at) }
-  }
-
-  none
-}
-
 // Returns the condition that two cases are a pair for, if any. There can't be more than one.
 fn shown_by(one: Trace, other: Trace) -> Size? {
   require one.seen.size == other.seen.size

@@ -159,7 +159,8 @@ pub fn generate_with_facts<C: Key + Copy + Owned>(
   finish_with_facts(setting, Ledger.new(setting.compiled.diagram), none, Budget.new(budget), usual)
 }
 
-// Like `extend`, with facts. If there are outside conditions, checking the cases spends steps too.
+// Like `extend`, with facts. If there are outside conditions, checking the cases spends steps too,
+// but a repeat of an earlier case is free.
 pub fn extend_with_facts<C: Key + Copy + Owned>(
   rule: Rule<C>,
   cases: [Case<C>],
@@ -293,19 +294,24 @@ fn ledger_with_facts<C: Key + Copy + Owned>(
   claim have_outside_conditions(setting.facts, setting.rule)
     or (budget == old budget and not fails UndecidedCase(_))
 
-  var record = Ledger.new(setting.compiled.diagram)
+  var record = Ledger.new(setting.compiled.diagram), accepted = Set<List<Bool>>()
   for position, case in cases {
     invariant holds_cases(record, setting.compiled, cases[..position])
     invariant every done in 0..position { is_allowed(conditions, cases[done], setting.facts) }
+    invariant every values in accepted { setting.has_case(values) }
     invariant budget.limit == old budget.limit
     invariant have_outside_conditions(setting.facts, setting.rule) or budget == old budget
 
     values = setting.compiled.values_of(case) else fail BadCase.incomplete(position)
-    is_possible = setting.allows(values, edit example, edit budget) catch _ {
-      fail UndecidedCase { position }
+    if not accepted.has(values) {
+      is_possible = setting.allows(values, edit example, edit budget) catch _ {
+        fail UndecidedCase { position }
+      }
+
+      if not is_possible { fail BadCase.impossible(position) }
+      accepted.add(values)
     }
 
-    if not is_possible { fail BadCase.impossible(position) }
     record.add(values)
   }
 

@@ -3,10 +3,10 @@
 // Conditions take turns, and each gets twice as many steps as on its last turn. So one that's too
 // hard can't starve the others, and a larger budget only carries on from where a smaller one stops.
 
-import random
 import ./budget { Budget, OutOfSteps, first_turn_with_facts, is_charged, is_drawn_on, steps_taken }
 import ./completion { Completer, Found, allows }
 import ./facts { allow_values }
+import ./guides { Guides }
 import ./ledger { Ledger, alike_cases_gain_pair }
 import ./pairing { Pairing, has_no_allowed_pair }
 import ./search { find_pair, has_no_pair, is_found }
@@ -23,17 +23,17 @@ pub type Planner {
   // The value that each condition should have where it's skipped, if there is one.
   pub readonly usual: List<Bool?>,
   completer: Completer,
-  // The seed is fixed, so the same call always gives the same suite.
-  rng: random.Rng = random.new(0),
+  guides: Guides,
 }
   where is_pairless.size == record.diagram.condition_count == completer.condition_count,
-    usual.size == is_pairless.size,
+    usual.size == is_pairless.size == guides.condition_count(),
     steps_left <= steps
 
 fn Planner.new(take record: Ledger, take usual: List<Bool?>, budget: Budget) -> Planner {
   require usual.size == record.diagram.condition_count
 
   count = record.diagram.condition_count
+  guides = Guides.new(record.diagram, record.cases)
   Planner {
     record,
     is_pairless: List.filled(count, false),
@@ -41,6 +41,7 @@ fn Planner.new(take record: Ledger, take usual: List<Bool?>, budget: Budget) -> 
     steps_left: budget.left,
     usual,
     completer: Completer.new(count),
+    guides,
   }
 }
 
@@ -106,7 +107,7 @@ fn Planner.take_turn(edit self, target: Size, scale: Int, is_possible: fn([Bool]
 
   // This is enough for any rule with no repeats and nothing impossible, apart from usual values.
   first_turn = 2 * @record.diagram.condition_count + 3
-  @attempt(target, @guide_for(target), first_turn.saturating_mul(scale), is_possible)
+  @attempt(target, @guides.reaching(target), first_turn.saturating_mul(scale), is_possible)
 
   probes = (scale - 1).isqrt()
   for probe in 0..probes {
@@ -114,7 +115,7 @@ fn Planner.take_turn(edit self, target: Size, scale: Int, is_possible: fn([Bool]
 
     // Known cases are the best place to look if possible ones are rare. But they may all lead the
     // same wrong way, so every second probe ignores them.
-    guide = if probe % 2 == 0 { @nearby_guide() } else { @fresh_guide() }
+    guide = if probe % 2 == 0 { @guides.nearby() } else { @guides.fresh() }
     @attempt(target, guide, first_turn.saturating_mul(probes), is_possible)
   }
 }
@@ -235,39 +236,10 @@ fn Planner.keep(edit self, target: Size, take cases: List<List<Bool>>) {
   claim @record.diagram == old @record.diagram and @record.cases == old @record.cases + old cases
   claim @record.pairs[target] is not none and @record.most_cases() <= (old @record).most_cases()
 
-  for case in take cases { @record.add(case) }
-}
-
-// A search that follows a case which already reaches the target can often reuse that case.
-fn Planner.guide_for(self, target: Size) -> List<Bool> {
-  require target < @is_pairless.size
-  claim result.size == @is_pairless.size
-
-  reaching = @record.last_case_reaching(target) else @record.cases.size - 1
-  @record.cases.get(reaching) else List.filled(@record.diagram.condition_count, false)
-}
-
-fn Planner.fresh_guide(edit self) -> List<Bool> {
-  claim result.size == @is_pairless.size
-
-  share = @rng.float()
-  List.filled_by(@record.diagram.condition_count, _ => @rng.chance(share))
-}
-
-// Returns a case that's near one in the ledger, or any case if the ledger is empty.
-fn Planner.nearby_guide(edit self) -> List<Bool> {
-  require @is_pairless.size > 0
-  claim result.size == @is_pairless.size
-
-  if @record.cases.is_empty() { return @fresh_guide() }
-
-  var guide = @record.cases[@rng.below(@record.cases.size)]
-  for _ in 0..@rng.below(5) {
-    at = @rng.below(guide.size)
-    guide[at] = not guide[at]
+  for case in take cases {
+    @guides.add(@record.diagram, case)
+    @record.add(case)
   }
-
-  guide
 }
 
 // Every case is possible, and a condition is only called pairless if it is.

@@ -40,12 +40,15 @@ test "checking is free with no outside conditions, and otherwise can run out" {
     position: 0,
   }
 
-  cases = List.filled(3, only(eligible, []))
+  cases = [only(eligible, []), only(eligible, ["over_18"]), only(eligible, ["licensed"])]
   expect mcdc.coverage_with_facts(eligible, cases, direct, budget: 0).uncovered.size == 3
   expect mcdc.coverage_with_facts(eligible, cases, ages, budget: 3).uncovered.size == 3
   expect mcdc.coverage_with_facts(eligible, cases, ages, budget: 2) fails UndecidedCase {
     position: 2,
   }
+
+  repeated = cases[..] + cases
+  expect mcdc.coverage_with_facts(eligible, repeated, ages, budget: 3).uncovered.size == 3
 }
 
 test "a case that's too hard to rule out is undecided, and not impossible" {

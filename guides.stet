@@ -1,0 +1,73 @@
+// Chooses the guides, which are the values that a search tries first.
+
+import random
+import ./diagram { Diagram }
+
+pub type Guides {
+  // The possible cases that are known. Each is here once, so a repeat can't steer a search.
+  cases: Set<List<Bool>> = Set(),
+  // For each condition, the position of the newest of those that evaluates it.
+  last_reaching: List<Size?>,
+  // The seed is fixed, so the same call always gives the same suite.
+  rng: random.Rng = random.new(0),
+}
+  claim every case in @cases { case.size == @last_reaching.size }
+  claim every position in @last_reaching {
+    if position is some(at) { at < @cases.size }
+  }
+
+pub fn Guides.new(diagram: Diagram, cases: [List<Bool>]) -> Guides {
+  require every case in cases { case.size == diagram.condition_count }
+  claim result.condition_count() == diagram.condition_count
+
+  var guides = Guides { last_reaching: List<Size?>.filled(diagram.condition_count, none) }
+  for case in cases { guides.add(diagram, case) }
+
+  guides
+}
+
+pub fn Guides.condition_count(self) -> Size { @last_reaching.size }
+
+pub fn Guides.add(edit self, diagram: Diagram, case: [Bool]) {
+  require case.size == diagram.condition_count == @condition_count()
+  claim @condition_count() == (old self).condition_count()
+
+  if not @cases.add(case) { return }
+
+  for condition, seen in diagram.trace(case).seen {
+    if seen is not none { @last_reaching[condition] = @cases.size - 1 }
+  }
+}
+
+// A search that follows a case which already reaches the target can often reuse that case.
+pub fn Guides.reaching(self, target: Size) -> List<Bool> {
+  require target < @condition_count()
+  claim result.size == @condition_count()
+
+  if @cases.is_empty() { return List.filled(@condition_count(), false) }
+  @cases.key_at(@last_reaching[target] else @cases.size - 1)
+}
+
+// Returns values that are near a known case, if there is one.
+pub fn Guides.nearby(edit self) -> List<Bool> {
+  require @condition_count() > 0
+  claim result.size == @condition_count() == (old self).condition_count()
+
+  if @cases.is_empty() { return @fresh() }
+
+  var guide = copy @cases.key_at(@rng.below(@cases.size))
+  for _ in 0..@rng.below(5) {
+    at = @rng.below(guide.size)
+    guide[at] = not guide[at]
+  }
+
+  guide
+}
+
+// Returns values that owe nothing to the known cases.
+pub fn Guides.fresh(edit self) -> List<Bool> {
+  claim result.size == @condition_count() == (old self).condition_count()
+
+  share = @rng.float()
+  List.filled_by(@condition_count(), _ => @rng.chance(share))
+}
