@@ -1,8 +1,8 @@
 import mcdc { Case, Fact, Rule, Suite }
 import random
 import ./model
-import ./samples { all_of, any_of, eligible, implies, named, too_hard }
-import ./suites { expect_continues, expect_sound, is_decided }
+import ./samples { all_of, all_true, any_of, eligible, implies, named, too_hard, twos }
+import ./suites { expect_continues, expect_sound, is_covered, is_decided }
 
 const abc = all_of(["a", "b", "c"])
 
@@ -21,6 +21,8 @@ fn letters(case: Case<Text>) -> Text {
 }
 
 fn sorted(cases: [Case<Text>]) -> Text { cases.map(letters).sorted().join(" ") }
+
+fn true_count(case: Case<Int>) -> Int { case.count((_, value) => value) }
 
 fn paired(suite: Suite<Text>) -> List<Text> {
   suite.verdicts.filter((_, verdict) => verdict is :pair(_)).keys()
@@ -141,6 +143,19 @@ test "a clash that's too hard to establish costs no pair, and no other usual val
   short = mcdc.generate(samples.forty, case => case["0"] or not case["39"], 5_000, usual)
   expect short.verdicts["0"] == :undecided and paired(short).size == 39
   expect_continues(short, suite)
+}
+
+test "usual values that nearly all clash cost no pair" {
+  rule = twos(each(15, 20))
+  suite = mcdc.generate(rule, case => true_count(case) <= 3, 1_000_000, all_true(rule))
+  expect is_covered(suite)
+
+  // A case only has fewer than three if it skips nothing that's false.
+  for case in suite.cases {
+    expect true_count(case) <= 3
+    expect true_count(case) == 3
+      or case.all((number, value) => value or rule.evaluate(case).evaluated.has(number))
+  }
 }
 
 test "every combination of 12 skipped conditions is tried" {
