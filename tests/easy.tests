@@ -59,3 +59,12 @@ test "with a function, existing cases leave an easy rule easy" {
     expect is_covered(mcdc.extend(job.rule, existing[..count], case => job.allows(case), 200_000))
   }
 }
+
+test "with a function, usual values leave an easy rule easy" {
+  var rng = random.new(each(0..100))
+  job = Job.new(edit rng)
+  if not job.is_easy() { return }
+
+  usual = random_values(edit rng)
+  expect is_covered(mcdc.generate(job.rule, case => job.allows(case), 1_000_000, usual))
+}
