@@ -1,6 +1,7 @@
 // Chooses the guides, which are the values that a search tries first.
 
 import random
+import ./completion { Found }
 import ./diagram { Diagram }
 
 pub type Guides {
@@ -8,10 +9,14 @@ pub type Guides {
   cases: Set<List<Bool>> = Set(),
   // For each condition, the position of the newest of those that evaluates it.
   last_reaching: List<Size?>,
+  // For each condition whose pair was found but not yet kept, a guide that leads straight back to
+  // it.
+  routes: Map<Size, List<Bool>> = Map(),
   // The seed is fixed, so the same call always gives the same suite.
   rng: random.Rng = random.new(0),
 }
   claim every case in @cases { case.size == @last_reaching.size }
+  claim every _, route in @routes { route.size == @last_reaching.size }
   claim every position in @last_reaching {
     if position is some(at) { at < @cases.size }
   }
@@ -37,6 +42,25 @@ pub fn Guides.add(edit self, diagram: Diagram, case: [Bool]) {
   for condition, seen in diagram.trace(case).seen {
     if seen is not none { @last_reaching[condition] = @cases.size - 1 }
   }
+}
+
+pub fn Guides.add_route(edit self, diagram: Diagram, target: Size, found: Found) {
+  require found.when_true.size == found.when_false.size == diagram.condition_count
+  require diagram.condition_count == @condition_count()
+  claim @condition_count() == (old self).condition_count()
+
+  // Apart from the target, the two cases agree on whatever they both evaluate.
+  seen = diagram.trace(found.when_true).seen
+  @routes[target] = List.filled_by(seen.size, at => seen[at] else found.when_false[at])
+}
+
+pub fn Guides.has_route(self, target: Size) -> Bool { @routes.has(target) }
+
+pub fn Guides.take_route(edit self, target: Size) -> List<Bool>? {
+  claim @condition_count() == (old self).condition_count()
+  claim if result is some(route) { route.size == @condition_count() }
+
+  @routes.swap_remove(target)
 }
 
 // A search that follows a case which already reaches the target can often reuse that case.

@@ -107,11 +107,12 @@ fn Planner.take_turn(edit self, target: Size, scale: Int, is_possible: fn([Bool]
 
   // This is enough for any rule with no repeats and nothing impossible, apart from usual values.
   first_turn = 2 * @record.diagram.condition_count + 3
-  @attempt(target, @guides.reaching(target), first_turn.saturating_mul(scale), is_possible)
+  first_guide = @guides.take_route(target) else @guides.reaching(target)
+  @attempt(target, first_guide, first_turn.saturating_mul(scale), is_possible)
 
   probes = (scale - 1).isqrt()
   for probe in 0..probes {
-    if @is_settled(target) or @steps_left == 0 { return }
+    if @is_settled(target) or @guides.has_route(target) or @steps_left == 0 { return }
 
     // Known cases are the best place to look if possible ones are rare. But they may all lead the
     // same wrong way, so every second probe ignores them.
@@ -173,7 +174,7 @@ fn Planner.find_cases(
   is_possible: fn([Bool]) -> Bool,
 ) -> List<List<Bool>>? fails OutOfSteps {
   require target < @is_pairless.size == guide.size
-  claim identical(self, Planner { ..old self, completer: @completer })
+  claim identical(self, Planner { ..old self, completer: @completer, guides: @guides })
   claim is_charged(old budget, budget)
   claim if succeeds { budget.left < old budget.left } else { budget.left == 0 }
   claim if (old @completer).agrees_with(is_possible) { @completer.agrees_with(is_possible) }
@@ -192,6 +193,11 @@ fn Planner.find_cases(
   found = try find_pair(@record.diagram, target, guide, edit @completer, edit budget, is_possible)
   var cases = @lacking(target, found)
   if @usual.all(value => value is none) { return cases }
+
+  // Usual values may take more steps than are left, above all in a probe. The next long search
+  // then comes back for the pair, and until it does, other conditions can build on its cases.
+  @guides.add_route(@record.diagram, target, found)
+  for case in cases { @guides.add(@record.diagram, case) }
 
   spec lacking = cases
   spec before = budget
