@@ -1,6 +1,6 @@
 // Runs long logs, and long lists of codes, through a built program. Each call has the default
 // budget.
-import mcdc { Case, Fact, Pair, Rule }
+import mcdc { Case, Fact, Pair, Rule, Suite }
 
 fn is_true(number: Int) -> Rule<Int> { :condition(number) }
 
@@ -69,4 +69,42 @@ fn check_logs() {
   check(short.pairs.values() == pairs_with(7, [0, 1, 3]), "the log has its first pairs")
 }
 
-fn main() { check_logs() }
+fn is_covered(suite: Suite<Int>) -> Bool { suite.verdicts.all((_, verdict) => verdict is :pair(_)) }
+
+fn is_in_group(code: Int, number: Int) -> Bool { code * code * (number + 1) % 10_007 % 5 == 0 }
+
+// Conditions 0 to 19 are groups of codes, and 20 to 39 are free.
+fn cover_groups(code_count: Size, usual_value: Bool) {
+  rule: Rule<Int> = :all_of(List.filled_by(20, at => any_of([20 + at, at])))
+  codes = numbers(1_000, code_count)
+  var facts: List<Fact<Int>> = [:exactly_one(codes)]
+  for at in 0..20 {
+    facts += group(at, codes.filter(code => is_in_group(code, at)))
+  }
+
+  usual = Map.of(rule.conditions(), number => (number, usual_value))
+  suite = timed(
+    "{code_count} codes, usually {usual_value}",
+    () => mcdc.generate_with_facts(rule, facts, usual: usual),
+  )
+  check(is_covered(suite), "usual values cost no pair")
+
+  for case in suite.cases {
+    evaluated = rule.evaluate(case).evaluated
+    kept = rule.conditions().filter(at => evaluated.has(at) or case[at] == usual_value)
+    check(numbers(20, 20).all(at => kept.has(at)), "a free condition keeps its usual value")
+
+    fitting = codes.filter(code => kept.all(at => at >= 20 or is_in_group(code, at) == case[at]))
+    check(not fitting.is_empty(), "some code makes the case possible")
+    check(
+      fitting.all(code => numbers(0, 20).all(at => is_in_group(code, at) == case[at])),
+      "a usual value only gives way if it has to",
+    )
+  }
+}
+
+fn main() {
+  check_logs()
+  cover_groups(1_000, true)
+  cover_groups(2_000, false)
+}
