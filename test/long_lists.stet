@@ -1,6 +1,7 @@
 // Runs long logs, and long lists of codes, through a built program. Each call has the default
 // budget.
 import mcdc { Case, Fact, Pair, Rule, Suite }
+import random
 
 fn is_true(number: Int) -> Rule<Int> { :condition(number) }
 
@@ -16,7 +17,10 @@ fn group(condition: Int, codes: [Int]) -> List<Fact<Int>> {
 }
 
 fn check(is_right: Bool, what: Str) {
-  if not is_right { panic("it should be that {what}") }
+  if is_right { return }
+
+  Console.print("it should be that {what}")
+  panic("a check failed")
 }
 
 // Runs a call, which has to take under 10 seconds.
@@ -103,7 +107,31 @@ fn cover_groups(code_count: Size, usual_value: Bool) {
   }
 }
 
+// Each clause has a free condition and then a drawn group of codes, from one of two lists.
+fn usual_values_stay_cheap(seed: Int) {
+  var rng = random.new(seed)
+  is_any = rng.chance(0.5)
+  clauses =
+    List.filled_by(20, at => if is_any { all_of([20 + at, at]) } else { any_of([20 + at, at]) })
+  rule: Rule<Int> = if is_any { :any_of(clauses) } else { :all_of(clauses) }
+
+  lists = [numbers(1_000, rng.between(300, 600)), numbers(2_000, rng.between(50, 300))]
+  var facts: List<Fact<Int>> = [:exactly_one(lists[0]), :at_most_one(lists[1])]
+  share = [0.04, 0.2, 0.5][rng.below(3)]
+  for at in 0..20 {
+    facts += group(at, lists[at / 15].filter(_ => rng.chance(share)))
+  }
+
+  usual_share = [0.5, 0.9, 1.0][rng.below(3)]
+  usual = Map.of(rule.conditions(), number => (number, rng.chance(usual_share)))
+  plain = mcdc.generate_with_facts(rule, facts)
+  suite = mcdc.generate_with_facts(rule, facts, usual: usual)
+  Console.print("seed {seed}: {plain.steps} steps, and {suite.steps} with usual values")
+  check(suite.steps <= 3 * plain.steps + 100_000, "usual values leave an easy rule easy")
+}
+
 fn main() {
+  for seed in 0..12 { usual_values_stay_cheap(seed) }
   check_logs()
   cover_groups(1_000, true)
   cover_groups(2_000, false)
