@@ -112,7 +112,7 @@ fn Planner.seek_pair<C: Key + Copy + Owned>(
 
 // Returns the cases to add for the target, or none if it has no pair.
 fn Planner.find_allowed_cases<C: Key + Copy + Owned>(
-  self,
+  edit self,
   setting: Setting<C>,
   pairing: Pairing,
   example: List<Bool>?,
@@ -121,6 +121,7 @@ fn Planner.find_allowed_cases<C: Key + Copy + Owned>(
 ) -> List<List<Bool>>? fails OutOfSteps {
   require target < @is_pairless.size
   proved require pairing.is_for(setting) and @record.diagram == setting.compiled.diagram
+  claim identical(self, Planner { ..old self, guides: @guides })
   claim is_drawn_on(old budget, budget)
   claim if succeeds { budget.left < old budget.left } else { budget.left == 0 }
   claim if succeeds {
@@ -134,6 +135,7 @@ fn Planner.find_allowed_cases<C: Key + Copy + Owned>(
   guide = setting.guide(@guides.reaching(target), example)
   found = try pairing.find(setting, target, guide, edit budget)
   var cases = @lacking(target, found)
+  @guides.add(@record.diagram, cases)
   if @usual.all(value => value is none) { return cases }
 
   spec lacking = cases

@@ -26,21 +26,24 @@ pub fn Guides.new(diagram: Diagram, cases: [List<Bool>]) -> Guides {
   claim result.condition_count() == diagram.condition_count
 
   var guides = Guides { last_reaching: List<Size?>.filled(diagram.condition_count, none) }
-  for case in cases { guides.add(diagram, case) }
-
+  guides.add(diagram, cases)
   guides
 }
 
 pub fn Guides.condition_count(self) -> Size { @last_reaching.size }
 
-pub fn Guides.add(edit self, diagram: Diagram, case: [Bool]) {
-  require case.size == diagram.condition_count == @condition_count()
+// allow(slow-guard): it goes through the cases anyway.
+pub fn Guides.add(edit self, diagram: Diagram, cases: [List<Bool>]) {
+  require diagram.condition_count == @condition_count()
+  require every case in cases { case.size == diagram.condition_count }
   claim @condition_count() == (old self).condition_count()
 
-  if not @cases.add(case) { return }
+  for case in cases {
+    if not @cases.add(case) { continue }
 
-  for condition, seen in diagram.trace(case).seen {
-    if seen is not none { @last_reaching[condition] = @cases.size - 1 }
+    for condition, seen in diagram.trace(case).seen {
+      if seen is not none { @last_reaching[condition] = @cases.size - 1 }
+    }
   }
 }
 

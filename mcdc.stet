@@ -155,7 +155,7 @@ pub fn generate_with_facts<C: Key + Copy + Owned>(
   claim result.cases.size <= 2 * result.verdicts.size
   claim result.is_most_usual_from(0, rule, usual, facts)
 
-  setting = Setting.new(rule, facts)
+  setting = Setting.new(rule, facts, usual)
   finish_with_facts(setting, Ledger.new(setting.compiled.diagram), none, Budget.new(budget), usual)
 }
 
@@ -185,7 +185,7 @@ pub fn extend_with_facts<C: Key + Copy + Owned>(
 
   claim if succeeds { result.is_most_usual_from(cases.size, rule, usual, facts) }
 
-  setting = Setting.new(rule, facts)
+  setting = Setting.new(rule, facts, usual)
   var example: List<Bool>? = none, steps = Budget.new(budget)
   record = ledger_with_facts(setting, cases, edit example, edit steps)
   finish_with_facts(setting, record, example, steps, usual)

@@ -23,6 +23,7 @@ pub type Planner {
   // The value that each condition should have where it's skipped, if there is one.
   pub readonly usual: List<Bool?>,
   completer: Completer,
+  // These get each case as it was found, so that usual values can't lead a later search astray.
   guides: Guides,
 }
   where is_pairless.size == record.diagram.condition_count == completer.condition_count,
@@ -192,12 +193,12 @@ fn Planner.find_cases(
 
   found = try find_pair(@record.diagram, target, guide, edit @completer, edit budget, is_possible)
   var cases = @lacking(target, found)
+  @guides.add(@record.diagram, cases)
   if @usual.all(value => value is none) { return cases }
 
   // Usual values may take more steps than are left, above all in a probe. The next long search
-  // then comes back for the pair, and until it does, other conditions can build on its cases.
+  // then comes back for the pair.
   @guides.add_route(@record.diagram, target, found)
-  for case in cases { @guides.add(@record.diagram, case) }
 
   spec lacking = cases
   spec before = budget
@@ -242,10 +243,7 @@ fn Planner.keep(edit self, target: Size, take cases: List<List<Bool>>) {
   claim @record.diagram == old @record.diagram and @record.cases == old @record.cases + old cases
   claim @record.pairs[target] is not none and @record.most_cases() <= (old @record).most_cases()
 
-  for case in take cases {
-    @guides.add(@record.diagram, case)
-    @record.add(case)
-  }
+  for case in take cases { @record.add(case) }
 }
 
 // Every case is possible, and a condition is only called pairless if it is.
