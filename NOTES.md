@@ -29,6 +29,7 @@ None.
 - An existing case needs a value even for a condition that it skips, since whether it's possible may depend on that.
 - Checking existing cases is free with a function, or with facts that have no outside conditions, so their pairs are reported even with a budget of 0. With outside conditions, a case may cost steps.
 - A case with the same values for the rule's conditions as an earlier one costs no steps. It keeps its position, and the same pairs are reported.
+- A fact is unrelated if it shares no condition with the rule, even through other facts. Unrelated facts are solved once for a call, and don't slow its searches. If they contradict each other, no case is possible, and until they're known to hold, none is accepted or added.
 - Existing cases are checked in order, and a failure names the first that's incomplete, impossible or undecided.
 - A condition stays undecided until both ways to fix it are settled, since "as true" also says that false wouldn't do.
 - If the budget runs out before the facts are known to contradict each other, the redundancy check doesn't fail, and leaves every condition undecided.

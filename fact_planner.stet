@@ -6,6 +6,7 @@ pub fn plan_with_facts<C: Key + Copy + Owned>(
   take record: Ledger,
   usual: [Bool?],
   setting: Setting<C>,
+  take unrelated: Unrelated<C>,
   take example: List<Bool>?,
   budget: Budget,
 ) -> Planner {
@@ -27,6 +28,8 @@ pub fn plan_with_facts<C: Key + Copy + Owned>(
   count = record.diagram.condition_count
   pairing = Pairing.new(setting)
   var planner = Planner.new(record, usual, budget)
+  planner.wait_for(edit unrelated, setting, pairing)
+
   var length = first_turn_with_facts
   spec start = planner
   while planner.steps_left > 0 and not planner.is_all_settled() {
@@ -57,6 +60,58 @@ pub fn plan_with_facts<C: Key + Copy + Owned>(
   }
 
   planner
+}
+
+// No case can be added until the unrelated facts are known to hold. If that takes long, they share
+// the budget with the conditions, since one that has no pair can be settled without them.
+fn Planner.wait_for<C: Key + Copy + Owned>(
+  edit self,
+  edit unrelated: Unrelated<C>,
+  setting: Setting<C>,
+  pairing: Pairing,
+) {
+  count = @is_pairless.size
+  var has_pair = List.filled(count, false), length = first_turn_with_facts
+  while @steps_left > 0 and not @is_all_settled() and not unrelated.is_settled() {
+    decreases @steps_left
+
+    var budget = Budget.new(@steps_left)
+    unrelated.take_turn(length.saturating_mul(count), edit budget)
+    @steps_left = budget.left
+    if unrelated.is_settled() { break }
+
+    for target in 0..count {
+      if @steps_left == 0 { break }
+      if not (has_pair[target] or @is_settled(target)) {
+        has_pair[target] = @try_to_rule_out(setting, pairing, target, length)
+      }
+    }
+
+    length = length.saturating_mul(2)
+  }
+
+  if unrelated.is_contradictory { @is_pairless = List.filled(count, true) }
+}
+
+// Searches for at most `steps`, and records it if there's no pair. Returns whether one was found.
+fn Planner.try_to_rule_out<C: Key + Copy + Owned>(
+  edit self,
+  setting: Setting<C>,
+  pairing: Pairing,
+  target: Size,
+  steps: Int,
+) -> Bool {
+  require target < @is_pairless.size and steps > 0
+
+  var budget = Budget.new(min(steps, @steps_left))
+  found = pairing.find(setting, target, setting.guide([], none), edit budget) catch _ {
+    @steps_left -= budget.limit
+    return false
+  }
+
+  @steps_left -= budget.spent()
+  if found is none { @is_pairless[target] = true }
+  found is not none
 }
 
 // Solving the facts alone saves each condition from doing so, so it gets a turn as long as all of

@@ -26,17 +26,21 @@ pub fn all_conditions<C: Key + Copy + Owned>(rule: Rule<C>, facts: [Fact<C>]) ->
         == (rule.mentions(condition) or any done in 0..at { facts[done].mentions(condition) })
     }
 
-    match fact {
-      :always(always) => found.add_all(always.condition_set())
-      :implies(premise, conclusion) => {
-        found.add_all(premise.condition_set())
-        found.add_all(conclusion.condition_set())
-      }
-      :at_most_one(listed) | :exactly_one(listed) => found.extend(listed)
-    }
+    found.extend(fact.conditions())
   }
 
   found
+}
+
+// Returns the conditions that the fact mentions, perhaps with repeats.
+internal fn Fact.conditions<C: Key + Copy + Owned>(self) -> List<C> {
+  claim every condition: C { result.has(condition) == @mentions(condition) }
+
+  match self {
+    :always(rule) => rule.conditions()
+    :implies(premise, conclusion) => premise.conditions() + conclusion.conditions()
+    :at_most_one(listed) | :exactly_one(listed) => listed
+  }
 }
 
 // The package's claims are written in terms of these definitions, which follow README.md.

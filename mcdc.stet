@@ -20,6 +20,7 @@ import ./redundancies
 import ./rules
 import ./search { has_no_pair }
 import ./setting { Setting }
+import ./unrelated { Unrelated, separate }
 import ./usual { aims, is_closer, is_closest, is_ideal_if_possible }
 import ./completion
 
@@ -155,8 +156,10 @@ pub fn generate_with_facts<C: Key + Copy + Owned>(
   claim result.cases.size <= 2 * result.verdicts.size
   claim result.is_most_usual_from(0, rule, usual, facts)
 
-  setting = Setting.new(rule, facts, usual)
-  finish_with_facts(setting, Ledger.new(setting.compiled.diagram), none, Budget.new(budget), usual)
+  (related, unrelated) = separate(rule, facts)
+  setting = Setting.new(rule, related, usual)
+  record = Ledger.new(setting.compiled.diagram)
+  finish_with_facts(setting, unrelated, record, none, Budget.new(budget), usual)
 }
 
 // Like `extend`, with facts. If there are outside conditions, checking the cases spends steps too,
@@ -185,10 +188,11 @@ pub fn extend_with_facts<C: Key + Copy + Owned>(
 
   claim if succeeds { result.is_most_usual_from(cases.size, rule, usual, facts) }
 
-  setting = Setting.new(rule, facts, usual)
+  var (related, unrelated) = separate(rule, facts)
+  setting = Setting.new(rule, related, usual)
   var example: List<Bool>? = none, steps = Budget.new(budget)
-  record = ledger_with_facts(setting, cases, edit example, edit steps)
-  finish_with_facts(setting, record, example, steps, usual)
+  record = ledger_with_facts(setting, edit unrelated, cases, edit example, edit steps)
+  finish_with_facts(setting, unrelated, record, example, steps, usual)
 }
 
 // Like `coverage`, with facts. The budget is only spent if there are outside conditions.
@@ -203,9 +207,10 @@ pub fn coverage_with_facts<C: Key + Copy + Owned>(
   claim if fails UndecidedCase(_) { have_outside_conditions(facts, rule) }
   claim if succeeds { result.is_right_about(rule, cases) }
 
-  setting = Setting.new(rule, facts)
+  var (related, unrelated) = separate(rule, facts)
+  setting = Setting.new(rule, related)
   var example: List<Bool>? = none, steps = Budget.new(budget)
-  record = ledger_with_facts(setting, cases, edit example, edit steps)
+  record = ledger_with_facts(setting, edit unrelated, cases, edit example, edit steps)
   report_of(rule, setting.compiled, cases, record)
 }
 
@@ -278,6 +283,7 @@ fn ledger_of<C: Key + Copy + Owned>(
 
 fn ledger_with_facts<C: Key + Copy + Owned>(
   setting: Setting<C>,
+  edit unrelated: Unrelated<C>,
   cases: [Case<C>],
   edit example: List<Bool>?,
   edit budget: Budget,
@@ -304,7 +310,7 @@ fn ledger_with_facts<C: Key + Copy + Owned>(
 
     values = setting.compiled.values_of(case) else fail BadCase.incomplete(position)
     if not accepted.has(values) {
-      is_possible = setting.allows(values, edit example, edit budget) catch _ {
+      is_possible = unrelated.allow(setting, values, edit example, edit budget) catch _ {
         fail UndecidedCase { position }
       }
 
@@ -378,6 +384,7 @@ fn finish<C: Key + Copy + Owned>(
 
 fn finish_with_facts<C: Key + Copy + Owned>(
   setting: Setting<C>,
+  take unrelated: Unrelated<C>,
   take record: Ledger,
   take example: List<Bool>?,
   budget: Budget,
@@ -400,7 +407,8 @@ fn finish_with_facts<C: Key + Copy + Owned>(
   claim result.is_most_usual_from(old record.cases.size, rule, usual, setting.facts)
 
   spec given_count = record.cases.size
-  planned = plan_with_facts(record, setting.compiled.look_up(usual), setting, example, budget)
+  planned =
+    plan_with_facts(record, setting.compiled.look_up(usual), setting, unrelated, example, budget)
   prove every number, condition in conditions {
     if has_no_allowed_pair(setting, number) { is_pairless_under(rule, condition, setting.facts) }
   } by {

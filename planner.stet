@@ -11,6 +11,7 @@ import ./ledger { Ledger, alike_cases_gain_pair }
 import ./pairing { Pairing, has_no_allowed_pair }
 import ./search { find_pair, has_no_pair, is_found }
 import ./setting { Setting }
+import ./unrelated { Unrelated }
 import ./usual { aim_of, aims, approach, approach_with_facts, is_closest, is_ideal_if_possible }
 
 part fact_planner

@@ -6,6 +6,7 @@ import ./compiler { numbered, values_read_back }
 import ./facts { Fact, all_are_true, are_consistent, is_allowed }
 import ./rules { Case, Rule }
 import ./setting { Setting, run_is_of_case }
+import ./unrelated { separate }
 
 part proofs/redundancies
 
@@ -45,12 +46,16 @@ pub fn judge_all<C: Key + Copy + Owned>(
 
   claim if are_consistent(facts) { succeeds } else { fails or result.says_nothing(steps) }
 
-  setting = Setting.new(rule, facts)
+  var (related, unrelated) = separate(rule, facts)
+  setting = Setting.new(rule, related)
   conditions = setting.compiled.conditions
   var needs = List<Need<C>>.filled(conditions.size, :undecided), budget = Budget.new(steps)
 
   // With no possible case, every condition would look redundant.
-  example = setting.find_example(edit budget) catch _ { return report_of(conditions, needs, steps) }
+  example = unrelated.find_example(setting, edit budget) catch _ {
+    return report_of(conditions, needs, steps)
+  }
+
   if example is none { fail Contradiction {} }
 
   var length = first_turn_with_facts

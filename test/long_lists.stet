@@ -146,6 +146,13 @@ fn ignore_unrelated_facts() {
   short_lists = List.filled_by(5_000, at => Fact<Int>.exactly_one(numbers(1_000 + 5 * at, 5)))
   cover_threes("5,000 unrelated facts", short_lists)
 
+  // The solver's first guesses for each of these lead to a conflict.
+  awkward = List.filled_by(
+    5_000,
+    at => Fact<Int>.implies(is_true(1_004 + 5 * at), all_of(numbers(1_002 + 5 * at, 2))),
+  )
+  cover_threes("5,000 unrelated conflicts", short_lists + awkward)
+
   clashing: List<Fact<Int>> = [codes, :always(all_of([1_000, 1_001]))]
   suite = timed("a contradiction", () => mcdc.generate_with_facts(threes, clashing))
   check(suite.cases.is_empty() and suite.verdicts.values() == [:no_pair; 60], "nothing is possible")
