@@ -17,9 +17,9 @@ pub fn plan_with_facts<C: Key + Copy + Owned>(
   claim result.record.most_cases() <= (old record).most_cases()
   claim result.steps_left == 0
     or every target in 0..result.is_pairless.size { result.is_settled(target) }
-  claim if every case in (old record).cases {
-    allow_values(setting.facts, setting.compiled.conditions, case)
-  } {
+  claim if not (old unrelated).can_hold() {
+    result.record.cases == (old record).cases
+  } else if every case in (old record).cases { setting.has_case(case) } {
     result.keeps_to_facts(setting)
   }
 
@@ -35,6 +35,7 @@ pub fn plan_with_facts<C: Key + Copy + Owned>(
   while planner.steps_left > 0 and not planner.is_all_settled() {
     decreases planner.steps_left
     invariant planner.follows(start) and length > 0
+    invariant (old unrelated).can_hold() or identical(planner, start)
     invariant planner.is_most_usual_from(start.record.cases.size, setting)
     invariant if start.keeps_to_facts(setting) { planner.keeps_to_facts(setting) }
 
@@ -70,10 +71,22 @@ fn Planner.wait_for<C: Key + Copy + Owned>(
   setting: Setting<C>,
   pairing: Pairing,
 ) {
+  proved require pairing.is_for(setting) and @record.diagram == setting.compiled.diagram
+  claim terminates
+  claim @follows(old self) and identical(@record, old @record)
+  claim if (old unrelated).can_hold() {
+    if (old self).keeps_to_facts(setting) { @keeps_to_facts(setting) }
+  } else {
+    @steps_left == 0 or every target in 0..@is_pairless.size { @is_settled(target) }
+  }
+
   count = @is_pairless.size
   var has_pair = List.filled(count, false), length = first_turn_with_facts
   while @steps_left > 0 and not @is_all_settled() and not unrelated.is_settled() {
     decreases @steps_left
+    invariant @follows(old self) and identical(@record, old @record) and length > 0
+    invariant has_pair.size == count and unrelated.can_hold() == (old unrelated).can_hold()
+    invariant if (old self).keeps_to_facts(setting) { @keeps_to_facts(setting) }
 
     var budget = Budget.new(@steps_left)
     unrelated.take_turn(length.saturating_mul(count), edit budget)
@@ -81,6 +94,10 @@ fn Planner.wait_for<C: Key + Copy + Owned>(
     if unrelated.is_settled() { break }
 
     for target in 0..count {
+      invariant @follows(old self) and identical(@record, old @record)
+      invariant has_pair.size == count and @steps_left <= budget.left
+      invariant if (old self).keeps_to_facts(setting) { @keeps_to_facts(setting) }
+
       if @steps_left == 0 { break }
       if not (has_pair[target] or @is_settled(target)) {
         has_pair[target] = @try_to_rule_out(setting, pairing, target, length)
@@ -102,6 +119,9 @@ fn Planner.try_to_rule_out<C: Key + Copy + Owned>(
   steps: Int,
 ) -> Bool {
   require target < @is_pairless.size and steps > 0
+  proved require pairing.is_for(setting) and @record.diagram == setting.compiled.diagram
+  claim @follows(old self) and identical(@record, old @record)
+  claim if (old self).keeps_to_facts(setting) { @keeps_to_facts(setting) }
 
   var budget = Budget.new(min(steps, @steps_left))
   found = pairing.find(setting, target, setting.guide([], none), edit budget) catch _ {
@@ -190,7 +210,7 @@ fn Planner.find_allowed_cases<C: Key + Copy + Owned>(
   guide = setting.guide(@guides.reaching(target), example)
   found = try pairing.find(setting, target, guide, edit budget)
   var cases = @lacking(target, found)
-  @guides.add(@record.diagram, cases)
+  @add_guides(cases)
   if @usual.all(value => value is none) { return cases }
 
   spec lacking = cases

@@ -63,7 +63,9 @@ pub fn Guides.take_route(edit self, target: Size) -> List<Bool>? {
   claim @condition_count() == (old self).condition_count()
   claim if result is some(route) { route.size == @condition_count() }
 
-  @routes.swap_remove(target)
+  route = try @routes.swap_remove(target)
+  if route.size != @condition_count() { never }
+  route
 }
 
 // A search that follows a case which already reaches the target can often reuse that case.
@@ -72,7 +74,16 @@ pub fn Guides.reaching(self, target: Size) -> List<Bool> {
   claim result.size == @condition_count()
 
   if @cases.is_empty() { return List.filled(@condition_count(), false) }
-  @cases.key_at(@last_reaching[target] else @cases.size - 1)
+  @case_at(@last_reaching[target] else @cases.size - 1)
+}
+
+fn Guides.case_at(self, position: Size) -> List<Bool> {
+  require position < @cases.size
+  claim result.size == @condition_count()
+
+  case = @cases.key_at(position)
+  if case.size != @condition_count() { never }
+  case
 }
 
 // Returns values that are near a known case, if there is one.
@@ -82,7 +93,7 @@ pub fn Guides.nearby(edit self) -> List<Bool> {
 
   if @cases.is_empty() { return @fresh() }
 
-  var guide = copy @cases.key_at(@rng.below(@cases.size))
+  var guide = @case_at(@rng.below(@cases.size))
   for _ in 0..@rng.below(5) {
     at = @rng.below(guide.size)
     guide[at] = not guide[at]

@@ -191,7 +191,7 @@ pub fn extend_with_facts<C: Key + Copy + Owned>(
   var (related, unrelated) = separate(rule, facts)
   setting = Setting.new(rule, related, usual)
   var example: List<Bool>? = none, steps = Budget.new(budget)
-  record = ledger_with_facts(setting, edit unrelated, cases, edit example, edit steps)
+  record = ledger_with_facts(setting, edit unrelated, facts, cases, edit example, edit steps)
   finish_with_facts(setting, unrelated, record, example, steps, usual)
 }
 
@@ -210,7 +210,7 @@ pub fn coverage_with_facts<C: Key + Copy + Owned>(
   var (related, unrelated) = separate(rule, facts)
   setting = Setting.new(rule, related)
   var example: List<Bool>? = none, steps = Budget.new(budget)
-  record = ledger_with_facts(setting, edit unrelated, cases, edit example, edit steps)
+  record = ledger_with_facts(setting, edit unrelated, facts, cases, edit example, edit steps)
   report_of(rule, setting.compiled, cases, record)
 }
 
@@ -281,32 +281,44 @@ fn ledger_of<C: Key + Copy + Owned>(
   record
 }
 
+// The whole list of facts is only here for the claims.
 fn ledger_with_facts<C: Key + Copy + Owned>(
   setting: Setting<C>,
   edit unrelated: Unrelated<C>,
+  facts: [Fact<C>],
   cases: [Case<C>],
   edit example: List<Bool>?,
   edit budget: Budget,
 ) -> Ledger {
   spec conditions = setting.compiled.conditions
-  claim budget.limit == old budget.limit
-  claim if succeeds { holds_cases(result, setting.compiled, cases) }
-  claim if succeeds {
-    every case in cases { is_allowed(conditions, case, setting.facts) }
+  proved require every case: Case<C> {
+    is_allowed(conditions, case, facts)
+      == (is_allowed(conditions, case, setting.facts) and unrelated.can_hold())
   }
 
-  claim if fails BadCase(bad) { is_first_refused(conditions, cases, setting.facts, bad) }
+  proved require have_outside_conditions(facts, setting.rule)
+    or (unrelated.is_settled() and not have_outside_conditions(setting.facts, setting.rule))
+  claim budget.limit == old budget.limit
+  claim if succeeds { holds_cases(result, setting.compiled, cases) }
+  claim unrelated.can_hold() == (old unrelated).can_hold()
+  claim if succeeds {
+    every case in cases { is_allowed(conditions, case, facts) }
+  }
+
+  claim if fails BadCase(bad) { is_first_refused(conditions, cases, facts, bad) }
   claim if fails UndecidedCase(_) { budget.left == 0 }
-  claim have_outside_conditions(setting.facts, setting.rule)
+  claim have_outside_conditions(facts, setting.rule)
     or (budget == old budget and not fails UndecidedCase(_))
 
   var record = Ledger.new(setting.compiled.diagram), accepted = Set<List<Bool>>()
   for position, case in cases {
     invariant holds_cases(record, setting.compiled, cases[..position])
-    invariant every done in 0..position { is_allowed(conditions, cases[done], setting.facts) }
-    invariant every values in accepted { setting.has_case(values) }
+    invariant every done in 0..position { is_allowed(conditions, cases[done], facts) }
+    invariant unrelated.can_hold() == (old unrelated).can_hold()
+    invariant every values in accepted { setting.has_case(values) and unrelated.can_hold() }
     invariant budget.limit == old budget.limit
-    invariant have_outside_conditions(setting.facts, setting.rule) or budget == old budget
+    invariant have_outside_conditions(facts, setting.rule)
+      or (budget == old budget and unrelated.is_settled())
 
     values = setting.compiled.values_of(case) else fail BadCase.incomplete(position)
     if not accepted.has(values) {
@@ -398,7 +410,12 @@ fn finish_with_facts<C: Key + Copy + Owned>(
     and result.has_true_pairs(rule)
     and result.keeps_to(budget.limit)
   claim are_allowed(rule, result.cases, setting.facts)
-  claim result.misses_no_allowed_pair(rule, setting.facts)
+  claim if (old unrelated).can_hold() {
+    result.misses_no_allowed_pair(rule, setting.facts)
+  } else {
+    result.cases.size == (old record).cases.size
+  }
+
   claim 0 <= result.cases.size - (old record).cases.size <= 2 * result.verdicts.size
   claim every position, values in (old record).cases {
     numbered(conditions, result.cases[position]) == values

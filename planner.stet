@@ -194,12 +194,12 @@ fn Planner.find_cases(
 
   found = try find_pair(@record.diagram, target, guide, edit @completer, edit budget, is_possible)
   var cases = @lacking(target, found)
-  @guides.add(@record.diagram, cases)
+  @add_guides(cases)
   if @usual.all(value => value is none) { return cases }
 
   // Usual values may take more steps than are left, above all in a probe. The next long search
   // then comes back for the pair.
-  @guides.add_route(@record.diagram, target, found)
+  @add_route(target, found)
 
   spec lacking = cases
   spec before = budget
@@ -217,6 +217,18 @@ fn Planner.find_cases(
 
   proof alike_cases_gain_pair(@record, target, lacking, cases)
   cases
+}
+
+fn Planner.add_guides(edit self, cases: [List<Bool>]) {
+  proved require every case in cases { case.size == @is_pairless.size }
+
+  @guides.add(@record.diagram, cases)
+}
+
+fn Planner.add_route(edit self, target: Size, found: Found) {
+  proved require found.when_true.size == found.when_false.size == @is_pairless.size
+
+  @guides.add_route(@record.diagram, target, found)
 }
 
 fn Planner.aim_for(self, case: [Bool]) -> List<Bool?> {

@@ -4,10 +4,15 @@
 // matters about the others is whether they can hold, and that's only worked out once.
 
 import ./budget { Budget, OutOfSteps, first_turn_with_facts, is_drawn_on }
-import ./facts { Fact, are_consistent }
-import ./links { label_linked }
-import ./rules { Rule }
+import ./compiler { case_of, numbered }
+import ./facts {
+  Fact, all_are_true, all_conditions, are_consistent, have_outside_conditions, is_allowed,
+}
+import ./links { label_linked, share }
+import ./rules { Case, Rule }
 import ./setting { Setting }
+
+part proofs/unrelated
 
 pub type Unrelated<C: Key + Copy + Owned> {
   // The groups that haven't been solved yet. No two share a condition, so each is solved alone,
@@ -16,27 +21,85 @@ pub type Unrelated<C: Key + Copy + Owned> {
   pub readonly is_contradictory: Bool = false,
 }
 
+pub spec fn Unrelated.can_hold(self) -> Bool {
+  not @is_contradictory and every group in @groups { are_consistent(group) }
+}
+
 // Returns the related facts, and the others.
 pub fn separate<C: Key + Copy + Owned>(
   rule: Rule<C>,
   facts: [Fact<C>],
 ) -> (List<Fact<C>>, Unrelated<C>) {
-  mentioned = [rule.conditions()] + facts.map(fact => fact.conditions())
-  labels = label_linked(mentioned)
+  claim are_consistent(facts) == (are_consistent(result.0) and result.1.can_hold())
+  claim every case: Case<C> {
+    is_allowed(rule.conditions(), case, facts)
+      == (is_allowed(rule.conditions(), case, result.0) and result.1.can_hold())
+  }
 
-  var related = List<Fact<C>>(), groups = List.filled(labels.size, List<Fact<C>>())
+  claim have_outside_conditions(facts, rule)
+    or (result.1.is_settled() and not have_outside_conditions(result.0, rule))
+
+  (inside, all) = (rule.conditions(), all_conditions(rule, facts))
+  if all.size == inside.size { return (copy facts, Unrelated { groups: [] }) }
+
+  var groups = group_facts(rule, facts)
+  proof first_group_stands_in(groups, rule, inside, facts, all)
+  var unrelated = groups.split_off(1)
+  unrelated.retain(group => not group.is_empty())
+  (groups.remove(0), Unrelated { groups: unrelated })
+}
+
+// Returns the related facts, and then each group of the others. Many of the groups are empty.
+fn group_facts<C: Key + Copy + Owned>(rule: Rule<C>, facts: [Fact<C>]) -> List<List<Fact<C>>> {
+  claim are_groups_of(result, rule, facts)
+  claim every at in 1..result.size {
+    result[at].is_empty() or have_outside_conditions(facts, rule)
+  }
+
+  labels = label_facts(rule, facts)
+  var groups = List.filled(facts.size + 1, List<Fact<C>>())
   for at, fact in facts {
-    // A fact with no conditions stays, so that checking cases is free with no outside conditions.
-    label = labels[at + 1]
-    if label == 0 or mentioned[at + 1].is_empty() {
-      related.push(fact)
-    } else {
-      groups[label].push(fact)
+    invariant groups.size == facts.size + 1
+    invariant every label, group in groups {
+      every member in group {
+        any done in 0..at { labels[done] == label and identical(facts[done], member) }
+      }
+    }
+
+    invariant every case: Case<C> {
+      (every done in 0..at { facts[done].holds(case) })
+        == every group in groups { all_are_true(group, case) }
+    }
+
+    groups[labels[at]].push(fact)
+  }
+
+  groups
+}
+
+// Returns each fact's group, which is 0 if it's related.
+fn label_facts<C: Key + Copy + Owned>(rule: Rule<C>, facts: [Fact<C>]) -> List<Size> {
+  claim result.size == facts.size and every label in result { label <= facts.size }
+  claim every at, fact in facts {
+    every condition: C {
+      if fact.mentions(condition) {
+        (result[at] == 0 or not rule.mentions(condition)) and every other in 0..facts.size {
+          if facts[other].mentions(condition) { result[other] == result[at] }
+        }
+      }
     }
   }
 
-  groups.retain(group => not group.is_empty())
-  (related, Unrelated { groups })
+  claim every label in result { label == 0 or have_outside_conditions(facts, rule) }
+
+  mentioned = [rule.conditions()] + facts.map(fact => fact.conditions())
+  labels = label_linked(mentioned)
+  prove every at, fact in facts {
+    every condition: C { mentioned[at + 1].has(condition) == fact.mentions(condition) }
+  }
+
+  // A fact with no conditions stays, so that checking cases is free with no outside conditions.
+  List.filled_by(facts.size, at => if mentioned[at + 1].is_empty() { 0 } else { labels[at + 1] })
 }
 
 pub fn Unrelated.is_settled(self) -> Bool { @is_contradictory or @groups.is_empty() }
@@ -44,8 +107,22 @@ pub fn Unrelated.is_settled(self) -> Bool { @is_contradictory or @groups.is_empt
 // Gives each group that's left at most `steps`, so that a hard one can't hide a contradiction.
 pub fn Unrelated.take_turn(edit self, steps: Int, edit budget: Budget) {
   require steps > 0
+  claim @can_hold() == (old self).can_hold() and is_drawn_on(old budget, budget)
+  claim if (old self).is_settled() {
+    @is_settled() and budget == old budget
+  } else {
+    budget.left < old budget.left or budget.left == 0
+  }
 
-  for group in replace(edit @groups, []) {
+  if @is_settled() { return }
+
+  groups = replace(edit @groups, [])
+  for at, group in groups {
+    invariant is_drawn_on(old budget, budget)
+      and (at == 0 or budget.left < old budget.left or budget.left == 0)
+    invariant not @is_contradictory
+      and @can_hold() == every done in 0..at { are_consistent(groups[done]) }
+
     var turn = Budget.new(min(steps, budget.left))
     is_solved = try_group(group, edit turn)
     budget.pay_for(turn)
@@ -70,6 +147,13 @@ pub fn Unrelated.allow(
   edit budget: Budget,
 ) -> Bool fails OutOfSteps {
   require values.size == setting.compiled.conditions.size
+  claim @can_hold() == (old self).can_hold()
+  claim is_drawn_on(old budget, budget) and (succeeds or budget.left == 0)
+  claim if (old self).is_settled() and not have_outside_conditions(setting.facts, setting.rule) {
+    @is_settled() and succeeds and budget == old budget
+  }
+
+  claim if succeeds { result == (setting.has_case(values) and @can_hold()) }
 
   @take_turn(first_turn_with_facts, edit budget)
   not @is_contradictory
@@ -80,6 +164,11 @@ pub fn Unrelated.allow(
 // Like `Setting.find_example`, with these facts too, and in the same order as `allow`.
 pub fn Unrelated.find_example(edit self, setting: Setting<C>, edit budget: Budget) -> List<Bool>?
     fails OutOfSteps {
+  claim is_drawn_on(old budget, budget) and (succeeds or budget.left == 0)
+  claim if succeeds {
+    (result is not none) == (are_consistent(setting.facts) and (old self).can_hold())
+  }
+
   @take_turn(first_turn_with_facts, edit budget)
   if @is_contradictory { return none }
 
@@ -89,9 +178,18 @@ pub fn Unrelated.find_example(edit self, setting: Setting<C>, edit budget: Budge
 
 // Returns whether the facts can all hold.
 fn Unrelated.settle(edit self, edit budget: Budget) -> Bool fails OutOfSteps {
+  claim @can_hold() == (old self).can_hold()
+    and if succeeds { result == @can_hold() and @is_settled() }
+  claim is_drawn_on(old budget, budget) and (succeeds or budget.left == 0)
+  claim if (old self).is_settled() { succeeds and budget == old budget }
+
   var length = first_turn_with_facts
   while not @is_settled() {
     decreases budget.left
+    invariant length > 0
+      and is_drawn_on(old budget, budget)
+      and @can_hold() == (old self).can_hold()
+    invariant if (old self).is_settled() { @is_settled() and budget == old budget }
 
     if budget.left == 0 { fail OutOfSteps {} }
     @take_turn(if @groups.size == 1 { budget.left } else { length }, edit budget)
@@ -103,6 +201,12 @@ fn Unrelated.settle(edit self, edit budget: Budget) -> Bool fails OutOfSteps {
 
 // Returns whether the facts can hold, or none if the budget runs out.
 fn try_group<C: Key + Copy + Owned>(group: [Fact<C>], edit budget: Budget) -> Bool? {
+  claim is_drawn_on(old budget, budget)
+  claim match result {
+    some(can_hold) => can_hold == are_consistent(group) and budget.left < old budget.left
+    none => budget.left == 0
+  }
+
   no_rule: Rule<C> = :all_of([])
   example = Setting.new(no_rule, group).find_example(edit budget) catch _ { return none }
   example is not none
