@@ -5,6 +5,7 @@ import ./completion { Found }
 import ./diagram { Diagram }
 
 pub type Guides {
+  pub readonly were_given_cases: Bool,
   // The possible cases that are known. Each is here once, so a repeat can't steer a search.
   cases: Set<List<Bool>> = Set(),
   // For each condition, the position of the newest of those that evaluates it.
@@ -25,7 +26,11 @@ pub fn Guides.new(diagram: Diagram, cases: [List<Bool>]) -> Guides {
   require every case in cases { case.size == diagram.condition_count }
   claim result.condition_count() == diagram.condition_count
 
-  var guides = Guides { last_reaching: List<Size?>.filled(diagram.condition_count, none) }
+  var guides = Guides {
+    were_given_cases: not cases.is_empty(),
+    last_reaching: List<Size?>.filled(diagram.condition_count, none),
+  }
+
   guides.add(diagram, cases)
   guides
 }

@@ -112,13 +112,14 @@ fn Planner.take_turn(edit self, target: Size, scale: Int, is_possible: fn([Bool]
   first_guide = @guides.take_route(target) else @guides.reaching(target)
   @attempt(target, first_guide, first_turn.saturating_mul(scale), is_possible)
 
+  // Known cases are the best place to look if possible ones are rare. But those that were given may
+  // all lead the same wrong way, so a few more probes start afresh, as they would with no cases.
   probes = (scale - 1).isqrt()
-  for probe in 0..probes {
+  fresh_probes = if @guides.were_given_cases { probes.ceil_div(4) } else { 0 }
+  for probe in 0..probes + fresh_probes {
     if @is_settled(target) or @guides.has_route(target) or @steps_left == 0 { return }
 
-    // Known cases are the best place to look if possible ones are rare. But they may all lead the
-    // same wrong way, so every second probe ignores them.
-    guide = if probe % 2 == 0 { @guides.nearby() } else { @guides.fresh() }
+    guide = if probe < probes { @guides.nearby() } else { @guides.fresh() }
     @attempt(target, guide, first_turn.saturating_mul(probes), is_possible)
   }
 }
