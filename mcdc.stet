@@ -321,13 +321,14 @@ fn ledger_with_facts<C: Key + Copy + Owned>(
       or (budget == old budget and unrelated.is_settled())
 
     values = setting.compiled.values_of(case) else fail BadCase.incomplete(position)
-    if not accepted.has(values) {
+
+    // A case that isn't accepted ends the call, so it can be listed before it's checked.
+    if accepted.add(values) {
       is_possible = unrelated.allow(setting, values, edit example, edit budget) catch _ {
         fail UndecidedCase { position }
       }
 
       if not is_possible { fail BadCase.impossible(position) }
-      accepted.add(values)
     }
 
     record.add(values)
