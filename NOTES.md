@@ -21,15 +21,15 @@ None.
 ## Other rules
 - The same call always gives the same answer. A larger budget keeps each case and each verdict that a smaller one settled.
 - Which cases are chosen, and the steps that are spent, may change between versions. On the whole, ordinary calls mustn't get slower, decide less or get larger suites.
-- The conditions take turns with the budget, so one that's too hard doesn't leave the easy ones undecided.
-- Rules of the trade's size, which is 40 to 60 conditions with facts, are wholly decided on the default budget, in under 10 seconds a call.
+- The conditions take turns with the budget, so one that's too hard doesn't leave the easy ones undecided. But with facts, if its usual value is too hard to settle, no case that skips it can be added.
+- Ordinary rules of the trade's size, which is 40 to 60 conditions with facts, are wholly decided on the default budget, in under 10 seconds a call. Some of that size aren't, and README.md gives the known ones under "Known limits".
 - The budget doesn't count time or bytes, and a rule of a million conditions needs no answer.
 - `:all_of([])` is true, and `:any_of([])` is false. A rule with no conditions gets no cases.
 - An existing case may list its conditions in any order, and may have some that the rule doesn't mention. Those are dropped before `is_possible` or the facts judge the case, and from the suite that `extend` returns.
 - An existing case needs a value even for a condition that it skips, since whether it's possible may depend on that.
 - Checking existing cases is free with a function, or with facts that have no outside conditions, so their pairs are reported even with a budget of 0. With outside conditions, a case may cost steps.
-- A case with the same values for the rule's conditions as an earlier one costs no steps. It keeps its position, and the same pairs are reported.
-- A fact is unrelated if it shares no condition with the rule, even through other facts. Unrelated facts are solved once for a call, and don't slow its searches. If they contradict each other, no case is possible, and until they're known to hold, none is accepted or added.
+- A case with the same values for the rule's conditions as an earlier one costs no steps. It keeps its position, and the same pairs are reported. `is_possible` is still called for it.
+- A fact is unrelated if it shares no condition with the rule, even through other facts. Until the unrelated facts are known to hold, no case is accepted or added, but a condition may still be found to have no pair.
 - Existing cases are checked in order, and a failure names the first that's incomplete, impossible or undecided.
 - A condition stays undecided until both ways to fix it are settled, since "as true" also says that false wouldn't do.
 - If the budget runs out before the facts are known to contradict each other, the redundancy check doesn't fail, and leaves every condition undecided.

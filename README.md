@@ -97,7 +97,9 @@ A condition that's listed twice counts once. With no facts, everything is possib
 
 Facts may mention **outside conditions**, which the rule doesn't have, so one list can serve many rules. A case is possible if some values of the outside conditions make every fact hold, and the two cases of a pair needn't use the same ones. Outside conditions get no verdict and are in no returned case, and your own cases' values for them are dropped.
 
-`extend_with_facts` and `coverage_with_facts` fail on an incomplete or impossible case, as above. If there are outside conditions, checking your cases spends steps. If those run out, the call fails with `UndecidedCase { position }`.
+`extend_with_facts` and `coverage_with_facts` fail on an incomplete or impossible case, as above. If there are outside conditions, checking your cases spends steps. If those run out, the call fails with `UndecidedCase { position }`. A case with the same values for the rule's conditions as an earlier one costs no steps. It keeps its position, and changes nothing else.
+
+A fact is **unrelated** if it shares no condition with the rule, even through other facts. Unrelated facts are solved once for each call, and then left out of its searches. That takes at least one step for each group of them that's linked by shared conditions. If they contradict each other, no case is possible.
 
 If the facts allow no case, `redundancy` fails with `Contradiction`. The other calls treat such facts as they do a function that rejects everything.
 
@@ -108,7 +110,7 @@ A case has a value for every condition, even one that short-circuiting skips. To
 - A condition is skipped if none of its appearances is evaluated. One that's evaluated takes whatever its pair needs.
 - A skipped condition with no usual value may take either. A usual value for a condition that the rule doesn't have is ignored, even if the facts mention it.
 - The cases that you give to `extend` keep their values.
-- **A usual value gives way if it would make the case impossible,** so you still get the pair. In "over_18 and over_25 and licensed", where all are usually true, the case with over_18 false has over_25 false too, and licensed stays true. If either of two usual values could be kept, but not both, you may get either.
+- **A usual value gives way if it would make the case impossible,** so you still get the pair. Nothing marks that. In "over_18 and over_25 and licensed", where all are usually true, the case with over_18 false has over_25 false too, and licensed stays true. If either of two usual values could be kept, but not both, you may get either.
 - **With a function, the search for a way to keep a usual value stops after the nearest 4,096 cases.** That's all of them if the case has up to 12 skipped conditions that aren't at a usual value, counting those that have none. Beyond that, one may give way though some distant case would have kept it. With facts there's no such limit.
 - Putting them in spends steps, and a case isn't added until that's done. So a budget that was just enough without usual values may leave a condition undecided.
 
@@ -140,9 +142,9 @@ A rule of 1,000 conditions, with none repeated and nothing impossible, takes und
 
 Checking 100,000 cases of a few dozen conditions takes a few seconds. The time is usually in proportion to the number of cases, but is quadratic at worst, as when a large part of the rule can never change the outcome.
 
-The costly verdict is a `:no_pair` that's due to `is_possible`. Each combination of the skipped conditions has to be asked about, so the default budget settles that for about 20 skipped conditions. If possible cases are very rare, give `extend` one or two to search around.
+The costly verdict is a `:no_pair` that's due to `is_possible`. Each combination of the skipped conditions has to be asked about, so the default budget settles that for about 20 skipped conditions. If possible cases are very rare, give `extend` one or two to search around. It also searches away from them, in case they lead nowhere.
 
-Usual values that don't clash cost about one call for each case. A clash that takes all 4,096 tries costs about 20,000 steps, since its turn is begun again until it's long enough. A rule of 60 conditions with a clash in nearly every case took under a second, and under a tenth of the default budget.
+Usual values that don't clash cost about one call for each case. A clash that takes all 4,096 tries costs 10,000 to 20,000 steps, since its turn is begun again until it's long enough. Rules of 60 conditions with a clash in nearly every case took about a second, and under a seventh of the default budget.
 
 Repeats can make `:no_pair` costly too, even if nothing is impossible. A rule of 30 conditions with 200 appearances can be left wholly undecided.
 
@@ -154,13 +156,28 @@ Rules with 100,000 conditions or 100,000 levels of nesting fit on the stack. One
 
 ### With facts
 
-Each rule that was tried of 40 to 60 conditions, with up to 60 facts, was wholly decided in under a second, on at most a tenth of the default budget. Every search goes through all the facts, so with 2,000 of them a call takes about 2 seconds. All of 1,000 conditions takes about 3. Those rules took about as long with usual values, even where many clashed.
+The drawn rules in the tests, of 40 to 60 conditions with up to 60 short facts, are wholly decided in under a second, on at most a tenth of the default budget. Every search goes through all the related facts, so with 2,000 of them a call takes about 2 seconds. One flat "and" of 1,000 conditions takes about 3. Those rules took about as long with usual values, even where many clashed.
+
+A rule of 40 conditions, half of them groups drawn from a list of 1,000 codes, takes about a second and 5% of the budget, with or without usual values. An unrelated list of 30,000 codes adds about a tenth of a second.
 
 Facts can still state a problem that's too hard, such as fitting 13 pigeons in 12 holes. That spends the default budget in about 10 seconds, and larger facts take longer. The search keeps at most about 20,000 of the clauses that it learns, so its memory doesn't keep growing with the budget. The pigeons took 13 MB at 10 million steps, 18 at 30 million and 19 at 60 million.
 
-Checking 100,000 cases against a dozen facts takes about 3 seconds if there are outside conditions, and much less if there aren't.
+Checking 100,000 different cases against a dozen short facts takes about 3 seconds if there are outside conditions, and much less if there aren't. Each different case takes longer with long facts, but a log of 100,000 with only 64 different ones takes under a tenth of a second.
 
 The same sizes of rule fit on the stack. A case takes as much memory as above, and `redundancy` returns two for each needed condition. A case can cost just one step here, so even a small budget doesn't keep a rule of 100,000 conditions from running out of memory.
+
+### Known limits
+
+The times and verdicts here are on the default budget.
+
+- With a function, long ladders of implications, as for ages, can leave some or all conditions of a rule of 40 to 60 undecided, where the same ladders as facts give their pairs at once.
+- With a function, such a ladder can also put a usual value beyond the 4,096 tries, so that it gives way though nothing clashes with it, unless the rest of the ladder has usual values too.
+- With a function, every case pays for a clash again, so one clash in a rule of 1,000 conditions can take a minute and leave a fifth of them undecided.
+- With a function, an empty list that fixes the outcome, as in "… and `:any_of([])`", makes a rule of 1,000 conditions take 5 to 15 seconds.
+- A usual value can give way in the pair that you get, though another pair for that condition would have kept it.
+- With facts, a rule of 40 to 60 conditions can still be too hard, such as a roster of 8 shifts for 7 people, or one in which 30 conditions are overlapping groups of 1,000 codes.
+- With facts, a usual value that's too hard to settle holds up every case that skips its condition, which can leave all the easy conditions undecided.
+- With facts, a deeply nested rule such as "(((0 or 1) and 2) or 3) and …" is left partly undecided at 150 conditions and almost wholly at 1,000, though a function covers it.
 
 ## What's proved
 
@@ -180,7 +197,7 @@ With a function:
 - In each case that's added, the skipped conditions have their usual values, unless giving them all theirs, and changing nothing else, would make the case impossible. That any are kept then is only tested.
 - Whatever the budget, a suite gains at most two cases for each condition, and each of the two caches keeps to its 64 MiB.
 
-With facts:
+With facts, all of which count here, whether they're related or not:
 
 - Each pair that's reported is a pair, and the facts allow each case in a suite. If the verdict is `:no_pair`, no two possible cases are a pair for that condition.
 - If a condition is called redundant, fixing it as stated changes no possible case's outcome, and it's `:as_either` exactly when both values would do.
@@ -211,9 +228,12 @@ With a function or with facts, usual values never turn a pair that `generate` fi
 
 ### What's only tested
 
-- That the searches settle small rules within the default budget, and with facts those of 40 to 60 conditions in under 10 seconds, and that the largest sizes above fit on the stack. The times and memory there were measured by hand. That's for the rules that were tried, and REVIEWS.md has some of 40 to 60 conditions that are left undecided.
-- That a larger budget keeps the cases and verdicts of a smaller one, and that a hard condition doesn't starve the others.
-- That with a function and up to 12 skipped conditions, no added case could be more usual, and that a harder clash doesn't cost a pair.
+- That the searches settle small rules within the default budget, and with facts those of 40 to 60 conditions in under 10 seconds, and that the largest sizes above fit on the stack. The times and memory there were measured by hand. That's for the rules that were tried, and "Known limits" has some that are left undecided.
+- That a larger budget keeps the cases and verdicts of a smaller one, and that a hard condition with no usual value doesn't starve the others.
+- That with a function and up to 12 skipped conditions, no added case could be more usual.
+- That drawn rules which are easy to cover stay so with existing cases or usual values.
+- That repeating a case costs no steps, and changes neither the added cases nor the verdicts.
+- That unrelated facts which can hold add only the time and steps that solve them, and don't change which cases are chosen.
 - That 200 drawn rules, taken together, get suites as small and are decided as cheaply as was once recorded.
 - That `is_possible` is given just the rule's conditions, and is called once for each case that you pass in.
 - That an undecided case is named by the right position.
