@@ -59,6 +59,7 @@ proof fn fact_holds_alike<C: Key + Copy + Owned>(fact: Fact<C>, one: Case<C>, ot
   match fact {
     :always(rule) => rule_holds_alike(rule, one, other)
     :implies(premise, conclusion) => {
+      // An implication's value only depends on those of its two rules.
       rule_holds_alike(premise, one, other)
       rule_holds_alike(conclusion, one, other)
     }
@@ -180,10 +181,5 @@ proof fn first_group_stands_in<C: Key + Copy + Owned>(
     }
   } by {
     groups_can_be_joined(groups, groups.size, rule, facts, all, whole)
-    prove every joined: Case<C> {
-      if joins(groups, groups.size, rule, whole, joined) {
-        all_are_true(facts, joined) and numbered(conditions, joined) == numbered(conditions, whole)
-      }
-    }
   }
 }
