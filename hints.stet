@@ -8,20 +8,17 @@
 import ./facts { Fact, all_are_true, has_several }
 import ./rules { Case, Rule }
 
-// A hint is as long as its list, and is in every search. So only the largest groups get one.
+// A hint is as long as its list, and the solver has to go through it. So only the largest groups
+// get one.
 const most_groups = 64
 
 pub fn hints_from<C: Key + Copy + Owned>(facts: [Fact<C>]) -> List<Fact<C>> {
-  claim every case: Case<C> {
-    if all_are_true(facts, case) { all_are_true(result, case) }
-  }
+  claim follow_from(result, facts)
 
   groups = largest_groups(facts)
   var hints = List<Fact<C>>()
   for fact in facts {
-    invariant every case: Case<C> {
-      if all_are_true(facts, case) { all_are_true(hints, case) }
-    }
+    invariant follow_from(hints, facts)
 
     match fact {
       :at_most_one(codes) | :exactly_one(codes) => hints.append(hints_for(codes, groups))
@@ -85,5 +82,11 @@ fn add_groups<C: Key + Copy + Owned>(rule: Rule<C>, edit found: Set<List<C>>) {
     :any_of(parts) if parts.size > 1 and parts.all(part => part is :condition(_)) =>
       found.put(rule.conditions())
     :all_of(parts) | :any_of(parts) => for part in parts { add_groups(part, edit found) }
+  }
+}
+
+pub spec fn follow_from<C: Key>(hints: [Fact<C>], facts: [Fact<C>]) -> Bool {
+  every case: Case<C> {
+    if all_are_true(facts, case) { all_are_true(hints, case) }
   }
 }

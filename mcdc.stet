@@ -157,7 +157,7 @@ pub fn generate_with_facts<C: Key + Copy + Owned>(
   claim result.is_most_usual_from(0, rule, usual, facts)
 
   (related, unrelated) = separate(rule, facts)
-  setting = Setting.new(rule, related, usual)
+  setting = Setting.new(rule, related)
   record = Ledger.new(setting.compiled.diagram)
   finish_with_facts(setting, unrelated, record, none, Budget.new(budget), usual)
 }
@@ -189,7 +189,7 @@ pub fn extend_with_facts<C: Key + Copy + Owned>(
   claim if succeeds { result.is_most_usual_from(cases.size, rule, usual, facts) }
 
   var (related, unrelated) = separate(rule, facts)
-  setting = Setting.new(rule, related, usual)
+  setting = Setting.new(rule, related)
   var example: List<Bool>? = none, steps = Budget.new(budget)
   record = ledger_with_facts(setting, edit unrelated, facts, cases, edit example, edit steps)
   finish_with_facts(setting, unrelated, record, example, steps, usual)

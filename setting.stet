@@ -6,7 +6,6 @@ import ./compiler { Compiled, compile, numbered }
 import ./facts {
   Fact, all_are_true, all_conditions, allow_values, are_consistent, have_outside_conditions,
 }
-import ./hints { hints_from }
 import ./rules { Case, Rule }
 import ./wiring { Inputs, first_values_are_carried }
 
@@ -33,20 +32,13 @@ pub type Setting<C: Key + Copy + Owned> {
     }
   }
 
-// The usual values only say whether hints are worth the time that they add to each search.
-pub fn Setting.new(rule: Rule<C>, facts: [Fact<C>], usual: Map<C, Bool> = Map()) -> Setting<C> {
+pub fn Setting.new(rule: Rule<C>, facts: [Fact<C>]) -> Setting<C> {
   claim identical(result.rule, rule) and identical(result.facts, facts)
 
   compiled = compile(rule)
   conditions = all_conditions(rule, facts)
   var circuit = Circuit.new(conditions.size)
-  inputs = Inputs { conditions, first: 0 }
-  var facts_hold = inputs.add_facts(edit circuit, facts)
-  if compiled.conditions.any(condition => usual.has(condition)) {
-    hints_hold = inputs.add_facts(edit circuit, hints_from(facts))
-    facts_hold = circuit.all_of([facts_hold, hints_hold])
-  }
-
+  facts_hold = Inputs { conditions, first: 0 }.add_facts(edit circuit, facts)
   prove if compiled.conditions.size < conditions.size { have_outside_conditions(facts, rule) } by {
     spec outside = conditions.keys()[compiled.conditions.size]
     prove conditions.has(outside) and not compiled.conditions.has(outside)

@@ -8,7 +8,7 @@ import ./compiler { case_of, numbered }
 import ./facts {
   Fact, all_are_true, all_conditions, are_consistent, have_outside_conditions, is_allowed,
 }
-import ./links { label_linked, share }
+import ./links { label_linked }
 import ./rules { Case, Rule }
 import ./setting { Setting }
 

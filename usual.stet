@@ -3,12 +3,13 @@
 // A case's *aim* has the value of each condition that it evaluates, and the usual value, if there
 // is one, of each that it skips. Changing skipped conditions can't spoil a pair.
 
-import ./budget { Budget, OutOfSteps, is_charged, is_drawn_on }
+import ./budget { Budget, OutOfSteps, first_turn_with_facts, is_charged, is_drawn_on }
 import ./circuit { Wire, all_hold }
 import ./compiler { numbered }
 import ./completion { allows, ask, find_closer, is_as_close }
 import ./diagram { Diagram, same_reads_same_route }
-import ./facts { all_are_true }
+import ./facts { Fact, all_are_true }
+import ./hints { follow_from, hints_from }
 import ./rules { Case }
 import ./setting { Setting, run_is_of_case }
 import ./wiring { first_values_are_carried }
@@ -101,12 +102,40 @@ pub fn approach_with_facts<C: Key + Copy + Owned>(
   claim if setting.has_case(old values) { setting.has_case(values) }
   claim if succeeds { is_closest(aim, values, setting) }
 
+  // Hints make each search slower, so they're only used if a short try without them isn't enough.
+  var short = Budget.new(min(first_turn_with_facts, budget.left))
+  approach_with_hints(aim, edit values, setting, [], example, edit short) catch _ {
+    budget.pay_for(short)
+    if budget.left == 0 { fail OutOfSteps {} }
+    approach_with_hints(aim, edit values, setting, hints_from(setting.facts), example, edit budget)
+    return
+  }
+
+  budget.pay_for(short)
+}
+
+fn approach_with_hints<C: Key + Copy + Owned>(
+  aim: [Bool?],
+  edit values: List<Bool>,
+  setting: Setting<C>,
+  hints: [Fact<C>],
+  example: List<Bool>?,
+  edit budget: Budget,
+) fails OutOfSteps {
+  require aim.size == values.size == setting.compiled.conditions.size
+  proved require follow_from(hints, setting.facts)
+  claim terminates
+  claim is_drawn_on(old budget, budget) and (succeeds or budget.left == 0)
+  claim is_as_close(aim, values, old values)
+  claim if setting.has_case(old values) { setting.has_case(values) }
+  claim if succeeds { is_closest(aim, values, setting) }
+
   while ideal(aim, values) != values {
     decreases budget.left
     invariant is_drawn_on(old budget, budget) and is_as_close(aim, values, old values)
     invariant if setting.has_case(old values) { setting.has_case(values) }
 
-    values = find_closer_with_facts(aim, values, setting, example, edit budget) else return
+    values = find_closer_with_facts(aim, values, setting, hints, example, edit budget) else return
   }
 }
 
@@ -115,10 +144,12 @@ fn find_closer_with_facts<C: Key + Copy + Owned>(
   aim: [Bool?],
   values: [Bool],
   setting: Setting<C>,
+  hints: [Fact<C>],
   example: List<Bool>?,
   edit budget: Budget,
 ) -> List<Bool>? fails OutOfSteps {
   require aim.size == values.size == setting.compiled.conditions.size
+  proved require follow_from(hints, setting.facts)
   claim is_drawn_on(old budget, budget)
   claim if succeeds { budget.left < old budget.left } else { budget.left == 0 }
   claim if succeeds and result is some(closer) {
@@ -152,6 +183,7 @@ fn find_closer_with_facts<C: Key + Copy + Owned>(
 
   var circuit = copy setting.circuit
   wanted.push(circuit.any_of(missed))
+  wanted.push(setting.inputs().add_facts(edit circuit, hints))
   run = circuit.find_run(wanted, setting.guide(ideal(aim, values), example), edit budget) else {
     prove every whole: Case<C> {
       if all_are_true(setting.facts, whole) {
