@@ -1,4 +1,4 @@
-import ./tests/model { Letter }
+import ./test/helpers/model { Letter }
 
 test "each appearance of a condition is one branch" {
   // a or not (b and a)

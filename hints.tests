@@ -1,5 +1,5 @@
 import random
-import ./tests/model
+import ./test/helpers/model
 
 test "a group that's true rules out the rest of each list that holds it" {
   facts: List<Fact<Int>> = [

@@ -1,6 +1,6 @@
 import ./compiler { compile }
 import ./rules { Rule }
-import ./tests/model { Letter }
+import ./test/helpers/model { Letter }
 
 test "a pair is found exactly when the model has one, whatever the guide" (
   rule: Rule<Letter>,

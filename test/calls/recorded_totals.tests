@@ -1,7 +1,7 @@
 // The search may choose other cases than it once did, but ordinary calls mustn't get worse.
 import mcdc { Suite }
 import random
-import ./model
+import ../helpers/model
 
 type Totals { cases: Int = 0, undecided: Int = 0, steps: Int = 0 }
 

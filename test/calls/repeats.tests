@@ -1,7 +1,7 @@
 // Giving a case again changes nothing but the positions of those after it, whatever the budget.
 import mcdc { BadCase, Case, Coverage, Suite, UndecidedCase }
 import random
-import ./model
+import ../helpers/model
 
 // After each case, gives some of those so far again, with a value that the rule doesn't mention.
 fn with_repeats(edit rng: random.Rng, cases: [Case<Int>]) -> List<Case<Int>> {

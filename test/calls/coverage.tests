@@ -1,6 +1,6 @@
 import mcdc { BadCase, Case, Pair, Rule }
 import random
-import ./model { Letter, letters }
+import ../helpers/model { Letter, letters }
 
 const a_and_b: Rule<Letter> = :all_of([:condition(:a), :condition(:b)])
 

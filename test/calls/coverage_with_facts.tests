@@ -1,7 +1,7 @@
 import mcdc { Case, Fact, Pair, Rule, UndecidedCase }
 import random
-import ./model { Letter, letters }
-import ./samples { ages, all_of, eligible, only, too_hard }
+import ../helpers/model { Letter, letters }
+import ../helpers/samples { ages, all_of, eligible, only, too_hard }
 
 test "a case's value for an outside condition is dropped, and one that's impossible is named" {
   var first = only(eligible, ["over_25", "over_18", "licensed"])

@@ -1,5 +1,5 @@
 import mcdc { Rule }
-import ./model { Letter }
+import ../helpers/model { Letter }
 
 // a and (b or not a or c)
 const sample: Rule<Letter> =

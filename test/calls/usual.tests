@@ -1,8 +1,8 @@
 import mcdc { Case, Fact, Rule, Suite }
 import random
-import ./model
-import ./samples { all_of, all_true, any_of, eligible, implies, named, too_hard, twos }
-import ./suites { expect_continues, expect_sound, is_covered, is_decided }
+import ../helpers/model
+import ../helpers/samples { all_of, all_true, any_of, eligible, implies, named, too_hard, twos }
+import ../helpers/suites { expect_continues, expect_sound, is_covered, is_decided }
 
 const abc = all_of(["a", "b", "c"])
 

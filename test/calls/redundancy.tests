@@ -1,7 +1,7 @@
 import mcdc { Contradiction, Evidence, Fact, Need, Rule }
 import random
-import ./model
-import ./samples { ages, all_of, any_of, eligible, implies, named, only, too_hard }
+import ../helpers/model
+import ../helpers/samples { ages, all_of, any_of, eligible, implies, named, only, too_hard }
 
 fn word_for<C: Key>(need: Need<C>) -> Text {
   match need {

@@ -1,8 +1,8 @@
 // Facts that have nothing to do with the rule only matter if they contradict each other.
 import mcdc { Contradiction, Fact, Rule, UndecidedCase }
 import random
-import ./model
-import ./samples { ages, all_of, contradiction, eligible, named, only, too_hard }
+import ../helpers/model
+import ../helpers/samples { ages, all_of, contradiction, eligible, named, only, too_hard }
 
 fn shifted(rule: Rule<Int>, by: Int) -> Rule<Int> {
   match rule {

@@ -1,8 +1,8 @@
 import mcdc { Fact, Rule, UndecidedCase }
 import random
-import ./model
-import ./samples { ages, all_of, any_of, eligible, implies, named, only, too_hard }
-import ./suites { expect_continues, expect_sound, is_decided }
+import ../helpers/model
+import ../helpers/samples { ages, all_of, any_of, eligible, implies, named, only, too_hard }
+import ../helpers/suites { expect_continues, expect_sound, is_decided }
 
 // The conditions that have no pair, once all are decided and the cases pass the coverage check.
 fn pairless(rule: Rule<Text>, facts: [Fact<Text>]) -> List<Text> {

@@ -1,8 +1,8 @@
 import mcdc { Case, Rule }
 import random
-import ./model { Letter }
-import ./samples { all_true, twos }
-import ./suites { expect_continues, expect_sound, is_covered, is_decided }
+import ../helpers/model { Letter }
+import ../helpers/samples { all_true, twos }
+import ../helpers/suites { expect_continues, expect_sound, is_covered, is_decided }
 
 const a: Rule<Letter> = :condition(:a)
 const b: Rule<Letter> = :condition(:b)
