@@ -1,11 +1,13 @@
 import mcdc { BadCase, Case, Pair, Rule }
 import random
-import ../helpers/model { Letter, letters }
+import ../helpers/model { Letter }
+import ../helpers/spelling { read_letters }
 
 const a_and_b: Rule<Letter> = :all_of([:condition(:a), :condition(:b)])
 
 test "a report names each pair by position, and lists the conditions that have none" {
-  report = mcdc.coverage(a_and_b, [letters("TF"), letters("TF"), letters("TT")], _ => true)
+  report =
+    mcdc.coverage(a_and_b, [read_letters("TF"), read_letters("TF"), read_letters("TT")], _ => true)
   expect report.pairs == Map.of_pairs([(Letter.b, Pair { when_true: 2, when_false: 0 })])
   expect report.uncovered == [:a]
 }
@@ -15,25 +17,31 @@ test "no cases cover nothing" {
 }
 
 test "a condition that's skipped in one case is free to differ, and gets no credit" {
-  report = mcdc.coverage(a_and_b, [letters("TT"), letters("FF")], _ => true)
+  report = mcdc.coverage(a_and_b, [read_letters("TT"), read_letters("FF")], _ => true)
   expect report.pairs.keys() == [:a] and report.uncovered == [:b]
 }
 
 test "two evaluated conditions that flip together get no credit" {
   // (a and b) or c
   rule: Rule<Letter> = :any_of([a_and_b, :condition(:c)])
-  expect mcdc.coverage(rule, [letters("TFT"), letters("FFF")], _ => true).pairs.is_empty()
+  expect mcdc.coverage(rule, [read_letters("TFT"), read_letters("FFF")], _ => true).pairs.is_empty()
 }
 
 test "a case that's incomplete or impossible is refused" {
-  expect mcdc.coverage(a_and_b, [letters("TT"), letters("F")], _ => true) fails :incomplete(1)
-  expect mcdc.coverage(a_and_b, [letters("TT"), letters("FT")], case => case[:a]) fails :impossible(
-    1
-  )
+  expect mcdc.coverage(
+    a_and_b,
+    [read_letters("TT"), read_letters("F")],
+    _ => true,
+  ) fails :incomplete(1)
+  expect mcdc.coverage(
+    a_and_b,
+    [read_letters("TT"), read_letters("FT")],
+    case => case[:a],
+  ) fails :impossible(1)
 }
 
 test "a failure names the first bad case, and says what's wrong with it" {
-  cases = [letters("TT"), letters("FT"), letters("T")]
+  cases = [read_letters("TT"), read_letters("FT"), read_letters("T")]
   expect mcdc.coverage(a_and_b, cases, case => case[:a]) fails :impossible(1)
   expect mcdc.coverage(a_and_b, cases, _ => true) fails :incomplete(2)
   expect "{BadCase.impossible(1)}" == "case 1 is an impossible combination"
@@ -42,7 +50,7 @@ test "a failure names the first bad case, and says what's wrong with it" {
 
 test "a case may list conditions in any order, along with some that aren't in the rule" {
   shuffled: Case<Letter> = Map.of_pairs([(:d, true), (:b, true), (:a, false)])
-  report = mcdc.coverage(a_and_b, [shuffled, letters("TTF")], case => case.keys() == [:a, :b])
+  report = mcdc.coverage(a_and_b, [shuffled, read_letters("TTF")], case => case.keys() == [:a, :b])
   expect report.pairs == Map.of_pairs([(Letter.a, Pair { when_true: 1, when_false: 0 })])
 }
 

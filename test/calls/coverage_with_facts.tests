@@ -1,7 +1,8 @@
 import mcdc { Case, Fact, Pair, Rule, UndecidedCase }
 import random
-import ../helpers/model { Letter, letters }
+import ../helpers/model { Letter }
 import ../helpers/samples { ages, all_of, eligible, only, too_hard }
+import ../helpers/spelling { read_letters }
 
 test "a case's value for an outside condition is dropped, and one that's impossible is named" {
   var first = only(eligible, ["over_25", "over_18", "licensed"])
@@ -17,7 +18,7 @@ test "a case's value for an outside condition is dropped, and one that's impossi
 
 fn is_possible(values: Str, fact: Fact<Letter>) -> Bool {
   rule: Rule<Letter> = :all_of([:condition(:a), :condition(:b)])
-  _ = mcdc.coverage_with_facts(rule, [letters(values)], [fact]) catch _ { return false }
+  _ = mcdc.coverage_with_facts(rule, [read_letters(values)], [fact]) catch _ { return false }
   true
 }
 

@@ -2,6 +2,7 @@ import mcdc { Case, Rule }
 import random
 import ../helpers/model { Letter }
 import ../helpers/samples { all_true, twos }
+import ../helpers/spelling { read_letters }
 import ../helpers/suites { expect_continues, expect_sound, is_covered, is_decided }
 
 const a: Rule<Letter> = :condition(:a)
@@ -38,7 +39,7 @@ test "a condition that an earlier one implies has no pair" {
 test "conditions that always agree have a pair only where one of them is skipped" {
   suite = mcdc.generate<Letter>(:any_of([a, b]), case => case[:a] == case[:b])
   expect suite.verdicts[:a] is :pair(_) and suite.verdicts[:b] == :no_pair
-  expect suite.cases == [model.letters("TT"), model.letters("FF")]
+  expect suite.cases == [read_letters("TT"), read_letters("FF")]
 }
 
 test "if nothing is possible, there are no cases and no pairs" {
@@ -121,7 +122,7 @@ test "pairs are found even if the first route to them is impossible" {
 }
 
 test "extending a suite adds only what's missing" {
-  existing = [model.letters("TTT"), model.letters("TFT")]
+  existing = [read_letters("TTT"), read_letters("TFT")]
   suite = mcdc.extend<Letter>(:all_of([a, b, c]), existing, _ => true)
   expect suite.cases.size == 4 and suite.cases[..2] == existing
   expect suite.verdicts[:b] == :pair(mcdc.Pair { when_true: 0, when_false: 1 })
@@ -138,8 +139,8 @@ test "a complete suite needs no budget and no more cases" (rule: Rule<Letter>) {
 
 test "a suite isn't built on a case that's incomplete or impossible" {
   rule: Rule<Letter> = :all_of([a, b])
-  expect mcdc.extend(rule, [model.letters("T")], _ => true) fails :incomplete(0)
-  expect mcdc.extend(rule, [model.letters("TF")], case => case[:b]) fails :impossible(0)
+  expect mcdc.extend(rule, [read_letters("T")], _ => true) fails :incomplete(0)
+  expect mcdc.extend(rule, [read_letters("TF")], case => case[:b]) fails :impossible(0)
 }
 
 test "an extended suite agrees with trying all pairs" (
@@ -187,7 +188,7 @@ test "pairs are found even if every possible case is far from the first guide" {
 test "the steps are the calls and the points, and the given cases are free" {
   // A rule of one condition has one point, and each of its two cases takes one call.
   var calls = 0
-  suite = mcdc.extend(a, List.filled(5, model.letters("T")), _ => {
+  suite = mcdc.extend(a, List.filled(5, read_letters("T")), _ => {
     calls += 1
     true
   })

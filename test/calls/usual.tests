@@ -2,25 +2,12 @@ import mcdc { Case, Fact, Rule, Suite }
 import random
 import ../helpers/model
 import ../helpers/samples { all_of, all_true, any_of, eligible, implies, named, too_hard, twos }
+import ../helpers/spelling { read_values, spell }
 import ../helpers/suites { expect_continues, expect_sound, is_covered, is_decided }
 
 const abc = all_of(["a", "b", "c"])
 
-// Reads values such as "T-F", in the rule's order. A dash leaves its condition out.
-fn values(rule: Rule<Text>, letters: Str) -> Map<Text, Bool> {
-  var found = Map<Text, Bool>()
-  for at, name in rule.conditions() {
-    if letters[at] != '-' { found[name] = letters[at] == 'T' }
-  }
-
-  found
-}
-
-fn letters(case: Case<Text>) -> Text {
-  case.map((_, value) => if value { "T" } else { "F" }).join("")
-}
-
-fn sorted(cases: [Case<Text>]) -> Text { cases.map(letters).sorted().join(" ") }
+fn sorted(cases: [Case<Text>]) -> Text { cases.map(spell).sorted().join(" ") }
 
 fn true_count(case: Case<Int>) -> Int { case.count((_, value) => value) }
 
@@ -30,7 +17,7 @@ fn paired(suite: Suite<Text>) -> List<Text> {
 
 fn pair_for(suite: Suite<Text>, name: Str) -> Text {
   :pair(pair) = suite.verdicts[name] else panic("it has a pair")
-  "{letters(suite.cases[pair.when_true])} {letters(suite.cases[pair.when_false])}"
+  "{spell(suite.cases[pair.when_true])} {spell(suite.cases[pair.when_false])}"
 }
 
 // Generates a suite, or extends one if there are cases, and checks it against the model. A test
@@ -56,9 +43,9 @@ fn suite_for(
 }
 
 test "skipped conditions take their usual values" {
-  low = suite_for(abc, values(abc, "FFF"))
+  low = suite_for(abc, read_values(abc, "FFF"))
   expect sorted(low.cases) == "FFF TFF TTF TTT" and paired(low).size == 3
-  high = suite_for(abc, values(abc, "TTT"))
+  high = suite_for(abc, read_values(abc, "TTT"))
   expect sorted(high.cases) == "FTT TFT TTF TTT" and paired(high).size == 3
 }
 
@@ -67,7 +54,7 @@ test "the car is moving when the pedal is pressed" {
     named("pedal"),
     :all_of([named("obstacle"), named("moving"), :negated(named("overridden"))]),
   ])
-  suite = suite_for(rule, values(rule, "FFTF"))
+  suite = suite_for(rule, read_values(rule, "FFTF"))
   expect sorted(suite.cases) == "FFTF FTFF FTTF FTTT TFTF" and paired(suite).size == 4
 }
 
@@ -80,53 +67,54 @@ test "usual values may leave conditions out, and name some that the rule doesn't
 
 test "a repeated condition is only skipped if all its appearances are" {
   rule: Rule<Text> = :any_of([all_of(["a", "b"]), all_of(["c", "b"])])
-  suite = suite_for(rule, values(rule, "-FT"))
+  suite = suite_for(rule, read_values(rule, "-FT"))
   expect paired(suite).size == 3 and pair_for(suite, "c") == "FTT FFF"
   expect suite.cases.all(case => case["c"] or not (case["a"] and case["b"]))
 }
 
 test "an implied condition has no pair with usual values either" {
-  suite = suite_for(eligible, values(eligible, "-TT"), [implies("over_25", "over_18")])
+  suite = suite_for(eligible, read_values(eligible, "-TT"), [implies("over_25", "over_18")])
   expect sorted(suite.cases) == "FTT TTF TTT"
   expect suite.verdicts["over_18"] == :no_pair and paired(suite) == ["over_25", "licensed"]
 }
 
 test "only the cases that are added take usual values" {
-  suite = suite_for(abc, values(abc, "FFF"), cases: [values(abc, "FTT")])
-  expect letters(suite.cases[0]) == "FTT" and sorted(suite.cases[1..]) == "TFF TTF TTT"
+  suite = suite_for(abc, read_values(abc, "FFF"), cases: [read_values(abc, "FTT")])
+  expect spell(suite.cases[0]) == "FTT" and sorted(suite.cases[1..]) == "TFF TTF TTT"
   expect paired(suite).size == 3
 }
 
 test "with usual values and no budget, everything is undecided" {
-  suite = suite_for(abc, values(abc, "TTT"), budget: 0)
+  suite = suite_for(abc, read_values(abc, "TTT"), budget: 0)
   expect suite.cases.is_empty() and suite.verdicts.values() == [:undecided; 3]
 }
 
 test "a usual value that would make a case impossible gives way, and the pair is kept" {
   rule = all_of(["over_18", "over_25"])
-  suite = suite_for(rule, values(rule, "TT"), [implies("over_25", "over_18")])
+  suite = suite_for(rule, read_values(rule, "TT"), [implies("over_25", "over_18")])
   expect sorted(suite.cases) == "FF TF TT" and paired(suite).size == 2
 }
 
 test "only the usual values that clash give way" {
   rule = all_of(["a", "b", "c", "d"])
-  suite = suite_for(rule, values(rule, "-TTT"), [implies("c", "a")])
+  suite = suite_for(rule, read_values(rule, "-TTT"), [implies("c", "a")])
   expect pair_for(suite, "a") == "TTTT FTFT"
 }
 
 test "a skipped condition with no usual value changes, so that another can keep its own" {
-  suite = suite_for(abc, values(abc, "-T-"), [implies("b", "c")])
+  suite = suite_for(abc, read_values(abc, "-T-"), [implies("b", "c")])
   expect pair_for(suite, "a") == "TTT FTT"
 }
 
 test "usual values that are only possible together are kept, though another clashes" {
   rule = all_of(["a", "b", "c", "d"])
   facts = [implies("b", "c"), implies("c", "b"), implies("d", "a")]
-  expect pair_for(suite_for(rule, values(rule, "-TTT"), facts), "a") == "TTTT FTTF"
+  expect pair_for(suite_for(rule, read_values(rule, "-TTT"), facts), "a") == "TTTT FTTF"
 }
 
 test "usual values that no case could have cost no pair" {
-  suite = suite_for(any_of(["a", "b", "c"]), values(abc, "TTT"), [:at_most_one(["a", "b", "c"])])
+  suite =
+    suite_for(any_of(["a", "b", "c"]), read_values(abc, "TTT"), [:at_most_one(["a", "b", "c"])])
   expect sorted(suite.cases) == "FFF FFT FTF TFF" and paired(suite).size == 3
 }
 
@@ -175,12 +163,12 @@ test "a usual value for an outside condition is ignored" {
 
 test "a usual value gives way if it clashes through an outside condition" {
   rule = all_of(["over_18", "over_25", "licensed"])
-  expect pair_for(suite_for(rule, values(rule, "TTT"), samples.ages), "over_18") == "TTT FFT"
+  expect pair_for(suite_for(rule, read_values(rule, "TTT"), samples.ages), "over_18") == "TTT FFT"
 }
 
 test "a usual value that's too hard for the facts doesn't starve the other conditions" {
   rule: Rule<Text> = :all_of([named("a"), any_of(["hard", "b"]), named("c")])
-  suite = mcdc.generate_with_facts(rule, too_hard("hard"), 50_000, values(rule, "-T--"))
+  suite = mcdc.generate_with_facts(rule, too_hard("hard"), 50_000, read_values(rule, "-T--"))
   expect paired(suite) == ["b", "c"] and suite.verdicts["a"] == :undecided
 }
 

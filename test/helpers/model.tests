@@ -110,13 +110,6 @@ pub fn is_more_usual<C: Key + Copy>(
     and run(rule, case).seen.all(condition => not changed.has(condition))
 }
 
-// Reads a case such as "TFT", which gives the values of a, b and c.
-pub fn letters(values: Str) -> Case<Letter> {
-  var case = Map<Letter, Bool>()
-  for at, value in values.bytes { case[Letter.all[at]] = value == 'T' }
-  case
-}
-
 // A rule with the given number of leaves, each of which is one of the first `variety` numbers.
 pub fn random_rule(edit rng: random.Rng, leaves: Int, variety: Int) -> Rule<Int> {
   var rule: Rule<Int> = :condition(rng.below(variety))
