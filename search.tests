@@ -1,5 +1,6 @@
 import ./compiler { compile }
 import ./rules { Rule }
+import ./test/helpers/draws { possible_cases }
 import ./test/helpers/model { Letter }
 
 test "a pair is found exactly when the model has one, whatever the guide" (
@@ -8,11 +9,7 @@ test "a pair is found exactly when the model has one, whatever the guide" (
   guide: [Bool; 4],
 ) {
   compiled = compile(rule)
-  var possible = List<Map<Letter, Bool>>()
-  for at, case in model.all_cases(rule) {
-    if ((impossible >> at) & 1) == 0 { possible.push(case) }
-  }
-
+  possible = possible_cases(rule, impossible)
   for target, condition in compiled.conditions {
     var budget = Budget.new(1_000), completer = Completer.new(compiled.diagram.condition_count)
     found = find_pair(

@@ -1,5 +1,6 @@
 import mcdc { BadCase, Case, Pair, Rule }
 import random
+import ../helpers/draws { random_rule }
 import ../helpers/model { Letter }
 import ../helpers/spelling { read_letters }
 
@@ -78,7 +79,7 @@ test "a condition is covered exactly when the model finds a pair" (
 
 test "larger rules are credited as the model says, with the first pair" (seed: u32) {
   var rng = random.new(seed)
-  rule = model.random_rule(edit rng, rng.between(4, 20), 8)
+  rule = random_rule(edit rng, rng.between(4, 20), 8)
   all = model.all_cases(rule)
   cases = List.filled_by(rng.below(25), _ => all[rng.below(all.size)])
   report = mcdc.coverage(rule, cases, _ => true)

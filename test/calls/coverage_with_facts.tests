@@ -1,5 +1,6 @@
 import mcdc { Case, Fact, Pair, Rule, UndecidedCase }
 import random
+import ../helpers/draws { Drawn }
 import ../helpers/model { Letter }
 import ../helpers/samples { ages, all_of, eligible, only, too_hard }
 import ../helpers/spelling { read_letters }
@@ -73,14 +74,13 @@ test "just the cases that the model allows are accepted, and get the report that
   seed: u32,
 ) {
   var rng = random.new(seed)
-  rule = model.random_rule(edit rng, rng.between(1, 8), 4)
-  facts = model.random_facts(edit rng, rng.between(3, 7))
+  Drawn { rule, facts, possible } =
+    Drawn.new(edit rng, leaves: rng.between(1, 8), variety: 4, fact_variety: rng.between(3, 7))
   budget = if model.outside_conditions(rule, facts).is_empty() { 0 } else { mcdc.default_budget }
 
-  allowed = model.allowed_cases(rule, facts)
-  report = mcdc.coverage_with_facts(rule, allowed, facts, budget)
-  expect report == mcdc.coverage(rule, allowed, _ => true)
-  for case in model.all_cases(rule).filter(case => not allowed.has(case)) {
+  report = mcdc.coverage_with_facts(rule, possible, facts, budget)
+  expect report == mcdc.coverage(rule, possible, _ => true)
+  for case in model.all_cases(rule).filter(case => not possible.has(case)) {
     expect mcdc.coverage_with_facts(rule, [case], facts, budget) fails :impossible(0)
   }
 }

@@ -1,5 +1,6 @@
 import mcdc { Case, Rule }
 import random
+import ../helpers/draws { possible_cases, random_rule }
 import ../helpers/model { Letter }
 import ../helpers/samples { all_true, twos }
 import ../helpers/spelling { read_letters }
@@ -8,16 +9,6 @@ import ../helpers/suites { expect_continues, expect_sound, is_covered, is_decide
 const a: Rule<Letter> = :condition(:a)
 const b: Rule<Letter> = :condition(:b)
 const c: Rule<Letter> = :condition(:c)
-
-// The cases whose bits in `impossible` are clear.
-fn possible_cases(rule: Rule<Letter>, impossible: u16) -> List<Case<Letter>> {
-  var possible = List<Case<Letter>>()
-  for at, case in model.all_cases(rule) {
-    if ((impossible >> at) & 1) == 0 { possible.push(case) }
-  }
-
-  possible
-}
 
 test "three conditions are shown by four cases" {
   rule: Rule<Letter> = :all_of([a, :any_of([b, :negated(c)])])
@@ -75,7 +66,7 @@ test "every verdict agrees with trying all pairs" (rule: Rule<Letter>, impossibl
 
 test "verdicts on larger rules agree with trying all pairs" (seed: u32) {
   var rng = random.new(seed)
-  rule = model.random_rule(edit rng, rng.between(4, 14), 6)
+  rule = random_rule(edit rng, rng.between(4, 14), 6)
   share = rng.float()
   possible = model.all_cases(rule).filter(_ => rng.chance(share))
   suite = mcdc.generate(rule, case => possible.has(case))
@@ -214,7 +205,7 @@ test "extending a suite keeps to a short budget, and a larger one carries on fro
   budget: u8,
 ) {
   var rng = random.new(seed)
-  rule = model.random_rule(edit rng, rng.between(4, 14), 6)
+  rule = random_rule(edit rng, rng.between(4, 14), 6)
   share = rng.float()
   possible = model.all_cases(rule).filter(_ => rng.chance(share))
   existing = possible.filter(_ => rng.chance(0.1))

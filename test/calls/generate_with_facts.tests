@@ -1,5 +1,6 @@
 import mcdc { Fact, Rule, UndecidedCase }
 import random
+import ../helpers/draws { Drawn }
 import ../helpers/model
 import ../helpers/samples { ages, all_of, any_of, eligible, implies, named, only, too_hard }
 import ../helpers/suites { expect_continues, expect_sound, is_decided }
@@ -90,9 +91,8 @@ test "facts that are too hard don't starve a condition that could never have a p
 
 test "with facts, every verdict agrees with trying all pairs, whatever the budget" (seed: u32) {
   var rng = random.new(seed)
-  rule = model.random_rule(edit rng, rng.between(1, 14), 5)
-  facts = model.random_facts(edit rng, rng.between(4, 8))
-  possible = model.allowed_cases(rule, facts)
+  Drawn { rule, facts, possible } =
+    Drawn.new(edit rng, leaves: rng.between(1, 14), variety: 5, fact_variety: rng.between(4, 8))
 
   suite = mcdc.generate_with_facts(rule, facts)
   expect is_decided(suite) and suite.cases.size <= 2 * suite.verdicts.size

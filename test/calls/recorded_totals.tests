@@ -1,6 +1,7 @@
 // The search may choose other cases than it once did, but ordinary calls mustn't get worse.
 import mcdc { Suite }
 import random
+import ../helpers/draws { Drawn }
 import ../helpers/model
 
 type Totals { cases: Int = 0, undecided: Int = 0, steps: Int = 0 }
@@ -21,9 +22,8 @@ test "on the whole, drawn rules get suites as small, and are decided as cheaply,
   var with_function = Totals {}, with_facts = Totals {}
   for seed in 0..200 {
     var rng = random.new(seed)
-    rule = model.random_rule(edit rng, rng.between(1, 14), 6)
-    facts = model.random_facts(edit rng, 8)
-    possible = model.allowed_cases(rule, facts)
+    Drawn { rule, facts, possible } =
+      Drawn.new(edit rng, leaves: rng.between(1, 14), variety: 6, fact_variety: 8)
     existing = possible.filter(_ => rng.chance(0.1))
     budget = if seed % 2 == 0 { mcdc.default_budget } else { rng.below(100) }
 

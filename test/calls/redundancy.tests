@@ -1,5 +1,6 @@
 import mcdc { Contradiction, Evidence, Fact, Need, Rule }
 import random
+import ../helpers/draws { Drawn }
 import ../helpers/model
 import ../helpers/samples { ages, all_of, any_of, eligible, implies, named, only, too_hard }
 
@@ -88,9 +89,8 @@ test "conditions that are too hard to judge don't starve the others, and aren't 
 
 test "every verdict agrees with trying all cases, and a larger budget keeps it" (seed: u32) {
   var rng = random.new(seed)
-  rule = model.random_rule(edit rng, rng.between(1, 14), 5)
-  facts = model.random_facts(edit rng, rng.between(4, 8))
-  possible = model.allowed_cases(rule, facts)
+  Drawn { rule, facts, possible } =
+    Drawn.new(edit rng, leaves: rng.between(1, 14), variety: 5, fact_variety: rng.between(4, 8))
   if possible.is_empty() {
     expect mcdc.redundancy(rule, facts) fails Contradiction {}
     return

@@ -1,6 +1,7 @@
 // Giving a case again changes nothing but the positions of those after it, whatever the budget.
 import mcdc { BadCase, Case, Coverage, Suite, UndecidedCase }
 import random
+import ../helpers/draws { Drawn, random_rule }
 import ../helpers/model
 
 // After each case, gives some of those so far again, with a value that the rule doesn't mention.
@@ -43,9 +44,8 @@ fn describe_report(given: [Case<Int>], report: Coverage<Int>) -> Text {
 
 test "with facts, repeats change no answer and cost no steps" (seed: u32) {
   var rng = random.new(seed)
-  rule = model.random_rule(edit rng, rng.between(1, 14), 5)
-  facts = model.random_facts(edit rng, 8)
-  possible = model.allowed_cases(rule, facts)
+  Drawn { rule, facts, possible } =
+    Drawn.new(edit rng, leaves: rng.between(1, 14), variety: 5, fact_variety: 8)
   cases =
     model.all_cases(rule).filter(case => rng.chance(if possible.has(case) { 0.3 } else { 0.02 }))
   budget = if rng.chance(0.5) { mcdc.default_budget } else { rng.below(40) }
@@ -62,7 +62,7 @@ test "with facts, repeats change no answer and cost no steps" (seed: u32) {
 test "with a function, repeats change no answer and cost no steps" (seed: u32) {
   // Few cases are possible, so that the search has to try many guides.
   var rng = random.new(seed)
-  rule = model.random_rule(edit rng, rng.between(8, 16), 9)
+  rule = random_rule(edit rng, rng.between(8, 16), 9)
   possible = model.all_cases(rule).filter(_ => rng.chance(0.1))
   cases = possible.filter(_ => rng.chance(0.2))
   budget = rng.below(3_000)

@@ -1,6 +1,7 @@
 // Facts that have nothing to do with the rule only matter if they contradict each other.
 import mcdc { Contradiction, Fact, Rule, UndecidedCase }
 import random
+import ../helpers/draws { Drawn, random_facts, random_rule }
 import ../helpers/model
 import ../helpers/samples { ages, all_of, contradiction, eligible, named, only, too_hard }
 
@@ -15,7 +16,7 @@ fn shifted(rule: Rule<Int>, by: Int) -> Rule<Int> {
 
 // Drawn facts about five conditions, from `first` on.
 fn facts_from(edit rng: random.Rng, first: Int) -> List<Fact<Int>> {
-  model.random_facts(edit rng, 5).map(fact => match fact {
+  random_facts(edit rng, 5).map(fact => match fact {
     :always(rule) => Fact<Int>.always(shifted(rule, first))
     :implies(one, other) => :implies(shifted(one, first), shifted(other, first))
     :at_most_one(listed) => :at_most_one(listed.map(number => number + first))
@@ -31,9 +32,9 @@ test "unrelated facts are solved once, and then change neither the answers nor t
   seed: u32,
 ) {
   var rng = random.new(seed)
-  rule = model.random_rule(edit rng, rng.between(1, 14), 6)
-  related = model.random_facts(edit rng, 6)
-    .filter(fact => model.outside_conditions(rule, [fact]).is_empty())
+  rule = random_rule(edit rng, rng.between(1, 14), 6)
+  related =
+    random_facts(edit rng, 6).filter(fact => model.outside_conditions(rule, [fact]).is_empty())
   (before, after) = (facts_from(edit rng, 100), facts_from(edit rng, 200))
   facts = before + related + after
 

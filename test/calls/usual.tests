@@ -1,5 +1,6 @@
 import mcdc { Case, Fact, Rule, Suite }
 import random
+import ../helpers/draws { Drawn }
 import ../helpers/model
 import ../helpers/samples { all_of, all_true, any_of, eligible, implies, named, too_hard, twos }
 import ../helpers/spelling { read_values, spell }
@@ -172,8 +173,8 @@ test "a usual value that's too hard for the facts doesn't starve the other condi
   expect paired(suite) == ["b", "c"] and suite.verdicts["a"] == :undecided
 }
 
-// A rule with its facts, the cases that they allow, some to start from, and usual values.
-type Drawn {
+// What's drawn, with some cases to start from, and usual values.
+type Job {
   rule: Rule<Int>,
   facts: List<Fact<Int>>,
   possible: List<Case<Int>>,
@@ -181,21 +182,20 @@ type Drawn {
   usual: Map<Int, Bool>,
 }
 
-fn Drawn.new(edit rng: random.Rng) -> Drawn {
-  rule = model.random_rule(edit rng, rng.between(3, 14), 6)
-  facts = model.random_facts(edit rng, 8)
-  possible = model.allowed_cases(rule, facts)
+fn Job.new(edit rng: random.Rng) -> Job {
+  Drawn { rule, facts, possible } =
+    Drawn.new(edit rng, leaves: rng.between(3, 14), variety: 6, fact_variety: 8)
   share = if rng.chance(0.5) { 0.0 } else { 0.1 }
   var usual = Map<Int, Bool>()
   for condition in 0..8 {
     if rng.chance(0.75) { usual[condition] = rng.chance(0.5) }
   }
 
-  Drawn { rule, facts, possible, existing: possible.filter(_ => rng.chance(share)), usual }
+  Job { rule, facts, possible, existing: possible.filter(_ => rng.chance(share)), usual }
 }
 
 // The suite is sound, keeps the existing cases, and adds none that could be more usual.
-fn Drawn.expect_usual(self, suite: Suite<Int>) {
+fn Job.expect_usual(self, suite: Suite<Int>) {
   expect_sound(@rule, suite, @possible)
   expect suite.cases.first_items(@existing.size) == @existing
   for case in suite.cases[@existing.size..] {
@@ -204,10 +204,10 @@ fn Drawn.expect_usual(self, suite: Suite<Int>) {
 }
 
 test "with a function, no added case could be more usual, whatever the budget" (seed: u32) {
-  var rng = random.new(seed), drawn = Drawn.new(edit rng)
+  var rng = random.new(seed), job = Job.new(edit rng)
   share = rng.float()
-  drawn.possible = drawn.possible.filter(case => drawn.existing.has(case) or rng.chance(share))
-  Drawn { rule, possible, existing, usual, .. } = drawn
+  job.possible = job.possible.filter(case => job.existing.has(case) or rng.chance(share))
+  Job { rule, possible, existing, usual, .. } = job
 
   var calls = 0
   suite = mcdc.extend(rule, existing, case => {
@@ -217,24 +217,24 @@ test "with a function, no added case could be more usual, whatever the budget" (
 
   expect is_decided(suite) and calls - existing.size <= suite.steps
   expect suite == mcdc.extend(rule, existing, case => possible.has(case), suite.steps, usual)
-  drawn.expect_usual(suite)
+  job.expect_usual(suite)
 
   budget = rng.between(0, suite.steps)
   short = mcdc.extend(rule, existing, case => possible.has(case), budget, usual)
   expect short.steps == budget
-  drawn.expect_usual(short)
+  job.expect_usual(short)
   expect_continues(short, suite)
 }
 
 test "with facts, no added case could be more usual, whatever the budget" (seed: u32) {
   var rng = random.new(seed)
-  drawn = Drawn.new(edit rng)
-  Drawn { rule, facts, existing, usual, .. } = drawn
+  job = Job.new(edit rng)
+  Job { rule, facts, existing, usual, .. } = job
 
   suite = mcdc.extend_with_facts(rule, existing, facts, usual: usual)
   expect is_decided(suite)
   expect suite == mcdc.extend_with_facts(rule, existing, facts, suite.steps, usual)
-  drawn.expect_usual(suite)
+  job.expect_usual(suite)
 
   // Checking the existing cases may take all of a short budget.
   budget = rng.between(0, suite.steps)
@@ -243,13 +243,13 @@ test "with facts, no added case could be more usual, whatever the budget" (seed:
   }
 
   expect short.steps == budget
-  drawn.expect_usual(short)
+  job.expect_usual(short)
   expect_continues(short, suite)
 }
 
 test "usual values that the rule doesn't have change nothing, not even the steps" (seed: u32) {
   var rng = random.new(seed)
-  Drawn { rule, facts, possible, usual, .. } = Drawn.new(edit rng)
+  Job { rule, facts, possible, usual, .. } = Job.new(edit rng)
   others = usual.filter((condition, _) => not model.conditions_of(rule).has(condition))
   expect mcdc.generate(rule, case => possible.has(case), usual: others)
     == mcdc.generate(rule, case => possible.has(case))

@@ -1,6 +1,5 @@
-// A slow, plain version of SPEC.md, which calls none of the package's code, and rules to try on it.
+// A slow, plain version of SPEC.md, which calls none of the package's code.
 import mcdc { Case, Fact, Rule }
-import random
 
 // With so few, a generated rule often repeats one.
 pub type Letter = a | b | c | d
@@ -108,36 +107,4 @@ pub fn is_more_usual<C: Key + Copy>(
   changed.any(condition => usual.get(condition) == other[condition])
     and changed.all(condition => usual.get(condition) != case[condition])
     and run(rule, case).seen.all(condition => not changed.has(condition))
-}
-
-// A rule with the given number of leaves, each of which is one of the first `variety` numbers.
-pub fn random_rule(edit rng: random.Rng, leaves: Int, variety: Int) -> Rule<Int> {
-  var rule: Rule<Int> = :condition(rng.below(variety))
-  if leaves > 1 {
-    var parts = List<Rule<Int>>(), left = leaves
-    while left > 0 {
-      size = 1 + rng.below(min(left, leaves - 1))
-      parts.push(random_rule(edit rng, size, variety))
-      left -= size
-    }
-
-    rule = if rng.chance(0.5) { :all_of(parts) } else { :any_of(parts) }
-  }
-
-  if rng.chance(0.3) { :negated(rule) } else { rule }
-}
-
-// Up to four facts about the first `variety` numbers.
-pub fn random_facts(edit rng: random.Rng, variety: Int) -> List<Fact<Int>> {
-  List.filled_by(rng.below(5), _ => {
-    one = random_rule(edit rng, rng.between(1, 4), variety)
-    other = random_rule(edit rng, rng.between(1, 3), variety)
-    listed = List.filled_by(rng.below(6), _ => rng.below(variety))
-    match rng.below(5) {
-      0 => Fact<Int>.always(one)
-      1 => :at_most_one(listed)
-      2 => :exactly_one(listed)
-      else => :implies(one, other)
-    }
-  })
 }
