@@ -1,13 +1,7 @@
 // Runs the sizes that README.md speaks of through a built program.
 import mcdc { Rule, Suite }
-
-fn chain(count: Int) -> Rule<Int> {
-  :all_of(List.filled_by(count, at => Rule<Int>.condition(at)))
-}
-
-fn pair_count(suite: Suite<Int>) -> Int {
-  suite.verdicts.count((_, verdict) => verdict is :pair(_))
-}
+import ./helpers/numbered { chain }
+import ./helpers/verdicts { pair_count }
 
 // The last few conditions are usually true, but the very last can only be true if all the others
 // are.

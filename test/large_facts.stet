@@ -1,10 +1,9 @@
 // Runs the sizes that README.md gives for facts through a built program.
 import mcdc { Fact, Rule, Suite }
 import random
-
-fn is_true(number: Int) -> Rule<Int> { :condition(number) }
-
-fn chain(count: Int) -> Rule<Int> { :all_of(List.filled_by(count, is_true)) }
+import ./helpers/numbered { all_of, any_of, chain, implies, is_true, numbers }
+import ./helpers/pigeons { needs_pigeons }
+import ./helpers/verdicts { is_decided }
 
 // Runs both searches on the default budget, and requires that they decide every condition.
 fn decide(title: Str, rule: Rule<Int>, facts: [Fact<Int>], limit: Duration = 10s) {
@@ -15,8 +14,7 @@ fn decide(title: Str, rule: Rule<Int>, facts: [Fact<Int>], limit: Duration = 10s
   (first, second) = (generated - started, Clock.monotonic() - generated)
   Console.print("{title}: {suite.steps} steps in {first}, and {report.steps} in {second}")
 
-  if suite.verdicts.any((_, verdict) => verdict is :undecided)
-      or report.verdicts.any((_, need) => need is :undecided) {
+  if not is_decided(suite) or report.verdicts.any((_, need) => need is :undecided) {
     panic("a condition was left undecided")
   }
 
@@ -51,8 +49,8 @@ fn decide_with_usual(
 fn decide_clauses(count: Int) {
   clauses = List.filled_by(count, at => Rule<Int>.any_of([
     is_true(5 * at),
-    :all_of([is_true(5 * at + 1), is_true(5 * at + 2)]),
-    :all_of([is_true(5 * at + 3), is_true(5 * at + 4)]),
+    all_of([5 * at + 1, 5 * at + 2]),
+    all_of([5 * at + 3, 5 * at + 4]),
   ]))
   facts = List.filled_by(count, at => Fact<Int>.exactly_one([5 * at, 5 * at + 1, 5 * at + 3]))
   decide("{count} clauses", :all_of(clauses), facts)
@@ -82,8 +80,8 @@ fn drawn_facts(edit rng: random.Rng, count: Int, variety: Int) -> List<Fact<Int>
     match rng.below(4) {
       0 => Fact<Int>.exactly_one([yes, no, 3 * rng.below(variety / 3) + 1])
       1 => :at_most_one([any, no])
-      2 => :implies(is_true(no), is_true(any))
-      else => :implies(:all_of([is_true(any), is_true(other)]), is_true(yes))
+      2 => implies(no, any)
+      else => :implies(all_of([any, other]), is_true(yes))
     }
   })
 }
@@ -99,20 +97,9 @@ fn decide_drawn(seed: Int, fact_count: Int, variety: Int) {
 
 // Condition 0 can only be true if 13 pigeons fit in 12 holes, which takes too long to rule out.
 fn stop_at_default_budget() {
-  facts = List.filled_by(
-    13,
-    pigeon => Fact<Int>.implies(
-      is_true(0),
-      :any_of(List.filled_by(12, hole => is_true(100 + 12 * pigeon + hole))),
-    ),
-  )
-    + List.filled_by(
-      12,
-      hole => Fact<Int>.at_most_one(List.filled_by(13, pigeon => 100 + 12 * pigeon + hole)),
-    )
-
+  facts = needs_pigeons(0, (pigeon, hole) => 100 + 12 * pigeon + hole)
   started = Clock.monotonic()
-  report = mcdc.redundancy(:any_of([is_true(0), is_true(1)]), facts)
+  report = mcdc.redundancy(any_of([0, 1]), facts)
   Console.print("a hard condition: {Clock.monotonic() - started}")
   if report.steps != 10_000_000 or report.verdicts[1] is not :needed(_) {
     panic("a hard condition didn't stop at the default budget")
@@ -120,7 +107,7 @@ fn stop_at_default_budget() {
 }
 
 fn main() {
-  implied: List<Fact<Int>> = [:implies(is_true(0), is_true(1))]
+  implied = [implies(0, 1)]
   decide("a chain of 40", chain(40), implied)
   decide_clauses(12)
   decide_clauses(40)
@@ -140,7 +127,7 @@ fn main() {
   wide = chain(100_000)
   if mcdc.generate_with_facts(wide, [:always(:negated(wide))], budget: 4).steps != 4
       or mcdc.redundancy(wide, implied, budget: 4).verdicts[0] is not :needed(_)
-      or mcdc.redundancy(:any_of(List.filled_by(100_000, is_true)), [], budget: 4).steps != 4 {
+      or mcdc.redundancy(any_of(numbers(0, 100_000)), [], budget: 4).steps != 4 {
     panic("a very wide rule didn't stop at its budget")
   }
 

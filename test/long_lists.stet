@@ -2,19 +2,8 @@
 // budget.
 import mcdc { Case, Fact, Pair, Rule, Suite }
 import random
-
-fn is_true(number: Int) -> Rule<Int> { :condition(number) }
-
-fn numbers(first: Int, count: Size) -> List<Int> { List.filled_by(count, at => first + at) }
-
-fn all_of(conditions: [Int]) -> Rule<Int> { :all_of(conditions.map(is_true)) }
-
-fn any_of(conditions: [Int]) -> Rule<Int> { :any_of(conditions.map(is_true)) }
-
-// Says that the condition is true just when one of the codes is.
-fn group(condition: Int, codes: [Int]) -> List<Fact<Int>> {
-  [:implies(is_true(condition), any_of(codes)), :implies(any_of(codes), is_true(condition))]
-}
+import ./helpers/numbered { all_of, any_of, group, is_true, numbers }
+import ./helpers/verdicts { is_covered }
 
 fn check(is_right: Bool, what: Str) {
   if is_right { return }
@@ -72,8 +61,6 @@ fn check_logs() {
   short = timed("a log of 8 cases", () => mcdc.coverage_with_facts(all_of([0, 1, 2]), log, codes))
   check(short.pairs.values() == pairs_with(7, [0, 1, 3]), "the log has its first pairs")
 }
-
-fn is_covered(suite: Suite<Int>) -> Bool { suite.verdicts.all((_, verdict) => verdict is :pair(_)) }
 
 fn is_in_group(code: Int, number: Int) -> Bool { code * code * (number + 1) % 10_007 % 5 == 0 }
 

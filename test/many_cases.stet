@@ -2,6 +2,7 @@
 // timed here, so the machine's speed doesn't matter.
 import mcdc { Case, Rule }
 import random
+import ./helpers/numbered { clauses }
 
 const batch_size = 50
 const most_slowdown = 16
@@ -26,18 +27,6 @@ fn keeps_pace(title: Str, rule: Rule<Int>, cases: [Case<Int>], work: fn()) -> Bo
 fn random_cases(edit rng: random.Rng, rule: Rule<Int>) -> List<Case<Int>> {
   conditions = rule.conditions()
   List.filled_by(50_000, _ => Map.of(conditions, condition => (condition, rng.chance(0.5))))
-}
-
-// Any of `count` clauses, each of which needs all of its own conditions.
-fn clauses(count: Int, width: Int) -> Rule<Int> {
-  :any_of(
-    List.filled_by(
-      count,
-      clause => Rule<Int>.all_of(
-        List.filled_by(width, at => Rule<Int>.condition(clause * width + at))
-      ),
-    )
-  )
 }
 
 // An editor checks a log of applications, and finds the one clause that's redundant.

@@ -2,7 +2,7 @@
 // large to search in full. The search can be unlucky, so the seeds are fixed.
 import mcdc { Case, Rule }
 import random
-import ../helpers/suites { is_covered }
+import ../helpers/verdicts { is_covered }
 
 // A rule of clauses, some implications between its conditions, and a limit on how many are true.
 type Job { rule: Rule<Int>, implications: List<(Int, Int)>, most_true: Int }

@@ -2,9 +2,11 @@ import mcdc { Case, Rule }
 import random
 import ../helpers/draws { possible_cases, random_rule }
 import ../helpers/model { Letter }
-import ../helpers/samples { all_true, twos }
+import ../helpers/numbered { any_of, chain, clauses, numbers }
+import ../helpers/samples { all_true }
 import ../helpers/spelling { read_letters }
-import ../helpers/suites { expect_continues, expect_sound, is_covered, is_decided }
+import ../helpers/suites { expect_continues, expect_sound }
+import ../helpers/verdicts { is_covered, is_decided, pair_count }
 
 const a: Rule<Letter> = :condition(:a)
 const b: Rule<Letter> = :condition(:b)
@@ -13,7 +15,7 @@ const c: Rule<Letter> = :condition(:c)
 test "three conditions are shown by four cases" {
   rule: Rule<Letter> = :all_of([a, :any_of([b, :negated(c)])])
   suite = mcdc.generate(rule, _ => true)
-  expect suite.cases.size == 4 and suite.verdicts.all((_, verdict) => verdict is :pair(_))
+  expect suite.cases.size == 4 and is_covered(suite)
   expect_sound(rule, suite, model.all_cases(rule))
 }
 
@@ -94,17 +96,17 @@ test "a short budget is kept to, and only leaves things undecided" (
 
 test "a condition that's too hard doesn't starve the others" {
   // 0 can't be true, but that takes 2^39 calls to establish.
-  rule: Rule<Int> = :any_of(List.filled_by(40, at => Rule<Int>.condition(at)))
+  rule = any_of(numbers(0, 40))
   suite = mcdc.generate(rule, case => not case[0], budget: 5_000)
   expect suite.verdicts[0] == :undecided and suite.steps == 5_000
-  expect suite.verdicts.count((_, verdict) => verdict is :pair(_)) == 39
+  expect pair_count(suite) == 39
 }
 
 test "pairs are found even if the first route to them is impossible" {
   // (not 0 or 1) and 20 clauses and 2. The search starts with 0 false, which rules out 2.
-  clauses = List.filled_by(20, at => Rule<Int>.any_of([:condition(100 + at), :condition(200 + at)]))
+  free = List.filled_by(20, at => Rule<Int>.any_of([:condition(100 + at), :condition(200 + at)]))
   rule: Rule<Int> =
-    :all_of([:any_of([:negated(:condition(0)), :condition(1)]), :all_of(clauses), :condition(2)])
+    :all_of([:any_of([:negated(:condition(0)), :condition(1)]), :all_of(free), :condition(2)])
   suite = mcdc.generate(rule, case => case[0] or not case[2], budget: 200_000)
 
   // 0 has no pair, since the rule is never true when it's false, but that's too hard to establish.
@@ -148,16 +150,16 @@ test "an extended suite agrees with trying all pairs" (
 
 test "one known case is enough to start from, where possible cases are rare" {
   // Only the cases within one flip of the known one are possible, which is 61 out of 2^60.
-  rule: Rule<Int> = :all_of(List.filled_by(60, at => Rule<Int>.condition(at)))
+  rule = chain(60)
   known = Map.of(rule.conditions(), at => (at, true))
   suite =
     mcdc.extend(rule, [known], case => case.count((_, value) => not value) <= 1, budget: 5_000)
-  expect suite.verdicts.all((_, verdict) => verdict is :pair(_))
+  expect is_covered(suite)
 }
 
 test "a known case that leads the search astray costs no pair" {
   // 0 implies 3, 4 implies 7, and so on up to 16 and 19.
-  rule = twos(each(16, 20))
+  rule = clauses(each(16, 20), 2)
   suite = mcdc.extend(
     rule,
     [all_true(rule)],
@@ -173,7 +175,7 @@ test "pairs are found even if every possible case is far from the first guide" {
     :all_of(List.filled_by(20, at => Rule<Int>.any_of([:condition(at), :condition(100 + at)])))
   suite =
     mcdc.generate(rule, case => case.count((at, value) => at < 100 and value) >= 18, budget: 50_000)
-  expect suite.verdicts.all((_, verdict) => verdict is :pair(_))
+  expect is_covered(suite)
 }
 
 test "the steps are the calls and the points, and the given cases are free" {
@@ -189,7 +191,7 @@ test "the steps are the calls and the points, and the given cases are free" {
 
 test "a chain takes one call for each case that's given, and one for each that's needed" {
   count = each(1, 5, 40)
-  rule: Rule<Int> = :all_of(List.filled_by(count, at => Rule<Int>.condition(at)))
+  rule = chain(count)
   existing = List.filled(each(0, 3), Map.of(rule.conditions(), at => (at, true)))
   var calls = 0
   _ = mcdc.extend(rule, existing, _ => {
@@ -225,7 +227,7 @@ test "extending a suite keeps to a short budget, and a larger one carries on fro
 
 test "a search that can't finish keeps to its budget, through long turns and short probes" {
   // 0 can't be true, but that takes 2^39 calls to establish.
-  rule: Rule<Int> = :any_of(List.filled_by(40, at => Rule<Int>.condition(at)))
+  rule = any_of(numbers(0, 40))
   existing = List.filled(each(0, 3), Map.of(rule.conditions(), at => (at, false)))
   budget = each(1, 83, 84, 5_000, 20_000)
   var calls = 0

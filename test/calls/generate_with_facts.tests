@@ -3,7 +3,8 @@ import random
 import ../helpers/draws { Drawn }
 import ../helpers/model
 import ../helpers/samples { ages, all_of, any_of, eligible, implies, named, only, too_hard }
-import ../helpers/suites { expect_continues, expect_sound, is_decided }
+import ../helpers/suites { expect_continues, expect_sound }
+import ../helpers/verdicts { is_decided }
 
 // The conditions that have no pair, once all are decided and the cases pass the coverage check.
 fn pairless(rule: Rule<Text>, facts: [Fact<Text>]) -> List<Text> {

@@ -2,9 +2,11 @@ import mcdc { Case, Fact, Rule, Suite }
 import random
 import ../helpers/draws { Drawn }
 import ../helpers/model
-import ../helpers/samples { all_of, all_true, any_of, eligible, implies, named, too_hard, twos }
+import ../helpers/numbered { chain, clauses }
+import ../helpers/samples { all_of, all_true, any_of, eligible, implies, named, too_hard }
 import ../helpers/spelling { read_values, spell }
-import ../helpers/suites { expect_continues, expect_sound, is_covered, is_decided }
+import ../helpers/suites { expect_continues, expect_sound }
+import ../helpers/verdicts { is_covered, is_decided }
 
 const abc = all_of(["a", "b", "c"])
 
@@ -135,7 +137,7 @@ test "a clash that's too hard to establish costs no pair, and no other usual val
 }
 
 test "usual values that nearly all clash cost no pair" {
-  rule = twos(each(15, 20))
+  rule = clauses(each(15, 20), 2)
   suite = mcdc.generate(rule, case => true_count(case) <= 3, 1_000_000, all_true(rule))
   expect is_covered(suite)
 
@@ -149,7 +151,7 @@ test "usual values that nearly all clash cost no pair" {
 
 test "every combination of 12 skipped conditions is tried" {
   // Where 0 is false, the others have to agree. Only the last has a usual value.
-  rule: Rule<Int> = :all_of(List.filled_by(13, at => Rule<Int>.condition(at)))
+  rule = chain(13)
   usual: Map<Int, Bool> = Map.of_pairs([(12, true)])
   suite =
     mcdc.generate(rule, case => case[0] or case.count((_, value) => value) % 12 == 0, usual: usual)

@@ -1,5 +1,6 @@
 // Rules and facts that several files of tests use.
 import mcdc { Case, Fact, Rule }
+import ./pigeons { needs_pigeons }
 
 pub fn named(name: Str) -> Rule<Text> { :condition(name) }
 
@@ -18,20 +19,10 @@ pub const eligible = all_of(["over_25", "over_18", "licensed"])
 
 pub const ages: List<Fact<Text>> = [implies("over_25", "over_21"), implies("over_21", "over_18")]
 
-// Says that `name` can only be true if 13 pigeons fit in 12 holes. They don't, but no budget here
-// is enough to establish that. The pigeons' places are outside conditions.
+// Facts under which it's too hard to establish that `name` can't be true. Their other conditions
+// are outside ones.
 pub fn too_hard(name: Str) -> List<Fact<Text>> {
-  var facts = List<Fact<Text>>()
-  for pigeon in 0..13 {
-    places = List.filled_by(12, hole => named("{name}: {pigeon} in {hole}"))
-    facts.push(:implies(named(name), :any_of(places)))
-  }
-
-  for hole in 0..12 {
-    facts.push(:at_most_one(List.filled_by(13, pigeon => "{name}: {pigeon} in {hole}")))
-  }
-
-  facts
+  needs_pigeons<Text>(name, (pigeon, hole) => "{name}: {pigeon} in {hole}")
 }
 
 // All of 40 conditions, named by their positions.
@@ -48,14 +39,6 @@ pub const twelve_risks: List<Fact<Text>> =
   List.filled_by(12, at => Fact<Text>.exactly_one(["low {at}", "medium {at}", "high {at}"]))
 
 pub const contradiction: List<Fact<Text>> = [:always(all_of(["x", "y"])), :at_most_one(["x", "y"])]
-
-// "(0 and 1) or (2 and 3) or …", with this many clauses.
-pub fn twos(count: Size) -> Rule<Int> {
-  :any_of(List.filled_by(count, at => Rule<Int>.all_of([
-    :condition(2 * at),
-    :condition(2 * at + 1),
-  ])))
-}
 
 pub fn all_true(rule: Rule<Int>) -> Case<Int> {
   Map.of(rule.conditions(), number => (number, true))

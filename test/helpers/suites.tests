@@ -32,11 +32,3 @@ pub fn expect_continues<C: Key + Copy + Owned>(short: Suite<C>, long: Suite<C>) 
     (condition, verdict) => verdict == :undecided or verdict == long.verdicts[condition]
   )
 }
-
-pub fn is_decided<C: Key>(suite: Suite<C>) -> Bool {
-  suite.verdicts.all((_, verdict) => verdict is not :undecided)
-}
-
-pub fn is_covered<C: Key>(suite: Suite<C>) -> Bool {
-  suite.verdicts.all((_, verdict) => verdict is :pair(_))
-}
