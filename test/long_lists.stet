@@ -2,25 +2,9 @@
 // budget.
 import mcdc { Case, Fact, Pair, Rule, Suite }
 import random
+import ./helpers/checks { check, timed }
 import ./helpers/numbered { all_of, any_of, group, is_true, numbers }
 import ./helpers/verdicts { is_covered }
-
-fn check(is_right: Bool, what: Str) {
-  if is_right { return }
-
-  Console.print("it should be that {what}")
-  panic("a check failed")
-}
-
-// Runs a call, which has to take under 10 seconds.
-fn timed<T: Owned, E>(title: Str, call: fn() -> T fails E) -> T fails E {
-  started = Clock.monotonic()
-  answer = call()
-  time = Clock.monotonic() - started
-  Console.print("{title}: {time.ms()} ms")
-  check(time < 10s, "a call takes under 10 seconds")
-  answer
-}
 
 // The case in which each of the conditions 0 to 5 is that bit of the number.
 fn bits_of(number: Int) -> Case<Int> {

@@ -18,6 +18,13 @@ pub fn clauses(count: Size, width: Size) -> Rule<Int> {
   :any_of(List.filled_by(count, at => all_of(numbers(at * width, width))))
 }
 
+// "((0 and 0) and 1) and …", which goes through the conditions 0 to 7 again and again.
+pub fn nested(levels: Size) -> Rule<Int> {
+  var rule = is_true(0)
+  for level in 0..levels { rule = :all_of([rule, is_true(level % 8)]) }
+  rule
+}
+
 pub fn implies(one: Int, other: Int) -> Fact<Int> { :implies(is_true(one), is_true(other)) }
 
 // Says that the condition is true just when one of the codes is.

@@ -1,24 +1,17 @@
 // Runs the sizes that README.md gives for facts through a built program.
 import mcdc { Fact, Rule, Suite }
 import random
-import ./helpers/numbered { all_of, any_of, chain, implies, is_true, numbers }
+import ./helpers/checks { check, measured, timed }
+import ./helpers/numbered { all_of, any_of, chain, implies, is_true, nested, numbers }
 import ./helpers/pigeons { needs_pigeons }
 import ./helpers/verdicts { is_decided }
 
 // Runs both searches on the default budget, and requires that they decide every condition.
 fn decide(title: Str, rule: Rule<Int>, facts: [Fact<Int>], limit: Duration = 10s) {
-  started = Clock.monotonic()
-  suite = mcdc.generate_with_facts(rule, facts)
-  generated = Clock.monotonic()
-  report = mcdc.redundancy(rule, facts)
-  (first, second) = (generated - started, Clock.monotonic() - generated)
-  Console.print("{title}: {suite.steps} steps in {first}, and {report.steps} in {second}")
-
-  if not is_decided(suite) or report.verdicts.any((_, need) => need is :undecided) {
-    panic("a condition was left undecided")
-  }
-
-  if max(first, second) > limit { panic("a call took too long") }
+  suite = timed(title, () => mcdc.generate_with_facts(rule, facts), limit)
+  check(is_decided(suite), "each condition is decided")
+  report = timed("  its redundancy", () => mcdc.redundancy(rule, facts), limit)
+  check(report.verdicts.all((_, need) => need is not :undecided), "each condition is judged")
   for period in [1, 2, 3] { decide_with_usual(rule, facts, suite, period, limit) }
 }
 
@@ -31,18 +24,12 @@ fn decide_with_usual(
   limit: Duration,
 ) {
   usual = Map.of(rule.conditions(), number => (number, number % period == 0))
-  started = Clock.monotonic()
-  suite = mcdc.generate_with_facts(rule, facts, usual: usual)
-  time = Clock.monotonic() - started
-  Console.print("  with usual values: {suite.steps} steps in {time}")
-
+  suite =
+    timed("  with usual values", () => mcdc.generate_with_facts(rule, facts, usual: usual), limit)
+  check(is_decided(suite), "each condition is decided with usual values")
   for number, verdict in suite.verdicts {
-    if verdict is :undecided or (verdict == :no_pair) != (plain.verdicts[number] == :no_pair) {
-      panic("usual values changed a verdict")
-    }
+    check((verdict == :no_pair) == (plain.verdicts[number] == :no_pair), "the verdicts stay")
   }
-
-  if time > limit { panic("a call with usual values took too long") }
 }
 
 // Clauses such as "low or (medium and waiver) or (high and approval)", each with one risk level.
@@ -98,12 +85,30 @@ fn decide_drawn(seed: Int, fact_count: Int, variety: Int) {
 // Condition 0 can only be true if 13 pigeons fit in 12 holes, which takes too long to rule out.
 fn stop_at_default_budget() {
   facts = needs_pigeons(0, (pigeon, hole) => 100 + 12 * pigeon + hole)
-  started = Clock.monotonic()
-  report = mcdc.redundancy(any_of([0, 1]), facts)
-  Console.print("a hard condition: {Clock.monotonic() - started}")
-  if report.steps != 10_000_000 or report.verdicts[1] is not :needed(_) {
-    panic("a hard condition didn't stop at the default budget")
-  }
+  (report, _) = measured("a hard condition", () => mcdc.redundancy(any_of([0, 1]), facts))
+  check(
+    report.steps == 10_000_000 and report.verdicts[1] is :needed(_),
+    "a hard condition stops at the default budget, and the other is judged",
+  )
+}
+
+fn cover_deep_rule() {
+  (rule, facts) = (nested(100_000), [implies(0, 1)])
+  suite = mcdc.generate_with_facts(rule, facts)
+  check(
+    suite.verdicts.filter((_, verdict) => verdict is not :pair(_)).keys() == [1],
+    "a deep rule is covered, apart from its implied condition",
+  )
+  check(mcdc.redundancy(rule, facts, budget: 20).steps == 20, "a deep rule stops at its budget")
+}
+
+fn stop_in_wide_rules() {
+  (all, any) = (chain(100_000), any_of(numbers(0, 100_000)))
+  suite = mcdc.generate_with_facts(all, [:always(:negated(all))], budget: 4)
+  check(suite.steps == 4, "a wide rule stops at its budget")
+  report = mcdc.redundancy(all, [implies(0, 1)], budget: 4)
+  check(report.verdicts[0] is :needed(_), "a wide rule's first condition is judged")
+  check(mcdc.redundancy(any, [], budget: 4).steps == 4, "a wide rule's redundancy stops too")
 }
 
 fn main() {
@@ -114,23 +119,7 @@ fn main() {
   for seed in 0..20 { decide_drawn(seed, 3 * seed, 90) }
   decide_drawn(20, 2_000, 3_000)
   decide("a chain of 1,000", chain(1_000), implied, limit: 2m)
-
-  var nested: Rule<Int> = is_true(0)
-  for level in 0..100_000 { nested = :all_of([nested, is_true(level % 8)]) }
-  deep = mcdc.generate_with_facts(nested, implied)
-  if deep.verdicts.filter((_, verdict) => verdict is not :pair(_)).keys() != [1]
-      or mcdc.redundancy(nested, implied, budget: 20).steps != 20 {
-    panic("a deep rule wasn't covered, or didn't stop at its budget")
-  }
-
-  started = Clock.monotonic()
-  wide = chain(100_000)
-  if mcdc.generate_with_facts(wide, [:always(:negated(wide))], budget: 4).steps != 4
-      or mcdc.redundancy(wide, implied, budget: 4).verdicts[0] is not :needed(_)
-      or mcdc.redundancy(any_of(numbers(0, 100_000)), [], budget: 4).steps != 4 {
-    panic("a very wide rule didn't stop at its budget")
-  }
-
-  Console.print("100,000 conditions: {Clock.monotonic() - started}")
+  cover_deep_rule()
+  stop_in_wide_rules()
   stop_at_default_budget()
 }
