@@ -169,7 +169,8 @@ test "a usual value gives way if it clashes through an outside condition" {
   expect pair_for(suite_for(rule, read_values(rule, "TTT"), samples.ages), "over_18") == "TTT FFT"
 }
 
-test "a usual value that's too hard for the facts doesn't starve the other conditions" {
+test "a usual value that's too hard for the facts only holds up cases that skip its condition" {
+  // The cases for b and c evaluate the hard one, but the case in which a is false skips it.
   rule: Rule<Text> = :all_of([named("a"), any_of(["hard", "b"]), named("c")])
   suite = mcdc.generate_with_facts(rule, too_hard("hard"), 50_000, read_values(rule, "-T--"))
   expect paired(suite) == ["b", "c"] and suite.verdicts["a"] == :undecided
