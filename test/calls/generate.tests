@@ -136,6 +136,14 @@ test "a suite isn't built on a case that's incomplete or impossible" {
   expect mcdc.extend(rule, [read_letters("TF")], case => case[:b]) fails :impossible(0)
 }
 
+test "a rule with no conditions keeps its given cases, emptied, unless nothing is possible" {
+  nothing = chain(0)
+  given: List<Case<Int>> = [Map.of_pairs([(5, true)]), Map()]
+  suite = mcdc.extend(nothing, given, _ => true)
+  expect suite.cases == [Map(), Map()] and suite.verdicts.is_empty()
+  expect mcdc.extend(nothing, given, _ => false) fails :impossible(0)
+}
+
 test "an extended suite agrees with trying all pairs" (
   rule: Rule<Letter>,
   impossible: u16,

@@ -1,4 +1,4 @@
-import mcdc { Fact, Rule, UndecidedCase }
+import mcdc { Case, Fact, Rule, UndecidedCase }
 import random
 import ../helpers/draws { Drawn }
 import ../helpers/model
@@ -65,6 +65,14 @@ test "extending with facts keeps the cases without their outside values, or name
   cases.push(only(eligible, ["over_25", "licensed"]))
   expect mcdc.extend_with_facts(eligible, cases, ages) fails :impossible(2)
   expect mcdc.extend_with_facts(eligible, cases, ages, 2) fails UndecidedCase { position: 2 }
+}
+
+test "a rule with no conditions keeps its given cases, emptied, unless the facts allow none" {
+  nothing: Rule<Int> = :all_of([])
+  given: List<Case<Int>> = [Map.of_pairs([(5, true)]), Map()]
+  suite = mcdc.extend_with_facts(nothing, given, [])
+  expect suite.cases == [Map(), Map()] and suite.verdicts.is_empty()
+  expect mcdc.extend_with_facts(nothing, given, [:exactly_one([])]) fails :impossible(0)
 }
 
 test "checking the cases comes out of the same budget, but only if there are outside conditions" {

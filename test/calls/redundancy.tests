@@ -2,7 +2,9 @@ import mcdc { Contradiction, Evidence, Fact, Need, Rule }
 import random
 import ../helpers/draws { Drawn }
 import ../helpers/model
+import ../helpers/numbered { chain, is_true }
 import ../helpers/samples { ages, all_of, any_of, eligible, implies, named, only, too_hard }
+import ../helpers/spelling { read_values }
 
 fn word_for<C: Key>(need: Need<C>) -> Text {
   match need {
@@ -67,6 +69,24 @@ test "facts that contradict each other are refused, even for a rule with no cond
   expect mcdc.redundancy(rule, samples.contradiction) fails Contradiction {}
   expect mcdc.redundancy(rule, [:exactly_one([])]) fails Contradiction {}
   expect "{Contradiction {}}" == "the facts contradict each other"
+}
+
+test "a contradiction isn't reported until the budget allows it to be found" {
+  facts: List<Fact<Int>> = [:always(is_true(0)), :always(:negated(is_true(0)))]
+  report = mcdc.redundancy(chain(2), facts, budget: 0)
+  expect report.steps == 0 and report.verdicts.values() == [:undecided, :undecided]
+  expect mcdc.redundancy(chain(2), facts) fails Contradiction {}
+}
+
+test "a negated condition that another rules out is redundant as false" {
+  rule: Rule<Int> = :all_of([is_true(0), :negated(is_true(1))])
+  evidence = Evidence {
+    against_true: read_values(rule, "FF"),
+    against_false: read_values(rule, "TF"),
+  }
+
+  expect mcdc.redundancy(rule, [:at_most_one([0, 1])]).verdicts.values()
+    == [:needed(evidence), :redundant(:as_false)]
 }
 
 test "rules of the trade's size are wholly judged" {

@@ -1,5 +1,9 @@
 import mcdc { Rule }
+import sim
+import tasks
 import ../helpers/model { Letter }
+import ../helpers/numbered { any_of }
+import ../helpers/spelling { read_values }
 
 // a and (b or not a or c)
 const sample: Rule<Letter> =
@@ -13,6 +17,16 @@ test "evaluation stops as soon as the outcome is known" {
 
   finished = sample.evaluate(Map.of_pairs([(:a, true), (:b, false), (:c, true)]))
   expect finished.outcome and finished.evaluated == [:a, :b, :c]
+}
+
+test "a case only needs values for the conditions that are reached" {
+  rule = any_of([0, 1])
+  evaluation = rule.evaluate(read_values(rule, "T-"))
+  expect evaluation.outcome and evaluation.evaluated == [0]
+
+  sim.allow_panics(1)
+  lacking = read_values(rule, "F-")
+  expect tasks.isolated(() => rule.evaluate(lacking)) fails tasks.StopReport { reason: :panic, .. }
 }
 
 test "all of nothing is true, and any of nothing is false" {

@@ -1,9 +1,11 @@
 // Facts that have nothing to do with the rule only matter if they contradict each other.
-import mcdc { Contradiction, Fact, Rule, UndecidedCase }
+import mcdc { Contradiction, Fact, Pair, Rule, UndecidedCase }
 import random
 import ../helpers/draws { Drawn, random_facts, random_rule }
 import ../helpers/model
+import ../helpers/numbered { chain, implies }
 import ../helpers/samples { ages, all_of, contradiction, eligible, named, only, too_hard }
+import ../helpers/spelling { read_values, spell }
 
 fn shifted(rule: Rule<Int>, by: Int) -> Rule<Int> {
   match rule {
@@ -61,6 +63,32 @@ test "unrelated facts are solved once, and then change neither the answers nor t
   possible = model.allowed_cases(rule, related)
   expect mcdc.coverage_with_facts(rule, possible, facts, extra)
     == mcdc.coverage_with_facts(rule, possible, related)
+}
+
+test "repeats, usual values and an unrelated fact can all be in one call" {
+  rule = chain(3)
+  given = ["TTT", "TTT", "TTF"].map(word => read_values(rule, word))
+  facts: List<Fact<Int>> = [implies(2, 0), :exactly_one([10, 11])]
+  suite = mcdc.extend_with_facts(rule, given, facts, usual: read_values(rule, "TTT"))
+  expect suite.cases.map(spell) == ["TTT", "TTT", "TTF", "FTF", "TFT"]
+  expect suite.verdicts.values()
+    == [3, 4, 2].map(when_false => mcdc.Verdict.pair(Pair { when_true: 0, when_false }))
+}
+
+test "each unrelated group costs a step, however many cases are checked" {
+  rule = chain(2)
+  cases = ["TT", "TF", "FT", "FF"].map(word => read_values(rule, word))
+  facts = [10, 20, 30].map(first => Fact<Int>.at_most_one([first, first + 1]))
+  expect mcdc.coverage_with_facts(rule, cases, facts, 3).pairs.values()
+    == [2, 1].map(when_false => Pair { when_true: 0, when_false })
+  expect mcdc.coverage_with_facts(rule, cases, facts, 2) fails UndecidedCase { position: 0 }
+}
+
+test "a fact with no conditions isn't set aside, so checking a case against it is free" {
+  rule = chain(2)
+  cases = [read_values(rule, "TT")]
+  expect mcdc.coverage_with_facts(rule, cases, [:always(:any_of([]))], 0) fails :impossible(0)
+  expect mcdc.coverage_with_facts(rule, cases, [:always(:all_of([]))], 0).uncovered == [0, 1]
 }
 
 test "no case is possible until the unrelated facts are known to hold" {

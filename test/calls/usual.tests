@@ -2,11 +2,11 @@ import mcdc { Case, Fact, Rule, Suite }
 import random
 import ../helpers/draws { Drawn }
 import ../helpers/model
-import ../helpers/numbered { chain, clauses }
+import ../helpers/numbered { chain, clauses, numbers }
 import ../helpers/samples { all_of, all_true, any_of, eligible, implies, named, too_hard }
 import ../helpers/spelling { read_values, spell }
 import ../helpers/suites { expect_continues, expect_sound }
-import ../helpers/verdicts { is_covered, is_decided }
+import ../helpers/verdicts { is_covered, is_decided, pair_count }
 
 const abc = all_of(["a", "b", "c"])
 
@@ -156,6 +156,23 @@ test "every combination of 12 skipped conditions is tried" {
   suite =
     mcdc.generate(rule, case => case[0] or case.count((_, value) => value) % 12 == 0, usual: usual)
   expect suite.cases.filter(case => not case[0]).map(case => case[12]) == [true]
+}
+
+test "the top of a ladder stays usual with facts, or with a function if its rungs are usual too" {
+  // 39 implies 38, and so on down to 36.
+  rule = numbered.any_of(numbers(0, 40))
+  rungs = [37, 38, 39]
+  suite = if each(false, true) {
+    facts = rungs.map(rung => numbered.implies(rung, rung - 1))
+    mcdc.generate_with_facts(rule, facts, usual: Map.of_pairs([(39, true)]))
+  } else {
+    usual = Map.of(numbers(36, 4), number => (number, true))
+    mcdc.generate(rule, case => rungs.all(rung => case[rung - 1] or not case[rung]), usual: usual)
+  }
+
+  expect pair_count(suite) == 37 and rungs.all(rung => suite.verdicts[rung] == :no_pair)
+  expect suite.cases.size == 38
+  expect suite.cases.filter(case => not case[39]).map(true_count) == [0]
 }
 
 test "a usual value for an outside condition is ignored" {
