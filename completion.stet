@@ -105,7 +105,7 @@ fn complete(
     invariant values == start and is_charged(old budget, budget)
     invariant every other: List<Bool> {
       if fits(seen, other) and distance(skipped, start, other) < count {
-        not allows(is_possible, other)
+        not accepts_values(is_possible, other)
       }
     }
 
@@ -118,7 +118,7 @@ fn complete(
 // Returns a possible case that meets all of the aim that `values` does and more, or none if there
 // isn't one. An aim has the value that's wanted for each condition, if any is. Cases nearest to
 // `values` are tried first.
-pub fn find_closer(
+pub fn find_closer_with_function(
   aim: [Bool?],
   values: [Bool],
   edit budget: Budget,
@@ -128,7 +128,7 @@ pub fn find_closer(
   claim before ask(_, asked) { asked.size == aim.size }
   claim is_charged(old budget, budget) and (succeeds or budget.left == 0)
   claim if succeeds and result is some(closer) {
-    is_as_close(aim, closer, values) and allows(is_possible, closer)
+    is_as_close(aim, closer, values) and accepts_values(is_possible, closer)
   }
 
   open = open_before(values.size, aim, values)
@@ -180,12 +180,12 @@ fn try_flips(
   claim before ask(_, asked) { asked.size == old values.size }
   claim is_charged(old budget, budget) and (succeeds or budget.left == 0)
   claim if succeeds and result { differs_within(free, old values, values) }
-  claim if succeeds and result { allows(is_possible, values) }
+  claim if succeeds and result { accepts_values(is_possible, values) }
   claim if succeeds and not result { values == old values }
   claim if succeeds and not result {
     every other: List<Bool> {
       if differs_within(free, values, other) and distance(free, values, other) == count {
-        not allows(is_possible, other)
+        not accepts_values(is_possible, other)
       }
     }
   }
@@ -200,7 +200,7 @@ fn try_flips(
     invariant every other: List<Bool> {
       if differs_within(free[..last], values, other)
           and distance(free[..last], values, other) == count {
-        not allows(is_possible, other)
+        not accepts_values(is_possible, other)
       }
     }
 
@@ -215,8 +215,9 @@ fn try_flips(
   false
 }
 
-// Claims ask through this, so that they also cover a function that panics on some cases.
-pub spec fn allows(is_possible: fn([Bool]) -> Bool, values: [Bool]) -> Bool {
+// Whether the function says that these values are possible. Claims ask through this, so that they
+// also cover a function that panics on some cases.
+pub spec fn accepts_values(is_possible: fn([Bool]) -> Bool, values: [Bool]) -> Bool {
   ask(is_possible, values) returns _ and ask(is_possible, values)
 }
 
@@ -240,13 +241,13 @@ spec fn keeps_seen(seen: [Bool?], answer: List<Bool>?) -> Bool {
 
 pub spec fn is_ruled_out(seen: [Bool?], is_possible: fn([Bool]) -> Bool) -> Bool {
   every values: List<Bool> {
-    if fits(seen, values) { not allows(is_possible, values) }
+    if fits(seen, values) { not accepts_values(is_possible, values) }
   }
 }
 
 pub spec fn is_answer(seen: [Bool?], answer: List<Bool>?, is_possible: fn([Bool]) -> Bool) -> Bool {
   match answer {
-    some(values) => fits(seen, values) and allows(is_possible, values)
+    some(values) => fits(seen, values) and accepts_values(is_possible, values)
     none => is_ruled_out(seen, is_possible)
   }
 }

@@ -19,7 +19,7 @@ pub fn plan_with_facts<C: Key + Copy + Owned>(
     or every target in 0..result.is_pairless.size { result.is_settled(target) }
   claim if not (old unrelated).can_hold() {
     result.record.cases == (old record).cases
-  } else if every case in (old record).cases { setting.has_case(case) } {
+  } else if every case in (old record).cases { setting.facts_allow(case) } {
     result.keeps_to_facts(setting)
   }
 
@@ -202,7 +202,7 @@ fn Planner.find_allowed_cases<C: Key + Copy + Owned>(
   claim if succeeds {
     match result {
       some(cases) => @record.gains_pair(target, cases)
-        and every case in cases { setting.has_case(case) and @is_most_usual(case, setting) }
+        and every case in cases { setting.facts_allow(case) and @is_most_usual(case, setting) }
       none => has_no_allowed_pair(setting, target)
     }
   }
@@ -219,7 +219,7 @@ fn Planner.find_allowed_cases<C: Key + Copy + Owned>(
     invariant is_drawn_on(before, budget)
     invariant every done in 0..at { @is_most_usual(cases[done], setting) }
     invariant cases.size == lacking.size and every done in 0..at {
-      @record.diagram.runs_alike(lacking[done], cases[done]) and setting.has_case(cases[done])
+      @record.diagram.runs_alike(lacking[done], cases[done]) and setting.facts_allow(cases[done])
     }
 
     approach_with_facts(@aim_for(case), edit case, setting, example, edit budget)
@@ -231,9 +231,7 @@ fn Planner.find_allowed_cases<C: Key + Copy + Owned>(
 
 // The facts allow every case, and a condition is only called pairless if it is.
 pub spec fn Planner.keeps_to_facts<C: Key + Copy + Owned>(self, setting: Setting<C>) -> Bool {
-  (every case in @record.cases {
-    allow_values(setting.facts, setting.compiled.conditions, case)
-  })
+  (every case in @record.cases { setting.facts_allow(case) })
     and every target, is_pairless in @is_pairless {
       if is_pairless { has_no_allowed_pair(setting, target) }
     }

@@ -12,13 +12,13 @@ pub module
 
 import ./budget { Budget, steps_taken }
 import ./compiler { Compiled, case_of, compile, numbered, pairs_agree, values_read_back }
-import ./facts { allow_values, are_consistent, have_outside_conditions, is_allowed }
+import ./facts { are_consistent, have_outside_conditions, is_allowed }
 import ./ledger { Ledger }
 import ./pairing { has_no_allowed_pair }
-import ./planner { Planner, plan, plan_with_facts }
+import ./planner { Planner, plan_with_function, plan_with_facts }
 import ./redundancies
 import ./rules
-import ./search { has_no_pair }
+import ./search { has_no_accepted_pair }
 import ./setting { Setting }
 import ./unrelated { Unrelated, separate }
 import ./usual { aims, is_closer, is_closest, is_ideal_if_possible }
@@ -93,7 +93,7 @@ pub fn generate<C: Key + Copy + Owned>(
   claim result.is_usual_from(0, rule, usual, is_possible)
 
   compiled = compile(rule)
-  finish(rule, compiled, Ledger.new(compiled.diagram), is_possible, budget, usual)
+  finish_with_function(rule, compiled, Ledger.new(compiled.diagram), is_possible, budget, usual)
 }
 
 // Like `generate`, but starts from existing cases, and searches only for what they don't cover.
@@ -124,7 +124,14 @@ pub fn extend<C: Key + Copy + Owned>(
   claim if succeeds { result.is_usual_from(cases.size, rule, usual, is_possible) }
 
   compiled = compile(rule)
-  finish(rule, compiled, ledger_of(compiled, cases, is_possible), is_possible, budget, usual)
+  finish_with_function(
+    rule,
+    compiled,
+    ledger_with_function(compiled, cases, is_possible),
+    is_possible,
+    budget,
+    usual,
+  )
 }
 
 // Reports which conditions have a pair among the cases. Conditions that the rule doesn't mention
@@ -139,7 +146,7 @@ pub fn coverage<C: Key + Copy + Owned>(
   claim if succeeds { result.is_right_about(rule, cases) }
 
   compiled = compile(rule)
-  report_of(rule, compiled, cases, ledger_of(compiled, cases, is_possible))
+  report_of(rule, compiled, cases, ledger_with_function(compiled, cases, is_possible))
 }
 
 // Like `generate`, with facts. A step is a run of guesses, or a value that the search takes back.
@@ -258,7 +265,7 @@ fn report_of<C: Key + Copy + Owned>(
   Coverage { pairs, uncovered }
 }
 
-fn ledger_of<C: Key + Copy + Owned>(
+fn ledger_with_function<C: Key + Copy + Owned>(
   compiled: Compiled<C>,
   cases: [Case<C>],
   is_possible: fn(Case<C>) -> Bool,
@@ -315,7 +322,7 @@ fn ledger_with_facts<C: Key + Copy + Owned>(
     invariant holds_cases(record, setting.compiled, cases[..position])
     invariant every done in 0..position { is_allowed(conditions, cases[done], facts) }
     invariant unrelated.can_hold() == (old unrelated).can_hold()
-    invariant every values in accepted { setting.has_case(values) and unrelated.can_hold() }
+    invariant every values in accepted { setting.facts_allow(values) and unrelated.can_hold() }
     invariant budget.limit == old budget.limit
     invariant have_outside_conditions(facts, setting.rule)
       or (budget == old budget and unrelated.is_settled())
@@ -338,7 +345,7 @@ fn ledger_with_facts<C: Key + Copy + Owned>(
 }
 
 // Searches for what the ledger doesn't cover. The rule is only here for the claims.
-fn finish<C: Key + Copy + Owned>(
+fn finish_with_function<C: Key + Copy + Owned>(
   rule: Rule<C>,
   compiled: Compiled<C>,
   take record: Ledger,
@@ -367,14 +374,14 @@ fn finish<C: Key + Copy + Owned>(
   claim result.is_usual_from(old record.cases.size, rule, usual, is_possible)
 
   spec given_count = record.cases.size
-  planned = plan(
+  planned = plan_with_function(
     record,
     compiled.look_up(usual),
     budget,
     values => ask_numbered(is_possible, compiled, values),
   )
   prove every number, condition in compiled.conditions {
-    if has_no_pair(
+    if has_no_accepted_pair(
       compiled.diagram,
       number,
       values => ask_numbered(is_possible, compiled, values),
@@ -406,7 +413,7 @@ fn finish_with_facts<C: Key + Copy + Owned>(
   spec rule = setting.rule
   spec conditions = setting.compiled.conditions
   proved require record.diagram == setting.compiled.diagram
-  proved require every values in record.cases { allow_values(setting.facts, conditions, values) }
+  proved require every values in record.cases { setting.facts_allow(values) }
   claim result.judges_each_condition(rule)
     and result.has_true_pairs(rule)
     and result.keeps_to(budget.limit)
@@ -493,8 +500,8 @@ fn suite_of<C: Key + Copy + Owned>(
   Suite { cases, verdicts, steps: planned.steps - planned.steps_left }
 }
 
-// The search only asks about whole cases, as `finish` claims. But a proof about panics can't carry
-// that into a closure, so the size is tested here.
+// The search only asks about whole cases, as `finish_with_function` claims. But a proof about
+// panics can't carry that into a closure, so the size is tested here.
 fn ask_numbered<C: Key + Copy + Owned>(
   is_possible: fn(Case<C>) -> Bool,
   compiled: Compiled<C>,

@@ -8,7 +8,7 @@ import ./circuit { Circuit, Wire, all_hold, input }
 import ./compiler { numbered }
 import ./completion { Found }
 import ./diagram { Diagram }
-import ./facts { all_are_true, allow_values }
+import ./facts { all_are_true }
 import ./rules { Case }
 import ./setting { Setting }
 import ./wiring { Inputs, Traced, first_values_are_carried }
@@ -156,11 +156,11 @@ pub spec fn is_allowed_pair<C: Key + Copy + Owned>(
   no: [Bool],
 ) -> Bool {
   setting.compiled.diagram.is_pair(target, yes, no)
-    and allow_values(setting.facts, setting.compiled.conditions, yes)
-    and allow_values(setting.facts, setting.compiled.conditions, no)
+    and setting.facts_allow(yes)
+    and setting.facts_allow(no)
 }
 
-// What trying all pairs of assignments would establish.
+// What trying all pairs of the cases that the facts allow would establish.
 pub spec fn has_no_allowed_pair<C: Key + Copy + Owned>(setting: Setting<C>, target: Int) -> Bool {
   every yes: Case<C> {
     every no: Case<C> {

@@ -4,15 +4,16 @@
 // hard can't starve the others, and a larger budget only carries on from where a smaller one stops.
 
 import ./budget { Budget, OutOfSteps, first_turn_with_facts, is_charged, is_drawn_on, steps_taken }
-import ./completion { Completer, Found, allows }
-import ./facts { allow_values }
+import ./completion { Completer, Found, accepts_values }
 import ./guides { Guides }
 import ./ledger { Ledger, alike_cases_gain_pair }
 import ./pairing { Pairing, has_no_allowed_pair }
-import ./search { find_pair, has_no_pair, is_found }
+import ./search { find_pair, has_no_accepted_pair, is_found }
 import ./setting { Setting }
 import ./unrelated { Unrelated }
-import ./usual { aim_of, aims, approach, approach_with_facts, is_closest, is_ideal_if_possible }
+import ./usual {
+  aim_of, aims, approach_with_function, approach_with_facts, is_closest, is_ideal_if_possible,
+}
 
 part fact_planner
 
@@ -48,7 +49,7 @@ fn Planner.new(take record: Ledger, take usual: List<Bool?>, budget: Budget) -> 
 }
 
 // Adds cases until every condition is settled or the steps run out.
-pub fn plan(
+pub fn plan_with_function(
   take record: Ledger,
   usual: [Bool?],
   steps: Size,
@@ -63,8 +64,8 @@ pub fn plan(
   claim result.steps_left == steps - steps_taken()
   claim result.steps_left == 0
     or every target in 0..result.is_pairless.size { result.is_settled(target) }
-  claim if every case in (old record).cases { allows(is_possible, case) } {
-    result.is_sound(is_possible)
+  claim if every case in (old record).cases { accepts_values(is_possible, case) } {
+    result.keeps_to_function(is_possible)
   }
 
   claim result.usual == usual and result.is_usual_from(old record.cases.size, is_possible)
@@ -104,7 +105,7 @@ fn Planner.take_turn(edit self, target: Size, scale: Int, is_possible: fn([Bool]
   proved require not @is_settled(target)
   claim @follows(old self) and @steps_left < old @steps_left
   claim @steps_left == old @steps_left - steps_taken()
-  claim if (old self).is_sound(is_possible) { @is_sound(is_possible) }
+  claim if (old self).keeps_to_function(is_possible) { @keeps_to_function(is_possible) }
   claim @is_usual_from(old @record.cases.size, is_possible)
 
   // This is enough for any rule with no repeats and nothing impossible, apart from usual values.
@@ -152,7 +153,7 @@ fn Planner.attempt(
   proved require not @is_settled(target)
   claim @follows(old self) and @steps_left < old @steps_left
   claim @steps_left == old @steps_left - steps_taken()
-  claim if (old self).is_sound(is_possible) { @is_sound(is_possible) }
+  claim if (old self).keeps_to_function(is_possible) { @keeps_to_function(is_possible) }
   claim @is_usual_from(old @record.cases.size, is_possible)
 
   var budget = Budget.new(min(steps, @steps_left))
@@ -188,8 +189,8 @@ fn Planner.find_cases(
 
   claim if succeeds and (old @completer).agrees_with(is_possible) {
     match result {
-      some(cases) => every case in cases { allows(is_possible, case) }
-      none => has_no_pair(@record.diagram, target, is_possible)
+      some(cases) => every case in cases { accepts_values(is_possible, case) }
+      none => has_no_accepted_pair(@record.diagram, target, is_possible)
     }
   }
 
@@ -210,10 +211,10 @@ fn Planner.find_cases(
     invariant cases.size == lacking.size
       and every done in 0..at { @record.diagram.runs_alike(lacking[done], cases[done]) }
     invariant every done in 0..at {
-      if allows(is_possible, lacking[done]) { allows(is_possible, cases[done]) }
+      if accepts_values(is_possible, lacking[done]) { accepts_values(is_possible, cases[done]) }
     }
 
-    approach(@aim_for(case), edit case, edit budget, is_possible)
+    approach_with_function(@aim_for(case), edit case, edit budget, is_possible)
   }
 
   proof alike_cases_gain_pair(@record, target, lacking, cases)
@@ -260,12 +261,12 @@ fn Planner.keep(edit self, target: Size, take cases: List<List<Bool>>) {
   for case in take cases { @record.add(case) }
 }
 
-// Every case is possible, and a condition is only called pairless if it is.
-pub spec fn Planner.is_sound(self, is_possible: fn([Bool]) -> Bool) -> Bool {
+// The function accepts every case, and a condition is only called pairless if it is.
+pub spec fn Planner.keeps_to_function(self, is_possible: fn([Bool]) -> Bool) -> Bool {
   @completer.agrees_with(is_possible)
-    and (every case in @record.cases { allows(is_possible, case) })
+    and (every case in @record.cases { accepts_values(is_possible, case) })
     and every target, is_pairless in @is_pairless {
-      if is_pairless { has_no_pair(@record.diagram, target, is_possible) }
+      if is_pairless { has_no_accepted_pair(@record.diagram, target, is_possible) }
     }
 }
 

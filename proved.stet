@@ -1,8 +1,9 @@
 // This file is only here for its proofs. A function that takes a closure is proved for the closures
 // that it's given, so these pass one that can stand for any: a lookup in an arbitrary list.
 //
-// `mcdc.ask_numbered` only panics on values of the wrong size, which `finish` claims it never gets.
-// The two functions that the calls with facts leave out check their rule on every call.
+// `mcdc.ask_numbered` only panics on values of the wrong size, which `finish_with_function` claims
+// it never gets. The two functions that the calls with facts leave out check their rule on every
+// call.
 
 // This covers the whole package. It can't go in mcdc.stet, where it would bind importers too: some
 // guards are only proved by claims, which an importer's release doesn't use, so it would be

@@ -6,7 +6,7 @@
 // case. Conditions that neither walk needs are never branched on.
 
 import ./budget { Budget, OutOfSteps, fits_in_cache, is_cache_full, is_charged }
-import ./completion { Completer, Found, allows, fits, is_ruled_out }
+import ./completion { Completer, Found, accepts_values, fits, is_ruled_out }
 import ./diagram { Diagram, Node, ends_true, only_lower_nodes_matter, same_reads_same_route }
 
 part proofs/search
@@ -28,8 +28,9 @@ pub fn find_pair(
   claim if succeeds and result is some(found) { is_found(diagram, target, found) }
   claim if succeeds and (old completer).agrees_with(is_possible) {
     match result {
-      some(found) => allows(is_possible, found.when_true) and allows(is_possible, found.when_false)
-      none => has_no_pair(diagram, target, is_possible)
+      some(found) => accepts_values(is_possible, found.when_true)
+        and accepts_values(is_possible, found.when_false)
+      none => has_no_accepted_pair(diagram, target, is_possible)
     }
   }
 
@@ -46,7 +47,7 @@ pub fn find_pair(
   if ending is :found(found) { return found }
 
   prove if is_hopeless(diagram, target, diagram.entry, diagram.entry, nothing, is_possible) {
-    has_no_pair(diagram, target, is_possible)
+    has_no_accepted_pair(diagram, target, is_possible)
   } by {
     walks_miss_no_pair(diagram, target, nothing, is_possible)
   }
@@ -58,12 +59,16 @@ pub spec fn is_found(diagram: Diagram, target: Int, found: Found) -> Bool {
   diagram.is_pair(target, found.when_true, found.when_false)
 }
 
-// What trying all pairs of assignments would establish.
-pub spec fn has_no_pair(diagram: Diagram, target: Int, is_possible: fn([Bool]) -> Bool) -> Bool {
+// What trying all pairs of the cases that the function accepts would establish.
+pub spec fn has_no_accepted_pair(
+  diagram: Diagram,
+  target: Int,
+  is_possible: fn([Bool]) -> Bool,
+) -> Bool {
   every yes: List<Bool> {
     every no: List<Bool> {
       if diagram.is_pair(target, yes, no) {
-        not (allows(is_possible, yes) and allows(is_possible, no))
+        not (accepts_values(is_possible, yes) and accepts_values(is_possible, no))
       }
     }
   }
@@ -134,8 +139,8 @@ fn Search.explore(
 
   claim if succeeds and (old completer).agrees_with(is_possible) {
     match result {
-      :found(found) =>
-        allows(is_possible, found.when_true) and allows(is_possible, found.when_false)
+      :found(found) => accepts_values(is_possible, found.when_true)
+        and accepts_values(is_possible, found.when_false)
       :same_outcome | :impossible =>
         is_hopeless(@diagram, @target, from_true, from_false, @chosen, is_possible)
     }

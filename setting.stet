@@ -57,7 +57,7 @@ pub fn Setting.allows(self, values: [Bool], edit example: List<Bool>?, edit budg
   require values.size == @compiled.conditions.size
   claim is_drawn_on(old budget, budget) and (succeeds or budget.left == 0)
   claim have_outside_conditions(@facts, @rule) or (succeeds and budget == old budget)
-  claim if succeeds { result == allow_values(@facts, @compiled.conditions, values) }
+  claim if succeeds { result == @facts_allow(values) }
 
   if values.size == @conditions.size {
     run = @circuit.run(values)
@@ -116,7 +116,8 @@ pub fn Setting.guide(self, values: [Bool], example: List<Bool>?) -> List<Bool> {
   List.filled_by(@conditions.size, at => values.get(at) else example?.get(at) else false)
 }
 
-pub spec fn Setting.has_case(self, values: [Bool]) -> Bool {
+// Whether some values of the outside conditions make every fact hold along with these.
+pub spec fn Setting.facts_allow(self, values: [Bool]) -> Bool {
   allow_values(@facts, @compiled.conditions, values)
 }
 

@@ -153,7 +153,7 @@ pub fn Unrelated.allow(
     @is_settled() and succeeds and budget == old budget
   }
 
-  claim if succeeds { result == (setting.has_case(values) and @can_hold()) }
+  claim if succeeds { result == (setting.facts_allow(values) and @can_hold()) }
 
   @take_turn(first_turn_with_facts, edit budget)
   not @is_contradictory

@@ -6,7 +6,7 @@
 import ./budget { Budget, OutOfSteps, first_turn_with_facts, is_charged, is_drawn_on }
 import ./circuit { Wire, all_hold }
 import ./compiler { numbered }
-import ./completion { allows, ask, find_closer, is_as_close }
+import ./completion { accepts_values, ask, find_closer_with_function, is_as_close }
 import ./diagram { Diagram, same_reads_same_route }
 import ./facts { Fact, all_are_true }
 import ./hints { follow_from, hints_from }
@@ -47,7 +47,7 @@ const most_tries = 4_096
 
 // Moves a possible case toward its aim, until no closer case is possible or none is found in
 // `most_tries`. Each call of `is_possible` is one step.
-pub fn approach(
+pub fn approach_with_function(
   aim: [Bool?],
   edit values: List<Bool>,
   edit budget: Budget,
@@ -58,7 +58,7 @@ pub fn approach(
   claim before completion.ask(_, asked) { asked.size == aim.size }
   claim is_charged(old budget, budget) and (succeeds or budget.left == 0)
   claim is_as_close(aim, values, old values)
-  claim if allows(is_possible, old values) { allows(is_possible, values) }
+  claim if accepts_values(is_possible, old values) { accepts_values(is_possible, values) }
   claim if succeeds { is_ideal_if_possible(aim, values, is_possible) }
 
   loop {
@@ -74,7 +74,7 @@ pub fn approach(
     }
 
     var tries = Budget.new(min(most_tries, budget.left))
-    closer = find_closer(aim, values, edit tries, is_possible) catch _ {
+    closer = find_closer_with_function(aim, values, edit tries, is_possible) catch _ {
       budget.pay_for(tries)
 
       // If it's the budget that cut the search short, a larger one might give a closer case.
@@ -99,7 +99,7 @@ pub fn approach_with_facts<C: Key + Copy + Owned>(
   claim terminates
   claim is_drawn_on(old budget, budget) and (succeeds or budget.left == 0)
   claim is_as_close(aim, values, old values)
-  claim if setting.has_case(old values) { setting.has_case(values) }
+  claim if setting.facts_allow(old values) { setting.facts_allow(values) }
   claim if succeeds { is_closest(aim, values, setting) }
 
   // Hints make each search slower, so they're only used if a short try without them isn't enough.
@@ -127,19 +127,20 @@ fn approach_with_hints<C: Key + Copy + Owned>(
   claim terminates
   claim is_drawn_on(old budget, budget) and (succeeds or budget.left == 0)
   claim is_as_close(aim, values, old values)
-  claim if setting.has_case(old values) { setting.has_case(values) }
+  claim if setting.facts_allow(old values) { setting.facts_allow(values) }
   claim if succeeds { is_closest(aim, values, setting) }
 
   while ideal(aim, values) != values {
     decreases budget.left
     invariant is_drawn_on(old budget, budget) and is_as_close(aim, values, old values)
-    invariant if setting.has_case(old values) { setting.has_case(values) }
+    invariant if setting.facts_allow(old values) { setting.facts_allow(values) }
 
     values = find_closer_with_facts(aim, values, setting, hints, example, edit budget) else return
   }
 }
 
-// Like `find_closer`. The search starts from the ideal case, so it usually gains all that it can.
+// Like `find_closer_with_function`. The search starts from the ideal case, so it usually gains all
+// that it can.
 fn find_closer_with_facts<C: Key + Copy + Owned>(
   aim: [Bool?],
   values: [Bool],
@@ -153,7 +154,7 @@ fn find_closer_with_facts<C: Key + Copy + Owned>(
   claim is_drawn_on(old budget, budget)
   claim if succeeds { budget.left < old budget.left } else { budget.left == 0 }
   claim if succeeds and result is some(closer) {
-    is_as_close(aim, closer, values) and setting.has_case(closer)
+    is_as_close(aim, closer, values) and setting.facts_allow(closer)
   }
 
   claim if succeeds and result is none { is_closest(aim, values, setting) }
@@ -227,7 +228,7 @@ pub spec fn is_ideal_if_possible(
   aim.size == values.size and every other: List<Bool> {
     if other.size == values.size
         and (every at, aimed in aim { other[at] == (aimed else values[at]) }) {
-      other == values or not allows(is_possible, other)
+      other == values or not accepts_values(is_possible, other)
     }
   }
 }

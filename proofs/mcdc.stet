@@ -47,7 +47,7 @@ proof fn no_pair_carries_over<C: Key + Copy + Owned>(
   require compiled.stands_for(rule),
     compiled.conditions == rule.conditions(),
     0 <= number < compiled.conditions.size
-  require has_no_pair(
+  require has_no_accepted_pair(
     compiled.diagram,
     number,
     values => ask_numbered(is_possible, compiled, values),

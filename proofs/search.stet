@@ -34,7 +34,7 @@ spec fn never_occurs(diagram: Diagram, values: [Bool], is_possible: fn([Bool]) -
   every other: List<Bool> {
     if other.size == values.size
         and every at, value in values { value == other[at] or not diagram.evaluates(values, at) } {
-      not allows(is_possible, other)
+      not accepts_values(is_possible, other)
     }
   }
 }
@@ -117,12 +117,12 @@ proof fn walks_miss_no_pair(
 ) {
   require nothing.size == diagram.condition_count, every value in nothing { value is none }
   require is_hopeless(diagram, target, diagram.entry, diagram.entry, nothing, is_possible)
-  claim has_no_pair(diagram, target, is_possible)
+  claim has_no_accepted_pair(diagram, target, is_possible)
 
   prove every yes: List<Bool> {
     every no: List<Bool> {
       if diagram.is_pair(target, yes, no) {
-        not (allows(is_possible, yes) and allows(is_possible, no))
+        not (accepts_values(is_possible, yes) and accepts_values(is_possible, no))
       }
     }
   } by {

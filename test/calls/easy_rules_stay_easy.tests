@@ -34,13 +34,13 @@ fn Job.new(edit rng: random.Rng) -> Job {
   }
 }
 
-fn Job.allows(self, case: Case<Int>) -> Bool {
+fn Job.accepts(self, case: Case<Int>) -> Bool {
   @implications.all(((one, other)) => case[other] or not case[one])
     and case.count((_, value) => value) <= @most_true
 }
 
 fn Job.is_easy(self) -> Bool {
-  is_covered(mcdc.generate(@rule, case => @allows(case), 20_000))
+  is_covered(mcdc.generate(@rule, case => @accepts(case), 20_000))
 }
 
 // People often write values that are all true or all false.
@@ -54,9 +54,9 @@ test "with a function, existing cases leave an easy rule easy" {
   job = Job.new(edit rng)
   if not job.is_easy() { return }
 
-  existing = List.filled_by(3, _ => random_values(edit rng)).filter(case => job.allows(case))
+  existing = List.filled_by(3, _ => random_values(edit rng)).filter(case => job.accepts(case))
   for count in 1..=existing.size {
-    expect is_covered(mcdc.extend(job.rule, existing[..count], case => job.allows(case), 200_000))
+    expect is_covered(mcdc.extend(job.rule, existing[..count], case => job.accepts(case), 200_000))
   }
 }
 
@@ -66,5 +66,5 @@ test "with a function, usual values leave an easy rule easy" {
   if not job.is_easy() { return }
 
   usual = random_values(edit rng)
-  expect is_covered(mcdc.generate(job.rule, case => job.allows(case), 1_000_000, usual))
+  expect is_covered(mcdc.generate(job.rule, case => job.accepts(case), 1_000_000, usual))
 }
