@@ -3,7 +3,7 @@
 // A fact is *related* if it shares a condition with the rule, or with a related fact. All that
 // matters about the others is whether they can hold, and that's only worked out once.
 
-import ./budget { Budget, OutOfSteps, first_turn_with_facts, is_drawn_on }
+import ./budget { Budget, OutOfSteps, is_drawn_on }
 import ./compiler { case_of, numbered }
 import ./facts {
   Fact, all_are_true, all_conditions, are_consistent, have_outside_conditions, is_allowed,
@@ -13,6 +13,9 @@ import ./rules { Case, Rule }
 import ./setting { Setting }
 
 part proofs/unrelated
+
+// A group's first turn. That's enough for an easy one, or for a plain contradiction.
+const first_group_turn = 64
 
 pub type Unrelated<C: Key + Copy + Owned> {
   // The groups that haven't been solved yet. No two share a condition, so each is solved alone,
@@ -155,7 +158,7 @@ pub fn Unrelated.allow(
 
   claim if succeeds { result == (setting.facts_allow(values) and @can_hold()) }
 
-  @take_turn(first_turn_with_facts, edit budget)
+  @take_turn(first_group_turn, edit budget)
   not @is_contradictory
     and setting.allows(values, edit example, edit budget)
     and @settle(edit budget)
@@ -169,7 +172,7 @@ pub fn Unrelated.find_example(edit self, setting: Setting<C>, edit budget: Budge
     (result is not none) == (are_consistent(setting.facts) and (old self).can_hold())
   }
 
-  @take_turn(first_turn_with_facts, edit budget)
+  @take_turn(first_group_turn, edit budget)
   if @is_contradictory { return none }
 
   example = try setting.find_example(edit budget)
@@ -183,7 +186,7 @@ fn Unrelated.settle(edit self, edit budget: Budget) -> Bool fails OutOfSteps {
   claim is_drawn_on(old budget, budget) and (succeeds or budget.left == 0)
   claim if (old self).is_settled() { succeeds and budget == old budget }
 
-  var length = first_turn_with_facts
+  var length = first_group_turn
   while not @is_settled() {
     decreases budget.left
     invariant length > 0

@@ -3,7 +3,7 @@
 // A case's *aim* has the value of each condition that it evaluates, and the usual value, if there
 // is one, of each that it skips. Changing skipped conditions can't spoil a pair.
 
-import ./budget { Budget, OutOfSteps, first_turn_with_facts, is_charged, is_drawn_on }
+import ./budget { Budget, OutOfSteps, is_charged, is_drawn_on }
 import ./circuit { Wire, all_hold }
 import ./compiler { numbered }
 import ./completion { accepts_values, ask, find_closer_with_function, is_as_close }
@@ -87,6 +87,9 @@ pub fn approach_with_function(
   }
 }
 
+// Hints make each search slower, so they're only used if a try of this length isn't enough.
+const steps_without_hints = 64
+
 // Moves a case that the facts allow toward its aim, until they allow no closer one.
 pub fn approach_with_facts<C: Key + Copy + Owned>(
   aim: [Bool?],
@@ -102,8 +105,7 @@ pub fn approach_with_facts<C: Key + Copy + Owned>(
   claim if setting.facts_allow(old values) { setting.facts_allow(values) }
   claim if succeeds { is_closest(aim, values, setting) }
 
-  // Hints make each search slower, so they're only used if a short try without them isn't enough.
-  var short = Budget.new(min(first_turn_with_facts, budget.left))
+  var short = Budget.new(min(steps_without_hints, budget.left))
   approach_with_hints(aim, edit values, setting, [], example, edit short) catch _ {
     budget.pay_for(short)
     if budget.left == 0 { fail OutOfSteps {} }
