@@ -82,14 +82,6 @@ pub spec fn accepts<C: Key + Copy + Owned>(
   ask(is_possible, case) returns _ and ask(is_possible, case)
 }
 
-// A claim can only say that a call returns if it's a call of a named function. The code asks
-// through this too, so without its own claim, a slip here would change what the others mean.
-fn ask<C: Key + Copy + Owned>(is_possible: fn(Case<C>) -> Bool, case: Case<C>) -> Bool {
-  claim result == is_possible(case)
-
-  is_possible(case)
-}
-
 // The case has a value for each condition, and those values are a possible combination.
 pub spec fn is_possible_case<C: Key + Copy + Owned>(
   conditions: [C],
