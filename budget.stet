@@ -1,12 +1,12 @@
 // Limits the steps that a search takes, and the memory that it uses.
 
-import ./completion
+import ./asking
 import ./search
 
 pub type Budget { pub readonly limit: Size, pub readonly left: Size } where left <= limit
 
 // The work that has really been done so far, in the call whose claim asks.
-pub spec fn steps_taken() -> Int { completion.ask.calls.size + search.Search.visit.calls.size }
+pub spec fn steps_taken() -> Int { asking.ask.calls.size + search.Search.visit.calls.size }
 
 // Whether just that work was paid for.
 pub spec fn is_charged(before: Budget, after: Budget) -> Bool {

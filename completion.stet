@@ -1,5 +1,6 @@
 // Gives values to the conditions that an evaluation skipped, so that the whole case is possible.
 
+import ./asking { accepts_values, are_positions, distance, try_flips }
 import ./budget { Budget, OutOfSteps, fits_in_cache, is_cache_full, is_charged }
 
 pub data Found { when_true: List<Bool>, when_false: List<Bool> }
@@ -115,124 +116,9 @@ fn complete(
   none
 }
 
-// Returns a possible case that meets all of the aim that `values` does and more, or none if there
-// isn't one. An aim has the value that's wanted for each condition, if any is. Cases nearest to
-// `values` are tried first.
-pub fn find_closer_with_function(
-  aim: [Bool?],
-  values: [Bool],
-  edit budget: Budget,
-  is_possible: fn([Bool]) -> Bool,
-) -> List<Bool>? fails OutOfSteps {
-  require aim.size == values.size
-  claim before ask(_, asked) { asked.size == aim.size }
-  claim is_charged(old budget, budget) and (succeeds or budget.left == 0)
-  claim if succeeds and result is some(closer) {
-    is_as_close(aim, closer, values) and accepts_values(is_possible, closer)
-  }
-
-  open = open_before(values.size, aim, values)
-  for count in 0..open.size {
-    invariant is_charged(old budget, budget)
-
-    for missed in open {
-      if aim[missed] is none { continue }
-
-      // A case that gains several usual values is only tried for the last of them.
-      others = open_before(missed, aim, values)
-      if count > others.size { continue }
-
-      var closer = copy values
-      closer[missed] = not values[missed]
-      if try_flips(edit closer, others, count, edit budget, is_possible) { return closer }
-    }
-  }
-
-  none
-}
-
-// Returns the conditions that have no aim, and those before `end` that miss theirs.
-fn open_before(end: Size, aim: [Bool?], values: [Bool]) -> List<Size> {
-  require aim.size == values.size
-  claim are_positions(result, values.size)
-  claim every at in result { at < values.size and aim[at] != values[at] }
-
-  var open = List<Size>()
-  for at, aimed in aim {
-    if aimed is none or (at < end and aimed != values[at]) { open.push(at) }
-  }
-
-  open
-}
-
-// Tries each way to flip exactly `count` of the free conditions. It stops at the first possible
-// case, and leaves that in `values`. If there's none, it puts the values back.
-fn try_flips(
-  edit values: List<Bool>,
-  free: [Size],
-  count: Size,
-  edit budget: Budget,
-  is_possible: fn([Bool]) -> Bool,
-) -> Bool fails OutOfSteps {
-  require every condition in free { condition < values.size }
-  proved require are_positions(free, values.size) and count <= free.size
-  decreases count
-  claim before ask(_, asked) { asked.size == old values.size }
-  claim is_charged(old budget, budget) and (succeeds or budget.left == 0)
-  claim if succeeds and result { differs_within(free, old values, values) }
-  claim if succeeds and result { accepts_values(is_possible, values) }
-  claim if succeeds and not result { values == old values }
-  claim if succeeds and not result {
-    every other: List<Bool> {
-      if differs_within(free, values, other) and distance(free, values, other) == count {
-        not accepts_values(is_possible, other)
-      }
-    }
-  }
-
-  if count == 0 {
-    budget.spend()
-    return ask(is_possible, values)
-  }
-
-  for last in count - 1..free.size {
-    // Every choice of flips that all come before `last` has been tried.
-    invariant every other: List<Bool> {
-      if differs_within(free[..last], values, other)
-          and distance(free[..last], values, other) == count {
-        not accepts_values(is_possible, other)
-      }
-    }
-
-    condition = free[last]
-    values[condition] = not values[condition]
-
-    // allow(deep-input): a count comes after every smaller one, which takes about 2^count steps.
-    if try_flips(edit values, free[..last], count - 1, edit budget, is_possible) { return true }
-    values[condition] = not values[condition]
-  }
-
-  false
-}
-
-// Whether the function says that these values are possible. Claims ask through this, so that they
-// also cover a function that panics on some cases.
-pub spec fn accepts_values(is_possible: fn([Bool]) -> Bool, values: [Bool]) -> Bool {
-  ask(is_possible, values) returns _ and ask(is_possible, values)
-}
-
-// A claim can only say that a call returns if it's a call of a named function.
-pub fn ask(is_possible: fn([Bool]) -> Bool, values: [Bool]) -> Bool { is_possible(values) }
-
 // Whether a case has all the values in `seen`.
 pub spec fn fits(seen: [Bool?], values: [Bool]) -> Bool {
   values.size == seen.size and every at, value in seen { value is none or value == values[at] }
-}
-
-// Whether `other` meets all of the aim that `values` does.
-pub spec fn is_as_close(aim: [Bool?], other: [Bool], values: [Bool]) -> Bool {
-  aim.size == other.size == values.size
-    and every at, aimed in aim { aimed != values[at] or aimed == other[at] }
 }
 
 spec fn keeps_seen(seen: [Bool?], answer: List<Bool>?) -> Bool {
@@ -256,19 +142,4 @@ pub spec fn Completer.is_empty(self) -> Bool { @answers.size == 0 }
 
 pub spec fn Completer.agrees_with(self, is_possible: fn([Bool]) -> Bool) -> Bool {
   every seen, answer in @answers { is_answer(seen, answer, is_possible) }
-}
-
-// Whether these are different positions below `size`, in rising order.
-spec fn are_positions(free: [Size], size: Int) -> Bool {
-  every at, position in free {
-    position < size and every earlier in 0..at { free[earlier] < position }
-  }
-}
-
-spec fn differs_within(free: [Size], one: [Bool], other: [Bool]) -> Bool {
-  other.size == one.size and every at, value in one { value == other[at] or free.has(at) }
-}
-
-spec fn distance(free: [Size], one: [Bool], other: [Bool]) -> Int {
-  free.count(at => one.get(at) != other.get(at))
 }

@@ -10,6 +10,7 @@
 
 pub module
 
+import ./asking
 import ./budget { Budget, steps_taken }
 import ./compiler { Compiled, case_of, compile, numbered, pairs_agree, values_read_back }
 import ./facts { are_consistent, have_outside_conditions, is_allowed }
@@ -22,7 +23,6 @@ import ./search { has_no_accepted_pair }
 import ./setting { Setting }
 import ./unrelated { Unrelated, separate }
 import ./usual { aims, is_closer, is_closest, is_ideal_if_possible }
-import ./completion
 
 // The first three parts carry out the calls below, and the other two define and prove their claims.
 part with_function, with_facts, answers, terms, proofs/mcdc

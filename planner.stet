@@ -3,8 +3,9 @@
 // Conditions take turns, and each gets twice as many steps as on its last turn. So one that's too
 // hard can't starve the others, and a larger budget only carries on from where a smaller one stops.
 
+import ./asking { accepts_values }
 import ./budget { Budget, OutOfSteps, first_turn_with_facts, is_charged, is_drawn_on, steps_taken }
-import ./completion { Completer, Found, accepts_values }
+import ./completion { Completer, Found }
 import ./guides { Guides }
 import ./ledger { Ledger, alike_cases_gain_pair }
 import ./pairing { Pairing, has_no_allowed_pair }
@@ -57,7 +58,7 @@ pub fn plan_with_function(
 ) -> Planner {
   require usual.size == record.diagram.condition_count
   claim terminates
-  claim before completion.ask(_, asked) { asked.size == old record.diagram.condition_count }
+  claim before asking.ask(_, asked) { asked.size == old record.diagram.condition_count }
   claim result.is_pairless.size == old record.diagram.condition_count
   claim result.record.extends(old record) and result.steps == steps
   claim result.record.most_cases() <= (old record).most_cases()

@@ -5,8 +5,9 @@
 // they reach different ends, they're a pair, provided that each can be completed to a possible
 // case. Conditions that neither walk needs are never branched on.
 
+import ./asking { accepts_values }
 import ./budget { Budget, OutOfSteps, fits_in_cache, is_cache_full, is_charged }
-import ./completion { Completer, Found, accepts_values, fits, is_ruled_out }
+import ./completion { Completer, Found, fits, is_ruled_out }
 import ./diagram { Diagram, Node, ends_true, only_lower_nodes_matter, same_reads_same_route }
 
 part proofs/search
@@ -126,7 +127,7 @@ fn Search.explore(
   proved require @has_come_to(from_true, from_false)
   decreases budget.left
   claim terminates
-  claim before completion.ask(_, asked) { asked.size == old @chosen.size }
+  claim before asking.ask(_, asked) { asked.size == old @chosen.size }
   claim @diagram == old @diagram and @target == old @target
   claim is_charged(old budget, budget)
   claim if succeeds { budget.left < old budget.left } else { budget.left == 0 }

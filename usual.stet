@@ -3,10 +3,10 @@
 // A case's *aim* has the value of each condition that it evaluates, and the usual value, if there
 // is one, of each that it skips. Changing skipped conditions can't spoil a pair.
 
+import ./asking { accepts_values, are_positions, ask, try_flips }
 import ./budget { Budget, OutOfSteps, is_charged, is_drawn_on }
 import ./circuit { Wire, all_hold }
 import ./compiler { numbered }
-import ./completion { accepts_values, ask, find_closer_with_function, is_as_close }
 import ./diagram { Diagram, same_reads_same_route }
 import ./facts { Fact, all_are_true }
 import ./hints { follow_from, hints_from }
@@ -55,7 +55,7 @@ pub fn approach_with_function(
 ) fails OutOfSteps {
   require aim.size == values.size
   claim terminates
-  claim before completion.ask(_, asked) { asked.size == aim.size }
+  claim before ask(_, asked) { asked.size == aim.size }
   claim is_charged(old budget, budget) and (succeeds or budget.left == 0)
   claim is_as_close(aim, values, old values)
   claim if accepts_values(is_possible, old values) { accepts_values(is_possible, values) }
@@ -85,6 +85,55 @@ pub fn approach_with_function(
     budget.pay_for(tries)
     values = closer else return
   }
+}
+
+// Returns a possible case that meets all of the aim that `values` does and more, or none if there
+// isn't one. Cases nearest to `values` are tried first.
+fn find_closer_with_function(
+  aim: [Bool?],
+  values: [Bool],
+  edit budget: Budget,
+  is_possible: fn([Bool]) -> Bool,
+) -> List<Bool>? fails OutOfSteps {
+  require aim.size == values.size
+  claim before ask(_, asked) { asked.size == aim.size }
+  claim is_charged(old budget, budget) and (succeeds or budget.left == 0)
+  claim if succeeds and result is some(closer) {
+    is_as_close(aim, closer, values) and accepts_values(is_possible, closer)
+  }
+
+  open = open_before(values.size, aim, values)
+  for count in 0..open.size {
+    invariant is_charged(old budget, budget)
+
+    for missed in open {
+      if aim[missed] is none { continue }
+
+      // A case that gains several usual values is only tried for the last of them.
+      others = open_before(missed, aim, values)
+      if count > others.size { continue }
+
+      var closer = copy values
+      closer[missed] = not values[missed]
+      if try_flips(edit closer, others, count, edit budget, is_possible) { return closer }
+    }
+  }
+
+  none
+}
+
+// Returns the conditions that have no aim, and those before `end` that miss theirs.
+fn open_before(end: Size, aim: [Bool?], values: [Bool]) -> List<Size> {
+  require aim.size == values.size
+  claim are_positions(result, values.size)
+  claim every at in result { at < values.size and aim[at] != values[at] }
+
+  var open = List<Size>()
+  for at, aimed in aim {
+    if aimed is none or (at < end and aimed != values[at]) { open.push(at) }
+  }
+
+  open
 }
 
 // Hints make each search slower, so they're only used if a try of this length isn't enough.
@@ -203,6 +252,12 @@ fn find_closer_with_facts<C: Key + Copy + Owned>(
 
   proof run_is_of_case(setting, run)
   copy run[..values.size]
+}
+
+// Whether `other` meets all of the aim that `values` does.
+pub spec fn is_as_close(aim: [Bool?], other: [Bool], values: [Bool]) -> Bool {
+  aim.size == other.size == values.size
+    and every at, aimed in aim { aimed != values[at] or aimed == other[at] }
 }
 
 // Whether `other` meets all of the aim that `values` does, and more.

@@ -47,7 +47,7 @@ fn finish_with_function<C: Key + Copy + Owned>(
     numbered(compiled.conditions, result.cases[position]) == values
   }
 
-  claim before completion.ask(_, asked) { asked.size == compiled.conditions.size }
+  claim before asking.ask(_, asked) { asked.size == compiled.conditions.size }
   claim if every values in (old record).cases { accepts(is_possible, compiled.case_of(values)) } {
     result.is_feasible(rule, is_possible) and result.misses_no_pair(rule, is_possible)
   }
