@@ -5,12 +5,12 @@ part of planner
 pub fn plan_with_facts<C: Key + Copy + Owned>(
   take record: Ledger,
   usual: [Bool?],
-  setting: Setting<C>,
+  encoding: Encoding<C>,
   take unrelated: Unrelated<C>,
   take example: List<Bool>?,
   budget: Budget,
 ) -> Planner {
-  require record.diagram == setting.compiled.diagram
+  require record.diagram == encoding.compiled.diagram
   require usual.size == record.diagram.condition_count
   claim terminates
   claim result.record.extends(old record) and result.steps == budget.limit
@@ -19,16 +19,16 @@ pub fn plan_with_facts<C: Key + Copy + Owned>(
     or every target in 0..result.is_pairless.size { result.is_settled(target) }
   claim if not (old unrelated).can_hold() {
     result.record.cases == (old record).cases
-  } else if every case in (old record).cases { setting.facts_allow(case) } {
-    result.keeps_to_facts(setting)
+  } else if every case in (old record).cases { encoding.facts_allow(case) } {
+    result.keeps_to_facts(encoding)
   }
 
-  claim result.usual == usual and result.is_most_usual_from(old record.cases.size, setting)
+  claim result.usual == usual and result.is_most_usual_from(old record.cases.size, encoding)
 
   count = record.diagram.condition_count
-  pairing = Pairing.new(setting)
+  pairing = Pairing.new(encoding)
   var planner = Planner.new(record, usual, budget)
-  planner.wait_for(edit unrelated, setting, pairing)
+  planner.wait_for(edit unrelated, encoding, pairing)
 
   var length = first_turn_with_facts
   spec start = planner
@@ -36,24 +36,24 @@ pub fn plan_with_facts<C: Key + Copy + Owned>(
     decreases planner.steps_left
     invariant planner.follows(start) and length > 0
     invariant (old unrelated).can_hold() or identical(planner, start)
-    invariant planner.is_most_usual_from(start.record.cases.size, setting)
-    invariant if start.keeps_to_facts(setting) { planner.keeps_to_facts(setting) }
+    invariant planner.is_most_usual_from(start.record.cases.size, encoding)
+    invariant if start.keeps_to_facts(encoding) { planner.keeps_to_facts(encoding) }
 
     spec before = planner
     if example is none {
-      example = planner.seek_example(setting, length.saturating_mul(count))
+      example = planner.seek_example(encoding, length.saturating_mul(count))
     }
 
     for target in 0..count {
       invariant planner.follows(start) and planner.steps_left <= before.steps_left
-      invariant planner.is_most_usual_from(start.record.cases.size, setting)
-      invariant if start.keeps_to_facts(setting) { planner.keeps_to_facts(setting) }
+      invariant planner.is_most_usual_from(start.record.cases.size, encoding)
+      invariant if start.keeps_to_facts(encoding) { planner.keeps_to_facts(encoding) }
       invariant planner.steps_left < before.steps_left
         or (identical(planner, before) and every done in 0..target { planner.is_settled(done) })
 
       if planner.steps_left == 0 { break }
       if not planner.is_settled(target) {
-        planner.seek_pair(setting, pairing, example, target, length)
+        planner.seek_pair(encoding, pairing, example, target, length)
       }
     }
 
@@ -68,14 +68,14 @@ pub fn plan_with_facts<C: Key + Copy + Owned>(
 fn Planner.wait_for<C: Key + Copy + Owned>(
   edit self,
   edit unrelated: Unrelated<C>,
-  setting: Setting<C>,
+  encoding: Encoding<C>,
   pairing: Pairing,
 ) {
-  proved require pairing.is_for(setting) and @record.diagram == setting.compiled.diagram
+  proved require pairing.is_for(encoding) and @record.diagram == encoding.compiled.diagram
   claim terminates
   claim @follows(old self) and identical(@record, old @record)
   claim if (old unrelated).can_hold() {
-    if (old self).keeps_to_facts(setting) { @keeps_to_facts(setting) }
+    if (old self).keeps_to_facts(encoding) { @keeps_to_facts(encoding) }
   } else {
     @steps_left == 0 or every target in 0..@is_pairless.size { @is_settled(target) }
   }
@@ -86,7 +86,7 @@ fn Planner.wait_for<C: Key + Copy + Owned>(
     decreases @steps_left
     invariant @follows(old self) and identical(@record, old @record) and length > 0
     invariant has_pair.size == count and unrelated.can_hold() == (old unrelated).can_hold()
-    invariant if (old self).keeps_to_facts(setting) { @keeps_to_facts(setting) }
+    invariant if (old self).keeps_to_facts(encoding) { @keeps_to_facts(encoding) }
 
     var budget = Budget.new(@steps_left)
     unrelated.take_turn(length.saturating_mul(count), edit budget)
@@ -96,11 +96,11 @@ fn Planner.wait_for<C: Key + Copy + Owned>(
     for target in 0..count {
       invariant @follows(old self) and identical(@record, old @record)
       invariant has_pair.size == count and @steps_left <= budget.left
-      invariant if (old self).keeps_to_facts(setting) { @keeps_to_facts(setting) }
+      invariant if (old self).keeps_to_facts(encoding) { @keeps_to_facts(encoding) }
 
       if @steps_left == 0 { break }
       if not (has_pair[target] or @is_settled(target)) {
-        has_pair[target] = @try_to_rule_out(setting, pairing, target, length)
+        has_pair[target] = @try_to_rule_out(encoding, pairing, target, length)
       }
     }
 
@@ -113,18 +113,18 @@ fn Planner.wait_for<C: Key + Copy + Owned>(
 // Searches for at most `steps`, and records it if there's no pair. Returns whether one was found.
 fn Planner.try_to_rule_out<C: Key + Copy + Owned>(
   edit self,
-  setting: Setting<C>,
+  encoding: Encoding<C>,
   pairing: Pairing,
   target: Size,
   steps: Int,
 ) -> Bool {
   require target < @is_pairless.size and steps > 0
-  proved require pairing.is_for(setting) and @record.diagram == setting.compiled.diagram
+  proved require pairing.is_for(encoding) and @record.diagram == encoding.compiled.diagram
   claim @follows(old self) and identical(@record, old @record)
-  claim if (old self).keeps_to_facts(setting) { @keeps_to_facts(setting) }
+  claim if (old self).keeps_to_facts(encoding) { @keeps_to_facts(encoding) }
 
   var budget = Budget.new(min(steps, @steps_left))
-  found = pairing.find(setting, target, setting.guide([], none), edit budget) catch _ {
+  found = pairing.find(encoding, target, encoding.guide([], none), edit budget) catch _ {
     @steps_left -= budget.limit
     return false
   }
@@ -138,15 +138,15 @@ fn Planner.try_to_rule_out<C: Key + Copy + Owned>(
 // theirs. If they contradict each other, that settles every condition.
 fn Planner.seek_example<C: Key + Copy + Owned>(
   edit self,
-  setting: Setting<C>,
+  encoding: Encoding<C>,
   steps: Int,
 ) -> List<Bool>? {
   require steps > 0 and @steps_left > 0
   claim @follows(old self) and @steps_left < old @steps_left
-  claim if (old self).keeps_to_facts(setting) { @keeps_to_facts(setting) }
+  claim if (old self).keeps_to_facts(encoding) { @keeps_to_facts(encoding) }
 
   var budget = Budget.new(min(steps, @steps_left))
-  example = setting.find_example(edit budget) catch _ {
+  example = encoding.solve(edit budget) catch _ {
     @steps_left -= budget.limit
     return none
   }
@@ -159,7 +159,7 @@ fn Planner.seek_example<C: Key + Copy + Owned>(
 // Searches for at most `steps`, and records the answer if there is one.
 fn Planner.seek_pair<C: Key + Copy + Owned>(
   edit self,
-  setting: Setting<C>,
+  encoding: Encoding<C>,
   pairing: Pairing,
   example: List<Bool>?,
   target: Size,
@@ -167,13 +167,13 @@ fn Planner.seek_pair<C: Key + Copy + Owned>(
 ) {
   require target < @is_pairless.size and steps > 0 and @steps_left > 0
   proved require not @is_settled(target)
-  proved require pairing.is_for(setting) and @record.diagram == setting.compiled.diagram
+  proved require pairing.is_for(encoding) and @record.diagram == encoding.compiled.diagram
   claim @follows(old self) and @steps_left < old @steps_left
-  claim if (old self).keeps_to_facts(setting) { @keeps_to_facts(setting) }
-  claim @is_most_usual_from(old @record.cases.size, setting)
+  claim if (old self).keeps_to_facts(encoding) { @keeps_to_facts(encoding) }
+  claim @is_most_usual_from(old @record.cases.size, encoding)
 
   var budget = Budget.new(min(steps, @steps_left))
-  answer = @find_allowed_cases(setting, pairing, example, target, edit budget) catch _ {
+  answer = @find_allowed_cases(encoding, pairing, example, target, edit budget) catch _ {
     @steps_left -= budget.limit
     return
   }
@@ -188,27 +188,28 @@ fn Planner.seek_pair<C: Key + Copy + Owned>(
 // Returns the cases to add for the target, or none if it has no pair.
 fn Planner.find_allowed_cases<C: Key + Copy + Owned>(
   edit self,
-  setting: Setting<C>,
+  encoding: Encoding<C>,
   pairing: Pairing,
   example: List<Bool>?,
   target: Size,
   edit budget: Budget,
 ) -> List<List<Bool>>? fails OutOfSteps {
   require target < @is_pairless.size
-  proved require pairing.is_for(setting) and @record.diagram == setting.compiled.diagram
+  proved require pairing.is_for(encoding) and @record.diagram == encoding.compiled.diagram
   claim identical(self, Planner { ..old self, guides: @guides })
   claim is_drawn_on(old budget, budget)
   claim if succeeds { budget.left < old budget.left } else { budget.left == 0 }
   claim if succeeds {
     match result {
-      some(cases) => @record.gains_pair(target, cases)
-        and every case in cases { setting.facts_allow(case) and @is_most_usual(case, setting) }
-      none => has_no_allowed_pair(setting, target)
+      some(cases) => @record.gains_pair(target, cases) and every case in cases {
+        encoding.facts_allow(case) and @is_most_usual(case, encoding)
+      }
+      none => has_no_allowed_pair(encoding, target)
     }
   }
 
-  guide = setting.guide(@guides.reaching(target), example)
-  found = try pairing.find(setting, target, guide, edit budget)
+  guide = encoding.guide(@guides.reaching(target), example)
+  found = try pairing.find(encoding, target, guide, edit budget)
   var cases = @lacking(target, found)
   @add_guides(cases)
   if @usual.all(value => value is none) { return cases }
@@ -217,12 +218,12 @@ fn Planner.find_allowed_cases<C: Key + Copy + Owned>(
   spec before = budget
   for at, edit case in cases {
     invariant is_drawn_on(before, budget)
-    invariant every done in 0..at { @is_most_usual(cases[done], setting) }
+    invariant every done in 0..at { @is_most_usual(cases[done], encoding) }
     invariant cases.size == lacking.size and every done in 0..at {
-      @record.diagram.runs_alike(lacking[done], cases[done]) and setting.facts_allow(cases[done])
+      @record.diagram.runs_alike(lacking[done], cases[done]) and encoding.facts_allow(cases[done])
     }
 
-    approach_with_facts(@aim_for(case), edit case, setting, example, edit budget)
+    approach_with_facts(@aim_for(case), edit case, encoding, example, edit budget)
   }
 
   proof alike_cases_gain_pair(@record, target, lacking, cases)
@@ -230,25 +231,25 @@ fn Planner.find_allowed_cases<C: Key + Copy + Owned>(
 }
 
 // The facts allow every case, and a condition is only called pairless if it is.
-pub spec fn Planner.keeps_to_facts<C: Key + Copy + Owned>(self, setting: Setting<C>) -> Bool {
-  (every case in @record.cases { setting.facts_allow(case) })
+pub spec fn Planner.keeps_to_facts<C: Key + Copy + Owned>(self, encoding: Encoding<C>) -> Bool {
+  (every case in @record.cases { encoding.facts_allow(case) })
     and every target, is_pairless in @is_pairless {
-      if is_pairless { has_no_allowed_pair(setting, target) }
+      if is_pairless { has_no_allowed_pair(encoding, target) }
     }
 }
 
 pub spec fn Planner.is_most_usual<C: Key + Copy + Owned>(
   self,
   case: [Bool],
-  setting: Setting<C>,
+  encoding: Encoding<C>,
 ) -> Bool {
-  is_closest(aims(@record.diagram, @usual, case), case, setting)
+  is_closest(aims(@record.diagram, @usual, case), case, encoding)
 }
 
 pub spec fn Planner.is_most_usual_from<C: Key + Copy + Owned>(
   self,
   first: Int,
-  setting: Setting<C>,
+  encoding: Encoding<C>,
 ) -> Bool {
-  every at, case in @record.cases { at < first or @is_most_usual(case, setting) }
+  every at, case in @record.cases { at < first or @is_most_usual(case, encoding) }
 }

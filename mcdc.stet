@@ -13,6 +13,7 @@ pub module
 import ./asking
 import ./budget { Budget, steps_taken }
 import ./compiler { Compiled, case_of, compile, numbered, pairs_agree, values_read_back }
+import ./encoding { Encoding }
 import ./facts { are_consistent, have_outside_conditions, is_allowed }
 import ./ledger { Ledger }
 import ./pairing { has_no_allowed_pair }
@@ -20,7 +21,6 @@ import ./planner { Planner, plan_with_function, plan_with_facts }
 import ./redundancies
 import ./rules
 import ./search { has_no_accepted_pair }
-import ./setting { Setting }
 import ./unrelated { Unrelated, separate }
 import ./usual { aims, is_closer, is_closest, is_ideal_if_possible }
 
@@ -165,9 +165,9 @@ pub fn generate_with_facts<C: Key + Copy + Owned>(
   claim result.is_most_usual_from(0, rule, usual, facts)
 
   (related, unrelated) = separate(rule, facts)
-  setting = Setting.new(rule, related)
-  record = Ledger.new(setting.compiled.diagram)
-  finish_with_facts(setting, unrelated, record, none, Budget.new(budget), usual)
+  encoding = Encoding.new(rule, related)
+  record = Ledger.new(encoding.compiled.diagram)
+  finish_with_facts(encoding, unrelated, record, none, Budget.new(budget), usual)
 }
 
 // Like `extend`, with facts. If there are outside conditions, checking the cases spends steps too,
@@ -197,10 +197,10 @@ pub fn extend_with_facts<C: Key + Copy + Owned>(
   claim if succeeds { result.is_most_usual_from(cases.size, rule, usual, facts) }
 
   var (related, unrelated) = separate(rule, facts)
-  setting = Setting.new(rule, related)
+  encoding = Encoding.new(rule, related)
   var example: List<Bool>? = none, steps = Budget.new(budget)
-  record = ledger_with_facts(setting, edit unrelated, facts, cases, edit example, edit steps)
-  finish_with_facts(setting, unrelated, record, example, steps, usual)
+  record = ledger_with_facts(encoding, edit unrelated, facts, cases, edit example, edit steps)
+  finish_with_facts(encoding, unrelated, record, example, steps, usual)
 }
 
 // Like `coverage`, with facts. The budget is only spent if there are outside conditions.
@@ -216,10 +216,10 @@ pub fn coverage_with_facts<C: Key + Copy + Owned>(
   claim if succeeds { result.is_right_about(rule, cases) }
 
   var (related, unrelated) = separate(rule, facts)
-  setting = Setting.new(rule, related)
+  encoding = Encoding.new(rule, related)
   var example: List<Bool>? = none, steps = Budget.new(budget)
-  record = ledger_with_facts(setting, edit unrelated, facts, cases, edit example, edit steps)
-  report_of(rule, setting.compiled, cases, record)
+  record = ledger_with_facts(encoding, edit unrelated, facts, cases, edit example, edit steps)
+  report_of(rule, encoding.compiled, cases, record)
 }
 
 // Says of each condition whether it can be fixed, which is to replace all its appearances by true

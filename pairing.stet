@@ -8,9 +8,9 @@ import ./circuit { Circuit, Wire, all_hold, input }
 import ./compiler { numbered }
 import ./completion { Found }
 import ./diagram { Diagram }
+import ./encoding { Encoding }
 import ./facts { all_are_true }
 import ./rules { Case }
-import ./setting { Setting }
 import ./wiring { Inputs, Traced, first_values_are_carried }
 
 part proofs/pairing
@@ -29,19 +29,19 @@ pub type Pairing {
     and @circuit.has_all(@falls)
     and @circuit.has_all(@rises)
 
-pub fn Pairing.new<C: Key + Copy + Owned>(setting: Setting<C>) -> Pairing {
-  claim result.is_for(setting)
+pub fn Pairing.new<C: Key + Copy + Owned>(encoding: Encoding<C>) -> Pairing {
+  claim result.is_for(encoding)
 
-  width = setting.conditions.size
+  width = encoding.conditions.size
   var circuit = Circuit.new(2 * width)
-  yes = add_side(edit circuit, setting, 0)
-  no = add_side(edit circuit, setting, width)
+  yes = add_side(edit circuit, encoding, 0)
+  no = add_side(edit circuit, encoding, width)
   outcomes_differ = circuit.differ(yes.outcome, no.outcome)
   differs = circuit.all_of([yes.is_possible, no.is_possible, outcomes_differ])
 
   spec sides = circuit
   var falls = List<Wire>(), rises = List<Wire>()
-  for number in 0..setting.compiled.conditions.size {
+  for number in 0..encoding.compiled.conditions.size {
     invariant circuit.extends(sides) and falls.size == rises.size == number
     invariant circuit.has_all(falls) and circuit.has_all(rises)
     invariant every values: List<Bool> {
@@ -69,60 +69,60 @@ type Side { is_possible: Wire, outcome: Wire, evaluated: List<Wire> }
 
 fn add_side<C: Key + Copy + Owned>(
   edit circuit: Circuit,
-  setting: Setting<C>,
+  encoding: Encoding<C>,
   first: Size,
 ) -> Side {
-  require first <= circuit.input_count - setting.conditions.size
-  claim circuit.extends(old circuit) and result.evaluated.size == setting.conditions.size
+  require first <= circuit.input_count - encoding.conditions.size
+  claim circuit.extends(old circuit) and result.evaluated.size == encoding.conditions.size
   claim max(result.is_possible.variable, result.outcome.variable) < circuit.size()
   claim circuit.has_all(result.evaluated)
   claim every values: List<Bool> {
     every case: Case<C> {
-      if Inputs { conditions: setting.conditions, first }.is_run(circuit, values, case) {
-        result.describes(setting, first, values, case)
+      if Inputs { conditions: encoding.conditions, first }.is_run(circuit, values, case) {
+        result.describes(encoding, first, values, case)
       }
     }
   }
 
-  inputs = Inputs { conditions: setting.conditions, first }
-  is_possible = inputs.add_facts(edit circuit, setting.facts)
-  Traced { outcome, evaluated } = inputs.add_traced(edit circuit, setting.rule)
+  inputs = Inputs { conditions: encoding.conditions, first }
+  is_possible = inputs.add_facts(edit circuit, encoding.facts)
+  Traced { outcome, evaluated } = inputs.add_traced(edit circuit, encoding.rule)
   Side { is_possible, outcome, evaluated }
 }
 
 // Returns a pair, or none if the target has none. Both cases start from the guide.
 pub fn Pairing.find<C: Key + Copy + Owned>(
   self,
-  setting: Setting<C>,
+  encoding: Encoding<C>,
   target: Size,
   guide: [Bool],
   edit budget: Budget,
 ) -> Found? fails OutOfSteps {
-  require target < setting.compiled.conditions.size and guide.size == setting.conditions.size
-  require @has_sizes_for(setting)
+  require target < encoding.compiled.conditions.size and guide.size == encoding.conditions.size
+  require @has_sizes_for(encoding)
   claim is_drawn_on(old budget, budget)
   claim if succeeds { budget.left < old budget.left } else { budget.left == 0 }
-  claim if succeeds and @is_for(setting) {
+  claim if succeeds and @is_for(encoding) {
     match result {
-      some(found) => is_allowed_pair(setting, target, found.when_true, found.when_false)
-      none => has_no_allowed_pair(setting, target)
+      some(found) => is_allowed_pair(encoding, target, found.when_true, found.when_false)
+      none => has_no_allowed_pair(encoding, target)
     }
   }
 
   wanted = @wanted(target)
   run = @circuit.find_run(wanted, guide + guide, edit budget) else {
-    prove if @is_for(setting) { has_no_allowed_pair(setting, target) } by {
-      no_run_means_no_pair(self, setting, target)
+    prove if @is_for(encoding) { has_no_allowed_pair(encoding, target) } by {
+      no_run_means_no_pair(self, encoding, target)
     }
 
     return none
   }
 
   (count, width) = (@falls.size, guide.size)
-  prove if @is_for(setting) {
-    is_allowed_pair(setting, target, run[..count], run[width..width + count])
+  prove if @is_for(encoding) {
+    is_allowed_pair(encoding, target, run[..count], run[width..width + count])
   } by {
-    run_is_pair(self, setting, target, run)
+    run_is_pair(self, encoding, target, run)
   }
 
   Found { when_true: copy run[..count], when_false: copy run[width..width + count] }
@@ -144,31 +144,31 @@ fn Pairing.wanted(self, target: Size) -> List<Wire> {
   wanted
 }
 
-pub fn Pairing.has_sizes_for<C: Key + Copy + Owned>(self, setting: Setting<C>) -> Bool {
-  @falls.size == setting.compiled.conditions.size
-    and @circuit.input_count == 2 * setting.conditions.size
+pub fn Pairing.has_sizes_for<C: Key + Copy + Owned>(self, encoding: Encoding<C>) -> Bool {
+  @falls.size == encoding.compiled.conditions.size
+    and @circuit.input_count == 2 * encoding.conditions.size
 }
 
 pub spec fn is_allowed_pair<C: Key + Copy + Owned>(
-  setting: Setting<C>,
+  encoding: Encoding<C>,
   target: Int,
   yes: [Bool],
   no: [Bool],
 ) -> Bool {
-  setting.compiled.diagram.is_pair(target, yes, no)
-    and setting.facts_allow(yes)
-    and setting.facts_allow(no)
+  encoding.compiled.diagram.is_pair(target, yes, no)
+    and encoding.facts_allow(yes)
+    and encoding.facts_allow(no)
 }
 
 // What trying all pairs of the cases that the facts allow would establish.
-pub spec fn has_no_allowed_pair<C: Key + Copy + Owned>(setting: Setting<C>, target: Int) -> Bool {
+pub spec fn has_no_allowed_pair<C: Key + Copy + Owned>(encoding: Encoding<C>, target: Int) -> Bool {
   every yes: Case<C> {
     every no: Case<C> {
-      if all_are_true(setting.facts, yes) and all_are_true(setting.facts, no) {
-        not setting.compiled.diagram.is_pair(
+      if all_are_true(encoding.facts, yes) and all_are_true(encoding.facts, no) {
+        not encoding.compiled.diagram.is_pair(
           target,
-          numbered(setting.compiled.conditions, yes),
-          numbered(setting.compiled.conditions, no),
+          numbered(encoding.compiled.conditions, yes),
+          numbered(encoding.compiled.conditions, no),
         )
       }
     }

@@ -6,11 +6,11 @@
 import ./asking { accepts_values }
 import ./budget { Budget, OutOfSteps, first_turn_with_facts, is_charged, is_drawn_on, steps_taken }
 import ./completion { Completer, Found }
+import ./encoding { Encoding }
 import ./guides { Guides }
 import ./ledger { Ledger, alike_cases_gain_pair }
 import ./pairing { Pairing, has_no_allowed_pair }
 import ./search { find_pair, has_no_accepted_pair, is_found }
-import ./setting { Setting }
 import ./unrelated { Unrelated }
 import ./usual {
   aim_of, aims, approach_with_function, approach_with_facts, is_closest, is_ideal_if_possible,

@@ -3,9 +3,9 @@
 import ./budget { Budget, OutOfSteps, first_turn_with_facts, is_drawn_on }
 import ./circuit { all_hold }
 import ./compiler { numbered, values_read_back }
+import ./encoding { Encoding, run_is_of_case }
 import ./facts { Fact, all_are_true, are_consistent, is_allowed }
 import ./rules { Case, Rule }
-import ./setting { Setting, run_is_of_case }
 import ./unrelated { separate }
 
 part proofs/redundancies
@@ -47,12 +47,12 @@ pub fn judge_all<C: Key + Copy + Owned>(
   claim if are_consistent(facts) { succeeds } else { fails or result.says_nothing(steps) }
 
   var (related, unrelated) = separate(rule, facts)
-  setting = Setting.new(rule, related)
-  conditions = setting.compiled.conditions
+  encoding = Encoding.new(rule, related)
+  conditions = encoding.compiled.conditions
   var needs = List<Need<C>>.filled(conditions.size, :undecided), budget = Budget.new(steps)
 
   // With no possible case, every condition would look redundant.
-  example = unrelated.find_example(setting, edit budget) catch _ {
+  example = unrelated.find_example(encoding, edit budget) catch _ {
     return report_of(conditions, needs, steps)
   }
 
@@ -79,7 +79,7 @@ pub fn judge_all<C: Key + Copy + Owned>(
       if needs[number] is not :undecided { continue }
 
       var turn = Budget.new(min(length, budget.left))
-      needs[number] = judge(setting, condition, example, edit turn) catch _ { :undecided }
+      needs[number] = judge(encoding, condition, example, edit turn) catch _ { :undecided }
       budget.pay_for(turn)
     }
 
@@ -111,20 +111,20 @@ fn report_of<C: Key + Copy + Owned>(
 }
 
 fn judge<C: Key + Copy + Owned>(
-  setting: Setting<C>,
+  encoding: Encoding<C>,
   condition: C,
   example: List<Bool>?,
   edit budget: Budget,
 ) -> Need<C> fails OutOfSteps {
-  spec conditions = setting.compiled.conditions
+  spec conditions = encoding.compiled.conditions
   claim is_drawn_on(old budget, budget)
   claim if succeeds { budget.left < old budget.left } else { budget.left == 0 }
   claim if succeeds {
-    result.is_right(setting.rule, conditions, setting.facts, condition)
+    result.is_right(encoding.rule, conditions, encoding.facts, condition)
   }
 
-  if_true = find_change(setting, condition, true, example, edit budget)
-  if_false = find_change(setting, condition, false, example, edit budget)
+  if_true = find_change(encoding, condition, true, example, edit budget)
+  if_false = find_change(encoding, condition, false, example, edit budget)
   match (if_true, if_false) {
     (some(against_true), some(against_false)) => :needed(Evidence { against_true, against_false })
     (none, some(_)) => :redundant(:as_true)
@@ -136,57 +136,59 @@ fn judge<C: Key + Copy + Owned>(
 // Returns a possible case whose outcome changes if the condition is fixed so, or none if there
 // isn't one.
 fn find_change<C: Key + Copy + Owned>(
-  setting: Setting<C>,
+  encoding: Encoding<C>,
   condition: C,
   value: Bool,
   example: List<Bool>?,
   edit budget: Budget,
 ) -> Case<C>? fails OutOfSteps {
-  spec conditions = setting.compiled.conditions
+  spec conditions = encoding.compiled.conditions
   claim is_drawn_on(old budget, budget)
   claim if succeeds { budget.left < old budget.left } else { budget.left == 0 }
   claim if succeeds {
     match result {
-      some(case) => speaks_against(setting.rule, conditions, setting.facts, condition, value, case)
-      none => can_fix(setting.rule, conditions, setting.facts, condition, value)
+      some(case) =>
+        speaks_against(encoding.rule, conditions, encoding.facts, condition, value, case)
+      none => can_fix(encoding.rule, conditions, encoding.facts, condition, value)
     }
   }
 
-  var circuit = copy setting.circuit
-  before = setting.inputs().add_rule(edit circuit, setting.rule)
-  after = setting.inputs().add_rule(edit circuit, setting.rule.fixed(condition, value))
+  var circuit = copy encoding.circuit
+  before = encoding.inputs().add_rule(edit circuit, encoding.rule)
+  after = encoding.inputs().add_rule(edit circuit, encoding.rule.fixed(condition, value))
   differs = circuit.differ(before, after)
-  wanted = circuit.all_of([setting.facts_hold, differs])
+  wanted = circuit.all_of([encoding.facts_hold, differs])
   prove every values: List<Bool> {
     every whole: Case<C> {
-      if setting.inputs().is_run(circuit, values, whole) {
+      if encoding.inputs().is_run(circuit, values, whole) {
         wanted.holds(values)
-          == (all_are_true(setting.facts, whole) and changes(setting.rule, condition, value, whole))
+          == (all_are_true(encoding.facts, whole)
+            and changes(encoding.rule, condition, value, whole))
       }
     }
   }
 
-  run = circuit.find_run([wanted], setting.guide([], example), edit budget) else {
+  run = circuit.find_run([wanted], encoding.guide([], example), edit budget) else {
     prove every whole: Case<C> {
-      if all_are_true(setting.facts, whole) { not changes(setting.rule, condition, value, whole) }
+      if all_are_true(encoding.facts, whole) { not changes(encoding.rule, condition, value, whole) }
     } by {
-      prove not all_hold([wanted], setting.run_on(circuit, whole))
+      prove not all_hold([wanted], encoding.run_on(circuit, whole))
     }
 
-    proof outside_values_are_irrelevant(setting.rule, conditions, setting.facts, condition, value)
+    proof outside_values_are_irrelevant(encoding.rule, conditions, encoding.facts, condition, value)
     return none
   }
 
-  case = setting.compiled.case_of(run[..setting.compiled.conditions.size])
-  proof run_is_of_case(setting, run)
-  proof values_read_back(setting.compiled, case)
+  case = encoding.compiled.case_of(run[..encoding.compiled.conditions.size])
+  proof run_is_of_case(encoding, run)
+  proof values_read_back(encoding.compiled, case)
   proof same_values_change_alike(
-    setting.rule,
+    encoding.rule,
     conditions,
     condition,
     value,
     case,
-    setting.inputs().case_in(run),
+    encoding.inputs().case_in(run),
   )
   case
 }

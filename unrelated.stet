@@ -5,12 +5,12 @@
 
 import ./budget { Budget, OutOfSteps, is_drawn_on }
 import ./compiler { case_of, numbered }
+import ./encoding { Encoding }
 import ./facts {
   Fact, all_are_true, all_conditions, are_consistent, have_outside_conditions, is_allowed,
 }
 import ./links { label_linked }
 import ./rules { Case, Rule }
-import ./setting { Setting }
 
 part proofs/unrelated
 
@@ -140,42 +140,43 @@ pub fn Unrelated.take_turn(edit self, steps: Int, edit budget: Budget) {
   }
 }
 
-// Like `Setting.allows`, with these facts too. They get a short turn first, in case they plainly
-// contradict each other, and the rest of the budget last, in case the others rule the values out.
+// Like `Encoding.solve_for`, with these facts too. They get a short turn first, in case they
+// plainly contradict each other, and the rest of the budget last, in case the others rule the
+// values out.
 pub fn Unrelated.allow(
   edit self,
-  setting: Setting<C>,
+  encoding: Encoding<C>,
   values: [Bool],
   edit example: List<Bool>?,
   edit budget: Budget,
 ) -> Bool fails OutOfSteps {
-  require values.size == setting.compiled.conditions.size
+  require values.size == encoding.compiled.conditions.size
   claim @can_hold() == (old self).can_hold()
   claim is_drawn_on(old budget, budget) and (succeeds or budget.left == 0)
-  claim if (old self).is_settled() and not have_outside_conditions(setting.facts, setting.rule) {
+  claim if (old self).is_settled() and not have_outside_conditions(encoding.facts, encoding.rule) {
     @is_settled() and succeeds and budget == old budget
   }
 
-  claim if succeeds { result == (setting.facts_allow(values) and @can_hold()) }
+  claim if succeeds { result == (encoding.facts_allow(values) and @can_hold()) }
 
   @take_turn(first_group_turn, edit budget)
   not @is_contradictory
-    and setting.allows(values, edit example, edit budget)
+    and encoding.solve_for(values, edit example, edit budget)
     and @settle(edit budget)
 }
 
-// Like `Setting.find_example`, with these facts too, and in the same order as `allow`.
-pub fn Unrelated.find_example(edit self, setting: Setting<C>, edit budget: Budget) -> List<Bool>?
+// Like `Encoding.solve`, with these facts too, and in the same order as `allow`.
+pub fn Unrelated.find_example(edit self, encoding: Encoding<C>, edit budget: Budget) -> List<Bool>?
     fails OutOfSteps {
   claim is_drawn_on(old budget, budget) and (succeeds or budget.left == 0)
   claim if succeeds {
-    (result is not none) == (are_consistent(setting.facts) and (old self).can_hold())
+    (result is not none) == (are_consistent(encoding.facts) and (old self).can_hold())
   }
 
   @take_turn(first_group_turn, edit budget)
   if @is_contradictory { return none }
 
-  example = try setting.find_example(edit budget)
+  example = try encoding.solve(edit budget)
   if @settle(edit budget) { example } else { none }
 }
 
@@ -211,6 +212,6 @@ fn try_group<C: Key + Copy + Owned>(group: [Fact<C>], edit budget: Budget) -> Bo
   }
 
   no_rule: Rule<C> = :all_of([])
-  example = Setting.new(no_rule, group).find_example(edit budget) catch _ { return none }
+  example = Encoding.new(no_rule, group).solve(edit budget) catch _ { return none }
   example is not none
 }

@@ -8,10 +8,10 @@ import ./budget { Budget, OutOfSteps, is_charged, is_drawn_on }
 import ./circuit { Wire, all_hold }
 import ./compiler { numbered }
 import ./diagram { Diagram, same_reads_same_route }
+import ./encoding { Encoding, run_is_of_case }
 import ./facts { Fact, all_are_true }
 import ./hints { follow_from, hints_from }
 import ./rules { Case }
-import ./setting { Setting, run_is_of_case }
 import ./wiring { first_values_are_carried }
 
 pub fn aim_of(diagram: Diagram, usual: [Bool?], values: [Bool]) -> List<Bool?> {
@@ -143,22 +143,29 @@ const steps_without_hints = 64
 pub fn approach_with_facts<C: Key + Copy + Owned>(
   aim: [Bool?],
   edit values: List<Bool>,
-  setting: Setting<C>,
+  encoding: Encoding<C>,
   example: List<Bool>?,
   edit budget: Budget,
 ) fails OutOfSteps {
-  require aim.size == values.size == setting.compiled.conditions.size
+  require aim.size == values.size == encoding.compiled.conditions.size
   claim terminates
   claim is_drawn_on(old budget, budget) and (succeeds or budget.left == 0)
   claim is_as_close(aim, values, old values)
-  claim if setting.facts_allow(old values) { setting.facts_allow(values) }
-  claim if succeeds { is_closest(aim, values, setting) }
+  claim if encoding.facts_allow(old values) { encoding.facts_allow(values) }
+  claim if succeeds { is_closest(aim, values, encoding) }
 
   var short = Budget.new(min(steps_without_hints, budget.left))
-  approach_with_hints(aim, edit values, setting, [], example, edit short) catch _ {
+  approach_with_hints(aim, edit values, encoding, [], example, edit short) catch _ {
     budget.pay_for(short)
     if budget.left == 0 { fail OutOfSteps {} }
-    approach_with_hints(aim, edit values, setting, hints_from(setting.facts), example, edit budget)
+    approach_with_hints(
+      aim,
+      edit values,
+      encoding,
+      hints_from(encoding.facts),
+      example,
+      edit budget,
+    )
     return
   }
 
@@ -168,25 +175,25 @@ pub fn approach_with_facts<C: Key + Copy + Owned>(
 fn approach_with_hints<C: Key + Copy + Owned>(
   aim: [Bool?],
   edit values: List<Bool>,
-  setting: Setting<C>,
+  encoding: Encoding<C>,
   hints: [Fact<C>],
   example: List<Bool>?,
   edit budget: Budget,
 ) fails OutOfSteps {
-  require aim.size == values.size == setting.compiled.conditions.size
-  proved require follow_from(hints, setting.facts)
+  require aim.size == values.size == encoding.compiled.conditions.size
+  proved require follow_from(hints, encoding.facts)
   claim terminates
   claim is_drawn_on(old budget, budget) and (succeeds or budget.left == 0)
   claim is_as_close(aim, values, old values)
-  claim if setting.facts_allow(old values) { setting.facts_allow(values) }
-  claim if succeeds { is_closest(aim, values, setting) }
+  claim if encoding.facts_allow(old values) { encoding.facts_allow(values) }
+  claim if succeeds { is_closest(aim, values, encoding) }
 
   while ideal(aim, values) != values {
     decreases budget.left
     invariant is_drawn_on(old budget, budget) and is_as_close(aim, values, old values)
-    invariant if setting.facts_allow(old values) { setting.facts_allow(values) }
+    invariant if encoding.facts_allow(old values) { encoding.facts_allow(values) }
 
-    values = find_closer_with_facts(aim, values, setting, hints, example, edit budget) else return
+    values = find_closer_with_facts(aim, values, encoding, hints, example, edit budget) else return
   }
 }
 
@@ -195,27 +202,27 @@ fn approach_with_hints<C: Key + Copy + Owned>(
 fn find_closer_with_facts<C: Key + Copy + Owned>(
   aim: [Bool?],
   values: [Bool],
-  setting: Setting<C>,
+  encoding: Encoding<C>,
   hints: [Fact<C>],
   example: List<Bool>?,
   edit budget: Budget,
 ) -> List<Bool>? fails OutOfSteps {
-  require aim.size == values.size == setting.compiled.conditions.size
-  proved require follow_from(hints, setting.facts)
+  require aim.size == values.size == encoding.compiled.conditions.size
+  proved require follow_from(hints, encoding.facts)
   claim is_drawn_on(old budget, budget)
   claim if succeeds { budget.left < old budget.left } else { budget.left == 0 }
   claim if succeeds and result is some(closer) {
-    is_as_close(aim, closer, values) and setting.facts_allow(closer)
+    is_as_close(aim, closer, values) and encoding.facts_allow(closer)
   }
 
-  claim if succeeds and result is none { is_closest(aim, values, setting) }
+  claim if succeeds and result is none { is_closest(aim, values, encoding) }
 
-  var wanted: List<Wire> = [setting.facts_hold], missed = List<Wire>()
+  var wanted: List<Wire> = [encoding.facts_hold], missed = List<Wire>()
   for at, aimed in aim {
-    invariant setting.circuit.has_all(wanted) and setting.circuit.has_all(missed)
+    invariant encoding.circuit.has_all(wanted) and encoding.circuit.has_all(missed)
     invariant every run: List<Bool> {
       all_hold(wanted, run)
-        == (setting.facts_hold.holds(run) and every done in 0..at {
+        == (encoding.facts_hold.holds(run) and every done in 0..at {
           aim[done] != values[done] or (run.get(done) == true) == values[done]
         })
     }
@@ -233,24 +240,24 @@ fn find_closer_with_facts<C: Key + Copy + Owned>(
     if value == values[at] { wanted.push(wire) } else { missed.push(wire) }
   }
 
-  var circuit = copy setting.circuit
+  var circuit = copy encoding.circuit
   wanted.push(circuit.any_of(missed))
-  wanted.push(setting.inputs().add_facts(edit circuit, hints))
-  run = circuit.find_run(wanted, setting.guide(ideal(aim, values), example), edit budget) else {
+  wanted.push(encoding.inputs().add_facts(edit circuit, hints))
+  run = circuit.find_run(wanted, encoding.guide(ideal(aim, values), example), edit budget) else {
     prove every whole: Case<C> {
-      if all_are_true(setting.facts, whole) {
-        not is_closer(aim, numbered(setting.compiled.conditions, whole), values)
+      if all_are_true(encoding.facts, whole) {
+        not is_closer(aim, numbered(encoding.compiled.conditions, whole), values)
       }
     } by {
-      spec other = setting.run_on(circuit, whole)
-      first_values_are_carried(setting.inputs(), setting.compiled.conditions, other, whole)
+      spec other = encoding.run_on(circuit, whole)
+      first_values_are_carried(encoding.inputs(), encoding.compiled.conditions, other, whole)
       prove not all_hold(wanted, other)
     }
 
     return none
   }
 
-  proof run_is_of_case(setting, run)
+  proof run_is_of_case(encoding, run)
   copy run[..values.size]
 }
 
@@ -294,11 +301,11 @@ pub spec fn is_ideal_if_possible(
 pub spec fn is_closest<C: Key + Copy + Owned>(
   aim: [Bool?],
   values: [Bool],
-  setting: Setting<C>,
+  encoding: Encoding<C>,
 ) -> Bool {
   every whole: Case<C> {
-    if all_are_true(setting.facts, whole) {
-      not is_closer(aim, numbered(setting.compiled.conditions, whole), values)
+    if all_are_true(encoding.facts, whole) {
+      not is_closer(aim, numbered(encoding.compiled.conditions, whole), values)
     }
   }
 }

@@ -3,23 +3,23 @@ part of mcdc
 
 // The whole list of facts is only here for the claims.
 fn ledger_with_facts<C: Key + Copy + Owned>(
-  setting: Setting<C>,
+  encoding: Encoding<C>,
   edit unrelated: Unrelated<C>,
   facts: [Fact<C>],
   cases: [Case<C>],
   edit example: List<Bool>?,
   edit budget: Budget,
 ) -> Ledger {
-  spec conditions = setting.compiled.conditions
+  spec conditions = encoding.compiled.conditions
   proved require every case: Case<C> {
     is_allowed(conditions, case, facts)
-      == (is_allowed(conditions, case, setting.facts) and unrelated.can_hold())
+      == (is_allowed(conditions, case, encoding.facts) and unrelated.can_hold())
   }
 
-  proved require have_outside_conditions(facts, setting.rule)
-    or (unrelated.is_settled() and not have_outside_conditions(setting.facts, setting.rule))
+  proved require have_outside_conditions(facts, encoding.rule)
+    or (unrelated.is_settled() and not have_outside_conditions(encoding.facts, encoding.rule))
   claim budget.limit == old budget.limit
-  claim if succeeds { holds_cases(result, setting.compiled, cases) }
+  claim if succeeds { holds_cases(result, encoding.compiled, cases) }
   claim unrelated.can_hold() == (old unrelated).can_hold()
   claim if succeeds {
     every case in cases { is_allowed(conditions, case, facts) }
@@ -27,24 +27,24 @@ fn ledger_with_facts<C: Key + Copy + Owned>(
 
   claim if fails BadCase(bad) { is_first_refused(conditions, cases, facts, bad) }
   claim if fails UndecidedCase(_) { budget.left == 0 }
-  claim have_outside_conditions(facts, setting.rule)
+  claim have_outside_conditions(facts, encoding.rule)
     or (budget == old budget and not fails UndecidedCase(_))
 
-  var record = Ledger.new(setting.compiled.diagram), accepted = Set<List<Bool>>()
+  var record = Ledger.new(encoding.compiled.diagram), accepted = Set<List<Bool>>()
   for position, case in cases {
-    invariant holds_cases(record, setting.compiled, cases[..position])
+    invariant holds_cases(record, encoding.compiled, cases[..position])
     invariant every done in 0..position { is_allowed(conditions, cases[done], facts) }
     invariant unrelated.can_hold() == (old unrelated).can_hold()
-    invariant every values in accepted { setting.facts_allow(values) and unrelated.can_hold() }
+    invariant every values in accepted { encoding.facts_allow(values) and unrelated.can_hold() }
     invariant budget.limit == old budget.limit
-    invariant have_outside_conditions(facts, setting.rule)
+    invariant have_outside_conditions(facts, encoding.rule)
       or (budget == old budget and unrelated.is_settled())
 
-    values = setting.compiled.values_of(case) else fail BadCase.incomplete(position)
+    values = encoding.compiled.values_of(case) else fail BadCase.incomplete(position)
 
     // A case that isn't accepted ends the call, so it can be listed before it's checked.
     if accepted.add(values) {
-      is_possible = unrelated.allow(setting, values, edit example, edit budget) catch _ {
+      is_possible = unrelated.allow(encoding, values, edit example, edit budget) catch _ {
         fail UndecidedCase { position }
       }
 
@@ -58,23 +58,23 @@ fn ledger_with_facts<C: Key + Copy + Owned>(
 }
 
 fn finish_with_facts<C: Key + Copy + Owned>(
-  setting: Setting<C>,
+  encoding: Encoding<C>,
   take unrelated: Unrelated<C>,
   take record: Ledger,
   take example: List<Bool>?,
   budget: Budget,
   usual: Map<C, Bool>,
 ) -> Suite<C> {
-  spec rule = setting.rule
-  spec conditions = setting.compiled.conditions
-  proved require record.diagram == setting.compiled.diagram
-  proved require every values in record.cases { setting.facts_allow(values) }
+  spec rule = encoding.rule
+  spec conditions = encoding.compiled.conditions
+  proved require record.diagram == encoding.compiled.diagram
+  proved require every values in record.cases { encoding.facts_allow(values) }
   claim result.judges_each_condition(rule)
     and result.has_true_pairs(rule)
     and result.keeps_to(budget.limit)
-  claim are_allowed(rule, result.cases, setting.facts)
+  claim are_allowed(rule, result.cases, encoding.facts)
   claim if (old unrelated).can_hold() {
-    result.misses_no_allowed_pair(rule, setting.facts)
+    result.misses_no_allowed_pair(rule, encoding.facts)
   } else {
     result.cases.size == (old record).cases.size
   }
@@ -84,22 +84,22 @@ fn finish_with_facts<C: Key + Copy + Owned>(
     numbered(conditions, result.cases[position]) == values
   }
 
-  claim result.is_most_usual_from(old record.cases.size, rule, usual, setting.facts)
+  claim result.is_most_usual_from(old record.cases.size, rule, usual, encoding.facts)
 
   spec given_count = record.cases.size
   planned =
-    plan_with_facts(record, setting.compiled.look_up(usual), setting, unrelated, example, budget)
+    plan_with_facts(record, encoding.compiled.look_up(usual), encoding, unrelated, example, budget)
   prove every number, condition in conditions {
-    if has_no_allowed_pair(setting, number) { is_pairless_under(rule, condition, setting.facts) }
+    if has_no_allowed_pair(encoding, number) { is_pairless_under(rule, condition, encoding.facts) }
   } by {
-    no_allowed_pair_carries_over(setting, number)
+    no_allowed_pair_carries_over(encoding, number)
   }
 
-  suite = suite_of(setting.rule, setting.compiled, planned)
+  suite = suite_of(encoding.rule, encoding.compiled, planned)
   prove every position, case in suite.cases {
-    if position >= given_count { is_most_usual(rule, usual, case, setting.facts) }
+    if position >= given_count { is_most_usual(rule, usual, case, encoding.facts) }
   } by {
-    most_usual_carries_over(setting, usual, case)
+    most_usual_carries_over(encoding, usual, case)
   }
 
   suite

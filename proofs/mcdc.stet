@@ -66,21 +66,22 @@ proof fn no_pair_carries_over<C: Key + Copy + Owned>(
   }
 }
 
-proof fn no_allowed_pair_carries_over<C: Key + Copy + Owned>(setting: Setting<C>, number: Int) {
-  spec conditions = setting.compiled.conditions
+proof fn no_allowed_pair_carries_over<C: Key + Copy + Owned>(encoding: Encoding<C>, number: Int) {
+  spec conditions = encoding.compiled.conditions
 
-  require 0 <= number < conditions.size, has_no_allowed_pair(setting, number)
+  require 0 <= number < conditions.size, has_no_allowed_pair(encoding, number)
 
-  claim is_pairless_under(setting.rule, conditions[number], setting.facts)
+  claim is_pairless_under(encoding.rule, conditions[number], encoding.facts)
 
   prove every yes: Case<C> {
     every no: Case<C> {
-      if is_allowed(conditions, yes, setting.facts) and is_allowed(conditions, no, setting.facts) {
-        not setting.rule.is_pair(conditions[number], yes, no)
+      if is_allowed(conditions, yes, encoding.facts)
+          and is_allowed(conditions, no, encoding.facts) {
+        not encoding.rule.is_pair(conditions[number], yes, no)
       }
     }
   } by {
-    pairs_agree(setting.compiled, setting.rule, number, yes, no)
+    pairs_agree(encoding.compiled, encoding.rule, number, yes, no)
   }
 }
 
@@ -129,21 +130,21 @@ proof fn usual_carries_over<C: Key + Copy + Owned>(
 }
 
 proof fn most_usual_carries_over<C: Key + Copy + Owned>(
-  setting: Setting<C>,
+  encoding: Encoding<C>,
   usual: Map<C, Bool>,
   case: Case<C>,
 ) {
-  spec compiled = setting.compiled
+  spec compiled = encoding.compiled
   spec own = numbered(compiled.conditions, case)
   spec aim = aims(compiled.diagram, compiled.look_up(usual), own)
 
-  require compiled.is_complete(case), is_closest(aim, own, setting)
+  require compiled.is_complete(case), is_closest(aim, own, encoding)
 
-  claim is_most_usual(setting.rule, usual, case, setting.facts)
+  claim is_most_usual(encoding.rule, usual, case, encoding.facts)
 
-  aims_agree(compiled, setting.rule, usual, case)
+  aims_agree(compiled, encoding.rule, usual, case)
   prove every other: Case<C> {
-    if compiled.is_complete(other) and is_more_usual(setting.rule, usual, case, other) {
+    if compiled.is_complete(other) and is_more_usual(encoding.rule, usual, case, other) {
       is_closer(aim, numbered(compiled.conditions, other), own)
     }
   }

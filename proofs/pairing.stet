@@ -15,16 +15,16 @@ spec fn sees(diagram: Diagram, values: [Bool], number: Int, value: Bool) -> Bool
 
 spec fn Side.describes<C: Key + Copy + Owned>(
   self,
-  setting: Setting<C>,
+  encoding: Encoding<C>,
   first: Int,
   values: [Bool],
   case: Case<C>,
 ) -> Bool {
-  diagram = setting.compiled.diagram
-  own = numbered(setting.compiled.conditions, case)
-  @is_possible.holds(values) == all_are_true(setting.facts, case)
+  diagram = encoding.compiled.diagram
+  own = numbered(encoding.compiled.conditions, case)
+  @is_possible.holds(values) == all_are_true(encoding.facts, case)
     and @outcome.holds(values) == diagram.outcome(own)
-    and every number in 0..setting.compiled.conditions.size {
+    and every number in 0..encoding.compiled.conditions.size {
       @has(number, true, first, values) == sees(diagram, own, number, true)
         and @has(number, false, first, values) == sees(diagram, own, number, false)
     }
@@ -32,17 +32,17 @@ spec fn Side.describes<C: Key + Copy + Owned>(
 
 spec fn Pairing.describes<C: Key + Copy + Owned>(
   self,
-  setting: Setting<C>,
+  encoding: Encoding<C>,
   values: [Bool],
   yes: Case<C>,
   no: Case<C>,
 ) -> Bool {
-  diagram = setting.compiled.diagram
-  one = numbered(setting.compiled.conditions, yes)
-  other = numbered(setting.compiled.conditions, no)
+  diagram = encoding.compiled.diagram
+  one = numbered(encoding.compiled.conditions, yes)
+  other = numbered(encoding.compiled.conditions, no)
   @differs.holds(values)
-      == (all_are_true(setting.facts, yes)
-        and all_are_true(setting.facts, no)
+      == (all_are_true(encoding.facts, yes)
+        and all_are_true(encoding.facts, no)
         and diagram.outcome(one) != diagram.outcome(other))
     and every number in 0..@falls.size {
       @falls[number].holds(values)
@@ -52,18 +52,18 @@ spec fn Pairing.describes<C: Key + Copy + Owned>(
     }
 }
 
-spec fn second_inputs<C: Key + Copy + Owned>(setting: Setting<C>) -> Inputs<C> {
-  Inputs { conditions: setting.conditions, first: setting.conditions.size }
+spec fn second_inputs<C: Key + Copy + Owned>(encoding: Encoding<C>) -> Inputs<C> {
+  Inputs { conditions: encoding.conditions, first: encoding.conditions.size }
 }
 
 // Whether the wires say what they should of any two cases.
-pub spec fn Pairing.is_for<C: Key + Copy + Owned>(self, setting: Setting<C>) -> Bool {
-  @has_sizes_for(setting) and every values: List<Bool> {
+pub spec fn Pairing.is_for<C: Key + Copy + Owned>(self, encoding: Encoding<C>) -> Bool {
+  @has_sizes_for(encoding) and every values: List<Bool> {
     every yes: Case<C> {
       every no: Case<C> {
-        if setting.inputs().is_run(@circuit, values, yes)
-            and second_inputs(setting).carry(values, no) {
-          @describes(setting, values, yes, no)
+        if encoding.inputs().is_run(@circuit, values, yes)
+            and second_inputs(encoding).carry(values, no) {
+          @describes(encoding, values, yes, no)
         }
       }
     }
@@ -81,67 +81,67 @@ spec fn Pairing.shows(self, target: Int, values: [Bool]) -> Bool {
 
 proof fn wires_show_pair<C: Key + Copy + Owned>(
   pairing: Pairing,
-  setting: Setting<C>,
+  encoding: Encoding<C>,
   target: Int,
   values: [Bool],
   yes: Case<C>,
   no: Case<C>,
 ) {
-  require pairing.has_sizes_for(setting), pairing.describes(setting, values, yes, no)
+  require pairing.has_sizes_for(encoding), pairing.describes(encoding, values, yes, no)
   claim pairing.shows(target, values)
-    == (all_are_true(setting.facts, yes)
-      and all_are_true(setting.facts, no)
-      and setting.compiled.diagram.is_pair(
+    == (all_are_true(encoding.facts, yes)
+      and all_are_true(encoding.facts, no)
+      and encoding.compiled.diagram.is_pair(
         target,
-        numbered(setting.compiled.conditions, yes),
-        numbered(setting.compiled.conditions, no),
+        numbered(encoding.compiled.conditions, yes),
+        numbered(encoding.compiled.conditions, no),
       ))
 }
 
 proof fn run_is_pair<C: Key + Copy + Owned>(
   pairing: Pairing,
-  setting: Setting<C>,
+  encoding: Encoding<C>,
   target: Int,
   run: List<Bool>,
 ) {
-  require pairing.is_for(setting), pairing.circuit.fits(run), pairing.shows(target, run)
+  require pairing.is_for(encoding), pairing.circuit.fits(run), pairing.shows(target, run)
   require run.size == pairing.circuit.size()
 
-  spec count = setting.compiled.conditions.size
-  spec width = setting.conditions.size
-  claim is_allowed_pair(setting, target, run[..count], run[width..width + count])
+  spec count = encoding.compiled.conditions.size
+  spec width = encoding.conditions.size
+  claim is_allowed_pair(encoding, target, run[..count], run[width..width + count])
 
-  spec yes = setting.inputs().case_in(run)
-  spec no = second_inputs(setting).case_in(run)
-  first_values_are_carried(setting.inputs(), setting.compiled.conditions, run, yes)
-  wires_show_pair(pairing, setting, target, run, yes, no)
+  spec yes = encoding.inputs().case_in(run)
+  spec no = second_inputs(encoding).case_in(run)
+  first_values_are_carried(encoding.inputs(), encoding.compiled.conditions, run, yes)
+  wires_show_pair(pairing, encoding, target, run, yes, no)
 }
 
 proof fn no_run_means_no_pair<C: Key + Copy + Owned>(
   pairing: Pairing,
-  setting: Setting<C>,
+  encoding: Encoding<C>,
   target: Int,
 ) {
-  require pairing.is_for(setting)
+  require pairing.is_for(encoding)
   require every values: List<Bool> {
     not (pairing.circuit.fits(values) and pairing.shows(target, values))
   }
 
-  claim has_no_allowed_pair(setting, target)
+  claim has_no_allowed_pair(encoding, target)
 
   prove every yes: Case<C> {
     every no: Case<C> {
-      if all_are_true(setting.facts, yes) and all_are_true(setting.facts, no) {
-        not setting.compiled.diagram.is_pair(
+      if all_are_true(encoding.facts, yes) and all_are_true(encoding.facts, no) {
+        not encoding.compiled.diagram.is_pair(
           target,
-          numbered(setting.compiled.conditions, yes),
-          numbered(setting.compiled.conditions, no),
+          numbered(encoding.compiled.conditions, yes),
+          numbered(encoding.compiled.conditions, no),
         )
       }
     }
   } by {
-    spec all = setting.conditions.keys()
+    spec all = encoding.conditions.keys()
     spec run = pairing.circuit.run(numbered(all, yes) + numbered(all, no))
-    prove second_inputs(setting).carry(run, no)
+    prove second_inputs(encoding).carry(run, no)
   }
 }

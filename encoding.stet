@@ -1,4 +1,4 @@
-// Works out which of a rule's cases the facts allow.
+// Encodes a rule and some facts as a circuit, and solves it.
 
 import ./budget { Budget, OutOfSteps, is_drawn_on }
 import ./circuit { Circuit, Wire, all_hold }
@@ -9,8 +9,9 @@ import ./facts {
 import ./rules { Case, Rule }
 import ./wiring { Inputs, first_values_are_carried }
 
-// A rule and its facts, in the forms that the searches use.
-pub type Setting<C: Key + Copy + Owned> {
+// A rule and some facts, in the forms that the searches use. These may be only part of the facts
+// that a call was given, and nothing here knows of the rest.
+pub type Encoding<C: Key + Copy + Owned> {
   pub readonly rule: read Rule<C>,
   pub readonly facts: [Fact<C>],
   pub readonly compiled: Compiled<C>,
@@ -32,7 +33,7 @@ pub type Setting<C: Key + Copy + Owned> {
     }
   }
 
-pub fn Setting.new(rule: Rule<C>, facts: [Fact<C>]) -> Setting<C> {
+pub fn Encoding.new(rule: Rule<C>, facts: [Fact<C>]) -> Encoding<C> {
   claim identical(result.rule, rule) and identical(result.facts, facts)
 
   compiled = compile(rule)
@@ -45,15 +46,20 @@ pub fn Setting.new(rule: Rule<C>, facts: [Fact<C>]) -> Setting<C> {
     prove not rule.mentions(outside)
   }
 
-  Setting { rule, facts, compiled, conditions, circuit, facts_hold }
+  Encoding { rule, facts, compiled, conditions, circuit, facts_hold }
 }
 
-pub fn Setting.inputs(self) -> Inputs<C> { Inputs { conditions: @conditions, first: 0 } }
+pub fn Encoding.inputs(self) -> Inputs<C> { Inputs { conditions: @conditions, first: 0 } }
 
-// Whether the facts allow these values of the rule's conditions. That's free if there are no
-// others. The example holds inputs to start from, and is replaced by any that are found.
-pub fn Setting.allows(self, values: [Bool], edit example: List<Bool>?, edit budget: Budget) -> Bool
-    fails OutOfSteps {
+// Returns whether these facts can hold with these values of the rule's conditions. That's free if
+// there are no other conditions. The example holds inputs to start from, and is replaced by any
+// that are found.
+pub fn Encoding.solve_for(
+  self,
+  values: [Bool],
+  edit example: List<Bool>?,
+  edit budget: Budget,
+) -> Bool fails OutOfSteps {
   require values.size == @compiled.conditions.size
   claim is_drawn_on(old budget, budget) and (succeeds or budget.left == 0)
   claim have_outside_conditions(@facts, @rule) or (succeeds and budget == old budget)
@@ -92,7 +98,7 @@ pub fn Setting.allows(self, values: [Bool], edit example: List<Bool>?, edit budg
 
 // Returns inputs that make every fact hold, or none if the facts contradict each other. A search
 // that starts from them needn't solve the facts again that have nothing to do with it.
-pub fn Setting.find_example(self, edit budget: Budget) -> List<Bool>? fails OutOfSteps {
+pub fn Encoding.solve(self, edit budget: Budget) -> List<Bool>? fails OutOfSteps {
   claim is_drawn_on(old budget, budget)
   claim if succeeds { budget.left < old budget.left } else { budget.left == 0 }
   claim if succeeds { (result is not none) == are_consistent(@facts) }
@@ -110,29 +116,29 @@ pub fn Setting.find_example(self, edit budget: Budget) -> List<Bool>? fails OutO
 }
 
 // Returns inputs that begin with these values, and go on like the example.
-pub fn Setting.guide(self, values: [Bool], example: List<Bool>?) -> List<Bool> {
+pub fn Encoding.guide(self, values: [Bool], example: List<Bool>?) -> List<Bool> {
   claim result.size == @conditions.size
 
   List.filled_by(@conditions.size, at => values.get(at) else example?.get(at) else false)
 }
 
 // Whether some values of the outside conditions make every fact hold along with these.
-pub spec fn Setting.facts_allow(self, values: [Bool]) -> Bool {
+pub spec fn Encoding.facts_allow(self, values: [Bool]) -> Bool {
   allow_values(@facts, @compiled.conditions, values)
 }
 
 // The values that a case gives to a circuit over the same inputs.
-pub spec fn Setting.run_on(self, circuit: Circuit, whole: Case<C>) -> List<Bool> {
+pub spec fn Encoding.run_on(self, circuit: Circuit, whole: Case<C>) -> List<Bool> {
   require circuit.input_count == @conditions.size
   claim @inputs().is_run(circuit, result, whole) and result.size == circuit.size()
 
   circuit.run(numbered(@conditions.keys(), whole))
 }
 
-pub proof fn run_is_of_case<C: Key + Copy + Owned>(setting: Setting<C>, run: List<Bool>) {
-  require setting.circuit.fits(run), run.size >= setting.conditions.size
+pub proof fn run_is_of_case<C: Key + Copy + Owned>(encoding: Encoding<C>, run: List<Bool>) {
+  require encoding.circuit.fits(run), run.size >= encoding.conditions.size
 
-  spec whole = setting.inputs().case_in(run)
-  claim setting.facts_hold.holds(run) == all_are_true(setting.facts, whole)
-  claim numbered(setting.compiled.conditions, whole) == run[..setting.compiled.conditions.size]
+  spec whole = encoding.inputs().case_in(run)
+  claim encoding.facts_hold.holds(run) == all_are_true(encoding.facts, whole)
+  claim numbered(encoding.compiled.conditions, whole) == run[..encoding.compiled.conditions.size]
 }
