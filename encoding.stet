@@ -13,7 +13,7 @@ import ./wiring { Inputs, first_values_are_carried }
 // that a call was given, and nothing here knows of the rest.
 pub type Encoding<C: Key + Copy + Owned> {
   pub readonly rule: read Rule<C>,
-  pub readonly facts: [Fact<C>],
+  pub readonly facts: List<Fact<C>>,
   pub readonly compiled: Compiled<C>,
   // The circuit's inputs, which are the rule's conditions and then the outside ones.
   pub readonly conditions: Set<C>,
@@ -33,8 +33,8 @@ pub type Encoding<C: Key + Copy + Owned> {
     }
   }
 
-pub fn Encoding.new(rule: Rule<C>, facts: [Fact<C>]) -> Encoding<C> {
-  claim identical(result.rule, rule) and identical(result.facts, facts)
+pub fn Encoding.new(rule: Rule<C>, take facts: List<Fact<C>>) -> Encoding<C> {
+  claim identical(result.rule, rule) and identical(result.facts, old facts)
 
   compiled = compile(rule)
   conditions = all_conditions(rule, facts)
@@ -96,8 +96,7 @@ pub fn Encoding.solve_for(
   true
 }
 
-// Returns inputs that make every fact hold, or none if the facts contradict each other. A search
-// that starts from them needn't solve the facts again that have nothing to do with it.
+// Returns inputs that make every fact hold, or none if the facts contradict each other.
 pub fn Encoding.solve(self, edit budget: Budget) -> List<Bool>? fails OutOfSteps {
   claim is_drawn_on(old budget, budget)
   claim if succeeds { budget.left < old budget.left } else { budget.left == 0 }

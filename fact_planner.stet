@@ -5,55 +5,54 @@ part of planner
 pub fn plan_with_facts<C: Key + Copy + Owned>(
   take record: Ledger,
   usual: [Bool?],
-  encoding: Encoding<C>,
-  take unrelated: Unrelated<C>,
-  take example: List<Bool>?,
+  edit setting: Setting<C>,
   budget: Budget,
 ) -> Planner {
-  require record.diagram == encoding.compiled.diagram
+  require record.diagram == setting.related.compiled.diagram
   require usual.size == record.diagram.condition_count
   claim terminates
+  claim setting.stands_for(old setting)
   claim result.record.extends(old record) and result.steps == budget.limit
   claim result.record.most_cases() <= (old record).most_cases()
   claim result.steps_left == 0
     or every target in 0..result.is_pairless.size { result.is_settled(target) }
-  claim if not (old unrelated).can_hold() {
+  claim if not (old setting).unrelated.can_hold() {
     result.record.cases == (old record).cases
-  } else if every case in (old record).cases { encoding.facts_allow(case) } {
-    result.keeps_to_facts(encoding)
+  } else if every case in (old record).cases { setting.related.facts_allow(case) } {
+    result.keeps_to_facts(setting.related)
   }
 
-  claim result.usual == usual and result.is_most_usual_from(old record.cases.size, encoding)
+  claim result.usual == usual and result.is_most_usual_from(old record.cases.size, setting.related)
 
   count = record.diagram.condition_count
-  pairing = Pairing.new(encoding)
+  pairing = Pairing.new(setting.related)
   var planner = Planner.new(record, usual, budget)
-  planner.wait_for(edit unrelated, encoding, pairing)
+  planner.wait_for(edit setting, pairing)
 
   var length = first_turn_with_facts
   spec start = planner
   while planner.steps_left > 0 and not planner.is_all_settled() {
     decreases planner.steps_left
-    invariant planner.follows(start) and length > 0
-    invariant (old unrelated).can_hold() or identical(planner, start)
-    invariant planner.is_most_usual_from(start.record.cases.size, encoding)
-    invariant if start.keeps_to_facts(encoding) { planner.keeps_to_facts(encoding) }
+    invariant planner.follows(start) and length > 0 and setting.stands_for(old setting)
+    invariant (old setting).unrelated.can_hold() or identical(planner, start)
+    invariant planner.is_most_usual_from(start.record.cases.size, setting.related)
+    invariant if start.keeps_to_facts(setting.related) { planner.keeps_to_facts(setting.related) }
 
     spec before = planner
-    if example is none {
-      example = planner.seek_example(encoding, length.saturating_mul(count))
+    if setting.example is none {
+      planner.seek_example(edit setting, length.saturating_mul(count))
     }
 
     for target in 0..count {
       invariant planner.follows(start) and planner.steps_left <= before.steps_left
-      invariant planner.is_most_usual_from(start.record.cases.size, encoding)
-      invariant if start.keeps_to_facts(encoding) { planner.keeps_to_facts(encoding) }
+      invariant planner.is_most_usual_from(start.record.cases.size, setting.related)
+      invariant if start.keeps_to_facts(setting.related) { planner.keeps_to_facts(setting.related) }
       invariant planner.steps_left < before.steps_left
         or (identical(planner, before) and every done in 0..target { planner.is_settled(done) })
 
       if planner.steps_left == 0 { break }
       if not planner.is_settled(target) {
-        planner.seek_pair(encoding, pairing, example, target, length)
+        planner.seek_pair(setting.related, pairing, setting.example, target, length)
       }
     }
 
@@ -65,49 +64,46 @@ pub fn plan_with_facts<C: Key + Copy + Owned>(
 
 // No case can be added until the unrelated facts are known to hold. If that takes long, they share
 // the budget with the conditions, since one that has no pair can be settled without them.
-fn Planner.wait_for<C: Key + Copy + Owned>(
-  edit self,
-  edit unrelated: Unrelated<C>,
-  encoding: Encoding<C>,
-  pairing: Pairing,
-) {
-  proved require pairing.is_for(encoding) and @record.diagram == encoding.compiled.diagram
+fn Planner.wait_for<C: Key + Copy + Owned>(edit self, edit setting: Setting<C>, pairing: Pairing) {
+  proved require pairing.is_for(setting.related)
+    and @record.diagram == setting.related.compiled.diagram
   claim terminates
+  claim setting.stands_for(old setting)
   claim @follows(old self) and identical(@record, old @record)
-  claim if (old unrelated).can_hold() {
-    if (old self).keeps_to_facts(encoding) { @keeps_to_facts(encoding) }
+  claim if (old setting).unrelated.can_hold() {
+    if (old self).keeps_to_facts(setting.related) { @keeps_to_facts(setting.related) }
   } else {
     @steps_left == 0 or every target in 0..@is_pairless.size { @is_settled(target) }
   }
 
   count = @is_pairless.size
   var has_pair = List.filled(count, false), length = first_turn_with_facts
-  while @steps_left > 0 and not @is_all_settled() and not unrelated.is_settled() {
+  while @steps_left > 0 and not @is_all_settled() and not setting.unrelated.is_settled() {
     decreases @steps_left
     invariant @follows(old self) and identical(@record, old @record) and length > 0
-    invariant has_pair.size == count and unrelated.can_hold() == (old unrelated).can_hold()
-    invariant if (old self).keeps_to_facts(encoding) { @keeps_to_facts(encoding) }
+    invariant has_pair.size == count and setting.stands_for(old setting)
+    invariant if (old self).keeps_to_facts(setting.related) { @keeps_to_facts(setting.related) }
 
     var budget = Budget.new(@steps_left)
-    unrelated.take_turn(length.saturating_mul(count), edit budget)
+    setting.solve_unrelated(length.saturating_mul(count), edit budget)
     @steps_left = budget.left
-    if unrelated.is_settled() { break }
+    if setting.unrelated.is_settled() { break }
 
     for target in 0..count {
       invariant @follows(old self) and identical(@record, old @record)
       invariant has_pair.size == count and @steps_left <= budget.left
-      invariant if (old self).keeps_to_facts(encoding) { @keeps_to_facts(encoding) }
+      invariant if (old self).keeps_to_facts(setting.related) { @keeps_to_facts(setting.related) }
 
       if @steps_left == 0 { break }
       if not (has_pair[target] or @is_settled(target)) {
-        has_pair[target] = @try_to_rule_out(encoding, pairing, target, length)
+        has_pair[target] = @try_to_rule_out(setting.related, pairing, target, length)
       }
     }
 
     length = length.saturating_mul(2)
   }
 
-  if unrelated.is_contradictory { @is_pairless = List.filled(count, true) }
+  if setting.unrelated.is_contradictory { @is_pairless = List.filled(count, true) }
 }
 
 // Searches for at most `steps`, and records it if there's no pair. Returns whether one was found.
@@ -136,24 +132,19 @@ fn Planner.try_to_rule_out<C: Key + Copy + Owned>(
 
 // Solving the facts alone saves each condition from doing so, so it gets a turn as long as all of
 // theirs. If they contradict each other, that settles every condition.
-fn Planner.seek_example<C: Key + Copy + Owned>(
-  edit self,
-  encoding: Encoding<C>,
-  steps: Int,
-) -> List<Bool>? {
+fn Planner.seek_example<C: Key + Copy + Owned>(edit self, edit setting: Setting<C>, steps: Int) {
   require steps > 0 and @steps_left > 0
-  claim @follows(old self) and @steps_left < old @steps_left
-  claim if (old self).keeps_to_facts(encoding) { @keeps_to_facts(encoding) }
+  claim @follows(old self) and @steps_left < old @steps_left and setting.stands_for(old setting)
+  claim if (old self).keeps_to_facts(setting.related) { @keeps_to_facts(setting.related) }
 
   var budget = Budget.new(min(steps, @steps_left))
-  example = encoding.solve(edit budget) catch _ {
+  can_hold = setting.solve_related(edit budget) catch _ {
     @steps_left -= budget.limit
-    return none
+    return
   }
 
   @steps_left -= budget.spent()
-  if example is none { @is_pairless = List.filled(@is_pairless.size, true) }
-  example
+  if not can_hold { @is_pairless = List.filled(@is_pairless.size, true) }
 }
 
 // Searches for at most `steps`, and records the answer if there is one.

@@ -14,14 +14,14 @@ import ./asking
 import ./budget { Budget, steps_taken }
 import ./compiler { Compiled, case_of, compile, numbered, pairs_agree, values_read_back }
 import ./encoding { Encoding }
-import ./facts { are_consistent, have_outside_conditions, is_allowed }
+import ./facts { allow_values, are_consistent, have_outside_conditions, is_allowed }
 import ./ledger { Ledger }
 import ./pairing { has_no_allowed_pair }
 import ./planner { Planner, plan_with_function, plan_with_facts }
 import ./redundancies
 import ./rules
 import ./search { has_no_accepted_pair }
-import ./unrelated { Unrelated, separate }
+import ./setting { Setting }
 import ./usual { aims, is_closer, is_closest, is_ideal_if_possible }
 
 // The first three parts carry out the calls below, and the other two define and prove their claims.
@@ -164,10 +164,9 @@ pub fn generate_with_facts<C: Key + Copy + Owned>(
   claim result.cases.size <= 2 * result.verdicts.size
   claim result.is_most_usual_from(0, rule, usual, facts)
 
-  (related, unrelated) = separate(rule, facts)
-  encoding = Encoding.new(rule, related)
-  record = Ledger.new(encoding.compiled.diagram)
-  finish_with_facts(encoding, unrelated, record, none, Budget.new(budget), usual)
+  var setting = Setting.new(rule, facts)
+  record = Ledger.new(setting.related.compiled.diagram)
+  finish_with_facts(edit setting, record, Budget.new(budget), usual)
 }
 
 // Like `extend`, with facts. If there are outside conditions, checking the cases spends steps too,
@@ -196,11 +195,9 @@ pub fn extend_with_facts<C: Key + Copy + Owned>(
 
   claim if succeeds { result.is_most_usual_from(cases.size, rule, usual, facts) }
 
-  var (related, unrelated) = separate(rule, facts)
-  encoding = Encoding.new(rule, related)
-  var example: List<Bool>? = none, steps = Budget.new(budget)
-  record = ledger_with_facts(encoding, edit unrelated, facts, cases, edit example, edit steps)
-  finish_with_facts(encoding, unrelated, record, example, steps, usual)
+  var setting = Setting.new(rule, facts), steps = Budget.new(budget)
+  record = ledger_with_facts(edit setting, cases, edit steps)
+  finish_with_facts(edit setting, record, steps, usual)
 }
 
 // Like `coverage`, with facts. The budget is only spent if there are outside conditions.
@@ -215,11 +212,9 @@ pub fn coverage_with_facts<C: Key + Copy + Owned>(
   claim if fails UndecidedCase(_) { have_outside_conditions(facts, rule) }
   claim if succeeds { result.is_right_about(rule, cases) }
 
-  var (related, unrelated) = separate(rule, facts)
-  encoding = Encoding.new(rule, related)
-  var example: List<Bool>? = none, steps = Budget.new(budget)
-  record = ledger_with_facts(encoding, edit unrelated, facts, cases, edit example, edit steps)
-  report_of(rule, encoding.compiled, cases, record)
+  var setting = Setting.new(rule, facts), steps = Budget.new(budget)
+  record = ledger_with_facts(edit setting, cases, edit steps)
+  report_of(rule, setting.related.compiled, cases, record)
 }
 
 // Says of each condition whether it can be fixed, which is to replace all its appearances by true

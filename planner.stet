@@ -11,7 +11,7 @@ import ./guides { Guides }
 import ./ledger { Ledger, alike_cases_gain_pair }
 import ./pairing { Pairing, has_no_allowed_pair }
 import ./search { find_pair, has_no_accepted_pair, is_found }
-import ./unrelated { Unrelated }
+import ./setting { Setting }
 import ./usual {
   aim_of, aims, approach_with_function, approach_with_facts, is_closest, is_ideal_if_possible,
 }

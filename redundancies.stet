@@ -6,7 +6,7 @@ import ./compiler { numbered, values_read_back }
 import ./encoding { Encoding, run_is_of_case }
 import ./facts { Fact, all_are_true, are_consistent, is_allowed }
 import ./rules { Case, Rule }
-import ./unrelated { separate }
+import ./setting { Setting }
 
 part proofs/redundancies
 
@@ -46,18 +46,17 @@ pub fn judge_all<C: Key + Copy + Owned>(
 
   claim if are_consistent(facts) { succeeds } else { fails or result.says_nothing(steps) }
 
-  var (related, unrelated) = separate(rule, facts)
-  encoding = Encoding.new(rule, related)
-  conditions = encoding.compiled.conditions
-  var needs = List<Need<C>>.filled(conditions.size, :undecided), budget = Budget.new(steps)
+  var setting = Setting.new(rule, facts), budget = Budget.new(steps)
+  var needs = List<Need<C>>.filled(setting.related.compiled.conditions.size, :undecided)
 
   // With no possible case, every condition would look redundant.
-  example = unrelated.find_example(encoding, edit budget) catch _ {
-    return report_of(conditions, needs, steps)
+  is_consistent = setting.allows_any(edit budget) catch _ {
+    return report_of(setting.related.compiled.conditions, needs, steps)
   }
 
-  if example is none { fail Contradiction {} }
+  if not is_consistent { fail Contradiction {} }
 
+  conditions = setting.related.compiled.conditions
   var length = first_turn_with_facts
   while budget.left > 0 and needs.any(need => need is :undecided) {
     decreases budget.left
@@ -79,7 +78,10 @@ pub fn judge_all<C: Key + Copy + Owned>(
       if needs[number] is not :undecided { continue }
 
       var turn = Budget.new(min(length, budget.left))
-      needs[number] = judge(encoding, condition, example, edit turn) catch _ { :undecided }
+      needs[number] = judge(setting.related, condition, setting.example, edit turn) catch _ {
+        :undecided
+      }
+
       budget.pay_for(turn)
     }
 

@@ -7,7 +7,7 @@ import ./budget { Budget, OutOfSteps, is_drawn_on }
 import ./compiler { case_of, numbered }
 import ./encoding { Encoding }
 import ./facts {
-  Fact, all_are_true, all_conditions, are_consistent, have_outside_conditions, is_allowed,
+  Fact, all_are_true, all_conditions, allow_values, are_consistent, have_outside_conditions,
 }
 import ./links { label_linked }
 import ./rules { Case, Rule }
@@ -34,9 +34,9 @@ pub fn separate<C: Key + Copy + Owned>(
   facts: [Fact<C>],
 ) -> (List<Fact<C>>, Unrelated<C>) {
   claim are_consistent(facts) == (are_consistent(result.0) and result.1.can_hold())
-  claim every case: Case<C> {
-    is_allowed(rule.conditions(), case, facts)
-      == (is_allowed(rule.conditions(), case, result.0) and result.1.can_hold())
+  claim every values: List<Bool> {
+    allow_values(facts, rule.conditions(), values)
+      == (allow_values(result.0, rule.conditions(), values) and result.1.can_hold())
   }
 
   claim have_outside_conditions(facts, rule)
@@ -119,15 +119,17 @@ pub fn Unrelated.take_turn(edit self, steps: Int, edit budget: Budget) {
 
   if @is_settled() { return }
 
-  groups = replace(edit @groups, [])
-  for at, group in groups {
+  no_rule: Rule<C> = :all_of([])
+  spec groups = @groups
+  for at, group in take replace(edit @groups, []) {
     invariant is_drawn_on(old budget, budget)
       and (at == 0 or budget.left < old budget.left or budget.left == 0)
     invariant not @is_contradictory
       and @can_hold() == every done in 0..at { are_consistent(groups[done]) }
 
+    alone = Encoding.new(no_rule, group)
     var turn = Budget.new(min(steps, budget.left))
-    is_solved = try_group(group, edit turn)
+    is_solved = try_group(alone, edit turn)
     budget.pay_for(turn)
     match is_solved {
       some(true) => {}
@@ -135,53 +137,21 @@ pub fn Unrelated.take_turn(edit self, steps: Int, edit budget: Budget) {
         @is_contradictory = true
         return
       }
-      none => @groups.push(group)
+      none => @groups.push(alone.facts)
     }
   }
 }
 
-// Like `Encoding.solve_for`, with these facts too. They get a short turn first, in case they
-// plainly contradict each other, and the rest of the budget last, in case the others rule the
-// values out.
-pub fn Unrelated.allow(
-  edit self,
-  encoding: Encoding<C>,
-  values: [Bool],
-  edit example: List<Bool>?,
-  edit budget: Budget,
-) -> Bool fails OutOfSteps {
-  require values.size == encoding.compiled.conditions.size
-  claim @can_hold() == (old self).can_hold()
-  claim is_drawn_on(old budget, budget) and (succeeds or budget.left == 0)
-  claim if (old self).is_settled() and not have_outside_conditions(encoding.facts, encoding.rule) {
-    @is_settled() and succeeds and budget == old budget
-  }
-
-  claim if succeeds { result == (encoding.facts_allow(values) and @can_hold()) }
+// Gives each group a first turn.
+pub fn Unrelated.take_short_turn(edit self, edit budget: Budget) {
+  claim @can_hold() == (old self).can_hold() and is_drawn_on(old budget, budget)
+  claim if (old self).is_settled() { @is_settled() and budget == old budget }
 
   @take_turn(first_group_turn, edit budget)
-  not @is_contradictory
-    and encoding.solve_for(values, edit example, edit budget)
-    and @settle(edit budget)
-}
-
-// Like `Encoding.solve`, with these facts too, and in the same order as `allow`.
-pub fn Unrelated.find_example(edit self, encoding: Encoding<C>, edit budget: Budget) -> List<Bool>?
-    fails OutOfSteps {
-  claim is_drawn_on(old budget, budget) and (succeeds or budget.left == 0)
-  claim if succeeds {
-    (result is not none) == (are_consistent(encoding.facts) and (old self).can_hold())
-  }
-
-  @take_turn(first_group_turn, edit budget)
-  if @is_contradictory { return none }
-
-  example = try encoding.solve(edit budget)
-  if @settle(edit budget) { example } else { none }
 }
 
 // Returns whether the facts can all hold.
-fn Unrelated.settle(edit self, edit budget: Budget) -> Bool fails OutOfSteps {
+pub fn Unrelated.settle(edit self, edit budget: Budget) -> Bool fails OutOfSteps {
   claim @can_hold() == (old self).can_hold()
     and if succeeds { result == @can_hold() and @is_settled() }
   claim is_drawn_on(old budget, budget) and (succeeds or budget.left == 0)
@@ -204,14 +174,13 @@ fn Unrelated.settle(edit self, edit budget: Budget) -> Bool fails OutOfSteps {
 }
 
 // Returns whether the facts can hold, or none if the budget runs out.
-fn try_group<C: Key + Copy + Owned>(group: [Fact<C>], edit budget: Budget) -> Bool? {
+fn try_group<C: Key + Copy + Owned>(group: Encoding<C>, edit budget: Budget) -> Bool? {
   claim is_drawn_on(old budget, budget)
   claim match result {
-    some(can_hold) => can_hold == are_consistent(group) and budget.left < old budget.left
+    some(can_hold) => can_hold == are_consistent(group.facts) and budget.left < old budget.left
     none => budget.left == 0
   }
 
-  no_rule: Rule<C> = :all_of([])
-  example = Encoding.new(no_rule, group).solve(edit budget) catch _ { return none }
+  example = group.solve(edit budget) catch _ { return none }
   example is not none
 }

@@ -168,9 +168,9 @@ proof fn first_group_stands_in<C: Key + Copy + Owned>(
 
   spec others_can_hold = every at in 1..groups.size { are_consistent(groups[at]) }
   claim are_consistent(facts) == (are_consistent(groups[0]) and others_can_hold)
-  claim every case: Case<C> {
-    is_allowed(conditions, case, facts)
-      == (is_allowed(conditions, case, groups[0]) and others_can_hold)
+  claim every values: List<Bool> {
+    allow_values(facts, conditions, values)
+      == (allow_values(groups[0], conditions, values) and others_can_hold)
   }
 
   prove every whole: Case<C> {
