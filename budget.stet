@@ -35,11 +35,23 @@ pub fn Budget.spend_many(edit self, steps: Size) fails OutOfSteps {
   if is_short { fail OutOfSteps {} }
 }
 
-// Spends what was spent of a part of this budget.
-pub fn Budget.pay_for(edit self, turn: Budget) {
-  require turn.limit <= @left
+// Runs `work` with a budget of its own, which has `steps` or all that's left, whichever is less.
+// What it spends comes out of this budget, even if it fails.
+pub inline fn Budget.with_turn<T: Owned>(
+  edit self,
+  steps: Int,
+  work: fn(edit Budget) -> T fails OutOfSteps,
+) -> T fails OutOfSteps {
+  require steps >= 0
+
+  var turn = Budget.new(min(steps, @left))
+  answer = work(edit turn) catch failure {
+    @left -= turn.spent()
+    fail failure
+  }
 
   @left -= turn.spent()
+  answer
 }
 
 // A condition's first turn in a search through facts. An easy one takes only a step or two.

@@ -8,3 +8,12 @@ test is_cache_full {
   167, 100_000   => true
   0, 100_000_000 => true
 }
+
+test "a turn is cut to what's left, and is paid for whether or not it runs out" {
+  var budget = Budget.new(10)
+  budget.with_turn(4, turn => turn.spend())
+  expect budget.left == 9
+  expect budget.with_turn(4, turn => turn.spend_many(5)) fails OutOfSteps {}
+  expect budget.left == 5
+  expect budget.with_turn(100, turn => turn.left) == 5
+}

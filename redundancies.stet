@@ -77,12 +77,12 @@ pub fn judge_all<C: Key + Copy + Owned>(
       if budget.left == 0 { break }
       if needs[number] is not :undecided { continue }
 
-      var turn = Budget.new(min(length, budget.left))
-      needs[number] = judge(setting.related, condition, setting.example, edit turn) catch _ {
+      needs[number] = budget.with_turn(
+        length,
+        turn => judge(setting.related, condition, setting.example, edit turn),
+      ) catch _ {
         :undecided
       }
-
-      budget.pay_for(turn)
     }
 
     length = length.saturating_mul(2)

@@ -128,16 +128,14 @@ pub fn Unrelated.take_turn(edit self, steps: Int, edit budget: Budget) {
       and @can_hold() == every done in 0..at { are_consistent(groups[done]) }
 
     alone = Encoding.new(no_rule, group)
-    var turn = Budget.new(min(steps, budget.left))
-    is_solved = try_group(alone, edit turn)
-    budget.pay_for(turn)
-    match is_solved {
-      some(true) => {}
-      some(false) => {
-        @is_contradictory = true
-        return
-      }
-      none => @groups.push(alone.facts)
+    example = budget.with_turn(steps, turn => alone.solve(edit turn)) catch _ {
+      @groups.push(alone.facts)
+      continue
+    }
+
+    if example is none {
+      @is_contradictory = true
+      return
     }
   }
 }
@@ -171,16 +169,4 @@ pub fn Unrelated.settle(edit self, edit budget: Budget) -> Bool fails OutOfSteps
   }
 
   not @is_contradictory
-}
-
-// Returns whether the facts can hold, or none if the budget runs out.
-fn try_group<C: Key + Copy + Owned>(group: Encoding<C>, edit budget: Budget) -> Bool? {
-  claim is_drawn_on(old budget, budget)
-  claim match result {
-    some(can_hold) => can_hold == are_consistent(group.facts) and budget.left < old budget.left
-    none => budget.left == 0
-  }
-
-  example = group.solve(edit budget) catch _ { return none }
-  example is not none
 }

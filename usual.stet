@@ -73,16 +73,16 @@ pub fn approach_with_function(
       return
     }
 
-    var tries = Budget.new(min(most_tries, budget.left))
-    closer = find_closer_with_function(aim, values, edit tries, is_possible) catch _ {
-      budget.pay_for(tries)
-
-      // If it's the budget that cut the search short, a larger one might give a closer case.
-      if tries.limit < most_tries { fail OutOfSteps {} }
+    // If it's the budget that cuts the search short, a larger one might give a closer case.
+    is_short = budget.left < most_tries
+    closer = budget.with_turn(
+      most_tries,
+      turn => find_closer_with_function(aim, values, edit turn, is_possible),
+    ) catch _ {
+      if is_short { fail OutOfSteps {} }
       return
     }
 
-    budget.pay_for(tries)
     values = closer else return
   }
 }
@@ -154,22 +154,14 @@ pub fn approach_with_facts<C: Key + Copy + Owned>(
   claim if encoding.facts_allow(old values) { encoding.facts_allow(values) }
   claim if succeeds { is_closest(aim, values, encoding) }
 
-  var short = Budget.new(min(steps_without_hints, budget.left))
-  approach_with_hints(aim, edit values, encoding, [], example, edit short) catch _ {
-    budget.pay_for(short)
+  budget.with_turn(
+    steps_without_hints,
+    turn => approach_with_hints(aim, edit values, encoding, [], example, edit turn),
+  ) catch _ {
     if budget.left == 0 { fail OutOfSteps {} }
-    approach_with_hints(
-      aim,
-      edit values,
-      encoding,
-      hints_from(encoding.facts),
-      example,
-      edit budget,
-    )
-    return
+    hints = hints_from(encoding.facts)
+    approach_with_hints(aim, edit values, encoding, hints, example, edit budget)
   }
-
-  budget.pay_for(short)
 }
 
 fn approach_with_hints<C: Key + Copy + Owned>(
