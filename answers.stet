@@ -33,13 +33,14 @@ fn suite_of<C: Key + Copy + Owned>(
   rule: Rule<C>,
   compiled: Compiled<C>,
   planned: Planner,
+  steps: Size,
 ) -> Suite<C> {
   require planned.record.diagram.condition_count == compiled.conditions.size
   proved require compiled.stands_for(rule)
     and compiled.conditions == rule.conditions()
     and planned.record.diagram == compiled.diagram
   claim result.judges_each_condition(rule) and result.has_true_pairs(rule)
-  claim result.steps == planned.steps - planned.steps_left
+  claim result.steps == steps
   claim holds_cases(planned.record, compiled, result.cases)
   claim every position, values in planned.record.cases {
     identical(result.cases[position], compiled.case_of(values))
@@ -75,7 +76,7 @@ fn suite_of<C: Key + Copy + Owned>(
     credit_is_right(compiled, rule, cases, planned.record, number)
   }
 
-  Suite { cases, verdicts, steps: planned.steps - planned.steps_left }
+  Suite { cases, verdicts, steps }
 }
 
 fn verdict_of(planned: Planner, number: Size) -> Verdict {

@@ -6,16 +6,15 @@ pub fn plan_with_facts<C: Key + Copy + Owned>(
   take record: Ledger,
   usual: [Bool?],
   edit setting: Setting<C>,
-  budget: Budget,
+  edit budget: Budget,
 ) -> Planner {
   require record.diagram == setting.related.compiled.diagram
   require usual.size == record.diagram.condition_count
   claim terminates
   claim setting.stands_for(old setting)
-  claim result.record.extends(old record) and result.steps == budget.limit
+  claim result.record.extends(old record) and is_drawn_on(old budget, budget)
   claim result.record.most_cases() <= (old record).most_cases()
-  claim result.steps_left == 0
-    or every target in 0..result.is_pairless.size { result.is_settled(target) }
+  claim budget.left == 0 or every target in 0..result.is_pairless.size { result.is_settled(target) }
   claim if not (old setting).unrelated.can_hold() {
     result.record.cases == (old record).cases
   } else if every case in (old record).cases { setting.related.facts_allow(case) } {
@@ -26,33 +25,36 @@ pub fn plan_with_facts<C: Key + Copy + Owned>(
 
   count = record.diagram.condition_count
   pairing = Pairing.new(setting.related)
-  var planner = Planner.new(record, usual, budget)
-  planner.wait_for(edit setting, pairing)
+  var planner = Planner.new(record, usual)
+  planner.wait_for(edit setting, pairing, edit budget)
 
   var length = first_turn_with_facts
   spec start = planner
-  while planner.steps_left > 0 and not planner.is_all_settled() {
-    decreases planner.steps_left
+  spec left_at_start = budget.left
+  while budget.left > 0 and not planner.is_all_settled() {
+    decreases budget.left
     invariant planner.follows(start) and length > 0 and setting.stands_for(old setting)
-    invariant (old setting).unrelated.can_hold() or identical(planner, start)
+    invariant (old setting).unrelated.can_hold()
+      or (identical(planner, start) and budget.left == left_at_start)
     invariant planner.is_most_usual_from(start.record.cases.size, setting.related)
     invariant if start.keeps_to_facts(setting.related) { planner.keeps_to_facts(setting.related) }
 
     spec before = planner
+    spec left_before = budget.left
     if setting.example is none {
-      planner.seek_example(edit setting, length.saturating_mul(count))
+      planner.seek_example(edit setting, length.saturating_mul(count), edit budget)
     }
 
     for target in 0..count {
-      invariant planner.follows(start) and planner.steps_left <= before.steps_left
+      invariant planner.follows(start) and budget.left <= left_before
       invariant planner.is_most_usual_from(start.record.cases.size, setting.related)
       invariant if start.keeps_to_facts(setting.related) { planner.keeps_to_facts(setting.related) }
-      invariant planner.steps_left < before.steps_left
+      invariant budget.left < left_before
         or (identical(planner, before) and every done in 0..target { planner.is_settled(done) })
 
-      if planner.steps_left == 0 { break }
+      if budget.left == 0 { break }
       if not planner.is_settled(target) {
-        planner.seek_pair(setting.related, pairing, setting.example, target, length)
+        planner.seek_pair(setting.related, pairing, setting.example, target, length, edit budget)
       }
     }
 
@@ -64,39 +66,43 @@ pub fn plan_with_facts<C: Key + Copy + Owned>(
 
 // No case can be added until the unrelated facts are known to hold. If that takes long, they share
 // the budget with the conditions, since one that has no pair can be settled without them.
-fn Planner.wait_for<C: Key + Copy + Owned>(edit self, edit setting: Setting<C>, pairing: Pairing) {
+fn Planner.wait_for<C: Key + Copy + Owned>(
+  edit self,
+  edit setting: Setting<C>,
+  pairing: Pairing,
+  edit budget: Budget,
+) {
   proved require pairing.is_for(setting.related)
     and @record.diagram == setting.related.compiled.diagram
   claim terminates
-  claim setting.stands_for(old setting)
+  claim setting.stands_for(old setting) and is_drawn_on(old budget, budget)
   claim @follows(old self) and identical(@record, old @record)
   claim if (old setting).unrelated.can_hold() {
     if (old self).keeps_to_facts(setting.related) { @keeps_to_facts(setting.related) }
   } else {
-    @steps_left == 0 or every target in 0..@is_pairless.size { @is_settled(target) }
+    budget.left == 0 or every target in 0..@is_pairless.size { @is_settled(target) }
   }
 
   count = @is_pairless.size
   var has_pair = List.filled(count, false), length = first_turn_with_facts
-  while @steps_left > 0 and not @is_all_settled() and not setting.unrelated.is_settled() {
-    decreases @steps_left
+  while budget.left > 0 and not @is_all_settled() and not setting.unrelated.is_settled() {
+    decreases budget.left
     invariant @follows(old self) and identical(@record, old @record) and length > 0
     invariant has_pair.size == count and setting.stands_for(old setting)
     invariant if (old self).keeps_to_facts(setting.related) { @keeps_to_facts(setting.related) }
 
-    var budget = Budget.new(@steps_left)
     setting.solve_unrelated(length.saturating_mul(count), edit budget)
-    @steps_left = budget.left
     if setting.unrelated.is_settled() { break }
 
+    spec left_before = budget.left
     for target in 0..count {
       invariant @follows(old self) and identical(@record, old @record)
-      invariant has_pair.size == count and @steps_left <= budget.left
+      invariant has_pair.size == count and budget.left <= left_before
       invariant if (old self).keeps_to_facts(setting.related) { @keeps_to_facts(setting.related) }
 
-      if @steps_left == 0 { break }
+      if budget.left == 0 { break }
       if not (has_pair[target] or @is_settled(target)) {
-        has_pair[target] = @try_to_rule_out(setting.related, pairing, target, length)
+        has_pair[target] = @try_to_rule_out(setting.related, pairing, target, length, edit budget)
       }
     }
 
@@ -113,37 +119,39 @@ fn Planner.try_to_rule_out<C: Key + Copy + Owned>(
   pairing: Pairing,
   target: Size,
   steps: Int,
+  edit budget: Budget,
 ) -> Bool {
   require target < @is_pairless.size and steps > 0
   proved require pairing.is_for(encoding) and @record.diagram == encoding.compiled.diagram
-  claim @follows(old self) and identical(@record, old @record)
+  claim @follows(old self) and identical(@record, old @record) and is_drawn_on(old budget, budget)
   claim if (old self).keeps_to_facts(encoding) { @keeps_to_facts(encoding) }
 
-  var budget = Budget.new(min(steps, @steps_left))
-  found = pairing.find(encoding, target, encoding.guide([], none), edit budget) catch _ {
-    @steps_left -= budget.limit
+  guide = encoding.guide([], none)
+  found = budget.with_turn(
+    steps,
+    turn => pairing.find(encoding, target, guide, edit turn),
+  ) catch _ {
     return false
   }
 
-  @steps_left -= budget.spent()
   if found is none { @is_pairless[target] = true }
   found is not none
 }
 
 // Solving the facts alone saves each condition from doing so, so it gets a turn as long as all of
 // theirs. If they contradict each other, that settles every condition.
-fn Planner.seek_example<C: Key + Copy + Owned>(edit self, edit setting: Setting<C>, steps: Int) {
-  require steps > 0 and @steps_left > 0
-  claim @follows(old self) and @steps_left < old @steps_left and setting.stands_for(old setting)
+fn Planner.seek_example<C: Key + Copy + Owned>(
+  edit self,
+  edit setting: Setting<C>,
+  steps: Int,
+  edit budget: Budget,
+) {
+  require steps > 0 and budget.left > 0
+  claim @follows(old self) and setting.stands_for(old setting)
+  claim is_drawn_on(old budget, budget) and budget.left < old budget.left
   claim if (old self).keeps_to_facts(setting.related) { @keeps_to_facts(setting.related) }
 
-  var budget = Budget.new(min(steps, @steps_left))
-  can_hold = setting.solve_related(edit budget) catch _ {
-    @steps_left -= budget.limit
-    return
-  }
-
-  @steps_left -= budget.spent()
+  can_hold = budget.with_turn(steps, turn => setting.solve_related(edit turn)) catch _ { return }
   if not can_hold { @is_pairless = List.filled(@is_pairless.size, true) }
 }
 
@@ -155,21 +163,23 @@ fn Planner.seek_pair<C: Key + Copy + Owned>(
   example: List<Bool>?,
   target: Size,
   steps: Int,
+  edit budget: Budget,
 ) {
-  require target < @is_pairless.size and steps > 0 and @steps_left > 0
+  require target < @is_pairless.size and steps > 0 and budget.left > 0
   proved require not @is_settled(target)
   proved require pairing.is_for(encoding) and @record.diagram == encoding.compiled.diagram
-  claim @follows(old self) and @steps_left < old @steps_left
+  claim @follows(old self)
+  claim is_drawn_on(old budget, budget) and budget.left < old budget.left
   claim if (old self).keeps_to_facts(encoding) { @keeps_to_facts(encoding) }
   claim @is_most_usual_from(old @record.cases.size, encoding)
 
-  var budget = Budget.new(min(steps, @steps_left))
-  answer = @find_allowed_cases(encoding, pairing, example, target, edit budget) catch _ {
-    @steps_left -= budget.limit
+  answer = budget.with_turn(
+    steps,
+    turn => @find_allowed_cases(encoding, pairing, example, target, edit turn),
+  ) catch _ {
     return
   }
 
-  @steps_left -= budget.spent()
   match take answer {
     some(cases) => @keep(target, cases)
     none => @is_pairless[target] = true

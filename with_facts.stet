@@ -46,7 +46,7 @@ fn ledger_with_facts<C: Key + Copy + Owned>(
 fn finish_with_facts<C: Key + Copy + Owned>(
   edit setting: Setting<C>,
   take record: Ledger,
-  budget: Budget,
+  take budget: Budget,
   usual: Map<C, Bool>,
 ) -> Suite<C> {
   spec related = old setting.related
@@ -60,7 +60,7 @@ fn finish_with_facts<C: Key + Copy + Owned>(
 
   claim result.judges_each_condition(rule)
     and result.has_true_pairs(rule)
-    and result.keeps_to(budget.limit)
+    and result.keeps_to(old budget.limit)
   claim are_allowed(rule, result.cases, facts) and result.misses_no_allowed_pair(rule, facts)
   claim 0 <= result.cases.size - (old record).cases.size <= 2 * result.verdicts.size
   claim every position, values in (old record).cases {
@@ -70,14 +70,15 @@ fn finish_with_facts<C: Key + Copy + Owned>(
   claim result.is_most_usual_from(old record.cases.size, rule, usual, facts)
 
   spec given_count = record.cases.size
-  planned = plan_with_facts(record, setting.related.compiled.look_up(usual), edit setting, budget)
+  planned =
+    plan_with_facts(record, setting.related.compiled.look_up(usual), edit setting, edit budget)
   prove every number, condition in conditions {
     if has_no_allowed_pair(related, number) { is_pairless_under(rule, condition, related.facts) }
   } by {
     no_allowed_pair_carries_over(related, number)
   }
 
-  suite = suite_of(setting.related.rule, setting.related.compiled, planned)
+  suite = suite_of(setting.related.rule, setting.related.compiled, planned, budget.spent())
   prove every position, case in suite.cases {
     if position >= given_count { is_most_usual(rule, usual, case, related.facts) }
   } by {

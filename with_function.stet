@@ -55,10 +55,11 @@ fn finish_with_function<C: Key + Copy + Owned>(
   claim result.is_usual_from(old record.cases.size, rule, usual, is_possible)
 
   spec given_count = record.cases.size
+  var steps = Budget.new(budget)
   planned = plan_with_function(
     record,
     compiled.look_up(usual),
-    budget,
+    edit steps,
     values => ask_numbered(is_possible, compiled, values),
   )
   prove every number, condition in compiled.conditions {
@@ -73,7 +74,7 @@ fn finish_with_function<C: Key + Copy + Owned>(
     no_pair_carries_over(compiled, rule, number, is_possible)
   }
 
-  suite = suite_of(rule, compiled, planned)
+  suite = suite_of(rule, compiled, planned, steps.spent())
   prove every position, case in suite.cases {
     if position >= given_count { is_usual(rule, usual, case, is_possible) }
   } by {

@@ -1,0 +1,190 @@
+// Taking turns with the budget, when it's a function that says what's possible.
+part of planner
+
+// Adds cases until every condition is settled or the budget runs out.
+pub fn plan_with_function(
+  take record: Ledger,
+  usual: [Bool?],
+  edit budget: Budget,
+  is_possible: fn([Bool]) -> Bool,
+) -> Planner {
+  require usual.size == record.diagram.condition_count
+  claim terminates
+  claim before asking.ask(_, asked) { asked.size == old record.diagram.condition_count }
+  claim result.is_pairless.size == old record.diagram.condition_count
+  claim result.record.extends(old record)
+  claim result.record.most_cases() <= (old record).most_cases()
+  claim is_drawn_on(old budget, budget) and is_charged(old budget, budget)
+  claim budget.left == 0 or every target in 0..result.is_pairless.size { result.is_settled(target) }
+  claim if every case in (old record).cases { accepts_values(is_possible, case) } {
+    result.keeps_to_function(is_possible)
+  }
+
+  claim result.usual == usual and result.is_usual_from(old record.cases.size, is_possible)
+
+  count = record.diagram.condition_count
+  spec given_count = record.cases.size
+  var planner = Planner.new(record, usual), completer = Completer.new(count), scale = 1
+  while budget.left > 0 and not planner.is_all_settled() {
+    decreases budget.left
+    invariant is_charged(old budget, budget) and completer.agrees_with(is_possible)
+    invariant planner.is_usual_from(given_count, is_possible)
+
+    spec before = planner
+    spec left_before = budget.left
+    for target in 0..count {
+      invariant is_charged(old budget, budget) and completer.agrees_with(is_possible)
+      invariant planner.is_usual_from(given_count, is_possible) and budget.left <= left_before
+      invariant budget.left < left_before
+        or (identical(planner, before) and every done in 0..target { planner.is_settled(done) })
+
+      if budget.left == 0 { break }
+      if not planner.is_settled(target) {
+        planner.take_turn(target, scale, edit completer, edit budget, is_possible)
+      }
+    }
+
+    scale = scale.saturating_mul(2)
+  }
+
+  planner
+}
+
+// One long search can establish that there's no pair. But an early choice that's impossible can
+// hold it up for good, so it's followed by short ones that start from other guides.
+//
+// `scale` is the turn's length, as a multiple of a first turn's. Lengths can saturate without harm,
+// since each is cut to the steps that are left.
+fn Planner.take_turn(
+  edit self,
+  target: Size,
+  scale: Int,
+  edit completer: Completer,
+  edit budget: Budget,
+  is_possible: fn([Bool]) -> Bool,
+) {
+  require target < @is_pairless.size == completer.condition_count and scale >= 1 and budget.left > 0
+  proved require not @is_settled(target) and completer.agrees_with(is_possible)
+  claim @follows(old self) and completer.agrees_with(is_possible)
+  claim is_charged(old budget, budget) and budget.left < old budget.left
+  claim if (old self).keeps_to_function(is_possible) { @keeps_to_function(is_possible) }
+  claim @is_usual_from(old @record.cases.size, is_possible)
+
+  // This is enough for any rule with no repeats and nothing impossible, apart from usual values.
+  first_turn = 2 * @record.diagram.condition_count + 3
+  first_guide = @guides.take_route(target) else @guides.reaching(target)
+  long = first_turn.saturating_mul(scale)
+  @attempt(target, first_guide, long, edit completer, edit budget, is_possible)
+
+  // Known cases are the best place to look if possible ones are rare. But those that were given may
+  // all lead the same wrong way, so a few more probes start afresh, as they would with no cases.
+  probes = (scale - 1).isqrt()
+  fresh_probes = if @guides.were_given_cases { probes.ceil_div(4) } else { 0 }
+  for probe in 0..probes + fresh_probes {
+    if @is_settled(target) or @guides.has_route(target) or budget.left == 0 { return }
+
+    guide = if probe < probes { @guides.nearby() } else { @guides.fresh() }
+    short = first_turn.saturating_mul(probes)
+    @attempt(target, guide, short, edit completer, edit budget, is_possible)
+  }
+}
+
+// Searches for at most `steps`, and records the answer if there is one.
+fn Planner.attempt(
+  edit self,
+  target: Size,
+  guide: [Bool],
+  steps: Int,
+  edit completer: Completer,
+  edit budget: Budget,
+  is_possible: fn([Bool]) -> Bool,
+) {
+  require target < guide.size, guide.size == @is_pairless.size == completer.condition_count
+  require steps > 0 and budget.left > 0
+  proved require not @is_settled(target) and completer.agrees_with(is_possible)
+  claim @follows(old self) and completer.agrees_with(is_possible)
+  claim is_charged(old budget, budget) and budget.left < old budget.left
+  claim if (old self).keeps_to_function(is_possible) { @keeps_to_function(is_possible) }
+  claim @is_usual_from(old @record.cases.size, is_possible)
+
+  answer = budget.with_turn(
+    steps,
+    turn => @find_cases(target, guide, edit completer, edit turn, is_possible),
+  ) catch _ {
+    return
+  }
+
+  match take answer {
+    some(cases) => @keep(target, cases)
+    none => @is_pairless[target] = true
+  }
+}
+
+// Returns the cases to add for the target, or none if it has no pair.
+fn Planner.find_cases(
+  edit self,
+  target: Size,
+  guide: [Bool],
+  edit completer: Completer,
+  edit budget: Budget,
+  is_possible: fn([Bool]) -> Bool,
+) -> List<List<Bool>>? fails OutOfSteps {
+  require target < guide.size, guide.size == @is_pairless.size == completer.condition_count
+  claim identical(self, Planner { ..old self, guides: @guides })
+  claim is_charged(old budget, budget)
+  claim if succeeds { budget.left < old budget.left } else { budget.left == 0 }
+  claim if (old completer).agrees_with(is_possible) { completer.agrees_with(is_possible) }
+  claim if succeeds and result is some(cases) { @record.gains_pair(target, cases) }
+  claim if succeeds and result is some(cases) {
+    every case in cases { @is_usual(case, is_possible) }
+  }
+
+  claim if succeeds and (old completer).agrees_with(is_possible) {
+    match result {
+      some(cases) => every case in cases { accepts_values(is_possible, case) }
+      none => has_no_accepted_pair(@record.diagram, target, is_possible)
+    }
+  }
+
+  found = try find_pair(@record.diagram, target, guide, edit completer, edit budget, is_possible)
+  var cases = @lacking(target, found)
+  @add_guides(cases)
+  if @usual.all(value => value is none) { return cases }
+
+  // Usual values may take more steps than are left, above all in a probe. The next long search
+  // then comes back for the pair.
+  @add_route(target, found)
+
+  spec lacking = cases
+  spec before = budget
+  for at, edit case in cases {
+    invariant is_charged(old budget, budget) and budget.left <= before.left
+    invariant every done in 0..at { @is_usual(cases[done], is_possible) }
+    invariant cases.size == lacking.size
+      and every done in 0..at { @record.diagram.runs_alike(lacking[done], cases[done]) }
+    invariant every done in 0..at {
+      if accepts_values(is_possible, lacking[done]) { accepts_values(is_possible, cases[done]) }
+    }
+
+    approach_with_function(@aim_for(case), edit case, edit budget, is_possible)
+  }
+
+  proof alike_cases_gain_pair(@record, target, lacking, cases)
+  cases
+}
+
+// The function accepts every case, and a condition is only called pairless if it is.
+pub spec fn Planner.keeps_to_function(self, is_possible: fn([Bool]) -> Bool) -> Bool {
+  (every case in @record.cases { accepts_values(is_possible, case) })
+    and every target, is_pairless in @is_pairless {
+      if is_pairless { has_no_accepted_pair(@record.diagram, target, is_possible) }
+    }
+}
+
+pub spec fn Planner.is_usual(self, case: [Bool], is_possible: fn([Bool]) -> Bool) -> Bool {
+  is_ideal_if_possible(aims(@record.diagram, @usual, case), case, is_possible)
+}
+
+pub spec fn Planner.is_usual_from(self, first: Int, is_possible: fn([Bool]) -> Bool) -> Bool {
+  every at, case in @record.cases { at < first or @is_usual(case, is_possible) }
+}
