@@ -54,7 +54,14 @@ pub fn plan_with_facts<C: Key + Copy + Owned>(
 
       if budget.left == 0 { break }
       if not planner.is_settled(target) {
-        planner.seek_pair(setting.related, pairing, setting.example, target, length, edit budget)
+        planner.seek_pair_with_facts(
+          setting.related,
+          pairing,
+          setting.example,
+          target,
+          length,
+          edit budget,
+        )
       }
     }
 
@@ -156,7 +163,7 @@ fn Planner.seek_example<C: Key + Copy + Owned>(
 }
 
 // Searches for at most `steps`, and records the answer if there is one.
-fn Planner.seek_pair<C: Key + Copy + Owned>(
+fn Planner.seek_pair_with_facts<C: Key + Copy + Owned>(
   edit self,
   encoding: Encoding<C>,
   pairing: Pairing,
@@ -173,62 +180,15 @@ fn Planner.seek_pair<C: Key + Copy + Owned>(
   claim if (old self).keeps_to_facts(encoding) { @keeps_to_facts(encoding) }
   claim @is_most_usual_from(old @record.cases.size, encoding)
 
-  answer = budget.with_turn(
-    steps,
-    turn => @find_allowed_cases(encoding, pairing, example, target, edit turn),
-  ) catch _ {
-    return
-  }
-
-  match take answer {
-    some(cases) => @keep(target, cases)
-    none => @is_pairless[target] = true
-  }
-}
-
-// Returns the cases to add for the target, or none if it has no pair.
-fn Planner.find_allowed_cases<C: Key + Copy + Owned>(
-  edit self,
-  encoding: Encoding<C>,
-  pairing: Pairing,
-  example: List<Bool>?,
-  target: Size,
-  edit budget: Budget,
-) -> List<List<Bool>>? fails OutOfSteps {
-  require target < @is_pairless.size
-  proved require pairing.is_for(encoding) and @record.diagram == encoding.compiled.diagram
-  claim identical(self, Planner { ..old self, guides: @guides })
-  claim is_drawn_on(old budget, budget)
-  claim if succeeds { budget.left < old budget.left } else { budget.left == 0 }
-  claim if succeeds {
-    match result {
-      some(cases) => @record.gains_pair(target, cases) and every case in cases {
-        encoding.facts_allow(case) and @is_most_usual(case, encoding)
-      }
-      none => has_no_allowed_pair(encoding, target)
-    }
-  }
-
   guide = encoding.guide(@guides.reaching(target), example)
-  found = try pairing.find(encoding, target, guide, edit budget)
-  var cases = @lacking(target, found)
-  @add_guides(cases)
-  if @usual.all(value => value is none) { return cases }
-
-  spec lacking = cases
-  spec before = budget
-  for at, edit case in cases {
-    invariant is_drawn_on(before, budget)
-    invariant every done in 0..at { @is_most_usual(cases[done], encoding) }
-    invariant cases.size == lacking.size and every done in 0..at {
-      @record.diagram.runs_alike(lacking[done], cases[done]) and encoding.facts_allow(cases[done])
-    }
-
-    approach_with_facts(@aim_for(case), edit case, encoding, example, edit budget)
-  }
-
-  proof alike_cases_gain_pair(@record, target, lacking, cases)
-  cases
+  budget.with_turn(
+    steps,
+    turn => @settle(
+      target,
+      pairing.find(encoding, target, guide, edit turn),
+      (aim, case) => approach_with_facts(aim, edit case, encoding, example, edit turn),
+    ),
+  ) catch _ {}
 }
 
 // The facts allow every case, and a condition is only called pairless if it is.

@@ -74,7 +74,7 @@ fn Planner.take_turn(
   first_turn = 2 * @record.diagram.condition_count + 3
   first_guide = @guides.take_route(target) else @guides.reaching(target)
   long = first_turn.saturating_mul(scale)
-  @attempt(target, first_guide, long, edit completer, edit budget, is_possible)
+  @seek_pair_with_function(target, first_guide, long, edit completer, edit budget, is_possible)
 
   // Known cases are the best place to look if possible ones are rare. But those that were given may
   // all lead the same wrong way, so a few more probes start afresh, as they would with no cases.
@@ -85,12 +85,12 @@ fn Planner.take_turn(
 
     guide = if probe < probes { @guides.nearby() } else { @guides.fresh() }
     short = first_turn.saturating_mul(probes)
-    @attempt(target, guide, short, edit completer, edit budget, is_possible)
+    @seek_pair_with_function(target, guide, short, edit completer, edit budget, is_possible)
   }
 }
 
 // Searches for at most `steps`, and records the answer if there is one.
-fn Planner.attempt(
+fn Planner.seek_pair_with_function(
   edit self,
   target: Size,
   guide: [Bool],
@@ -107,70 +107,19 @@ fn Planner.attempt(
   claim if (old self).keeps_to_function(is_possible) { @keeps_to_function(is_possible) }
   claim @is_usual_from(old @record.cases.size, is_possible)
 
-  answer = budget.with_turn(
-    steps,
-    turn => @find_cases(target, guide, edit completer, edit turn, is_possible),
-  ) catch _ {
-    return
+  var found: Found? = none
+  budget.with_turn(steps, turn => {
+    found = find_pair(@record.diagram, target, guide, edit completer, edit turn, is_possible)
+    @settle(
+      target,
+      found,
+      (aim, case) => approach_with_function(aim, edit case, edit turn, is_possible),
+    )
+  }) catch _ {
+    // Usual values may take more steps than are left, above all in a probe. The next long search
+    // then comes back for the pair.
+    if found is some(pair) { @guides.add_route(@record.diagram, target, pair) }
   }
-
-  match take answer {
-    some(cases) => @keep(target, cases)
-    none => @is_pairless[target] = true
-  }
-}
-
-// Returns the cases to add for the target, or none if it has no pair.
-fn Planner.find_cases(
-  edit self,
-  target: Size,
-  guide: [Bool],
-  edit completer: Completer,
-  edit budget: Budget,
-  is_possible: fn([Bool]) -> Bool,
-) -> List<List<Bool>>? fails OutOfSteps {
-  require target < guide.size, guide.size == @is_pairless.size == completer.condition_count
-  claim identical(self, Planner { ..old self, guides: @guides })
-  claim is_charged(old budget, budget)
-  claim if succeeds { budget.left < old budget.left } else { budget.left == 0 }
-  claim if (old completer).agrees_with(is_possible) { completer.agrees_with(is_possible) }
-  claim if succeeds and result is some(cases) { @record.gains_pair(target, cases) }
-  claim if succeeds and result is some(cases) {
-    every case in cases { @is_usual(case, is_possible) }
-  }
-
-  claim if succeeds and (old completer).agrees_with(is_possible) {
-    match result {
-      some(cases) => every case in cases { accepts_values(is_possible, case) }
-      none => has_no_accepted_pair(@record.diagram, target, is_possible)
-    }
-  }
-
-  found = try find_pair(@record.diagram, target, guide, edit completer, edit budget, is_possible)
-  var cases = @lacking(target, found)
-  @add_guides(cases)
-  if @usual.all(value => value is none) { return cases }
-
-  // Usual values may take more steps than are left, above all in a probe. The next long search
-  // then comes back for the pair.
-  @add_route(target, found)
-
-  spec lacking = cases
-  spec before = budget
-  for at, edit case in cases {
-    invariant is_charged(old budget, budget) and budget.left <= before.left
-    invariant every done in 0..at { @is_usual(cases[done], is_possible) }
-    invariant cases.size == lacking.size
-      and every done in 0..at { @record.diagram.runs_alike(lacking[done], cases[done]) }
-    invariant every done in 0..at {
-      if accepts_values(is_possible, lacking[done]) { accepts_values(is_possible, cases[done]) }
-    }
-
-    approach_with_function(@aim_for(case), edit case, edit budget, is_possible)
-  }
-
-  proof alike_cases_gain_pair(@record, target, lacking, cases)
-  cases
 }
 
 // The function accepts every case, and a condition is only called pairless if it is.

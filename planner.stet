@@ -53,23 +53,31 @@ pub fn Planner.is_settled(self, target: Size) -> Bool {
   @record.pairs[target] is not none or @is_pairless[target]
 }
 
-fn Planner.add_guides(edit self, cases: [List<Bool>]) {
-  proved require every case in cases { case.size == @is_pairless.size }
+// Records what a search for the target came to, which is a pair, or none if there isn't one. A
+// pair's cases are only added once `approach` has moved each of them toward its aim, so the target
+// stays unsettled if that runs out of steps.
+//
+// What `approach` promises differs between a function and facts, so the claims are on the callers.
+inline fn Planner.settle(
+  edit self,
+  target: Size,
+  answer: Found?,
+  approach: fn([Bool?], edit List<Bool>) fails OutOfSteps,
+) fails OutOfSteps {
+  found = answer else {
+    @is_pairless[target] = true
+    return
+  }
 
+  var cases = @lacking(target, found)
   @guides.add(@record.diagram, cases)
-}
+  spec lacking = cases
+  if @usual.any(value => value is not none) {
+    for edit case in cases { approach(aim_of(@record.diagram, @usual, case), edit case) }
+  }
 
-fn Planner.add_route(edit self, target: Size, found: Found) {
-  proved require found.when_true.size == found.when_false.size == @is_pairless.size
-
-  @guides.add_route(@record.diagram, target, found)
-}
-
-fn Planner.aim_for(self, case: [Bool]) -> List<Bool?> {
-  proved require case.size == @usual.size
-  claim result.size == case.size
-
-  aim_of(@record.diagram, @usual, case)
+  proof alike_cases_gain_pair(@record, target, lacking, cases)
+  @keep(target, cases)
 }
 
 // Returns only one of the two cases, if the ledger already has a partner for it.
