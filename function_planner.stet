@@ -50,20 +50,19 @@ pub fn plan_with_function(
   planner
 }
 
-// One long search can establish that there's no pair. But an early choice that's impossible can
-// hold it up for good, so it's followed by short ones that start from other guides.
+// Makes the searches that guides.stet describes, until one of them has an answer.
 //
 // `scale` is the turn's length, as a multiple of a first turn's. Lengths can saturate without harm,
 // since each is cut to the steps that are left.
 fn Planner.take_turn(
   edit self,
   target: Size,
-  scale: Int,
+  scale: Scale,
   edit completer: Completer,
   edit budget: Budget,
   is_possible: fn([Bool]) -> Bool,
 ) {
-  require target < @is_pairless.size == completer.condition_count and scale >= 1 and budget.left > 0
+  require target < @is_pairless.size == completer.condition_count and budget.left > 0
   proved require not @is_settled(target) and completer.agrees_with(is_possible)
   claim @follows(old self) and completer.agrees_with(is_possible)
   claim is_charged(old budget, budget) and budget.left < old budget.left
@@ -72,24 +71,20 @@ fn Planner.take_turn(
 
   // This is enough for any rule with no repeats and nothing impossible, apart from usual values.
   first_turn = 2 * @record.diagram.condition_count + 3
-  first_guide = @guides.take_route(target) else @guides.reaching(target)
-  long = first_turn.saturating_mul(scale)
-  @seek_pair_with_function(target, first_guide, long, edit completer, edit budget, is_possible)
-
-  // Known cases are the best place to look if possible ones are rare. But those that were given may
-  // all lead the same wrong way, so a few more probes start afresh, as they would with no cases.
-  probes = (scale - 1).isqrt()
-  fresh_probes = if @guides.were_given_cases { probes.ceil_div(4) } else { 0 }
-  for probe in 0..probes + fresh_probes {
-    if @is_settled(target) or @guides.has_route(target) or budget.left == 0 { return }
-
-    guide = if probe < probes { @guides.nearby() } else { @guides.fresh() }
-    short = first_turn.saturating_mul(probes)
-    @seek_pair_with_function(target, guide, short, edit completer, edit budget, is_possible)
+  for next in @guides.tries(scale) {
+    guide = @guides.choose(next.kind, target)
+    steps = first_turn.saturating_mul(next.scale)
+    found = @seek_pair_with_function(target, guide, steps, edit completer, edit budget, is_possible)
+    if @is_settled(target) or budget.left == 0 { return }
+    if found is some(pair) {
+      @guides.add_route(@record.diagram, target, pair)
+      return
+    }
   }
 }
 
-// Searches for at most `steps`, and records the answer if there is one.
+// Searches for at most `steps`, and records the answer if there is one. Returns any pair that was
+// found, even if the steps ran out before it could be added.
 fn Planner.seek_pair_with_function(
   edit self,
   target: Size,
@@ -98,7 +93,7 @@ fn Planner.seek_pair_with_function(
   edit completer: Completer,
   edit budget: Budget,
   is_possible: fn([Bool]) -> Bool,
-) {
+) -> Found? {
   require target < guide.size, guide.size == @is_pairless.size == completer.condition_count
   require steps > 0 and budget.left > 0
   proved require not @is_settled(target) and completer.agrees_with(is_possible)
@@ -106,6 +101,7 @@ fn Planner.seek_pair_with_function(
   claim is_charged(old budget, budget) and budget.left < old budget.left
   claim if (old self).keeps_to_function(is_possible) { @keeps_to_function(is_possible) }
   claim @is_usual_from(old @record.cases.size, is_possible)
+  claim if result is some(pair) { is_found(@record.diagram, target, pair) }
 
   var found: Found? = none
   budget.with_turn(steps, turn => {
@@ -115,11 +111,9 @@ fn Planner.seek_pair_with_function(
       found,
       (aim, case) => approach_with_function(aim, edit case, edit turn, is_possible),
     )
-  }) catch _ {
-    // Usual values may take more steps than are left, above all in a probe. The next long search
-    // then comes back for the pair.
-    if found is some(pair) { @guides.add_route(@record.diagram, target, pair) }
-  }
+  }) catch _ {}
+
+  found
 }
 
 // The function accepts every case, and a condition is only called pairless if it is.

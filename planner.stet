@@ -7,7 +7,7 @@ import ./asking { accepts_values }
 import ./budget { Budget, OutOfSteps, first_turn_with_facts, is_charged, is_drawn_on, steps_taken }
 import ./completion { Completer, Found }
 import ./encoding { Encoding }
-import ./guides { Guides }
+import ./guides { Guides, Scale }
 import ./ledger { Ledger, alike_cases_gain_pair }
 import ./pairing { Pairing, has_no_allowed_pair }
 import ./search { find_pair, has_no_accepted_pair, is_found }
