@@ -37,11 +37,11 @@ pub fn Budget.spend_many(edit self, steps: Size) fails OutOfSteps {
 
 // Runs `work` with a budget of its own, which has `steps` or all that's left, whichever is less.
 // What it spends comes out of this budget, even if it fails.
-pub inline fn Budget.with_turn<T: Owned>(
+pub inline fn Budget.with_turn<T: Owned, E>(
   edit self,
   steps: Int,
-  work: fn(edit Budget) -> T fails OutOfSteps,
-) -> T fails OutOfSteps {
+  work: fn(edit Budget) -> T fails E,
+) -> T fails E {
   require steps >= 0
 
   var turn = Budget.new(min(steps, @left))

@@ -54,13 +54,15 @@ pub fn plan_with_facts<C: Key + Copy + Owned>(
 
       if budget.left == 0 { break }
       if not planner.is_settled(target) {
-        planner.seek_pair_with_facts(
-          setting.related,
-          pairing,
-          setting.example,
-          target,
+        budget.with_turn(
           length,
-          edit budget,
+          turn => planner.seek_pair_with_facts(
+            setting.related,
+            pairing,
+            setting.example,
+            target,
+            edit turn,
+          ),
         )
       }
     }
@@ -162,17 +164,16 @@ fn Planner.seek_example<C: Key + Copy + Owned>(
   if not can_hold { @is_pairless = List.filled(@is_pairless.size, true) }
 }
 
-// Searches for at most `steps`, and records the answer if there is one.
+// Records the target's answer, unless the budget runs out.
 fn Planner.seek_pair_with_facts<C: Key + Copy + Owned>(
   edit self,
   encoding: Encoding<C>,
   pairing: Pairing,
   example: List<Bool>?,
   target: Size,
-  steps: Int,
   edit budget: Budget,
 ) {
-  require target < @is_pairless.size and steps > 0 and budget.left > 0
+  require target < @is_pairless.size and budget.left > 0
   proved require not @is_settled(target)
   proved require pairing.is_for(encoding) and @record.diagram == encoding.compiled.diagram
   claim @follows(old self)
@@ -181,13 +182,11 @@ fn Planner.seek_pair_with_facts<C: Key + Copy + Owned>(
   claim @is_most_usual_from(old @record.cases.size, encoding)
 
   guide = encoding.guide(@guides.reaching(target), example)
-  budget.with_turn(
-    steps,
-    turn => @settle(
-      target,
-      pairing.find(encoding, target, guide, edit turn),
-      (aim, case) => approach_with_facts(aim, edit case, encoding, example, edit turn),
-    ),
+  found = pairing.find(encoding, target, guide, edit budget) catch _ { return }
+  @settle(
+    target,
+    found,
+    (aim, case) => approach_with_facts(aim, edit case, encoding, example, edit budget),
   ) catch _ {}
 }
 

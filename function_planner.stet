@@ -71,10 +71,18 @@ fn Planner.take_turn(
 
   // This is enough for any rule with no repeats and nothing impossible, apart from usual values.
   first_turn = 2 * @record.diagram.condition_count + 3
-  for next in @guides.tries(scale) {
+  for at, next in @guides.tries(scale) {
+    invariant @follows(old self) and completer.agrees_with(is_possible)
+    invariant is_charged(old budget, budget) and (at == 0 or budget.left < old budget.left)
+    invariant if (old self).keeps_to_function(is_possible) { @keeps_to_function(is_possible) }
+    invariant @is_usual_from(old @record.cases.size, is_possible)
+    invariant not @is_settled(target) and budget.left > 0
+
     guide = @guides.choose(next.kind, target)
-    steps = first_turn.saturating_mul(next.scale)
-    found = @seek_pair_with_function(target, guide, steps, edit completer, edit budget, is_possible)
+    found = budget.with_turn(
+      first_turn.saturating_mul(next.scale),
+      turn => @seek_pair_with_function(target, guide, edit completer, edit turn, is_possible),
+    )
     if @is_settled(target) or budget.left == 0 { return }
     if found is some(pair) {
       @guides.add_route(@record.diagram, target, pair)
@@ -83,19 +91,18 @@ fn Planner.take_turn(
   }
 }
 
-// Searches for at most `steps`, and records the answer if there is one. Returns any pair that was
-// found, even if the steps ran out before it could be added.
+// Records the target's answer, unless the budget runs out. Returns any pair that was found, even
+// if there weren't the steps to add it.
 fn Planner.seek_pair_with_function(
   edit self,
   target: Size,
   guide: [Bool],
-  steps: Int,
   edit completer: Completer,
   edit budget: Budget,
   is_possible: fn([Bool]) -> Bool,
 ) -> Found? {
   require target < guide.size, guide.size == @is_pairless.size == completer.condition_count
-  require steps > 0 and budget.left > 0
+  require budget.left > 0
   proved require not @is_settled(target) and completer.agrees_with(is_possible)
   claim @follows(old self) and completer.agrees_with(is_possible)
   claim is_charged(old budget, budget) and budget.left < old budget.left
@@ -103,16 +110,22 @@ fn Planner.seek_pair_with_function(
   claim @is_usual_from(old @record.cases.size, is_possible)
   claim if result is some(pair) { is_found(@record.diagram, target, pair) }
 
-  var found: Found? = none
-  budget.with_turn(steps, turn => {
-    found = find_pair(@record.diagram, target, guide, edit completer, edit turn, is_possible)
-    @settle(
-      target,
-      found,
-      (aim, case) => approach_with_function(aim, edit case, edit turn, is_possible),
-    )
-  }) catch _ {}
+  found = find_pair(
+    @record.diagram,
+    target,
+    guide,
+    edit completer,
+    edit budget,
+    is_possible,
+  ) catch _ {
+    return none
+  }
 
+  @settle(
+    target,
+    found,
+    (aim, case) => approach_with_function(aim, edit case, edit budget, is_possible),
+  ) catch _ {}
   found
 }
 

@@ -101,8 +101,8 @@ pub fn Guides.choose(edit self, kind: Kind, target: Size) -> List<Bool> {
 }
 
 // Makes the target's next long search go straight to this pair.
-pub fn Guides.add_route(edit self, diagram: Diagram, target: Size, found: Found) {
-  require found.when_true.size == found.when_false.size == diagram.condition_count
+internal fn Guides.add_route(edit self, diagram: Diagram, target: Size, found: Found) {
+  proved require found.when_true.size == found.when_false.size == diagram.condition_count
   require diagram.condition_count == @condition_count()
   claim @condition_count() == (old self).condition_count()
 

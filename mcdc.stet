@@ -164,9 +164,9 @@ pub fn generate_with_facts<C: Key + Copy + Owned>(
   claim result.cases.size <= 2 * result.verdicts.size
   claim result.is_most_usual_from(0, rule, usual, facts)
 
-  var setting = Setting.new(rule, facts)
+  var setting = Setting.new(rule, facts), steps = Budget.new(budget)
   record = Ledger.new(setting.related.compiled.diagram)
-  finish_with_facts(edit setting, record, Budget.new(budget), usual)
+  finish_with_facts(edit setting, record, edit steps, usual)
 }
 
 // Like `extend`, with facts. If there are outside conditions, checking the cases spends steps too,
@@ -197,7 +197,7 @@ pub fn extend_with_facts<C: Key + Copy + Owned>(
 
   var setting = Setting.new(rule, facts), steps = Budget.new(budget)
   record = ledger_with_facts(edit setting, cases, edit steps)
-  finish_with_facts(edit setting, record, steps, usual)
+  finish_with_facts(edit setting, record, edit steps, usual)
 }
 
 // Like `coverage`, with facts. The budget is only spent if there are outside conditions.

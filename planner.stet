@@ -57,13 +57,19 @@ pub fn Planner.is_settled(self, target: Size) -> Bool {
 // pair's cases are only added once `approach` has moved each of them toward its aim, so the target
 // stays unsettled if that runs out of steps.
 //
-// What `approach` promises differs between a function and facts, so the claims are on the callers.
+// What `approach` promises differs between a function and facts, so the callers claim what follows
+// from it.
 inline fn Planner.settle(
   edit self,
   target: Size,
   answer: Found?,
   approach: fn([Bool?], edit List<Bool>) fails OutOfSteps,
 ) fails OutOfSteps {
+  require target < @is_pairless.size
+  proved require not @is_settled(target)
+  proved require if answer is some(found) { is_found(@record.diagram, target, found) }
+  claim @follows(old self)
+
   found = answer else {
     @is_pairless[target] = true
     return
@@ -73,7 +79,11 @@ inline fn Planner.settle(
   @guides.add(@record.diagram, cases)
   spec lacking = cases
   if @usual.any(value => value is not none) {
-    for edit case in cases { approach(aim_of(@record.diagram, @usual, case), edit case) }
+    // This isn't a loop, since no one invariant would suit both kinds of `approach`.
+    approach(aim_of(@record.diagram, @usual, cases[0]), edit cases[0])
+    if cases.size == 2 {
+      approach(aim_of(@record.diagram, @usual, cases[1]), edit cases[1])
+    }
   }
 
   proof alike_cases_gain_pair(@record, target, lacking, cases)

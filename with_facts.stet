@@ -46,7 +46,7 @@ fn ledger_with_facts<C: Key + Copy + Owned>(
 fn finish_with_facts<C: Key + Copy + Owned>(
   edit setting: Setting<C>,
   take record: Ledger,
-  take budget: Budget,
+  edit budget: Budget,
   usual: Map<C, Bool>,
 ) -> Suite<C> {
   spec related = old setting.related
