@@ -56,13 +56,7 @@ pub fn plan_with_facts<C: Key + Copy + Owned>(
       if not planner.is_settled(target) {
         budget.with_turn(
           length,
-          turn => planner.seek_pair_with_facts(
-            setting.related,
-            pairing,
-            setting.example,
-            target,
-            edit turn,
-          ),
+          turn => planner.seek_pair_with_facts(setting, pairing, target, edit turn),
         )
       }
     }
@@ -74,7 +68,8 @@ pub fn plan_with_facts<C: Key + Copy + Owned>(
 }
 
 // No case can be added until the unrelated facts are known to hold. If that takes long, they share
-// the budget with the conditions, since one that has no pair can be settled without them.
+// the budget with the conditions, since one that has no pair can be settled without them. Each
+// group's turn is then as long as all of theirs.
 fn Planner.wait_for<C: Key + Copy + Owned>(
   edit self,
   edit setting: Setting<C>,
@@ -167,26 +162,32 @@ fn Planner.seek_example<C: Key + Copy + Owned>(
 // Records the target's answer, unless the budget runs out.
 fn Planner.seek_pair_with_facts<C: Key + Copy + Owned>(
   edit self,
-  encoding: Encoding<C>,
+  setting: Setting<C>,
   pairing: Pairing,
-  example: List<Bool>?,
   target: Size,
   edit budget: Budget,
 ) {
   require target < @is_pairless.size and budget.left > 0
   proved require not @is_settled(target)
-  proved require pairing.is_for(encoding) and @record.diagram == encoding.compiled.diagram
+  proved require pairing.is_for(setting.related)
+    and @record.diagram == setting.related.compiled.diagram
   claim @follows(old self)
   claim is_drawn_on(old budget, budget) and budget.left < old budget.left
-  claim if (old self).keeps_to_facts(encoding) { @keeps_to_facts(encoding) }
-  claim @is_most_usual_from(old @record.cases.size, encoding)
+  claim if (old self).keeps_to_facts(setting.related) { @keeps_to_facts(setting.related) }
+  claim @is_most_usual_from(old @record.cases.size, setting.related)
 
-  guide = encoding.guide(@guides.reaching(target), example)
-  found = pairing.find(encoding, target, guide, edit budget) catch _ { return }
+  guide = setting.related.guide(@guides.reaching(target), setting.example)
+  found = pairing.find(setting.related, target, guide, edit budget) catch _ { return }
   @settle(
     target,
     found,
-    (aim, case) => approach_with_facts(aim, edit case, encoding, example, edit budget),
+    (aim, case) => approach_with_facts(
+      aim,
+      edit case,
+      setting.related,
+      setting.example,
+      edit budget,
+    ),
   ) catch _ {}
 }
 

@@ -17,7 +17,7 @@ import ./encoding { Encoding }
 import ./facts { allow_values, are_consistent, have_outside_conditions, is_allowed }
 import ./ledger { Ledger }
 import ./pairing { has_no_allowed_pair }
-import ./planner { Planner, plan_with_function, plan_with_facts }
+import ./planner { Planner, plan_with_facts, plan_with_function }
 import ./redundancies
 import ./rules
 import ./search { has_no_accepted_pair }

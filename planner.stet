@@ -4,7 +4,7 @@
 // hard can't starve the others, and a larger budget only carries on from where a smaller one stops.
 
 import ./asking { accepts_values }
-import ./budget { Budget, OutOfSteps, first_turn_with_facts, is_charged, is_drawn_on, steps_taken }
+import ./budget { Budget, OutOfSteps, first_turn_with_facts, is_charged, is_drawn_on }
 import ./completion { Completer, Found }
 import ./encoding { Encoding }
 import ./guides { Guides, Scale }
@@ -13,7 +13,7 @@ import ./pairing { Pairing, has_no_allowed_pair }
 import ./search { find_pair, has_no_accepted_pair, is_found }
 import ./setting { Setting }
 import ./usual {
-  aim_of, aims, approach_with_function, approach_with_facts, is_closest, is_ideal_if_possible,
+  aim_of, aims, approach_with_facts, approach_with_function, is_closest, is_ideal_if_possible,
 }
 
 part function_planner, fact_planner
@@ -91,11 +91,11 @@ inline fn Planner.settle(
 }
 
 // Returns only one of the two cases, if the ledger already has a partner for it.
-fn Planner.lacking(self, target: Size, take found: Found) -> List<List<Bool>> {
+fn Planner.lacking(self, target: Size, found: Found) -> List<List<Bool>> {
   require target < @is_pairless.size
   proved require is_found(@record.diagram, target, found)
   claim @record.gains_pair(target, result)
-  claim every case in result { case == old found.when_true or case == old found.when_false }
+  claim every case in result { case == found.when_true or case == found.when_false }
 
   if @record.has_partner(found.when_false, target) { return [found.when_false] }
   if @record.has_partner(found.when_true, target) { return [found.when_true] }
