@@ -43,7 +43,8 @@ internal fn Fact.conditions<C: Key + Copy + Owned>(self) -> List<C> {
   }
 }
 
-// The package's claims are written in terms of these definitions, which follow README.md.
+// The package's claims are written in terms of these definitions, which follow README.md and
+// NOTES.md.
 
 pub spec fn Fact.mentions(self, wanted: C) -> Bool {
   match self {
