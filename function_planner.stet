@@ -72,6 +72,7 @@ fn Planner.take_turn(
   // This is enough for any rule with no repeats and nothing impossible, apart from usual values.
   first_turn = 2 * @record.diagram.condition_count + 3
   for at, next in @guides.tries(scale) {
+    // Each search keeps what the turn claims. The prover can find these for itself, but slowly.
     invariant @follows(old self) and completer.agrees_with(is_possible)
     invariant is_charged(old budget, budget) and (at == 0 or budget.left < old budget.left)
     invariant if (old self).keeps_to_function(is_possible) { @keeps_to_function(is_possible) }
