@@ -206,7 +206,7 @@ The conditions take turns with the budget, so a hard one doesn't leave the easy 
 
 These times are for the default budget.
 
-- **With facts,** ordinary rules of 40 to 60 conditions are wholly decided in under 10 seconds, and usually in under one. With 2,000 related facts a call takes about 2 seconds, and an unrelated list of 30,000 codes adds about a tenth of a second. A rule of 40 conditions, half of them groups from a list of 1,000 codes, takes about a second. One flat "and" of 1,000 conditions takes about 3. Usual values add little to these times.
+- **With facts,** ordinary rules of 40 to 60 conditions are wholly decided in under 10 seconds, and usually in under one. With 2,000 related facts a call takes about 2 seconds, and an unrelated list of 30,000 codes adds about a tenth of a second. A rule of 40 conditions, half of them groups from a list of 1,000 codes, takes a second or two. One flat "and" of 1,000 conditions takes about 3. Usual values add little to these times.
 - **With a function,** a rule of 1,000 conditions takes under a second if none is repeated and nothing is impossible. A `:no_pair` that's due to the function can be settled for about 20 skipped conditions. A clash between usual values can cost 20,000 steps for each case, which a rule of 60 conditions can afford. If possible cases are very rare, give `extend` one or two to search around.
 - **One condition that's too hard** spends the whole budget. That takes about 10 seconds for a small rule, and longer for a large rule or long facts. With a function and 1,000 conditions, it's about 90 seconds.
 - **Checking 100,000 cases** of a few dozen conditions takes a few seconds. Long facts make each different case slower, but repeated cases stay cheap. The time is quadratic at worst, as when a large part of the rule can never change the outcome.
