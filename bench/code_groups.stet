@@ -1,9 +1,9 @@
 // Puts usual values in rules whose conditions are groups of codes from long lists.
 import mcdc { Fact, Rule }
 import random
-import ../helpers/checks { check, timed }
-import ../helpers/numbered { all_of, any_of, group, numbers }
-import ../helpers/verdicts { is_covered }
+import ../test/helpers/checks { check, timed }
+import ../test/helpers/numbered { all_of, any_of, group, numbers }
+import ../test/helpers/verdicts { is_covered }
 
 fn is_in_group(code: Int, number: Int) -> Bool { code * code * (number + 1) % 10_007 % 5 == 0 }
 
